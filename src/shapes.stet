@@ -1,0 +1,149 @@
+// Schemas, and what it means for a JSON value to match one.
+import json { Tree }
+
+// The fields of a record, by name.
+pub type Schema = Map<Text, Shape>
+
+// What a field or a list's item may hold. An optional one may be absent, which is missing or null.
+pub data Shape { kind: Kind, is_optional: Bool = false }
+
+pub type Kind =
+  | text
+  | integer  // A number of any size that's written with no fraction or exponent.
+  | number
+  | boolean
+  | scalar  // Any text, number or boolean.
+  | one_of(List<Text>)
+  | list(Shape)
+  | record(Schema)
+
+pub fn required(take kind: Kind) -> Shape { Shape { kind } }
+
+pub fn optional(take kind: Kind) -> Shape { Shape { kind, is_optional: true } }
+
+Kind is Shown {
+  fn text(self) -> Text {
+    match self {
+      :text => "text"
+      :integer => "an integer"
+      :number => "a number"
+      :boolean => "a boolean"
+      :scalar => "text, a number or a boolean"
+      :one_of(options) => "one of {options.map(option => json.quote(option)).join(", ")}"
+      :list(_) => "a list"
+      :record(_) => "a record"
+    }
+  }
+}
+
+// Where a value departs from its shape, as in `lines[2].sku`, and how. The place is empty if it's
+// the value as a whole.
+pub data Mismatch { at: Text = "", fault: Fault }
+
+pub type Fault = absent | unknown_field | expected(Kind)
+
+Mismatch is Shown {
+  fn text(self) -> Text {
+    subject = if @at.is_empty() { "the value" } else { @at }
+    match @fault {
+      :absent => "{subject} is required"
+      :unknown_field => "{subject} isn't in the schema"
+      :expected(kind) => "{subject} must be {kind}"
+    }
+  }
+}
+
+// Whether a value has a shape. This is what "valid" means in every claim of the package.
+pub spec fn conforms(value: Tree, shape: Shape) -> Bool {
+  if value is :null { return shape.is_optional }
+
+  match shape.kind {
+    :text => value is :text(_)
+    :integer => value is :number(number) and is_integer(number)
+    :number => value is :number(_)
+    :boolean => value is :bool(_)
+    :scalar => value is :text(_) | :number(_) | :bool(_)
+    :one_of(options) => value is :text(text) and options.has(text)
+    :list(item_shape) => value is :list(items)
+      and every item in items { conforms(item, item_shape) }
+    :record(schema) => is_record_of(value, schema)
+  }
+}
+
+// Whether a value is an object that has each field as the schema describes it, and no other.
+pub spec fn is_record_of(value: Tree, schema: Schema) -> Bool {
+  value is :object(fields)
+    and (every name in fields.names { schema.has(name) })
+    and every name, shape in schema { conforms(field_of(value, name), shape) }
+}
+
+pub spec fn field_of(value: Tree, name: Str) -> Tree { value.member_named(name) else :null }
+
+pub fn is_integer(number: json.Number) -> Bool {
+  number.source.bytes.all(byte => byte.is_digit() or byte == '-')
+}
+
+const absent: Tree = :null
+
+// Returns a field's value without copying it, or null if there's no such field.
+pub fn field(value: Tree, name: Str) -> read Tree {
+  from value
+  claim identical(result, field_of(value, name))
+
+  value.get(name) else absent
+}
+
+// Returns the first place where the value departs from the shape.
+pub fn find_mismatch(value: Tree, shape: Shape) -> Mismatch? {
+  claim (result is none) == conforms(value, shape)
+
+  match (value, shape.kind) {
+    (:null, _) => if shape.is_optional { none } else { Mismatch { fault: :absent } }
+    (:text(_), :text | :scalar) => none
+    (:text(text), :one_of(options)) if options.has(text) => none
+    (:number(_), :number | :scalar) => none
+    (:number(number), :integer) if is_integer(number) => none
+    (:bool(_), :boolean | :scalar) => none
+    (:list(items), :list(item_shape)) => find_item_mismatch(items, item_shape)
+    (_, :record(schema)) => find_record_mismatch(value, schema)
+    else => Mismatch { fault: :expected(shape.kind) }
+  }
+}
+
+fn find_item_mismatch(items: [Tree], shape: Shape) -> Mismatch? {
+  claim (result is none) == every item in items { conforms(item, shape) }
+
+  for index, item in items {
+    if find_mismatch(item, shape) is some(mismatch) { return mismatch.inside("[{index}]") }
+  }
+
+  none
+}
+
+pub fn find_record_mismatch(value: Tree, schema: Schema) -> Mismatch? {
+  claim (result is none) == is_record_of(value, schema)
+
+  :object(fields) = value else return Mismatch { fault: :expected(:record(schema)) }
+  for name in fields.names {
+    if not schema.has(name) { return Mismatch { at: name, fault: :unknown_field } }
+  }
+
+  for name, shape in schema {
+    if find_mismatch(field(value, name), shape) is some(mismatch) { return mismatch.inside(name) }
+  }
+
+  none
+}
+
+fn Mismatch.inside(take self, outer: Str) -> Mismatch {
+  Mismatch { at: join_places(outer, @at), fault: @fault }
+}
+
+// Joins two parts of a place, as in `customer.name` or `lines[2]`. Either may be empty.
+pub fn join_places(outer: Str, inner: Str) -> Text {
+  if outer.is_empty() or inner.is_empty() or inner.starts_with("[") {
+    outer + inner
+  } else {
+    "{outer}.{inner}"
+  }
+}

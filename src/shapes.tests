@@ -1,0 +1,52 @@
+fn mismatch_in(document: Str, shape: Shape) -> Text {
+  mismatch = find_mismatch(json.parse(document).tree(), shape) else return "valid"
+  "{mismatch}"
+}
+
+fn order() -> Shape {
+  line: Schema = Map.of_pairs([("sku", required(:text)), ("note", optional(:text))])
+  required(:record(Map.of_pairs([
+    ("id", required(:integer)),
+    ("lines", required(:list(required(:record(line))))),
+  ])))
+}
+
+test "each kind accepts its own values and no others" {
+  values = [`"a"`, `"b"`, `7`, `1.5`, `true`, `[]`, `{}`, `null`]
+  cases: List<(Kind, List<Str>)> = [
+    (:text, [`"a"`, `"b"`]),
+    (:integer, [`7`]),
+    (:number, [`7`, `1.5`]),
+    (:boolean, [`true`]),
+    (:scalar, [`"a"`, `"b"`, `7`, `1.5`, `true`]),
+    (:one_of(["a"]), [`"a"`]),
+    (:list(required(:text)), [`[]`]),
+    (:record(Map()), [`{}`]),
+  ]
+
+  for (kind, accepted) in cases {
+    expect values.filter(value => mismatch_in(value, required(kind)) == "valid") == accepted
+    expect mismatch_in(`null`, optional(kind)) == "valid"
+  }
+}
+
+test "an integer has any size, and no fraction or exponent" {
+  expect mismatch_in(each(`-0`, `-12`, `123456789012345678901234567890`), required(:integer))
+    == "valid"
+  expect mismatch_in(each(`1.0`, `1e2`, `1E-2`), required(:integer))
+    == "the value must be an integer"
+}
+
+test "an optional field may be missing or null" {
+  document = `{"id": 1, "lines": [{"sku": "a"}, {"sku": "b", "note": null}]}`
+  expect mismatch_in(document, order()) == "valid"
+}
+
+test "a mismatch says where it is" {
+  expect mismatch_in(`{"id": 1, "lines": [{"sku": "a"}, {}]}`, order())
+    == "lines[1].sku is required"
+  expect mismatch_in(`{"id": 1, "lines": [null]}`, order()) == "lines[0] is required"
+  expect mismatch_in(`{"id": "1", "lines": []}`, order()) == "id must be an integer"
+  expect mismatch_in(`{"id": 1, "lines": [], "x": 1}`, order()) == "x isn't in the schema"
+  expect mismatch_in(`[]`, order()) == "the value must be a record"
+}
