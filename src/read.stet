@@ -1,0 +1,111 @@
+// Reads schemas and rules from JSON. README.md describes the format.
+import json { Node }
+import ./rules { Expression, FieldPath, Rule }
+import ./shapes { Kind, Schema, Shape }
+
+// JSON that isn't a schema or a list of rules. It stands in for a json.Error, whose message hides
+// the names of fields in case they're private, which these aren't.
+pub data Malformed { at: Text, reason: Text }
+
+Malformed is Shown {
+  fn text(self) -> Text { "{if @at.is_empty() { "the text" } else { @at }} {@reason}" }
+}
+
+pub fn read_schema(source: [u8]) -> Schema fails Malformed {
+  schema_in(json.parse(source).root()) catch e { fail malformed(e) }
+}
+
+pub fn read_rules(source: [u8]) -> List<Rule> fails Malformed {
+  rules_in(json.parse(source).root()) catch e { fail malformed(e) }
+}
+
+fn malformed(e: json.Error) -> Malformed { Malformed { at: e.path, reason: "{e.reason}" } }
+
+fn schema_in(node: Node) -> Schema fails json.Error {
+  var schema = Schema()
+  for member in node.entries() { schema[member.name] = shape_in(member.value) }
+  schema
+}
+
+fn shape_in(node: Node) -> Shape fails json.Error {
+  if node.as_text() is some(word) {
+    kind = kind_named(word.trim_suffix("?")) else fail node.error(
+      "must be text, integer, number, boolean or scalar, with a ? if it's optional"
+    )
+    return Shape { kind, is_optional: word.ends_with("?") }
+  }
+
+  form = form_of(node, ["one_of", "list", "record"])
+    else fail node.error("must be a type's name, or have one_of, list or record")
+  node.deny_unknown_names([form, "optional"])
+  kind: Kind = match form {
+    "one_of" => :one_of(node.at(form).list(min_items: 1, f: option => option.text()))
+    "list" => :list(shape_in(node.at(form)))
+    else => :record(schema_in(node.at(form)))
+  }
+
+  Shape { kind, is_optional: node.at("optional").opt_bool() else false }
+}
+
+table kind_named(name: Str) -> Kind? {
+  "text"    => :text
+  "integer" => :integer
+  "number"  => :number
+  "boolean" => :boolean
+  "scalar"  => :scalar
+  else      => none
+}
+
+fn rules_in(node: Node) -> List<Rule> fails json.Error { node.list(f: rule_in) }
+
+fn rule_in(node: Node) -> Rule fails json.Error {
+  :set(node.at("to").text(), expression_with(node, ["to"]))
+}
+
+fn expression_in(node: Node) -> Expression fails json.Error {
+  match node.value() {
+    :text(dotted) => :move(rules.path(dotted))
+    :list(_) => :list(node.list(f: expression_in))
+    :object(_) => expression_with(node, [])
+    else => fail node.error("must be a path, a list or an object")
+  }
+}
+
+// The ways to write an expression as an object. Each has a member of its own name, and may have
+// these others.
+table Form | others: List<Str> {
+  from     | []
+  constant | []
+  list     | []
+  fields   | []
+}
+
+// Reads an object as an expression. The caller reads the members named in `outer_names`.
+fn expression_with(node: Node, outer_names: [Str]) -> Expression fails json.Error {
+  form = Form.all.first_where(form => node.get(form.name) is not none)
+    else fail node.error("must have from, constant, list or fields")
+  node.deny_unknown_names([form.name, "fallback"] + form.others + outer_names)
+
+  main = node.at(form.name)
+  expression: Expression = match form {
+    :from => :move(path_in(main))
+    :constant => :constant(main.tree())
+    :list => :list(main.list(f: expression_in))
+    :fields => :record(rules_in(main))
+  }
+
+  fallback = node.get("fallback") else return expression
+  :fallback(expression, expression_in(fallback))
+}
+
+// A path is dotted text, or else a list of names, which may themselves have dots.
+fn path_in(node: Node) -> FieldPath fails json.Error {
+  if node.value() is :list(_) { node.list(f: name => name.text()) } else { rules.path(node.text()) }
+}
+
+// Returns the first of these names that the object has.
+fn form_of(node: Node, names: [Str]) -> Str? {
+  from names
+
+  names.first_where(name => node.get(name) is not none)
+}

@@ -1,0 +1,71 @@
+import ./shapes { optional, required }
+
+fn complaint_about_schema(source: Str) -> Text {
+  _ = read_schema(source) catch e { return "{e}" }
+  "accepted"
+}
+
+fn complaint_about_rules(source: Str) -> Text {
+  _ = read_rules(source) catch e { return "{e}" }
+  "accepted"
+}
+
+test "a schema has every kind of shape" {
+  schema = read_schema(`
+    {
+      "a": "text", "b": "integer?", "c": "number", "d": "boolean", "e": "scalar?",
+      "f": {"one_of": ["x", "y"]},
+      "g": {"list": "text?", "optional": true},
+      "h": {"record": {"i": "text"}}
+    }
+    `)
+
+  expect schema == Map.of_pairs([
+    ("a", required(:text)),
+    ("b", optional(:integer)),
+    ("c", required(:number)),
+    ("d", required(:boolean)),
+    ("e", optional(:scalar)),
+    ("f", required(:one_of(["x", "y"]))),
+    ("g", optional(:list(optional(:text)))),
+    ("h", required(:record(Map.of_pairs([("i", required(:text))])))),
+  ])
+}
+
+test "a malformed schema is refused, with the place" {
+  expect complaint_about_schema(`{"a": {"list": "txt"}}`)
+    == "a.list must be text, integer, number, boolean or scalar, with a ? if it's optional"
+  expect complaint_about_schema(`{"a": {"b": "text"}}`)
+    == "a must be a type's name, or have one_of, list or record"
+  expect complaint_about_schema(`{"a": {"list": "text", "optinal": true}}`)
+    == "a.optinal isn't allowed here. Did you mean optional?"
+  expect complaint_about_schema(`{"a": {"one_of": []}}`) == "a.one_of must have 1 or more items"
+  expect complaint_about_schema(`{"a": "text", "a": "integer"}`)
+    == "the text has a duplicate key in an object"
+}
+
+test "rules move, set constants, and build lists and records" {
+  expect read_rules(`
+    [
+      {"to": "a", "from": "x.y"},
+      {"to": "b", "from": ["x.y"], "fallback": {"constant": null}},
+      {"to": "c", "list": ["x", ["y"]]},
+      {"to": "d", "fields": [{"to": "e", "constant": true}]}
+    ]
+    `)
+    == [
+      :set("a", :move(["x", "y"])),
+      :set("b", :fallback(:move(["x.y"]), :constant(:null))),
+      :set("c", :list([:move(["x"]), :list([:move(["y"])])])),
+      :set("d", :record([:set("e", :constant(:bool(true)))])),
+    ]
+}
+
+test "a malformed rule is refused, with the place" {
+  expect complaint_about_rules(`[{"from": "x"}]`) == "[0].to is needed"
+  expect complaint_about_rules(`[{"to": "a", "form": "x"}]`).starts_with("[0] must have from, ")
+  expect complaint_about_rules(`[{"to": "a", "from": "x", "constant": 1}]`)
+    == "[0].constant isn't allowed here"
+  expect complaint_about_rules(`[{"to": "a", "from": "x", "fallback": 0}]`)
+    == "[0].fallback must be a path, a list or an object"
+}

@@ -1,0 +1,24 @@
+// A mapping, as data. Nothing here has been checked.
+import json { Tree }
+
+// The names that lead to a value in the source. An empty path is the whole source.
+pub type FieldPath = List<Text>
+
+// Writes to the record that's being built.
+pub type Rule = set(field: Text, value: Expression)
+
+// Gives a value, or is absent.
+pub type Expression =
+  | move(FieldPath)
+  | constant(Tree)                    // Null is absent.
+  | fallback(Expression, Expression)  // The first, or the second if the first is absent.
+  | list(List<Expression>)
+  | record(List<Rule>)
+
+// Splits a path such as "buyer.name" at its dots.
+pub fn path(dotted: Str) -> FieldPath { dotted.split('.').map(name => copy name) }
+
+// Returns a path as messages show it.
+pub fn path_text(path: [Text]) -> Text {
+  if path.is_empty() { "the source" } else { path.join(".") }
+}
