@@ -3,8 +3,10 @@
 
 pub module
 
+import ./src/checker
+import ./src/problems
 import ./src/read
-import ./src/rules
+import ./src/syntax
 import ./src/shapes
 
 pub type Schema = shapes.Schema
@@ -12,13 +14,36 @@ pub type Shape = shapes.Shape
 pub type Kind = shapes.Kind
 pub type Mismatch = shapes.Mismatch
 pub type Fault = shapes.Fault
+pub type Problem = problems.Problem
+pub type Reason = problems.Reason
+pub type Built = problems.Built
 pub type Malformed = read.Malformed
-pub type Rule = rules.Rule
-pub type Expression = rules.Expression
-pub type FieldPath = rules.FieldPath
+pub type Rule = syntax.Rule
+pub type Expression = syntax.Expression
+pub type FieldPath = syntax.FieldPath
 
 // Reads a schema from JSON, such as {"id": "integer", "note": "text?"}.
 pub fn read_schema(source: [u8]) -> Schema fails Malformed { read.read_schema(source) }
 
 // Reads rules from JSON, such as [{"to": "name", "from": "buyer.name"}].
 pub fn read_rules(source: [u8]) -> List<Rule> fails Malformed { read.read_rules(source) }
+
+// Rules that have passed the check, with their schemas. Only `check` makes one.
+pub type Mapping { source: Shape, target: Schema, rules: List<Rule> }
+
+// Everything that's wrong with a mapping.
+pub data Refused { problems: List<Problem> }
+
+Refused is Shown {
+  fn text(self) -> Text { @problems.map(problem => "{problem}").join("\n") }
+}
+
+// Checks that the rules turn every valid source into a valid target.
+pub fn check(take source: Schema, take target: Schema, take rules: List<Rule>) -> Mapping
+    fails Refused {
+  source_shape = shapes.required(:record(source))
+  found = checker.check_record(rules, target, :source(source_shape), "")
+  if not found.is_empty() { fail Refused { problems: found } }
+
+  Mapping { source: source_shape, target, rules }
+}

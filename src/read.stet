@@ -1,6 +1,6 @@
 // Reads schemas and rules from JSON. README.md describes the format.
 import json { Node }
-import ./rules { Expression, FieldPath, Rule }
+import ./syntax { Expression, FieldPath, Rule }
 import ./shapes { Kind, Schema, Shape }
 
 // JSON that isn't a schema or a list of rules. It stands in for a json.Error, whose message hides
@@ -64,7 +64,7 @@ fn rule_in(node: Node) -> Rule fails json.Error {
 
 fn expression_in(node: Node) -> Expression fails json.Error {
   match node.value() {
-    :text(dotted) => :move(rules.path(dotted))
+    :text(dotted) => :move(syntax.path(dotted))
     :list(_) => :list(node.list(f: expression_in))
     :object(_) => expression_with(node, [])
     else => fail node.error("must be a path, a list or an object")
@@ -100,7 +100,11 @@ fn expression_with(node: Node, outer_names: [Str]) -> Expression fails json.Erro
 
 // A path is dotted text, or else a list of names, which may themselves have dots.
 fn path_in(node: Node) -> FieldPath fails json.Error {
-  if node.value() is :list(_) { node.list(f: name => name.text()) } else { rules.path(node.text()) }
+  if node.value() is :list(_) {
+    node.list(f: name => name.text())
+  } else {
+    syntax.path(node.text())
+  }
 }
 
 // Returns the first of these names that the object has.

@@ -1,0 +1,121 @@
+// Finds every problem with a mapping. Each function is told the shape that the target wants, and
+// `at`, the place in the target that its problems are about.
+import ./problems { Problem, Reason }
+import ./syntax { Expression, Rule, path_text }
+import ./scopes { Scope }
+import ./shapes { Kind, Schema, Shape, find_mismatch, join_places, optional }
+
+// Checks the rules that build one record.
+pub fn check_record(rules: [Rule], schema: Schema, scope: Scope, at: Str) -> List<Problem> {
+  var problems = check_rules(rules, schema, scope, at)
+  filled = Set.of(rules.map(rule => field_written(rule)))
+  for name, shape in schema {
+    if not shape.is_optional and not filled.has(name) {
+      problems += problem(join_places(at, name), :unfilled)
+    }
+  }
+
+  problems
+}
+
+fn check_rules(rules: [Rule], schema: Schema, scope: Scope, at: Str) -> List<Problem> {
+  var problems = List<Problem>(), written = Set<Text>()
+  for rule in rules {
+    problems += check_rule(rule, schema, scope, at)
+    name = field_written(rule)
+    if written.has(name) { problems += problem(join_places(at, name), :written_twice) }
+    written.add(name)
+  }
+
+  problems
+}
+
+fn field_written(rule: Rule) -> Text {
+  :set(name, _) = rule
+  name
+}
+
+fn check_rule(rule: Rule, schema: Schema, scope: Scope, at: Str) -> List<Problem> {
+  match rule {
+    :set(name, value) => {
+      place = join_places(at, name)
+      wanted = schema.get(name) else return problem(place, :unknown_target)
+      check_expression(value, wanted, scope, place)
+    }
+  }
+}
+
+fn check_expression(expression: Expression, wanted: Shape, scope: Scope, at: Str) -> List<Problem> {
+  match expression {
+    :move(path) => {
+      source = path_text(path)
+      found = scope.find(path) else return problem(at, :unknown_source(source))
+      check_presence(found.may_be_absent, wanted, source, at)
+        + check_fit(found.shape.kind, wanted.kind, source, at)
+    }
+    :constant(value) => {
+      mismatch = find_mismatch(value, wanted) else return []
+      problem(at, :constant_misfit(mismatch))
+    }
+    :fallback(first, second) => check_expression(first, optional(wanted.kind), scope, at)
+      + check_expression(second, wanted, scope, at)
+    :list(items) => {
+      :list(item_shape) = wanted.kind else return problem(at, :built_misfit(:list, wanted.kind))
+      var problems = List<Problem>()
+      for index, item in items {
+        problems += check_expression(item, item_shape, scope, "{at}[{index}]")
+      }
+
+      problems
+    }
+    :record(rules) => {
+      :record(schema) = wanted.kind else return problem(at, :built_misfit(:record, wanted.kind))
+      check_record(rules, schema, scope, at)
+    }
+  }
+}
+
+fn check_presence(may_be_absent: Bool, wanted: Shape, source: Str, at: Str) -> List<Problem> {
+  if may_be_absent and not wanted.is_optional { problem(at, :unguarded(source)) } else { [] }
+}
+
+// Checks that every value of the kind that was found is also of the kind that's wanted.
+fn check_fit(found: Kind, wanted: Kind, source: Str, at: Str) -> List<Problem> {
+  match (found, wanted) {
+    (:text | :one_of(_), :text) => []
+    (:integer, :integer) | (:integer | :number, :number) | (:boolean, :boolean) => []
+    (:text | :one_of(_) | :integer | :number | :boolean | :scalar, :scalar) => []
+    (:one_of(options), :one_of(allowed)) if Set.of(allowed).has_all(Set.of(options)) => []
+    (:list(item), :list(wanted_item)) => check_shape_fit(item, wanted_item, "{source}[]", "{at}[]")
+    (:record(schema), :record(wanted_schema)) => check_schema_fit(schema, wanted_schema, source, at)
+    else => problem(at, :source_misfit(source, found, wanted))
+  }
+}
+
+fn check_shape_fit(found: Shape, wanted: Shape, source: Str, at: Str) -> List<Problem> {
+  check_presence(found.is_optional, wanted, source, at)
+    + check_fit(found.kind, wanted.kind, source, at)
+}
+
+// A record is moved whole, so the target needs a place for each of its fields.
+fn check_schema_fit(found: Schema, wanted: Schema, source: Str, at: Str) -> List<Problem> {
+  var problems = List<Problem>()
+  for name, shape in found {
+    place = join_places(at, name)
+    problems += if wanted.get(name) is some(wanted_shape) {
+      check_shape_fit(shape, wanted_shape, join_places(source, name), place)
+    } else {
+      problem(place, :unknown_target)
+    }
+  }
+
+  for name, shape in wanted {
+    if not shape.is_optional and not found.has(name) {
+      problems += problem(join_places(at, name), :unfilled)
+    }
+  }
+
+  problems
+}
+
+fn problem(at: Str, take reason: Reason) -> List<Problem> { [Problem { at, reason }] }

@@ -1,0 +1,44 @@
+// What the check can find wrong with a mapping.
+import ./shapes { Kind, Mismatch, join_places }
+
+// `at` is the place in the target, as in `items[].sku`. It's empty for the target as a whole.
+pub data Problem { at: Text, reason: Reason }
+
+// A `source` is a path as the mapping spells it.
+pub type Reason =
+  | unfilled
+  | written_twice
+  | unknown_target
+  | unknown_source(source: Text)
+  | unguarded(source: Text)
+  | source_misfit(source: Text, found: Kind, wanted: Kind)
+  | constant_misfit(Mismatch)
+  | built_misfit(built: Built, wanted: Kind)
+
+// What an expression builds, whatever its parts are.
+pub table Built | noun: Str {
+  list          | "a list"
+  record        | "a record"
+}
+
+Problem is Shown {
+  fn text(self) -> Text {
+    "{if @at.is_empty() { "the target" } else { @at }}: {@reason}"
+  }
+}
+
+Reason is Shown {
+  fn text(self) -> Text {
+    match self {
+      :unfilled => "is required, but isn't always written"
+      :written_twice => "may be written twice"
+      :unknown_target => "isn't in the target's schema"
+      :unknown_source(source) => "{source} isn't in the source's schema"
+      :unguarded(source) => "{source} may be absent, so it needs a guard or a fallback"
+      :source_misfit(source, found, wanted) => "must be {wanted}, but {source} is {found}"
+      :constant_misfit(mismatch) =>
+        "{Mismatch { ..mismatch, at: join_places("constant", mismatch.at) }}"
+      :built_misfit(built, wanted) => "must be {wanted}, but is given {built.noun}"
+    }
+  }
+}
