@@ -3,7 +3,9 @@
 
 pub module
 
+import json { Tree }
 import ./src/checker
+import ./src/converter
 import ./src/problems
 import ./src/read
 import ./src/syntax
@@ -46,4 +48,16 @@ pub fn check(take source: Schema, take target: Schema, take rules: List<Rule>) -
   if not found.is_empty() { fail Refused { problems: found } }
 
   Mapping { source: source_shape, target, rules }
+}
+
+// Converts a document, or fails if it doesn't match the source's schema.
+pub fn Mapping.convert(self, document: Tree) -> Tree fails Mismatch {
+  if shapes.find_mismatch(document, @source) is some(mismatch) { fail mismatch }
+
+  converter.build_record(@rules, :source(document))
+}
+
+// Converts JSON text to JSON text.
+pub fn Mapping.convert_json(self, document: [u8]) -> Text fails json.Error | Mismatch {
+  @convert(json.parse(document).tree()).json()
 }

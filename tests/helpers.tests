@@ -1,3 +1,4 @@
+import json
 import mappings { Mapping }
 
 // The source that most tests map from.
@@ -35,4 +36,28 @@ pub fn problems(target: Str, rules: Str, source: Str = order) -> List<Text> {
 // The same, for a target with one field, x, of this shape. `value` is the rest of its rule.
 pub fn problems_of_x(shape: Str, value: Str) -> List<Text> {
   problems("\{\"x\": {shape}}", "[\{\"to\": \"x\", {value}}]")
+}
+
+// Two orders, one with every optional field and one with none.
+pub const full_order = `
+  {
+    "id": 7, "total": 19.90, "is_gift": true, "note": "Ring twice", "status": "paid",
+    "buyer": {"name": "Ada", "phone": "555"},
+    "shipping": {"city": "Leeds", "zip": "LS1"},
+    "tags": ["new", null, "big"],
+    "lines": [{"sku": "A", "count": 2, "color": "red"}, {"sku": "B", "count": 1}]
+  }
+  `
+
+pub const bare_order = `
+  {"id": 8, "total": 0, "is_gift": false, "status": "open", "buyer": {"name": "Bo"}, "lines": []}
+  `
+
+// Returns what x becomes for the full order and for the bare one.
+pub fn values_of_x(shape: Str, value: Str) -> List<Text> {
+  mapping = checked("\{\"x\": {shape}}", "[\{\"to\": \"x\", {value}}]")
+  [full_order, bare_order].map(document => {
+    target = mapping.convert(json.parse(document).tree())
+    target.get("x")?.json() else "absent"
+  })
 }
