@@ -11,6 +11,8 @@ import ./src/read
 import ./src/syntax
 import ./src/shapes
 
+pub type Condition = syntax.Condition
+
 pub type Schema = shapes.Schema
 pub type Shape = shapes.Shape
 pub type Kind = shapes.Kind

@@ -1,14 +1,14 @@
 // Finds every problem with a mapping. Each function is told the shape that the target wants, and
 // `at`, the place in the target that its problems are about.
 import ./problems { Problem, Reason }
-import ./syntax { Expression, Rule, path_text }
+import ./syntax { Condition, Expression, Rule, path_text }
 import ./scopes { Scope }
 import ./shapes { Kind, Schema, Shape, find_mismatch, join_places, optional }
 
 // Checks the rules that build one record.
 pub fn check_record(rules: [Rule], schema: Schema, scope: Scope, at: Str) -> List<Problem> {
   var problems = check_rules(rules, schema, scope, at)
-  filled = Set.of(rules.map(rule => field_written(rule)))
+  filled = always_written(rules)
   for name, shape in schema {
     if not shape.is_optional and not filled.has(name) {
       problems += problem(join_places(at, name), :unfilled)
@@ -22,17 +22,41 @@ fn check_rules(rules: [Rule], schema: Schema, scope: Scope, at: Str) -> List<Pro
   var problems = List<Problem>(), written = Set<Text>()
   for rule in rules {
     problems += check_rule(rule, schema, scope, at)
-    name = field_written(rule)
-    if written.has(name) { problems += problem(join_places(at, name), :written_twice) }
-    written.add(name)
+    for name in ever_written(rule) {
+      if written.has(name) { problems += problem(join_places(at, name), :written_twice) }
+      written.add(name)
+    }
   }
 
   problems
 }
 
-fn field_written(rule: Rule) -> Text {
-  :set(name, _) = rule
-  name
+// The fields that a rule writes in any of its branches.
+fn ever_written(rule: Rule) -> Set<Text> {
+  var names = Set<Text>()
+  match rule {
+    :set(name, _) => _ = names.add(name)
+    :when(_, then, otherwise) => {
+      for inner in then { names.add_all(ever_written(inner)) }
+      for inner in otherwise { names.add_all(ever_written(inner)) }
+    }
+  }
+
+  names
+}
+
+// The fields that these rules write whichever way their conditions go.
+fn always_written(rules: [Rule]) -> Set<Text> {
+  var names = Set<Text>()
+  for rule in rules {
+    match rule {
+      :set(name, _) => _ = names.add(name)
+      :when(_, then, otherwise) =>
+        names.add_all(always_written(then).intersection(always_written(otherwise)))
+    }
+  }
+
+  names
 }
 
 fn check_rule(rule: Rule, schema: Schema, scope: Scope, at: Str) -> List<Problem> {
@@ -41,6 +65,38 @@ fn check_rule(rule: Rule, schema: Schema, scope: Scope, at: Str) -> List<Problem
       place = join_places(at, name)
       wanted = schema.get(name) else return problem(place, :unknown_target)
       check_expression(value, wanted, scope, place)
+    }
+    :when(condition, then, otherwise) => check_condition(condition, scope, at)
+      + check_rules(then, schema, :branch(condition, true, scope), at)
+      + check_rules(otherwise, schema, :branch(condition, false, scope), at)
+  }
+}
+
+fn check_condition(condition: Condition, scope: Scope, at: Str) -> List<Problem> {
+  match condition {
+    :present(path) => if scope.find(path) is none {
+      problem(at, :unknown_source(path_text(path)))
+    } else {
+      []
+    }
+    :equals(path, value) => {
+      source = path_text(path)
+      found = scope.find(path) else return problem(at, :unknown_source(source))
+      kind = found.shape.kind
+      if kind is :list(_) | :record(_) { return problem(at, :not_comparable(source, kind)) }
+
+      // A test that can never pass is nearly always a misspelling.
+      if value is :null or find_mismatch(value, found.shape) is not none {
+        return problem(at, :never_equal(source, kind, value))
+      }
+
+      []
+    }
+    :negated(inner) => check_condition(inner, scope, at)
+    :all_of(parts) | :any_of(parts) => {
+      var problems = List<Problem>()
+      for part in parts { problems += check_condition(part, scope, at) }
+      problems
     }
   }
 }
@@ -72,6 +128,9 @@ fn check_expression(expression: Expression, wanted: Shape, scope: Scope, at: Str
       :record(schema) = wanted.kind else return problem(at, :built_misfit(:record, wanted.kind))
       check_record(rules, schema, scope, at)
     }
+    :choice(condition, then, otherwise) => check_condition(condition, scope, at)
+      + check_expression(then, wanted, :branch(condition, true, scope), at)
+      + check_expression(otherwise, wanted, :branch(condition, false, scope), at)
   }
 }
 

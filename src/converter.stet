@@ -2,7 +2,7 @@
 // absent value.
 import json { Tree }
 import ./inputs { Input }
-import ./syntax { Expression, Rule }
+import ./syntax { Condition, Expression, Rule }
 
 pub fn build_record(rules: [Rule], input: Input) -> Tree {
   var record = json.from_members([])
@@ -20,6 +20,11 @@ fn apply_rule(edit record: Tree, rule: Rule, input: Input) {
       value = evaluate(expression, input)
       if value is not :null { _ = record.put(name, value) }
     }
+    :when(condition, then, otherwise) => if holds(condition, input) {
+      apply_rules(edit record, then, input)
+    } else {
+      apply_rules(edit record, otherwise, input)
+    }
   }
 }
 
@@ -33,5 +38,29 @@ fn evaluate(expression: Expression, input: Input) -> Tree {
     }
     :list(items) => :list(items.map(item => evaluate(item, input)))
     :record(rules) => build_record(rules, input)
+    :choice(condition, then, otherwise) => if holds(condition, input) {
+      evaluate(then, input)
+    } else {
+      evaluate(otherwise, input)
+    }
+  }
+}
+
+fn holds(condition: Condition, input: Input) -> Bool {
+  match condition {
+    :present(path) => input.get(path) is not :null
+    :equals(path, value) => is_same_scalar(input.get(path), value)
+    :negated(inner) => not holds(inner, input)
+    :all_of(parts) => parts.all(part => holds(part, input))
+    :any_of(parts) => parts.any(part => holds(part, input))
+  }
+}
+
+fn is_same_scalar(a: Tree, b: Tree) -> Bool {
+  match (a, b) {
+    (:text(x), :text(y)) => x == y
+    (:bool(x), :bool(y)) => x == y
+    (:number(x), :number(y)) => x.source == y.source or x.compare(y) == 0
+    else => false
   }
 }

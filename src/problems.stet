@@ -1,4 +1,5 @@
 // What the check can find wrong with a mapping.
+import json { Tree }
 import ./shapes { Kind, Mismatch, join_places }
 
 // `at` is the place in the target, as in `items[].sku`. It's empty for the target as a whole.
@@ -14,6 +15,8 @@ pub type Reason =
   | source_misfit(source: Text, found: Kind, wanted: Kind)
   | constant_misfit(Mismatch)
   | built_misfit(built: Built, wanted: Kind)
+  | not_comparable(source: Text, found: Kind)
+  | never_equal(source: Text, found: Kind, value: Tree)
 
 // What an expression builds, whatever its parts are.
 pub table Built | noun: Str {
@@ -36,9 +39,12 @@ Reason is Shown {
       :unknown_source(source) => "{source} isn't in the source's schema"
       :unguarded(source) => "{source} may be absent, so it needs a guard or a fallback"
       :source_misfit(source, found, wanted) => "must be {wanted}, but {source} is {found}"
+      :constant_misfit(Mismatch { at: "", fault: :absent }) => "is required, but is given no value"
       :constant_misfit(mismatch) =>
         "{Mismatch { ..mismatch, at: join_places("constant", mismatch.at) }}"
       :built_misfit(built, wanted) => "must be {wanted}, but is given {built.noun}"
+      :not_comparable(source, found) => "{source} is {found}, so it can't be compared"
+      :never_equal(source, found, value) => "{source} is {found}, so it's never {value.json()}"
     }
   }
 }

@@ -1,6 +1,6 @@
 // Reads schemas and rules from JSON. README.md describes the format.
 import json { Node }
-import ./syntax { Expression, FieldPath, Rule }
+import ./syntax { Condition, Expression, FieldPath, Rule }
 import ./shapes { Kind, Schema, Shape }
 
 // JSON that isn't a schema or a list of rules. It stands in for a json.Error, whose message hides
@@ -59,7 +59,10 @@ table kind_named(name: Str) -> Kind? {
 fn rules_in(node: Node) -> List<Rule> fails json.Error { node.list(f: rule_in) }
 
 fn rule_in(node: Node) -> Rule fails json.Error {
-  :set(node.at("to").text(), expression_with(node, ["to"]))
+  condition = node.get("when") else return :set(node.at("to").text(), expression_with(node, ["to"]))
+  node.deny_unknown_names(["when", "then", "else"])
+  otherwise = if node.get("else") is some(rules) { rules_in(rules) } else { [] }
+  :when(condition_in(condition), rules_in(node.at("then")), otherwise)
 }
 
 fn expression_in(node: Node) -> Expression fails json.Error {
@@ -71,31 +74,56 @@ fn expression_in(node: Node) -> Expression fails json.Error {
   }
 }
 
-// The ways to write an expression as an object. Each has a member of its own name, and may have
-// these others.
-table Form | others: List<Str> {
-  from     | []
-  constant | []
-  list     | []
-  fields   | []
+// The ways to write an expression as an object. Each is known by one member, its key, and may
+// have these others.
+table Form | key: Str   | others: List<Str> {
+  move     | "from"     | []
+  constant | "constant" | []
+  list     | "list"     | []
+  record   | "fields"   | []
+  choice   | "if"       | ["then", "else"]
 }
 
 // Reads an object as an expression. The caller reads the members named in `outer_names`.
 fn expression_with(node: Node, outer_names: [Str]) -> Expression fails json.Error {
-  form = Form.all.first_where(form => node.get(form.name) is not none)
-    else fail node.error("must have from, constant, list or fields")
-  node.deny_unknown_names([form.name, "fallback"] + form.others + outer_names)
+  form = Form.all.first_where(form => node.get(form.key) is not none)
+    else fail node.error("must have from, constant, list, fields or if")
+  node.deny_unknown_names([form.key, "fallback"] + form.others + outer_names)
 
-  main = node.at(form.name)
+  main = node.at(form.key)
   expression: Expression = match form {
-    :from => :move(path_in(main))
+    :move => :move(path_in(main))
     :constant => :constant(main.tree())
     :list => :list(main.list(f: expression_in))
-    :fields => :record(rules_in(main))
+    :record => :record(rules_in(main))
+    :choice => {
+      otherwise = if node.get("else") is some(value) {
+        expression_in(value)
+      } else {
+        :constant(:null)
+      }
+
+      :choice(condition_in(main), expression_in(node.at("then")), otherwise)
+    }
   }
 
   fallback = node.get("fallback") else return expression
   :fallback(expression, expression_in(fallback))
+}
+
+fn condition_in(node: Node) -> Condition fails json.Error {
+  form = form_of(node, ["present", "equals", "not", "all", "any"])
+    else fail node.error("must have present, equals, not, all or any")
+  node.deny_unknown_names(if form == "equals" { ["field", "equals"] } else { [form] })
+
+  main = node.at(form)
+  match form {
+    "present" => :present(path_in(main))
+    "equals" => :equals(path_in(node.at("field")), main.tree())
+    "not" => :negated(condition_in(main))
+    "all" => :all_of(main.list(f: condition_in))
+    else => :any_of(main.list(f: condition_in))
+  }
 }
 
 // A path is dotted text, or else a list of names, which may themselves have dots.

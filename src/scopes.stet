@@ -1,22 +1,63 @@
 // What the checker knows about the source at one point in a mapping.
 import ./shapes { Shape }
+import ./syntax { Condition }
 
-pub type Scope = source(read Shape)
+// Each case but the first adds to the scope around it.
+pub type Scope =
+  | source(read Shape)
+  | branch(condition: read Condition, outcome: Bool, outer: read Scope)
 
-// What a path leads to. It may be absent if it's optional, or is inside something that is.
+// What a path leads to. It may be absent if it's optional, or is inside something that is, and no
+// guard says otherwise.
 pub data Found { shape: read Shape, may_be_absent: Bool }
 
 // Returns none if the source's schema has no such path.
 pub fn Scope.find(self, path: [Text]) -> Found? {
   from self
 
-  :source(whole) = self
-  var shape: read Shape = whole, may_be_absent = false
-  for name in path {
+  var shape: read Shape = @whole(), may_be_absent = false
+  for index, name in path {
     :record(schema) = shape.kind else return none
     shape = try schema.get(name)
-    may_be_absent = may_be_absent or shape.is_optional
+    may_be_absent = (may_be_absent or shape.is_optional) and not @guards(path[..=index])
   }
 
   Found { shape, may_be_absent }
+}
+
+fn Scope.whole(self) -> read Shape {
+  match self {
+    :source(shape) => shape
+    :branch(_, _, outer) => outer.whole()
+  }
+}
+
+// Whether a condition around this point has established that the path is present.
+fn Scope.guards(self, path: [Text]) -> Bool {
+  match self {
+    :source(_) => false
+    :branch(condition, outcome, outer) =>
+      establishes(condition, outcome, path) or outer.guards(path)
+  }
+}
+
+// Whether the path has to be present if the condition came out this way.
+fn establishes(condition: Condition, outcome: Bool, path: [Text]) -> Bool {
+  match condition {
+    // Whatever holds a present value is present too.
+    :present(tested) | :equals(tested, _) => outcome and tested.first_items(path.size) == path
+    :negated(inner) => establishes(inner, not outcome, path)
+    :all_of(parts) => parts_establish(parts, outcome, path, all_agree: outcome)
+    :any_of(parts) => parts_establish(parts, outcome, path, all_agree: not outcome)
+  }
+}
+
+// If all of the parts had this outcome, any one of them will do. Otherwise there's no telling which
+// part had it, so each has to establish the path.
+fn parts_establish(parts: [Condition], outcome: Bool, path: [Text], all_agree: Bool) -> Bool {
+  if all_agree {
+    parts.any(part => establishes(part, outcome, path))
+  } else {
+    parts.all(part => establishes(part, outcome, path))
+  }
 }

@@ -5,7 +5,9 @@ import json { Tree }
 pub type FieldPath = List<Text>
 
 // Writes to the record that's being built.
-pub type Rule = set(field: Text, value: Expression)
+pub type Rule =
+  | set(field: Text, value: Expression)
+  | when(condition: Condition, then: List<Rule>, otherwise: List<Rule>)
 
 // Gives a value, or is absent.
 pub type Expression =
@@ -14,6 +16,14 @@ pub type Expression =
   | fallback(Expression, Expression)  // The first, or the second if the first is absent.
   | list(List<Expression>)
   | record(List<Rule>)
+  | choice(condition: Condition, then: Expression, otherwise: Expression)
+
+pub type Condition =
+  | present(FieldPath)
+  | equals(FieldPath, Tree)  // False if the value is absent.
+  | negated(Condition)
+  | all_of(List<Condition>)
+  | any_of(List<Condition>)
 
 // Splits a path such as "buyer.name" at its dots.
 pub fn path(dotted: Str) -> FieldPath { dotted.split('.').map(name => copy name) }

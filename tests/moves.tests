@@ -76,7 +76,7 @@ test "a fallback handles an optional source, if it can't be absent itself" {
 }
 
 test "constants, lists and records have to fit" {
-  expect problems_of_x(`"text"`, `"constant": null`) == ["x: constant is required"]
+  expect problems_of_x(`"text"`, `"constant": null`) == ["x: is required, but is given no value"]
   expect problems_of_x(`{"list": "text"}`, `"constant": ["a", 1]`)
     == ["x: constant[1] must be text"]
   expect problems_of_x(`{"list": "text"}`, `"list": ["status", "id"]`)
