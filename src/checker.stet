@@ -1,9 +1,10 @@
 // Finds every problem with a mapping. Each function is told the shape that the target wants, and
 // `at`, the place in the target that its problems are about.
+import json
 import ./problems { Problem, Reason }
-import ./syntax { Condition, Expression, Rule, path_text }
+import ./syntax { Condition, Expression, Rule, Table, path_text }
 import ./scopes { Scope }
-import ./shapes { Kind, Schema, Shape, find_mismatch, join_places, optional }
+import ./shapes { Kind, Schema, Shape, find_mismatch, is_integer, join_places, optional, required }
 
 // Checks the rules that build one record.
 pub fn check_record(rules: [Rule], schema: Schema, scope: Scope, at: Str) -> List<Problem> {
@@ -131,7 +132,66 @@ fn check_expression(expression: Expression, wanted: Shape, scope: Scope, at: Str
     :choice(condition, then, otherwise) => check_condition(condition, scope, at)
       + check_expression(then, wanted, :branch(condition, true, scope), at)
       + check_expression(otherwise, wanted, :branch(condition, false, scope), at)
+    :lookup(path, table) => check_lookup(path, table, wanted, scope, at)
+    :join(parts, _) => {
+      if wanted.kind is not :text | :scalar {
+        return problem(at, :built_misfit(:text, wanted.kind))
+      }
+
+      check_expression(parts, parts_shape(wanted), scope, at)
+    }
   }
+}
+
+// What a join needs. If its whole list is absent then so is the text, but each part has to be
+// there.
+fn parts_shape(wanted: Shape) -> Shape {
+  Shape { kind: :list(required(:scalar)), is_optional: wanted.is_optional }
+}
+
+fn check_lookup(path: [Text], table: Table, wanted: Shape, scope: Scope, at: Str) -> List<Problem> {
+  source = path_text(path)
+  found = scope.find(path) else return problem(at, :unknown_source(source))
+  kind = found.shape.kind
+  if kind is not :text | :one_of(_) | :integer | :boolean {
+    return problem(at, :not_a_key(source, kind))
+  }
+
+  var problems = check_presence(found.may_be_absent, wanted, source, at)
+  for key, value in table {
+    if not can_occur(key, kind) {
+      problems += problem(at, :never_equal(source, kind, :text(key)))
+    }
+
+    if find_mismatch(value, wanted) is some(mismatch) {
+      problems += problem(at, :entry_misfit(key, mismatch))
+    }
+  }
+
+  if not wanted.is_optional { problems += check_coverage(table, kind, source, at) }
+  problems
+}
+
+// Whether some value of this kind is looked up by this key.
+fn can_occur(key: Str, kind: Kind) -> Bool {
+  match kind {
+    :one_of(options) => options.has(key)
+    :boolean => key is "true" | "false"
+    :integer => json.Number.of(key) is some(number) and is_integer(number) and key != "-0"
+    else => true
+  }
+}
+
+// Checks that the table has an entry for every value of this kind.
+fn check_coverage(table: Table, kind: Kind, source: Str, at: Str) -> List<Problem> {
+  keys: List<Text> = match kind {
+    :one_of(options) => options
+    :boolean => ["true", "false"]
+    else => return problem(at, :open_lookup(source))
+  }
+
+  unlisted = keys.filter(key => not table.has(key))
+  if unlisted.is_empty() { [] } else { problem(at, :keys_unlisted(source, unlisted)) }
 }
 
 fn check_presence(may_be_absent: Bool, wanted: Shape, source: Str, at: Str) -> List<Problem> {

@@ -2,7 +2,7 @@
 // absent value.
 import json { Tree }
 import ./inputs { Input }
-import ./syntax { Condition, Expression, Rule }
+import ./syntax { Condition, Expression, Rule, Table }
 
 pub fn build_record(rules: [Rule], input: Input) -> Tree {
   var record = json.from_members([])
@@ -43,6 +43,40 @@ fn evaluate(expression: Expression, input: Input) -> Tree {
     } else {
       evaluate(otherwise, input)
     }
+    :lookup(path, table) => look_up(input.get(path), table)
+    :join(parts, separator) => match evaluate(parts, input) {
+      :null => :null
+      :list(items) => :text(joined(items, separator))
+      else => panic("the check lets only a list be joined")
+    }
+  }
+}
+
+fn look_up(key: Tree, table: Table) -> Tree {
+  if key is :null { return :null }
+
+  // JSON has two ways to write the integer 0.
+  is_minus_zero = key is :number(number) and number.source == "-0"
+  table.get(if is_minus_zero { "0" } else { spelling(key) }) else :null
+}
+
+fn joined(parts: [Tree], separator: Str) -> Text {
+  var text = ""
+  for index, part in parts {
+    if index > 0 { text.add(separator) }
+    text.add(spelling(part))
+  }
+
+  text
+}
+
+fn spelling(scalar: Tree) -> Str {
+  match scalar {
+    :text(text) => text
+    :number(number) => number.source
+    :bool(true) => "true"
+    :bool(false) => "false"
+    :null | :list(_) | :object(_) => panic("the check lets only a scalar be spelled")
   }
 }
 

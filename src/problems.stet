@@ -1,6 +1,6 @@
 // What the check can find wrong with a mapping.
 import json { Tree }
-import ./shapes { Kind, Mismatch, join_places }
+import ./shapes { Kind, Mismatch }
 
 // `at` is the place in the target, as in `items[].sku`. It's empty for the target as a whole.
 pub data Problem { at: Text, reason: Reason }
@@ -17,11 +17,16 @@ pub type Reason =
   | built_misfit(built: Built, wanted: Kind)
   | not_comparable(source: Text, found: Kind)
   | never_equal(source: Text, found: Kind, value: Tree)
+  | not_a_key(source: Text, found: Kind)
+  | entry_misfit(key: Text, mismatch: Mismatch)
+  | keys_unlisted(source: Text, keys: List<Text>)
+  | open_lookup(source: Text)
 
 // What an expression builds, whatever its parts are.
 pub table Built | noun: Str {
   list          | "a list"
   record        | "a record"
+  text          | "joined text"
 }
 
 Problem is Shown {
@@ -40,11 +45,14 @@ Reason is Shown {
       :unguarded(source) => "{source} may be absent, so it needs a guard or a fallback"
       :source_misfit(source, found, wanted) => "must be {wanted}, but {source} is {found}"
       :constant_misfit(Mismatch { at: "", fault: :absent }) => "is required, but is given no value"
-      :constant_misfit(mismatch) =>
-        "{Mismatch { ..mismatch, at: join_places("constant", mismatch.at) }}"
+      :constant_misfit(mismatch) => "{mismatch.inside("constant")}"
       :built_misfit(built, wanted) => "must be {wanted}, but is given {built.noun}"
       :not_comparable(source, found) => "{source} is {found}, so it can't be compared"
       :never_equal(source, found, value) => "{source} is {found}, so it's never {value.json()}"
+      :not_a_key(source, found) => "{source} is {found}, so it can't be looked up"
+      :entry_misfit(key, mismatch) => "{mismatch.inside("table[{json.quote(key)}]")}"
+      :keys_unlisted(source, keys) => "the table needs a fallback, or an entry for {source} being {keys.map(key => json.quote(key)).join(", ")}"
+      :open_lookup(source) => "the table can't list every value of {source}, so it needs a fallback"
     }
   }
 }

@@ -1,6 +1,6 @@
 // Reads schemas and rules from JSON. README.md describes the format.
 import json { Node }
-import ./syntax { Condition, Expression, FieldPath, Rule }
+import ./syntax { Condition, Expression, FieldPath, Rule, Table }
 import ./shapes { Kind, Schema, Shape }
 
 // JSON that isn't a schema or a list of rules. It stands in for a json.Error, whose message hides
@@ -82,12 +82,14 @@ table Form | key: Str   | others: List<Str> {
   list     | "list"     | []
   record   | "fields"   | []
   choice   | "if"       | ["then", "else"]
+  lookup   | "lookup"   | ["table"]
+  join     | "join"     | ["with"]
 }
 
 // Reads an object as an expression. The caller reads the members named in `outer_names`.
 fn expression_with(node: Node, outer_names: [Str]) -> Expression fails json.Error {
   form = Form.all.first_where(form => node.get(form.key) is not none)
-    else fail node.error("must have from, constant, list, fields or if")
+    else fail node.error("must have from, constant, list, fields, if, lookup or join")
   node.deny_unknown_names([form.key, "fallback"] + form.others + outer_names)
 
   main = node.at(form.key)
@@ -105,10 +107,18 @@ fn expression_with(node: Node, outer_names: [Str]) -> Expression fails json.Erro
 
       :choice(condition_in(main), expression_in(node.at("then")), otherwise)
     }
+    :lookup => :lookup(path_in(main), table_in(node.at("table")))
+    :join => :join(expression_in(main), node.at("with").opt_text() else "")
   }
 
   fallback = node.get("fallback") else return expression
   :fallback(expression, expression_in(fallback))
+}
+
+fn table_in(node: Node) -> Table fails json.Error {
+  var table = Table()
+  for member in node.entries() { table[member.name] = member.value.tree() }
+  table
 }
 
 fn condition_in(node: Node) -> Condition fails json.Error {

@@ -135,7 +135,8 @@ pub fn find_record_mismatch(value: Tree, schema: Schema) -> Mismatch? {
   none
 }
 
-fn Mismatch.inside(take self, outer: Str) -> Mismatch {
+// Returns the same mismatch, as seen from the value that holds this one at `outer`.
+pub fn Mismatch.inside(take self, outer: Str) -> Mismatch {
   Mismatch { at: join_places(outer, @at), fault: @fault }
 }
 

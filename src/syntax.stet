@@ -17,6 +17,11 @@ pub type Expression =
   | list(List<Expression>)
   | record(List<Rule>)
   | choice(condition: Condition, then: Expression, otherwise: Expression)
+  | lookup(key: FieldPath, table: Table)      // Absent if the key is absent or isn't in the table.
+  | join(parts: Expression, separator: Text)  // Makes text of a list of scalars.
+
+// A key that's an integer or a boolean is spelled as it is in JSON.
+pub type Table = Map<Text, Tree>
 
 pub type Condition =
   | present(FieldPath)

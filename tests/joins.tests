@@ -1,0 +1,28 @@
+import ./helpers { checked, problems_of_x, values_of_x }
+
+test "a join spells text, numbers and booleans as they're written" {
+  expect values_of_x(`"text"`, `"join": ["buyer.name", "total", "is_gift"], "with": ", "`)
+    == [`"Ada, 19.90, true"`, `"Bo, 0, false"`]
+  expect values_of_x(`"text"`, `"join": [{"constant": "#"}, "id"]`) == [`"#7"`, `"#8"`]
+}
+
+test "each part has to be a scalar that's present, even for an optional target" {
+  expect problems_of_x(each(`"text"`, `"text?"`), `"join": ["buyer", "note"]`) == [
+    "x[0]: must be text, a number or a boolean, but buyer is a record",
+    "x[1]: note may be absent, so it needs a guard or a fallback",
+  ]
+}
+
+test "a join only makes text" {
+  expect problems_of_x(`"integer"`, `"join": ["id"]`)
+    == ["x: must be an integer, but is given joined text"]
+  expect problems_of_x(`{"one_of": ["open", "paid"]}`, `"join": ["status"]`).size == 1
+}
+
+test "a list in the source can be joined" {
+  rules = `[{"to": "x", "join": "a", "with": "-"}]`
+  mapping = checked(`{"x": "text?"}`, rules, `{"a": {"list": "text", "optional": true}}`)
+  expect mapping.convert_json(`{"a": ["", "b", ""]}`) == `{"x":"-b-"}`
+  expect mapping.convert_json(`{"a": []}`) == `{"x":""}`
+  expect mapping.convert_json(`{}`) == `{}`
+}
