@@ -25,6 +25,7 @@ pub type Malformed = read.Malformed
 pub type Rule = syntax.Rule
 pub type Expression = syntax.Expression
 pub type Table = syntax.Table
+pub type PerItem = syntax.PerItem
 pub type FieldPath = syntax.FieldPath
 
 // Reads a schema from JSON, such as {"id": "integer", "note": "text?"}.

@@ -2,7 +2,7 @@
 // `at`, the place in the target that its problems are about.
 import json
 import ./problems { Problem, Reason }
-import ./syntax { Condition, Expression, Rule, Table, path_text }
+import ./syntax { Condition, Expression, PerItem, Rule, Table, path_text }
 import ./scopes { Scope }
 import ./shapes { Kind, Schema, Shape, find_mismatch, is_integer, join_places, optional, required }
 
@@ -140,7 +140,21 @@ fn check_expression(expression: Expression, wanted: Shape, scope: Scope, at: Str
 
       check_expression(parts, parts_shape(wanted), scope, at)
     }
+    :each(each) => check_each(each, wanted, scope, at)
   }
+}
+
+fn check_each(each: PerItem, wanted: Shape, scope: Scope, at: Str) -> List<Problem> {
+  source = path_text(each.list)
+  found = scope.find(each.list) else return problem(at, :unknown_source(source))
+  :list(item_shape) =
+    found.shape.kind else return problem(at, :not_a_list(source, found.shape.kind))
+  :list(wanted_item) = wanted.kind else return problem(at, :built_misfit(:list, wanted.kind))
+
+  item_scope = Scope.item(each.name, item_shape, scope)
+  check_presence(found.may_be_absent, wanted, source, at)
+    + check_condition(each.condition, item_scope, at)
+    + check_expression(each.item, wanted_item, :branch(each.condition, true, item_scope), "{at}[]")
 }
 
 // What a join needs. If its whole list is absent then so is the text, but each part has to be

@@ -2,7 +2,7 @@
 // absent value.
 import json { Tree }
 import ./inputs { Input }
-import ./syntax { Condition, Expression, Rule, Table }
+import ./syntax { Condition, Expression, PerItem, Rule, Table }
 
 pub fn build_record(rules: [Rule], input: Input) -> Tree {
   var record = json.from_members([])
@@ -49,7 +49,22 @@ fn evaluate(expression: Expression, input: Input) -> Tree {
       :list(items) => :text(joined(items, separator))
       else => panic("the check lets only a list be joined")
     }
+    :each(each) => match input.get(each.list) {
+      :null => :null
+      :list(items) => :list(map_items(each, items, input))
+      else => panic("the check lets only a list be mapped by item")
+    }
   }
+}
+
+fn map_items(each: PerItem, items: [Tree], input: Input) -> List<Tree> {
+  var mapped = List<Tree>()
+  for item in items {
+    item_input = Input.item(each.name, item, input)
+    if holds(each.condition, item_input) { mapped.push(evaluate(each.item, item_input)) }
+  }
+
+  mapped
 }
 
 fn look_up(key: Tree, table: Table) -> Tree {

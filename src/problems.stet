@@ -21,6 +21,7 @@ pub type Reason =
   | entry_misfit(key: Text, mismatch: Mismatch)
   | keys_unlisted(source: Text, keys: List<Text>)
   | open_lookup(source: Text)
+  | not_a_list(source: Text, found: Kind)
 
 // What an expression builds, whatever its parts are.
 pub table Built | noun: Str {
@@ -53,6 +54,7 @@ Reason is Shown {
       :entry_misfit(key, mismatch) => "{mismatch.inside("table[{json.quote(key)}]")}"
       :keys_unlisted(source, keys) => "the table needs a fallback, or an entry for {source} being {keys.map(key => json.quote(key)).join(", ")}"
       :open_lookup(source) => "the table can't list every value of {source}, so it needs a fallback"
+      :not_a_list(source, found) => "{source} is {found}, so it has no items"
     }
   }
 }

@@ -1,6 +1,6 @@
 // Reads schemas and rules from JSON. README.md describes the format.
 import json { Node }
-import ./syntax { Condition, Expression, FieldPath, Rule, Table }
+import ./syntax { Condition, Expression, FieldPath, PerItem, Rule, Table }
 import ./shapes { Kind, Schema, Shape }
 
 // JSON that isn't a schema or a list of rules. It stands in for a json.Error, whose message hides
@@ -84,12 +84,13 @@ table Form | key: Str   | others: List<Str> {
   choice   | "if"       | ["then", "else"]
   lookup   | "lookup"   | ["table"]
   join     | "join"     | ["with"]
+  each     | "each"     | ["as", "where", "item"]
 }
 
 // Reads an object as an expression. The caller reads the members named in `outer_names`.
 fn expression_with(node: Node, outer_names: [Str]) -> Expression fails json.Error {
   form = Form.all.first_where(form => node.get(form.key) is not none)
-    else fail node.error("must have from, constant, list, fields, if, lookup or join")
+    else fail node.error("must have from, constant, list, fields, if, lookup, join or each")
   node.deny_unknown_names([form.key, "fallback"] + form.others + outer_names)
 
   main = node.at(form.key)
@@ -109,6 +110,12 @@ fn expression_with(node: Node, outer_names: [Str]) -> Expression fails json.Erro
     }
     :lookup => :lookup(path_in(main), table_in(node.at("table")))
     :join => :join(expression_in(main), node.at("with").opt_text() else "")
+    :each => :each(PerItem {
+      list: path_in(main),
+      name: node.at("as").text(),
+      condition: if node.get("where") is some(test) { condition_in(test) } else { :all_of([]) },
+      item: expression_in(node.at("item")),
+    })
   }
 
   fallback = node.get("fallback") else return expression

@@ -6,6 +6,7 @@ import ./syntax { Condition }
 pub type Scope =
   | source(read Shape)
   | branch(condition: read Condition, outcome: Bool, outer: read Scope)
+  | item(name: Str, shape: read Shape, outer: read Scope)
 
 // What a path leads to. It may be absent if it's optional, or is inside something that is, and no
 // guard says otherwise.
@@ -17,8 +18,7 @@ pub fn Scope.find(self, path: [Text]) -> Found? {
 
   var shape: read Shape = @whole(), may_be_absent = false
   for index, name in path {
-    :record(schema) = shape.kind else return none
-    shape = try schema.get(name)
+    shape = try (if index == 0 { @named(name) } else { field_shape(shape, name) })
     may_be_absent = (may_be_absent or shape.is_optional) and not @guards(path[..=index])
   }
 
@@ -28,8 +28,26 @@ pub fn Scope.find(self, path: [Text]) -> Found? {
 fn Scope.whole(self) -> read Shape {
   match self {
     :source(shape) => shape
-    :branch(_, _, outer) => outer.whole()
+    :branch(_, _, outer) | :item(_, _, outer) => outer.whole()
   }
+}
+
+// Returns what a path's first name stands for. An item hides anything further out of that name.
+fn Scope.named(self, name: Str) -> read Shape? {
+  from self
+
+  match self {
+    :source(shape) => field_shape(shape, name)
+    :branch(_, _, outer) => outer.named(name)
+    :item(item_name, shape, outer) => if name == item_name { shape } else { outer.named(name) }
+  }
+}
+
+fn field_shape(shape: Shape, name: Str) -> read Shape? {
+  from shape
+
+  :record(schema) = shape.kind else return none
+  schema.get(name)
 }
 
 // Whether a condition around this point has established that the path is present.
@@ -38,6 +56,8 @@ fn Scope.guards(self, path: [Text]) -> Bool {
     :source(_) => false
     :branch(condition, outcome, outer) =>
       establishes(condition, outcome, path) or outer.guards(path)
+    // A guard further out was about whatever this name stood for there.
+    :item(name, _, outer) => path.first() != name and outer.guards(path)
   }
 }
 

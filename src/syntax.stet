@@ -1,7 +1,8 @@
 // A mapping, as data. Nothing here has been checked.
 import json { Tree }
 
-// The names that lead to a value in the source. An empty path is the whole source.
+// The names that lead to a value in the source, or in an item that a PerItem has named. An empty
+// path is the whole source.
 pub type FieldPath = List<Text>
 
 // Writes to the record that's being built.
@@ -19,6 +20,16 @@ pub type Expression =
   | choice(condition: Condition, then: Expression, otherwise: Expression)
   | lookup(key: FieldPath, table: Table)      // Absent if the key is absent or isn't in the table.
   | join(parts: Expression, separator: Text)  // Makes text of a list of scalars.
+  | each(PerItem)                             // Absent if the list is.
+
+// Makes a list with one `item` for each item of the source's `list` that meets `condition`. In both
+// of those, a path that starts with `name` leads into the source's item.
+pub data PerItem {
+  list: FieldPath,
+  name: Text,
+  condition: Condition = :all_of([]),
+  item: Expression,
+}
 
 // A key that's an integer or a boolean is spelled as it is in JSON.
 pub type Table = Map<Text, Tree>

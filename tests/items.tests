@@ -1,0 +1,66 @@
+import ./helpers { checked, problems, problems_of_x, values_of_x }
+
+const texts = `{"list": "text"}`
+
+test "each item is mapped in order, and can read the rest of the source" {
+  item = `{"fields": [{"to": "code", "join": ["id", "line.sku"], "with": "/"}]}`
+  expect values_of_x(
+    `{"list": {"record": {"code": "text"}}}`,
+    "\"each\": \"lines\", \"as\": \"line\", \"item\": {item}",
+  ) == [`[{"code":"7/A"},{"code":"7/B"}]`, `[]`]
+}
+
+test "an optional list needs a guard or a fallback, and so does an optional item" {
+  expect problems_of_x(texts, `"each": "tags", "as": "tag", "item": "tag"`) == [
+    "x: tags may be absent, so it needs a guard or a fallback",
+    "x[]: tag may be absent, so it needs a guard or a fallback",
+  ]
+
+  expect values_of_x(
+    `{"list": "text?", "optional": true}`,
+    `"each": "tags", "as": "tag", "item": "tag"`,
+  ) == [`["new",null,"big"]`, "absent"]
+}
+
+test "where leaves items out, and guards the rest" {
+  rule = `"each": "tags", "as": "tag", "where": {"present": "tag"}, "item": "tag", "fallback": []`
+  expect values_of_x(texts, rule) == [`["new","big"]`, `[]`]
+}
+
+test "mapped items can be joined" {
+  rule = `"join": {"each": "lines", "as": "line", "item": "line.sku"}, "with": "+"`
+  expect values_of_x(`"text"`, rule) == [`"A+B"`, `""`]
+}
+
+test "both sides have to be lists" {
+  expect problems_of_x(texts, `"each": "buyer", "as": "b", "item": "b"`)
+    == ["x: buyer is a record, so it has no items"]
+  expect problems_of_x(`"text"`, `"each": "lines", "as": "line", "item": "line.sku"`)
+    == ["x: must be text, but is given a list"]
+}
+
+test "an item's name means nothing outside its mapping" {
+  rules = `[{"to": "a", "each": "lines", "as": "line", "item": "line.sku"}, {"to": "b", "from": "line.sku"}]`
+  expect problems(`{"a": {"list": "text"}, "b": "text"}`, rules)
+    == ["b: line.sku isn't in the source's schema"]
+}
+
+test "a guard reaches into the items' mapping, unless an item hides its field" {
+  guarded =
+    `"if": {"present": "note"}, "else": [], "then": {"each": "lines", "as": "line", "item": "note"}`
+  expect values_of_x(texts, guarded) == [`["Ring twice","Ring twice"]`, `[]`]
+
+  hidden = `"if": {"present": "note"}, "else": [], "then": {"each": "tags", "as": "note", "item": "note", "fallback": []}`
+  expect problems_of_x(texts, hidden)
+    == ["x[]: note may be absent, so it needs a guard or a fallback"]
+}
+
+test "lists inside lists are mapped, and the innermost item of a name wins" {
+  mapping = checked(
+    `{"x": {"list": {"list": "text"}}}`,
+    `[{"to": "x", "each": "a", "as": "a", "item": {"each": "a", "as": "a", "item": {"join": ["a"]}}}]`,
+    `{"a": {"list": {"list": "integer"}}}`,
+  )
+
+  expect mapping.convert_json(`{"a": [[1, 2], [], [3]]}`) == `{"x":[["1","2"],[],["3"]]}`
+}
