@@ -3,13 +3,21 @@
 import json
 import ./problems { Problem, Reason }
 import ./syntax { Condition, Expression, PerItem, Rule, Table, path_text }
+import ./typing
 import ./scopes { Scope }
 import ./shapes { Kind, Schema, Shape, find_mismatch, is_integer, join_places, optional, required }
 
 // Checks the rules that build one record.
 pub fn check_record(rules: [Rule], schema: Schema, scope: Scope, at: Str) -> List<Problem> {
-  var problems = check_rules(rules, schema, scope, at)
-  filled = always_written(rules)
+  claim result.is_empty() == typing.builds(rules, schema, scope)
+
+  check_rules(rules, schema, scope, at) + check_filled(schema, always_written(rules), at)
+}
+
+fn check_filled(schema: Schema, filled: Set<Text>, at: Str) -> List<Problem> {
+  claim result.is_empty() == every name, shape in schema { shape.is_optional or filled.has(name) }
+
+  var problems = List<Problem>()
   for name, shape in schema {
     if not shape.is_optional and not filled.has(name) {
       problems += problem(join_places(at, name), :unfilled)
@@ -20,13 +28,29 @@ pub fn check_record(rules: [Rule], schema: Schema, scope: Scope, at: Str) -> Lis
 }
 
 fn check_rules(rules: [Rule], schema: Schema, scope: Scope, at: Str) -> List<Problem> {
+  claim result.is_empty() == typing.are_sound(rules, schema, scope)
+
   var problems = List<Problem>(), written = Set<Text>()
-  for rule in rules {
-    problems += check_rule(rule, schema, scope, at)
-    for name in ever_written(rule) {
-      if written.has(name) { problems += problem(join_places(at, name), :written_twice) }
-      written.add(name)
+  for index, rule in rules {
+    invariant problems.is_empty() == typing.are_sound(rules[..index], schema, scope)
+    invariant every name: Text {
+      written.has(name) == any i in 0..index { typing.may_write(rules[i], name) }
     }
+
+    names = ever_written(rule)
+    problems += check_rule(rule, schema, scope, at) + check_overlap(names, written, at)
+    written.add_all(names)
+  }
+
+  problems
+}
+
+fn check_overlap(names: Set<Text>, written: Set<Text>, at: Str) -> List<Problem> {
+  claim result.is_empty() == every name in names { not written.has(name) }
+
+  var problems = List<Problem>()
+  for name in names {
+    if written.has(name) { problems += problem(join_places(at, name), :written_twice) }
   }
 
   problems
@@ -34,6 +58,8 @@ fn check_rules(rules: [Rule], schema: Schema, scope: Scope, at: Str) -> List<Pro
 
 // The fields that a rule writes in any of its branches.
 fn ever_written(rule: Rule) -> Set<Text> {
+  claim every name: Text { result.has(name) == typing.may_write(rule, name) }
+
   var names = Set<Text>()
   match rule {
     :set(name, _) => _ = names.add(name)
@@ -48,6 +74,8 @@ fn ever_written(rule: Rule) -> Set<Text> {
 
 // The fields that these rules write whichever way their conditions go.
 fn always_written(rules: [Rule]) -> Set<Text> {
+  claim every name: Text { result.has(name) == typing.must_write(rules, name) }
+
   var names = Set<Text>()
   for rule in rules {
     match rule {
@@ -61,6 +89,8 @@ fn always_written(rules: [Rule]) -> Set<Text> {
 }
 
 fn check_rule(rule: Rule, schema: Schema, scope: Scope, at: Str) -> List<Problem> {
+  claim result.is_empty() == typing.is_sound(rule, schema, scope)
+
   match rule {
     :set(name, value) => {
       place = join_places(at, name)
@@ -74,6 +104,8 @@ fn check_rule(rule: Rule, schema: Schema, scope: Scope, at: Str) -> List<Problem
 }
 
 fn check_condition(condition: Condition, scope: Scope, at: Str) -> List<Problem> {
+  claim result.is_empty() == typing.is_testable(condition, scope)
+
   match condition {
     :present(path) => if scope.find(path) is none {
       problem(at, :unknown_source(path_text(path)))
@@ -103,6 +135,8 @@ fn check_condition(condition: Condition, scope: Scope, at: Str) -> List<Problem>
 }
 
 fn check_expression(expression: Expression, wanted: Shape, scope: Scope, at: Str) -> List<Problem> {
+  claim result.is_empty() == typing.gives(expression, wanted, scope)
+
   match expression {
     :move(path) => {
       source = path_text(path)
@@ -114,10 +148,11 @@ fn check_expression(expression: Expression, wanted: Shape, scope: Scope, at: Str
       mismatch = find_mismatch(value, wanted) else return []
       problem(at, :constant_misfit(mismatch))
     }
-    :fallback(first, second) => check_expression(first, optional(wanted.kind), scope, at)
+    :fallback(first, second) => check_expression(first, optional(copy wanted.kind), scope, at)
       + check_expression(second, wanted, scope, at)
     :list(items) => {
-      :list(item_shape) = wanted.kind else return problem(at, :built_misfit(:list, wanted.kind))
+      :list(item_shape) =
+        wanted.kind else return problem(at, :built_misfit(:list, copy wanted.kind))
       var problems = List<Problem>()
       for index, item in items {
         problems += check_expression(item, item_shape, scope, "{at}[{index}]")
@@ -126,7 +161,8 @@ fn check_expression(expression: Expression, wanted: Shape, scope: Scope, at: Str
       problems
     }
     :record(rules) => {
-      :record(schema) = wanted.kind else return problem(at, :built_misfit(:record, wanted.kind))
+      :record(schema) =
+        wanted.kind else return problem(at, :built_misfit(:record, copy wanted.kind))
       check_record(rules, schema, scope, at)
     }
     :choice(condition, then, otherwise) => check_condition(condition, scope, at)
@@ -135,7 +171,7 @@ fn check_expression(expression: Expression, wanted: Shape, scope: Scope, at: Str
     :lookup(path, table) => check_lookup(path, table, wanted, scope, at)
     :join(parts, _) => {
       if wanted.kind is not :text | :scalar {
-        return problem(at, :built_misfit(:text, wanted.kind))
+        return problem(at, :built_misfit(:text, copy wanted.kind))
       }
 
       check_expression(parts, parts_shape(wanted), scope, at)
@@ -145,11 +181,13 @@ fn check_expression(expression: Expression, wanted: Shape, scope: Scope, at: Str
 }
 
 fn check_each(each: PerItem, wanted: Shape, scope: Scope, at: Str) -> List<Problem> {
+  claim result.is_empty() == typing.each_gives(each, wanted, scope)
+
   source = path_text(each.list)
   found = scope.find(each.list) else return problem(at, :unknown_source(source))
   :list(item_shape) =
     found.shape.kind else return problem(at, :not_a_list(source, found.shape.kind))
-  :list(wanted_item) = wanted.kind else return problem(at, :built_misfit(:list, wanted.kind))
+  :list(wanted_item) = wanted.kind else return problem(at, :built_misfit(:list, copy wanted.kind))
 
   item_scope = Scope.item(each.name, item_shape, scope)
   check_presence(found.may_be_absent, wanted, source, at)
@@ -164,6 +202,8 @@ fn parts_shape(wanted: Shape) -> Shape {
 }
 
 fn check_lookup(path: [Text], table: Table, wanted: Shape, scope: Scope, at: Str) -> List<Problem> {
+  claim result.is_empty() == typing.lookup_gives(path, table, wanted, scope)
+
   source = path_text(path)
   found = scope.find(path) else return problem(at, :unknown_source(source))
   kind = found.shape.kind
@@ -171,10 +211,20 @@ fn check_lookup(path: [Text], table: Table, wanted: Shape, scope: Scope, at: Str
     return problem(at, :not_a_key(source, kind))
   }
 
-  var problems = check_presence(found.may_be_absent, wanted, source, at)
+  check_presence(found.may_be_absent, wanted, source, at)
+    + check_entries(table, kind, wanted, source, at)
+    + if wanted.is_optional { [] } else { check_coverage(table, kind, source, at) }
+}
+
+fn check_entries(table: Table, kind: Kind, wanted: Shape, source: Str, at: Str) -> List<Problem> {
+  claim result.is_empty() == every key, value in table {
+    typing.is_key_of(key, kind) and shapes.conforms(value, wanted)
+  }
+
+  var problems = List<Problem>()
   for key, value in table {
     if not can_occur(key, kind) {
-      problems += problem(at, :never_equal(source, kind, :text(key)))
+      problems += problem(at, :never_equal(source, copy kind, :text(key)))
     }
 
     if find_mismatch(value, wanted) is some(mismatch) {
@@ -182,12 +232,13 @@ fn check_lookup(path: [Text], table: Table, wanted: Shape, scope: Scope, at: Str
     }
   }
 
-  if not wanted.is_optional { problems += check_coverage(table, kind, source, at) }
   problems
 }
 
 // Whether some value of this kind is looked up by this key.
 fn can_occur(key: Str, kind: Kind) -> Bool {
+  claim result == typing.is_key_of(key, kind)
+
   match kind {
     :one_of(options) => options.has(key)
     :boolean => key is "true" | "false"
@@ -198,6 +249,8 @@ fn can_occur(key: Str, kind: Kind) -> Bool {
 
 // Checks that the table has an entry for every value of this kind.
 fn check_coverage(table: Table, kind: Kind, source: Str, at: Str) -> List<Problem> {
+  claim result.is_empty() == typing.covers(table, kind)
+
   keys: List<Text> = match kind {
     :one_of(options) => options
     :boolean => ["true", "false"]
@@ -214,6 +267,8 @@ fn check_presence(may_be_absent: Bool, wanted: Shape, source: Str, at: Str) -> L
 
 // Checks that every value of the kind that was found is also of the kind that's wanted.
 fn check_fit(found: Kind, wanted: Kind, source: Str, at: Str) -> List<Problem> {
+  claim result.is_empty() == typing.fits(found, wanted)
+
   match (found, wanted) {
     (:text | :one_of(_), :text) => []
     (:integer, :integer) | (:integer | :number, :number) | (:boolean, :boolean) => []
@@ -226,14 +281,23 @@ fn check_fit(found: Kind, wanted: Kind, source: Str, at: Str) -> List<Problem> {
 }
 
 fn check_shape_fit(found: Shape, wanted: Shape, source: Str, at: Str) -> List<Problem> {
+  claim result.is_empty() == typing.shape_fits(found, wanted)
+
   check_presence(found.is_optional, wanted, source, at)
     + check_fit(found.kind, wanted.kind, source, at)
 }
 
 // A record is moved whole, so the target needs a place for each of its fields.
 fn check_schema_fit(found: Schema, wanted: Schema, source: Str, at: Str) -> List<Problem> {
+  claim result.is_empty() == typing.schema_fits(found, wanted)
+
   var problems = List<Problem>()
   for name, shape in found {
+    invariant problems.is_empty() == every done, done_shape in found {
+      _rest.has(done)
+        or (wanted.get(done) is some(wanted_shape) and typing.shape_fits(done_shape, wanted_shape))
+    }
+
     place = join_places(at, name)
     problems += if wanted.get(name) is some(wanted_shape) {
       check_shape_fit(shape, wanted_shape, join_places(source, name), place)
@@ -242,13 +306,7 @@ fn check_schema_fit(found: Schema, wanted: Schema, source: Str, at: Str) -> List
     }
   }
 
-  for name, shape in wanted {
-    if not shape.is_optional and not found.has(name) {
-      problems += problem(join_places(at, name), :unfilled)
-    }
-  }
-
-  problems
+  problems + check_filled(wanted, Set.of(found.keys()), at)
 }
 
 fn problem(at: Str, take reason: Reason) -> List<Problem> { [Problem { at, reason }] }

@@ -21,6 +21,7 @@ pub fn read_rules(source: [u8]) -> List<Rule> fails Malformed {
 
 fn malformed(e: json.Error) -> Malformed { Malformed { at: e.path, reason: "{e.reason}" } }
 
+// allow(may-not-terminate): each call reads a part of the last one's JSON, which has an end.
 fn schema_in(node: Node) -> Schema fails json.Error {
   var schema = Schema()
   for member in node.entries() { schema[member.name] = shape_in(member.value) }
@@ -56,6 +57,7 @@ table kind_named(name: Str) -> Kind? {
   else      => none
 }
 
+// allow(may-not-terminate): each call reads a part of the last one's JSON, which has an end.
 fn rules_in(node: Node) -> List<Rule> fails json.Error { node.list(f: rule_in) }
 
 fn rule_in(node: Node) -> Rule fails json.Error {
@@ -128,6 +130,7 @@ fn table_in(node: Node) -> Table fails json.Error {
   table
 }
 
+// allow(may-not-terminate): each call reads a part of the last one's JSON, which has an end.
 fn condition_in(node: Node) -> Condition fails json.Error {
   form = form_of(node, ["present", "equals", "not", "all", "any"])
     else fail node.error("must have present, equals, not, all or any")

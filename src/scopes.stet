@@ -15,9 +15,16 @@ pub data Found { shape: read Shape, may_be_absent: Bool }
 // Returns none if the source's schema has no such path.
 pub fn Scope.find(self, path: [Text]) -> Found? {
   from self
+  claim (result is none) == (@shape_at(path) is none)
+  claim if result is some(found) {
+    identical(@shape_at(path), some(found.shape)) and found.may_be_absent != @is_certain(path)
+  }
 
   var shape: read Shape = @whole(), may_be_absent = false
   for index, name in path {
+    invariant identical(@shape_at(path[..index]), some(shape))
+    invariant may_be_absent != @is_certain(path[..index])
+
     shape = try (if index == 0 { @named(name) } else { field_shape(shape, name) })
     may_be_absent = (may_be_absent or shape.is_optional) and not @guards(path[..=index])
   }
@@ -26,6 +33,8 @@ pub fn Scope.find(self, path: [Text]) -> Found? {
 }
 
 fn Scope.whole(self) -> read Shape {
+  claim identical(result, @source_shape())
+
   match self {
     :source(shape) => shape
     :branch(_, _, outer) | :item(_, _, outer) => outer.whole()
@@ -35,6 +44,7 @@ fn Scope.whole(self) -> read Shape {
 // Returns what a path's first name stands for. An item hides anything further out of that name.
 fn Scope.named(self, name: Str) -> read Shape? {
   from self
+  claim identical(result, @shape_named(name))
 
   match self {
     :source(shape) => field_shape(shape, name)
@@ -52,6 +62,8 @@ fn field_shape(shape: Shape, name: Str) -> read Shape? {
 
 // Whether a condition around this point has established that the path is present.
 fn Scope.guards(self, path: [Text]) -> Bool {
+  claim result == @is_guarded(path)
+
   match self {
     :source(_) => false
     :branch(condition, outcome, outer) =>
@@ -63,6 +75,8 @@ fn Scope.guards(self, path: [Text]) -> Bool {
 
 // Whether the path has to be present if the condition came out this way.
 fn establishes(condition: Condition, outcome: Bool, path: [Text]) -> Bool {
+  claim result == implies_present(condition, outcome, path)
+
   match condition {
     // Whatever holds a present value is present too.
     :present(tested) | :equals(tested, _) => outcome and tested.first_items(path.size) == path
@@ -75,9 +89,76 @@ fn establishes(condition: Condition, outcome: Bool, path: [Text]) -> Bool {
 // If all of the parts had this outcome, any one of them will do. Otherwise there's no telling which
 // part had it, so each has to establish the path.
 fn parts_establish(parts: [Condition], outcome: Bool, path: [Text], all_agree: Bool) -> Bool {
+  claim result
+    == if all_agree {
+      any part in parts { implies_present(part, outcome, path) }
+    } else {
+      every part in parts { implies_present(part, outcome, path) }
+    }
+
   if all_agree {
     parts.any(part => establishes(part, outcome, path))
   } else {
     parts.all(part => establishes(part, outcome, path))
+  }
+}
+
+// The claims above are written in terms of these definitions.
+
+pub spec fn Scope.shape_at(self, path: [Text]) -> Shape? {
+  name = path.last() else return @source_shape()
+  if path.size == 1 { return @shape_named(name) }
+  shape_inside(try @shape_at(path[..path.size - 1]), name)
+}
+
+pub spec fn Scope.source_shape(self) -> Shape {
+  match self {
+    :source(shape) => shape
+    :branch(_, _, outer) | :item(_, _, outer) => outer.source_shape()
+  }
+}
+
+pub spec fn Scope.shape_named(self, name: Str) -> Shape? {
+  match self {
+    :source(shape) => shape_inside(shape, name)
+    :branch(_, _, outer) => outer.shape_named(name)
+    :item(item_name, shape, outer) => if name == item_name {
+      shape
+    } else {
+      outer.shape_named(name)
+    }
+  }
+}
+
+pub spec fn shape_inside(shape: Shape, name: Str) -> Shape? {
+  if shape.kind is :record(schema) { schema.get(name) } else { none }
+}
+
+// A path is certain to be present if it's guarded, or is a required part of one that's certain.
+pub spec fn Scope.is_certain(self, path: [Text]) -> Bool {
+  path.is_empty()
+    or @is_guarded(path)
+    or (@shape_at(path) is some(shape)
+      and not shape.is_optional
+      and @is_certain(path[..path.size - 1]))
+}
+
+pub spec fn Scope.is_guarded(self, path: [Text]) -> Bool {
+  match self {
+    :source(_) => false
+    :branch(condition, outcome, outer) =>
+      implies_present(condition, outcome, path) or outer.is_guarded(path)
+    :item(name, _, outer) => path.first() != name and outer.is_guarded(path)
+  }
+}
+
+pub spec fn implies_present(condition: Condition, outcome: Bool, path: [Text]) -> Bool {
+  match condition {
+    :present(tested) | :equals(tested, _) => outcome and path.is_prefix_of(tested)
+    :negated(inner) => implies_present(inner, not outcome, path)
+    :all_of(parts) if outcome => any part in parts { implies_present(part, true, path) }
+    :all_of(parts) => every part in parts { implies_present(part, false, path) }
+    :any_of(parts) if outcome => every part in parts { implies_present(part, true, path) }
+    :any_of(parts) => any part in parts { implies_present(part, false, path) }
   }
 }

@@ -1,0 +1,148 @@
+// The rules that a mapping has to follow, for proofs. The checker is proved to accept just the
+// mappings that follow them, and the converter to get those right.
+import json
+import ./scopes { Scope }
+import ./shapes { Kind, Schema, Shape, conforms, is_integer }
+import ./syntax { Condition, Expression, PerItem, Rule, Table }
+
+// Whether these rules build a record of this schema.
+pub spec fn builds(rules: [Rule], schema: Schema, scope: Scope) -> Bool {
+  are_sound(rules, schema, scope)
+    and every name, shape in schema { shape.is_optional or must_write(rules, name) }
+}
+
+// Whether each rule is sound, and no two of them may write the same field.
+pub spec fn are_sound(rules: [Rule], schema: Schema, scope: Scope) -> Bool {
+  (every rule in rules { is_sound(rule, schema, scope) }) and every j in 0..rules.size {
+    every i in 0..j {
+      every name: Text {
+        not (may_write(rules[i], name) and may_write(rules[j], name))
+      }
+    }
+  }
+}
+
+pub spec fn is_sound(rule: Rule, schema: Schema, scope: Scope) -> Bool {
+  match rule {
+    :set(name, value) => schema.get(name) is some(shape) and gives(value, shape, scope)
+    :when(condition, then, otherwise) => is_testable(condition, scope)
+      and are_sound(then, schema, :branch(condition, true, scope))
+      and are_sound(otherwise, schema, :branch(condition, false, scope))
+  }
+}
+
+pub spec fn may_write(rule: Rule, name: Str) -> Bool {
+  match rule {
+    :set(field, _) => field == name
+    :when(_, then, otherwise) => (any inner in then { may_write(inner, name) })
+      or any inner in otherwise { may_write(inner, name) }
+  }
+}
+
+pub spec fn must_write(rules: [Rule], name: Str) -> Bool {
+  any rule in rules { always_writes(rule, name) }
+}
+
+pub spec fn always_writes(rule: Rule, name: Str) -> Bool {
+  match rule {
+    :set(field, _) => field == name
+    :when(_, then, otherwise) => must_write(then, name) and must_write(otherwise, name)
+  }
+}
+
+pub spec fn is_testable(condition: Condition, scope: Scope) -> Bool {
+  match condition {
+    :present(path) => scope.shape_at(path) is not none
+    :equals(path, value) => scope.shape_at(path) is some(shape)
+      and shape.kind is not :list(_) | :record(_)
+      and value is not :null
+      and conforms(value, shape)
+    :negated(inner) => is_testable(inner, scope)
+    :all_of(parts) | :any_of(parts) => every part in parts { is_testable(part, scope) }
+  }
+}
+
+// Whether an expression gives a value of the shape that's wanted.
+pub spec fn gives(expression: Expression, wanted: Shape, scope: Scope) -> Bool {
+  match expression {
+    :move(path) => scope.shape_at(path) is some(found)
+      and (wanted.is_optional or scope.is_certain(path))
+      and fits(found.kind, wanted.kind)
+    :constant(value) => conforms(value, wanted)
+    :fallback(first, second) =>
+      gives(first, Shape { ..wanted, is_optional: true }, scope) and gives(second, wanted, scope)
+    :list(items) => wanted.kind is :list(shape)
+      and every item in items { gives(item, shape, scope) }
+    :record(rules) => wanted.kind is :record(schema) and builds(rules, schema, scope)
+    :choice(condition, then, otherwise) => is_testable(condition, scope)
+      and gives(then, wanted, :branch(condition, true, scope))
+      and gives(otherwise, wanted, :branch(condition, false, scope))
+    :lookup(path, table) => lookup_gives(path, table, wanted, scope)
+    :join(parts, _) =>
+      wanted.kind is :text | :scalar and gives(parts, scalars(wanted.is_optional), scope)
+    :each(each) => each_gives(each, wanted, scope)
+  }
+}
+
+pub spec fn scalars(is_optional: Bool) -> Shape {
+  Shape { kind: :list(Shape { kind: :scalar }), is_optional }
+}
+
+pub spec fn each_gives(each: PerItem, wanted: Shape, scope: Scope) -> Bool {
+  found = scope.shape_at(each.list) else return false
+  :list(item_shape) = found.kind else return false
+  :list(wanted_item) = wanted.kind else return false
+
+  item_scope = Scope.item(each.name, item_shape, scope)
+  (wanted.is_optional or scope.is_certain(each.list))
+    and is_testable(each.condition, item_scope)
+    and gives(each.item, wanted_item, :branch(each.condition, true, item_scope))
+}
+
+pub spec fn lookup_gives(path: [Text], table: Table, wanted: Shape, scope: Scope) -> Bool {
+  scope.shape_at(path) is some(found)
+    and found.kind is :text | :one_of(_) | :integer | :boolean
+    and (every key, value in table { is_key_of(key, found.kind) and conforms(value, wanted) })
+    and (wanted.is_optional or (scope.is_certain(path) and covers(table, found.kind)))
+}
+
+pub spec fn is_key_of(key: Str, kind: Kind) -> Bool {
+  match kind {
+    :one_of(options) => options.has(key)
+    :boolean => key == "true" or key == "false"
+    :integer => json.Number.of(key) is some(number) and is_integer(number) and key != "-0"
+    else => true
+  }
+}
+
+pub spec fn covers(table: Table, kind: Kind) -> Bool {
+  match kind {
+    :one_of(options) => every option in options { table.has(option) }
+    :boolean => table.has("true") and table.has("false")
+    else => false
+  }
+}
+
+// Whether a value of one kind can be moved to a place for another.
+pub spec fn fits(found: Kind, wanted: Kind) -> Bool {
+  match found {
+    :text => wanted is :text | :scalar
+    :integer => wanted is :integer | :number | :scalar
+    :number => wanted is :number | :scalar
+    :boolean => wanted is :boolean | :scalar
+    :scalar => wanted is :scalar
+    :one_of(options) => wanted is :text | :scalar
+      or (wanted is :one_of(allowed) and every option in options { allowed.has(option) })
+    :list(item) => wanted is :list(wanted_item) and shape_fits(item, wanted_item)
+    :record(schema) => wanted is :record(wanted_schema) and schema_fits(schema, wanted_schema)
+  }
+}
+
+pub spec fn shape_fits(found: Shape, wanted: Shape) -> Bool {
+  (wanted.is_optional or not found.is_optional) and fits(found.kind, wanted.kind)
+}
+
+pub spec fn schema_fits(found: Schema, wanted: Schema) -> Bool {
+  (every name, shape in found { wanted.get(name) is some(place) and shape_fits(shape, place) })
+    and every name, shape in wanted { shape.is_optional or found.has(name) }
+}
