@@ -9,6 +9,7 @@ import ./src/converter
 import ./src/problems
 import ./src/read
 import ./src/syntax
+import ./src/typing
 import ./src/shapes
 
 pub type Condition = syntax.Condition
@@ -36,6 +37,7 @@ pub fn read_rules(source: [u8]) -> List<Rule> fails Malformed { read.read_rules(
 
 // Rules that have passed the check, with their schemas. Only `check` makes one.
 pub type Mapping { source: Shape, target: Schema, rules: List<Rule> }
+  claim not @source.is_optional and typing.builds(@rules, @target, :source(@source))
 
 // Everything that's wrong with a mapping.
 pub data Refused { problems: List<Problem> }
@@ -47,6 +49,10 @@ Refused is Shown {
 // Checks that the rules turn every valid source into a valid target.
 pub fn check(take source: Schema, take target: Schema, take rules: List<Rule>) -> Mapping
     fails Refused {
+  claim succeeds
+    == typing.builds(old rules, old target, :source(Shape { kind: :record(old source) }))
+  claim if succeeds { result.maps(old source, old target) }
+
   source_shape = shapes.required(:record(source))
   found = checker.check_record(rules, target, :source(source_shape), "")
   if not found.is_empty() { fail Refused { problems: found } }
@@ -56,12 +62,29 @@ pub fn check(take source: Schema, take target: Schema, take rules: List<Rule>) -
 
 // Converts a document, or fails if it doesn't match the source's schema.
 pub fn Mapping.convert(self, document: Tree) -> Tree fails Mismatch {
+  // Every valid source is converted, and no other is.
+  claim succeeds == shapes.conforms(document, @source)
+
+  // The result has every required field, no unknown one, and the right type in each, at any depth.
+  claim if succeeds { shapes.is_record_of(result, @target) }
+  claim never panics except ["deep recursion"]
+  claim terminates
+
   if shapes.find_mismatch(document, @source) is some(mismatch) { fail mismatch }
 
-  converter.build_record(@rules, :source(document))
+  converter.build_record(
+    @rules,
+    :source(document),
+    proof_only(@target),
+    proof_only(:source(@source)),
+  )
 }
 
 // Converts JSON text to JSON text.
 pub fn Mapping.convert_json(self, document: [u8]) -> Text fails json.Error | Mismatch {
   @convert(json.parse(document).tree()).json()
+}
+
+pub spec fn Mapping.maps(self, source: Schema, target: Schema) -> Bool {
+  @source.kind is :record(schema) and identical(schema, source) and identical(@target, target)
 }

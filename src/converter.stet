@@ -1,73 +1,222 @@
 // Runs rules that have passed the check, on a source that matches its schema. Null stands for an
 // absent value.
+//
+// No result is tested here. The ProofOnly parameters say what the check knew at the same point in
+// the mapping, so that each result can be proved to have the shape that was wanted.
 import json { Tree }
 import ./inputs { Input }
+import ./scopes { Scope }
+import ./shapes { Schema, Shape, conforms, is_record_of }
+import ./soundness { agrees, item_shape, record_schema }
 import ./syntax { Condition, Expression, PerItem, Rule, Table }
+import ./typing
 
-pub fn build_record(rules: [Rule], input: Input) -> Tree {
+pub fn build_record(
+  rules: [Rule],
+  input: Input,
+  schema: ProofOnly<Schema>,
+  scope: ProofOnly<Scope>,
+) -> Tree {
+  proved require agrees(input, scope), typing.builds(rules, schema, scope)
+  claim is_record_of(result, schema)
+
   var record = json.from_members([])
-  apply_rules(edit record, rules, input)
+  apply_rules(edit record, rules, input, schema, scope)
   record
 }
 
-fn apply_rules(edit record: Tree, rules: [Rule], input: Input) {
-  for rule in rules { apply_rule(edit record, rule, input) }
+fn apply_rules(
+  edit record: Tree,
+  rules: [Rule],
+  input: Input,
+  schema: ProofOnly<Schema>,
+  scope: ProofOnly<Scope>,
+) {
+  proved require agrees(input, scope), typing.are_sound(rules, schema, scope)
+  proved require is_part_of(record, schema)
+  proved require every name: Text {
+    if any rule in rules { typing.may_write(rule, name) } { not has(record, name) }
+  }
+
+  claim is_part_of(record, schema)
+  claim every name: Text {
+    if has(record, name) != has(old record, name) {
+      has(record, name) and any rule in rules { typing.may_write(rule, name) }
+    }
+  }
+
+  claim every name, shape in schema {
+    if not shape.is_optional and typing.must_write(rules, name) { has(record, name) }
+  }
+
+  for index, rule in rules {
+    invariant is_part_of(record, schema)
+    invariant every name: Text {
+      if has(record, name) != has(old record, name) {
+        has(record, name) and any i in 0..index { typing.may_write(rules[i], name) }
+      }
+    }
+
+    invariant every name, shape in schema {
+      if not shape.is_optional and any i in 0..index { typing.always_writes(rules[i], name) } {
+        has(record, name)
+      }
+    }
+
+    apply_rule(edit record, rule, input, schema, scope)
+  }
 }
 
-fn apply_rule(edit record: Tree, rule: Rule, input: Input) {
+fn apply_rule(
+  edit record: Tree,
+  rule: Rule,
+  input: Input,
+  schema: ProofOnly<Schema>,
+  scope: ProofOnly<Scope>,
+) {
+  proved require agrees(input, scope), typing.is_sound(rule, schema, scope)
+  proved require is_part_of(record, schema)
+  proved require every name: Text {
+    if typing.may_write(rule, name) { not has(record, name) }
+  }
+
+  claim is_part_of(record, schema)
+  claim every name: Text {
+    if has(record, name) != has(old record, name) {
+      has(record, name) and typing.may_write(rule, name)
+    }
+  }
+
+  claim every name, shape in schema {
+    if not shape.is_optional and typing.always_writes(rule, name) { has(record, name) }
+  }
+
   match rule {
     :set(name, expression) => {
-      value = evaluate(expression, input)
-      if value is not :null { _ = record.put(name, value) }
+      value = evaluate(expression, input, proof_only(schema[name]), scope)
+      if value is not :null { write(edit record, name, value) }
     }
     :when(condition, then, otherwise) => if holds(condition, input) {
-      apply_rules(edit record, then, input)
+      apply_rules(edit record, then, input, schema, proof_only(:branch(condition, true, scope)))
     } else {
-      apply_rules(edit record, otherwise, input)
+      apply_rules(
+        edit record,
+        otherwise,
+        input,
+        schema,
+        proof_only(:branch(condition, false, scope)),
+      )
     }
   }
 }
 
-fn evaluate(expression: Expression, input: Input) -> Tree {
+// Every field that a rule writes goes through here.
+fn write(edit record: Tree, name: Str, take value: Tree) {
+  // No target field is written twice.
+  proved require record is :object(_) and not has(record, name)
+
+  _ = record.put(name, value)
+}
+
+fn evaluate(
+  expression: Expression,
+  input: Input,
+  wanted: ProofOnly<Shape>,
+  scope: ProofOnly<Scope>,
+) -> Tree {
+  proved require agrees(input, scope), typing.gives(expression, wanted, scope)
+  claim conforms(result, wanted)
+
   match expression {
-    :move(path) => input.get(path)
+    :move(path) => {
+      proof soundness.moved_value_conforms(path, wanted, input, scope)
+      input.get(path)
+    }
     :constant(value) => value
     :fallback(first, second) => {
-      value = evaluate(first, input)
-      if value is :null { evaluate(second, input) } else { value }
+      value = evaluate(first, input, proof_only(Shape { ..wanted, is_optional: true }), scope)
+      if value is :null { evaluate(second, input, wanted, scope) } else { value }
     }
-    :list(items) => :list(items.map(item => evaluate(item, input)))
-    :record(rules) => build_record(rules, input)
+    :list(items) => :list(evaluate_all(items, input, proof_only(item_shape(wanted)), scope))
+    :record(rules) => build_record(rules, input, proof_only(record_schema(wanted)), scope)
     :choice(condition, then, otherwise) => if holds(condition, input) {
-      evaluate(then, input)
+      evaluate(then, input, wanted, proof_only(:branch(condition, true, scope)))
     } else {
-      evaluate(otherwise, input)
+      evaluate(otherwise, input, wanted, proof_only(:branch(condition, false, scope)))
     }
-    :lookup(path, table) => look_up(input.get(path), table)
-    :join(parts, separator) => match evaluate(parts, input) {
-      :null => :null
-      :list(items) => :text(joined(items, separator))
-      else => panic("the check lets only a list be joined")
+    :lookup(path, table) => look_up(path, table, input, wanted, scope)
+    :join(parts, separator) => {
+      match evaluate(parts, input, proof_only(typing.scalars(wanted.is_optional)), scope) {
+        :null => :null
+        :list(items) => :text(joined(items, separator))
+        else => panic("the check lets only a list be joined")
+      }
     }
-    :each(each) => match input.get(each.list) {
-      :null => :null
-      :list(items) => :list(map_items(each, items, input))
-      else => panic("the check lets only a list be mapped by item")
-    }
+    :each(each) => map_items(each, input, wanted, scope)
   }
 }
 
-fn map_items(each: PerItem, items: [Tree], input: Input) -> List<Tree> {
+fn evaluate_all(
+  items: [Expression],
+  input: Input,
+  wanted: ProofOnly<Shape>,
+  scope: ProofOnly<Scope>,
+) -> List<Tree> {
+  proved require agrees(input, scope), every item in items { typing.gives(item, wanted, scope) }
+  claim every value in result { conforms(value, wanted) }
+
+  var values = List<Tree>()
+  for item in items { values.push(evaluate(item, input, wanted, scope)) }
+  values
+}
+
+fn map_items(
+  each: PerItem,
+  input: Input,
+  wanted: ProofOnly<Shape>,
+  scope: ProofOnly<Scope>,
+) -> Tree {
+  proved require agrees(input, scope), typing.each_gives(each, wanted, scope)
+  claim conforms(result, wanted)
+
+  proof soundness.value_has_its_shape(each.list, input, scope)
+  list = input.get(each.list)
+  if list is :null { return :null }
+  :list(items) = list else panic("the check lets only a list be mapped by item")
+
+  spec item_scope = Scope.item(each.name, item_shape(scope.shape_at(each.list) else wanted), scope)
   var mapped = List<Tree>()
   for item in items {
+    invariant every value in mapped { conforms(value, item_shape(wanted)) }
+
     item_input = Input.item(each.name, item, input)
-    if holds(each.condition, item_input) { mapped.push(evaluate(each.item, item_input)) }
+    if holds(each.condition, item_input) {
+      mapped.push(
+        evaluate(
+          each.item,
+          item_input,
+          proof_only(item_shape(wanted)),
+          proof_only(:branch(each.condition, true, item_scope)),
+        )
+      )
+    }
   }
 
-  mapped
+  :list(mapped)
 }
 
-fn look_up(key: Tree, table: Table) -> Tree {
+fn look_up(
+  path: [Text],
+  table: Table,
+  input: Input,
+  wanted: ProofOnly<Shape>,
+  scope: ProofOnly<Scope>,
+) -> Tree {
+  proved require agrees(input, scope), typing.lookup_gives(path, table, wanted, scope)
+  claim conforms(result, wanted)
+
+  proof soundness.value_has_its_shape(path, input, scope)
+  key = input.get(path)
   if key is :null { return :null }
 
   // JSON has two ways to write the integer 0.
@@ -76,6 +225,8 @@ fn look_up(key: Tree, table: Table) -> Tree {
 }
 
 fn joined(parts: [Tree], separator: Str) -> Text {
+  proved require every part in parts { part is :text(_) | :number(_) | :bool(_) }
+
   var text = ""
   for index, part in parts {
     if index > 0 { text.add(separator) }
@@ -86,6 +237,8 @@ fn joined(parts: [Tree], separator: Str) -> Text {
 }
 
 fn spelling(scalar: Tree) -> Str {
+  proved require scalar is :text(_) | :number(_) | :bool(_)
+
   match scalar {
     :text(text) => text
     :number(number) => number.source
@@ -96,6 +249,8 @@ fn spelling(scalar: Tree) -> Str {
 }
 
 fn holds(condition: Condition, input: Input) -> Bool {
+  claim soundness.allows(input, condition, result)
+
   match condition {
     :present(path) => input.get(path) is not :null
     :equals(path, value) => is_same_scalar(input.get(path), value)
@@ -111,5 +266,16 @@ fn is_same_scalar(a: Tree, b: Tree) -> Bool {
     (:bool(x), :bool(y)) => x == y
     (:number(x), :number(y)) => x.source == y.source or x.compare(y) == 0
     else => false
+  }
+}
+
+spec fn has(record: Tree, name: Str) -> Bool { record.member_named(name) is not none }
+
+// Whether a record that's being built has only the schema's fields so far, each of the right shape.
+spec fn is_part_of(record: Tree, schema: Schema) -> Bool {
+  record is :object(_) and every name: Text {
+    if record.member_named(name) is some(value) {
+      schema.get(name) is some(shape) and conforms(value, shape)
+    }
   }
 }

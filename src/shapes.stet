@@ -95,6 +95,7 @@ pub fn field(value: Tree, name: Str) -> read Tree {
 
 // Returns the first place where the value departs from the shape.
 pub fn find_mismatch(value: Tree, shape: Shape) -> Mismatch? {
+  decreases (value.weight(), 1)
   claim (result is none) == conforms(value, shape)
 
   match (value, shape.kind) {
@@ -111,6 +112,7 @@ pub fn find_mismatch(value: Tree, shape: Shape) -> Mismatch? {
 }
 
 fn find_item_mismatch(items: [Tree], shape: Shape) -> Mismatch? {
+  decreases (items.sum(item => item.weight()), 2)
   claim (result is none) == every item in items { conforms(item, shape) }
 
   for index, item in items {
@@ -120,7 +122,8 @@ fn find_item_mismatch(items: [Tree], shape: Shape) -> Mismatch? {
   none
 }
 
-pub fn find_record_mismatch(value: Tree, schema: Schema) -> Mismatch? {
+fn find_record_mismatch(value: Tree, schema: Schema) -> Mismatch? {
+  decreases (value.weight(), 0)
   claim (result is none) == is_record_of(value, schema)
 
   :object(fields) = value else return Mismatch { fault: :expected(:record(schema)) }
