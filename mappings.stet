@@ -10,6 +10,7 @@ import ./src/problems
 import ./src/read
 import ./src/syntax
 import ./src/typing
+import ./src/usage
 import ./src/shapes
 
 pub type Condition = syntax.Condition
@@ -85,6 +86,11 @@ pub fn Mapping.convert_json(self, document: [u8]) -> Text fails json.Error | Mis
   @convert(json.parse(document).tree()).json()
 }
 
+// Lists the source's fields that no rule reads or tests, as in `lines[].color`. If a whole record
+// or list is unused, it's listed in place of what it holds.
+pub fn Mapping.unused_fields(self) -> List<Text> { usage.unused_fields(@source.kind, @rules) }
+
+// Whether this mapping was checked against these schemas.
 pub spec fn Mapping.maps(self, source: Schema, target: Schema) -> Bool {
   @source.kind is :record(schema) and identical(schema, source) and identical(@target, target)
 }
