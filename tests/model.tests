@@ -1,0 +1,136 @@
+// Compares the package with a slow, plain reading of README.md, on random mappings.
+import json { Tree }
+import mappings { Condition, Expression, Mapping, Rule, Shape }
+import random { Rng }
+import ./samples { Sample }
+
+data World { document: Tree, items: Map<Text, Tree> = Map() }
+
+fn World.at(self, path: [Text]) -> Tree {
+  if path.first() is some(name) and @items.get(name) is some(item) { return dig(item, path[1..]) }
+  dig(@document, path)
+}
+
+fn dig(value: Tree, path: [Text]) -> Tree {
+  [name, ..] = path else return value
+  dig(value.get(name) else return :null, path[1..])
+}
+
+fn World.writes(self, rules: [Rule]) -> List<(Text, Tree)> {
+  rules.flat_map(rule => match rule {
+    :set(name, value) => [(copy name, @value(value))]
+    :when(test, then, otherwise) => @writes(if @passes(test) { then } else { otherwise })
+  })
+}
+
+fn World.value(self, expression: Expression) -> Tree {
+  match expression {
+    :move(path) => @at(path)
+    :constant(value) => value
+    :fallback(first, second) => @value(if @value(first) == :null { second } else { first })
+    :list(items) => :list(items.map(item => @value(item)))
+    :record(rules) => {
+      writes = @writes(rules)
+      expect Set.of(writes.map(write => write.0)).size == writes.size
+
+      var record = json.from_members([])
+      for (name, value) in writes {
+        if value != :null { _ = record.put(name, value) }
+      }
+
+      record
+    }
+    :choice(test, then, otherwise) => @value(if @passes(test) { then } else { otherwise })
+    :lookup(path, table) => {
+      key = @at(path)
+      if key == :null { return :null }
+      table.get(if key.as_int() is some(n) { "{n}" } else { plain_text(key) }) else :null
+    }
+    :join(parts, separator) => {
+      :list(items) = @value(parts) else return :null
+      :text(items.map(item => plain_text(item)).join(separator))
+    }
+    :each(per_item) => {
+      :list(items) = @at(per_item.list) else return :null
+      var mapped = List<Tree>()
+      for item in items {
+        var inside = copy self
+        inside.items[per_item.name] = item
+        if inside.passes(per_item.condition) { mapped.push(inside.value(per_item.item)) }
+      }
+
+      :list(mapped)
+    }
+  }
+}
+
+fn plain_text(value: Tree) -> Text {
+  if value is :text(text) { text } else { value.json() }
+}
+
+// One spelling for all equal values, such as 1 and 1.0.
+fn by_value(value: Tree) -> Text {
+  json.normalize(value.json()) catch _ { panic("a Tree is JSON") }
+}
+
+fn World.passes(self, condition: Condition) -> Bool {
+  match condition {
+    :present(path) => @at(path) != :null
+    :equals(path, value) => by_value(@at(path)) == by_value(value)
+    :negated(inner) => not @passes(inner)
+    :all_of(parts) => parts.count(part => @passes(part)) == parts.size
+    :any_of(parts) => parts.count(part => @passes(part)) > 0
+  }
+}
+
+// Calls `try_one` with each mapping that passes the check, and with several valid sources for it.
+fn try_samples(seed: u64, try_one: fn(Sample, Mapping, Tree, edit Rng) fails mappings.Mismatch) {
+  var rng = random.new(seed), accepted = 0
+  for _ in 0..1000 {
+    sample = samples.sample(edit rng)
+    mapping = mappings.check(sample.source, sample.target, sample.rules) catch _ { continue }
+    accepted += 1
+    for _ in 0..4 {
+      document = samples.value(edit rng, Shape { kind: :record(sample.source) })
+      try_one(sample, mapping, document, edit rng)
+    }
+  }
+
+  // Otherwise the samples would show little.
+  expect 300 < accepted < 900
+}
+
+test "a conversion gives what the model does, and writes no field twice" {
+  try_samples(each(1, 2, 3), (sample, mapping, document, edit _) => {
+    expect mapping.convert(document) == World { document }.value(:record(sample.rules))
+  })
+}
+
+// Draws new values for the unused places in a document.
+fn redrawn(edit rng: Rng, value: Tree, shape: Shape, place: Str, unused: [Text]) -> Tree {
+  if unused.has(place) { return samples.value(edit rng, shape) }
+
+  match (value, shape.kind) {
+    (:list(items), :list(item)) =>
+      :list(items.map(each => redrawn(edit rng, each, item, "{place}[]", unused)))
+    (:object(_), :record(schema)) => {
+      var record = copy value
+      for name, field in schema {
+        inner = if place.is_empty() { name } else { "{place}.{name}" }
+        member = redrawn(edit rng, value.get(name) else :null, field, inner, unused)
+        if member != :null or value.get(name) is not none { _ = record.put(name, member) }
+      }
+
+      record
+    }
+    else => value
+  }
+}
+
+test "changing the unused fields never changes a result" {
+  try_samples(each(4, 5, 6), (sample, mapping, document, edit rng) => {
+    shape = Shape { kind: :record(sample.source) }
+    other = redrawn(edit rng, document, shape, "", mapping.unused_fields())
+    expect mapping.convert(other) == mapping.convert(document)
+  })
+}

@@ -1,0 +1,178 @@
+// Makes random schemas, documents and mappings. Rules that were drawn blindly would hardly ever
+// pass the check, so these mostly have the right types, and take no care over what may be absent.
+import json { Tree }
+import mappings { Condition, Expression, FieldPath, Kind, PerItem, Rule, Schema, Shape, Table }
+import random { Rng }
+
+// Fields and items share these few names, so that items often hide fields.
+const names: List<Text> = ["a", "b", "c"]
+
+// A path that can be written at some point in a mapping, and the kind that it leads to.
+data Source { path: FieldPath, kind: Kind }
+
+pub data Sample { source: Schema, target: Schema, rules: List<Rule> }
+
+pub fn sample(edit rng: Rng) -> Sample {
+  source = schema(edit rng, 2)
+  sources = sources_in(:record(source), [])
+  var target = schema(edit rng, 1)
+  target["c"] = Shape { kind: pick(edit rng, sources).kind, is_optional: rng.below(2) == 0 }
+  Sample { rules: rules(edit rng, target, sources, 3), source, target }
+}
+
+fn pick<T: Copy + Owned>(edit rng: Rng, choices: [T]) -> T { choices[rng.below(choices.size)] }
+
+fn schema(edit rng: Rng, depth: Int) -> Schema {
+  var fields = Schema()
+  for name in names {
+    if rng.below(5) > 0 { fields[name] = shape(edit rng, depth) }
+  }
+
+  fields
+}
+
+fn shape(edit rng: Rng, depth: Int) -> Shape {
+  kind: Kind = match rng.below(if depth > 0 { 11 } else { 7 }) {
+    0 | 1 => :text
+    2 => :integer
+    3 => :number
+    4 => :boolean
+    5 => :scalar
+    6 => :one_of(["x", "y"])
+    7 | 8 => :list(shape(edit rng, depth - 1))
+    else => :record(schema(edit rng, depth - 1))
+  }
+
+  Shape { kind, is_optional: rng.below(2) == 0 }
+}
+
+pub fn value(edit rng: Rng, shape: Shape) -> Tree {
+  if shape.is_optional and rng.below(3) == 0 { return :null }
+
+  spellings: List<Text> = match shape.kind {
+    :text => [`"x"`, `"y"`, `""`]
+    :integer => ["0", "1", "-0"]
+    :number => ["1", "1.0", "2.50"]
+    :boolean => ["true", "false"]
+    :scalar => [`"1"`, "1", "1.0", "true"]
+    :one_of(options) => options.map(option => json.quote(option))
+    :list(item) => return :list(List.filled_by(rng.below(3), _ => value(edit rng, item)))
+    :record(fields) => {
+      var record = json.from_members([])
+      for name, field in fields {
+        member = value(edit rng, field)
+        if member is not :null or rng.below(2) == 0 { _ = record.put(name, member) }
+      }
+
+      return record
+    }
+  }
+
+  Tree.read_json(pick(edit rng, spellings)) else panic("each spelling is JSON")
+}
+
+fn sources_in(kind: Kind, path: FieldPath) -> List<Source> {
+  var sources: List<Source> = [Source { path, kind }]
+  if kind is :record(fields) {
+    for name, field in fields { sources += sources_in(field.kind, copy path + [name]) }
+  }
+
+  sources
+}
+
+fn rules(edit rng: Rng, target: Schema, sources: [Source], depth: Int) -> List<Rule> {
+  var made = List<Rule>()
+  if depth > 0 and rng.below(4) == 0 {
+    test = condition(edit rng, sources, 2)
+    then = rules(edit rng, target, sources, depth - 1)
+    made.push(:when(test, then, rules(edit rng, target, sources, depth - 1)))
+    if rng.below(8) > 0 { return made }
+  }
+
+  for name, field in target {
+    if rng.below(12) > 0 {
+      made.push(:set(name, expression(edit rng, field, sources, depth)))
+    }
+  }
+
+  made
+}
+
+fn expression(edit rng: Rng, wanted: Shape, sources: [Source], depth: Int) -> Expression {
+  alike = sources.filter(
+    source => source.kind == wanted.kind or (wanted.kind is :scalar and is_scalar(source.kind))
+  )
+  keys = sources.filter(source => source.kind is :text | :integer | :boolean | :one_of(_))
+  lists = sources.filter(source => source.kind is :list(_))
+  inner = depth - 1
+  match (rng.below(if depth > 0 { 8 } else { 2 }), wanted.kind) {
+    (0 | 1, _) if not alike.is_empty() => :move(pick(edit rng, alike).path)
+    (2, _) => :fallback(
+      expression(edit rng, Shape { ..wanted, is_optional: true }, sources, inner),
+      expression(edit rng, wanted, sources, inner),
+    )
+    (3, _) => :choice(
+      condition(edit rng, if alike.is_empty() { sources } else { alike[..] }, 2),
+      expression(edit rng, wanted, sources, inner),
+      expression(edit rng, wanted, sources, inner),
+    )
+    (4, _) if not keys.is_empty() => lookup(edit rng, pick(edit rng, keys), wanted)
+    (5..=7, :text | :scalar) => {
+      parts = Shape { kind: :list(Shape { kind: :scalar }) }
+      :join(expression(edit rng, parts, sources, depth), pick(edit rng, names))
+    }
+    (5 | 6, :list(item)) if not lists.is_empty() =>
+      per_item(edit rng, pick(edit rng, lists), item, sources, inner)
+    (5..=7, :list(item)) =>
+      :list(List.filled_by(rng.below(3), _ => expression(edit rng, item, sources, inner)))
+    (5..=7, :record(fields)) => :record(rules(edit rng, fields, sources, inner))
+    else => :constant(value(edit rng, wanted))
+  }
+}
+
+fn is_scalar(kind: Kind) -> Bool { kind is not :list(_) | :record(_) }
+
+fn lookup(edit rng: Rng, key: Source, wanted: Shape) -> Expression {
+  keys: List<Text> = match key.kind {
+    :integer => ["0", "1"]
+    :boolean => ["true", "false"]
+    else => ["x", "y"]
+  }
+
+  var table = Table()
+  for spelled in keys {
+    if rng.below(5) > 0 { table[spelled] = value(edit rng, wanted) }
+  }
+
+  :lookup(key.path, table)
+}
+
+fn per_item(
+  edit rng: Rng,
+  list: Source,
+  wanted: Shape,
+  sources: [Source],
+  depth: Int,
+) -> Expression {
+  :list(item) = list.kind else panic("only lists are passed")
+  name = pick(edit rng, names)
+  inside = sources.filter(source => source.path.first() != name) + sources_in(item.kind, [name])
+  :each(PerItem {
+    list: list.path,
+    condition: if rng.below(2) == 0 { condition(edit rng, inside, 1) } else { :all_of([]) },
+    item: expression(edit rng, wanted, inside, depth),
+    name,
+  })
+}
+
+fn condition(edit rng: Rng, sources: [Source], depth: Int) -> Condition {
+  source = pick(edit rng, sources)
+  match rng.below(if depth > 0 { 6 } else { 3 }) {
+    0 if is_scalar(source.kind) =>
+      :equals(source.path, value(edit rng, Shape { kind: source.kind }))
+    3 => :negated(condition(edit rng, sources, depth - 1))
+    4 => :all_of(List.filled_by(rng.below(3), _ => condition(edit rng, sources, depth - 1)))
+    5 => :any_of(List.filled_by(rng.below(3), _ => condition(edit rng, sources, depth - 1)))
+    else => :present(source.path)
+  }
+}
