@@ -1,7 +1,7 @@
 # Notes
 
 ## Open questions about the spec
-- **Is a document with a field that its schema doesn't list valid?** The spec doesn't say. Here it's refused, since the field would be lost without ever being listed as unused.
+- **Is a document with a field that its schema doesn't list valid?** The spec doesn't say. Here it's refused, since the field would be lost without ever being listed as unused. A caller that prefers to lose it calls `without_unknown_fields` first.
 - **Is null the same as a missing field?** Here it is: both are *absent*. So a mapping can't tell them apart, and can't write a null field.
 
 ## Rules that must always hold

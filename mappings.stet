@@ -86,6 +86,12 @@ pub fn Mapping.convert_json(self, document: [u8]) -> Text fails json.Error | Mis
   @convert(json.parse(document).tree()).json()
 }
 
+// Drops the fields that the source's schema doesn't list, which `convert` would refuse. It's for a
+// sender that has more fields than you care to describe, or that may add some.
+pub fn Mapping.without_unknown_fields(self, document: Tree) -> Tree {
+  shapes.known_part(document, @source.kind)
+}
+
 // Lists the source's fields that no rule reads or tests, as in `lines[].color`. If a whole record
 // or list is unused, it's listed in place of what it holds.
 pub fn Mapping.unused_fields(self) -> List<Text> { usage.unused_fields(@source.kind, @rules) }

@@ -138,6 +138,23 @@ fn find_record_mismatch(value: Tree, schema: Schema) -> Mismatch? {
   none
 }
 
+// Copies a value without the fields that its kind doesn't list. Any other mismatch is left in it.
+pub fn known_part(value: Tree, kind: Kind) -> Tree {
+  match (value, kind) {
+    (:list(items), :list(shape)) => :list(items.map(item => known_part(item, shape.kind)))
+    (:object(fields), :record(schema)) => {
+      var record = json.from_members([])
+      for index, name in fields.names {
+        shape = schema.get(name) else continue
+        _ = record.put(name, known_part(fields.values[index], shape.kind))
+      }
+
+      record
+    }
+    else => value
+  }
+}
+
 // Returns the same mismatch, as seen from the value that holds this one at `outer`.
 pub fn Mismatch.inside(take self, outer: Str) -> Mismatch {
   Mismatch { at: join_places(outer, @at), fault: @fault }

@@ -62,3 +62,16 @@ test "an invalid source is refused, even where the mapping doesn't look" {
   expect mapping.convert_json(`null`) fails Mismatch { at: "", fault: :absent }
   expect mapping.convert_json(`{`) fails json.Error { .. }
 }
+
+test "unknown fields are refused unless the caller drops them" {
+  mapping = checked(`{}`, `[]`, `{"a": {"list": {"record": {"b": "text"}}}}`)
+  document = json.parse(`{"a": [{"x": 1, "b": "c"}], "y": null}`).tree()
+  expect mapping.convert(document) fails Mismatch { at: "y", fault: :unknown_field }
+
+  known = mapping.without_unknown_fields(document)
+  expect known.json() == `{"a":[{"b":"c"}]}`
+  expect mapping.convert(known).json() == `{}`
+
+  mistyped = mapping.without_unknown_fields(json.parse(`{"a": {"x": 1}}`).tree())
+  expect mapping.convert(mistyped) fails Mismatch { at: "a", .. }
+}
