@@ -83,7 +83,7 @@ pub fn Mapping.convert(self, document: Tree) -> Tree fails Mismatch {
 
 // Converts JSON text to JSON text.
 pub fn Mapping.convert_json(self, document: [u8]) -> Text fails json.Error | Mismatch {
-  @convert(json.parse(document).tree()).json()
+  @convert(read.parse(document).tree()).json()
 }
 
 // Drops the fields that the source's schema doesn't list, which `convert` would refuse. It's for a

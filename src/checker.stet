@@ -252,7 +252,7 @@ fn check_coverage(table: Table, kind: Kind, source: Str, at: Str) -> List<Proble
   claim result.is_empty() == typing.covers(table, kind)
 
   keys: List<Text> = match kind {
-    :one_of(options) => options
+    :one_of(options) => options.keys()
     :boolean => ["true", "false"]
     else => return problem(at, :open_lookup(source))
   }
@@ -273,7 +273,7 @@ fn check_fit(found: Kind, wanted: Kind, source: Str, at: Str) -> List<Problem> {
     (:text | :one_of(_), :text) => []
     (:integer, :integer) | (:integer | :number, :number) | (:boolean, :boolean) => []
     (:text | :one_of(_) | :integer | :number | :boolean | :scalar, :scalar) => []
-    (:one_of(options), :one_of(allowed)) if Set.of(allowed).has_all(Set.of(options)) => []
+    (:one_of(options), :one_of(allowed)) if allowed.has_all(options) => []
     (:list(item), :list(wanted_item)) => check_shape_fit(item, wanted_item, "{source}[]", "{at}[]")
     (:record(schema), :record(wanted_schema)) => check_schema_fit(schema, wanted_schema, source, at)
     else => problem(at, :source_misfit(source, found, wanted))

@@ -12,11 +12,19 @@ Malformed is Shown {
 }
 
 pub fn read_schema(source: [u8]) -> Schema fails Malformed {
-  schema_in(json.parse(source).root()) catch e { fail malformed(e) }
+  schema_in(parse(source).root()) catch e { fail malformed(e) }
 }
 
 pub fn read_rules(source: [u8]) -> List<Rule> fails Malformed {
-  rules_in(json.parse(source).root()) catch e { fail malformed(e) }
+  rules_in(parse(source).root()) catch e { fail malformed(e) }
+}
+
+// The parser stops at 100 levels by default, which a long chain of conditions would reach. This is
+// the most that it can read.
+const deepest_json = 10_000
+
+pub fn parse(source: [u8]) -> json.Doc fails json.Error {
+  json.parse_with(source, json.Options { max_depth: deepest_json })
 }
 
 fn malformed(e: json.Error) -> Malformed { Malformed { at: e.path, reason: "{e.reason}" } }
@@ -40,7 +48,7 @@ fn shape_in(node: Node) -> Shape fails json.Error {
     else fail node.error("must be a type's name, or have one_of, list or record")
   node.deny_unknown_names([form, "optional"])
   kind: Kind = match form {
-    "one_of" => :one_of(node.at(form).list(min_items: 1, f: option => option.text()))
+    "one_of" => :one_of(Set.of(node.at(form).list(min_items: 1, f: option => option.text())))
     "list" => :list(shape_in(node.at(form)))
     else => :record(schema_in(node.at(form)))
   }

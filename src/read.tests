@@ -26,7 +26,7 @@ test "a schema has every kind of shape" {
     ("c", required(:number)),
     ("d", required(:boolean)),
     ("e", optional(:scalar)),
-    ("f", required(:one_of(["x", "y"]))),
+    ("f", required(:one_of(Set.of(["x", "y"])))),
     ("g", optional(:list(optional(:text)))),
     ("h", required(:record(Map.of_pairs([("i", required(:text))])))),
   ])

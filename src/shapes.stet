@@ -13,7 +13,7 @@ pub type Kind =
   | number
   | boolean
   | scalar  // Any text, number or boolean.
-  | one_of(List<Text>)
+  | one_of(Set<Text>)
   | list(Shape)
   | record(Schema)
 

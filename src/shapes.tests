@@ -19,7 +19,7 @@ test "each kind accepts its own values and no others" {
     (:number, [`7`, `1.5`]),
     (:boolean, [`true`]),
     (:scalar, [`"a"`, `"b"`, `7`, `1.5`, `true`]),
-    (:one_of(["a"]), [`"a"`]),
+    (:one_of(Set.of(["a"])), [`"a"`]),
     (:list(required(:text)), [`[]`]),
     (:record(Map()), [`{}`]),
   ]

@@ -38,7 +38,7 @@ fn shape(edit rng: Rng, depth: Int) -> Shape {
     3 => :number
     4 => :boolean
     5 => :scalar
-    6 => :one_of(["x", "y"])
+    6 => :one_of(Set.of(["x", "y"]))
     7 | 8 => :list(shape(edit rng, depth - 1))
     else => :record(schema(edit rng, depth - 1))
   }

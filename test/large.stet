@@ -1,0 +1,84 @@
+// Runs long, wide and deep inputs through the built package, and prints how long each takes.
+import mappings
+
+data WrongResult { case: Text }
+
+fn run(case: Str, source: Str, target: Str, rules: Str, document: Str, expected: Str) {
+  start = Clock.monotonic()
+  mapping = mappings.check(
+    mappings.read_schema(source),
+    mappings.read_schema(target),
+    mappings.read_rules(rules),
+  )
+  is_right = mapping.unused_fields().is_empty() and mapping.convert_json(document) == expected
+  if not is_right { fail WrongResult { case } }
+  Console.print("{case}: {(Clock.monotonic() - start).ms()} ms")
+}
+
+fn listed(count: Size, item: fn(Int) -> Text) -> Text {
+  List.filled_by(count, i => item(i)).join(",")
+}
+
+fn long_list(count: Size) {
+  run(
+    "{count} items",
+    source: `{"a": {"list": {"record": {"b": "integer", "c": "text?"}}}}`,
+    target: `{"x": {"list": "text"}}`,
+    rules: `[{"to": "x", "each": "a", "as": "i", "item": {"from": "i.c", "fallback": {"join": ["i.b"]}}}]`,
+    document: "\{\"a\":[{listed(count, i => "\{\"b\":{i}}")}]}",
+    expected: "\{\"x\":[{listed(count, i => "\"{i}\"")}]}",
+  )
+}
+
+fn wide_record(count: Size) {
+  run(
+    "{count} guarded fields",
+    source: "\{{listed(count, i => "\"a{i}\":\"integer?\"")}}",
+    target: "\{{listed(count, i => "\"x{i}\":\"integer?\"")}}",
+    rules: "[{listed(count, i => "\{\"when\":\{\"present\":\"a{i}\"},\"then\":[\{\"to\":\"x{i}\",\"from\":\"a{i}\"}]}")}]",
+    document: "\{{listed(count, i => "\"a{i}\":{i}")}}",
+    expected: "\{{listed(count, i => "\"x{i}\":{i}")}}",
+  )
+}
+
+fn large_table(count: Size) {
+  options = listed(count, i => "\"k{i}\"")
+  run(
+    "{count} options, each looked up",
+    source: "\{\"a\":\{\"list\":\{\"one_of\":[{options}]}}}",
+    target: `{"x": {"list": "integer"}}`,
+    rules: "[\{\"to\":\"x\",\"each\":\"a\",\"as\":\"i\",\"item\":\{\"lookup\":\"i\",\"table\":\{{listed(count, i => "\"k{i}\":{i}")}}}}]",
+    document: "\{\"a\":[{options}]}",
+    expected: "\{\"x\":[{listed(count, i => "{i}")}]}",
+  )
+}
+
+fn deep_lists(depth: Size) {
+  schema = `{"a":` + `{"list":`.repeat(depth) + `"text"` + "}".repeat(depth + 1)
+  document = `{"a":` + "[".repeat(depth) + `"b"` + "]".repeat(depth) + "}"
+  item = `"each":"a","as":"a","item":{`.repeat(depth) + `"from":"a"` + "}".repeat(depth)
+  run("lists {depth} deep", schema, schema, "[\{\"to\":\"a\",{item}}]", document, document)
+}
+
+fn long_chain(depth: Size) {
+  chain = List
+    .filled_by(depth, i => "\"if\":\{\"field\":\"a\",\"equals\":{i}},\"then\":\"a\",\"else\":\{")
+    .join("")
+  rules = "[\{\"to\":\"a\",{chain}\"constant\":0{"}".repeat(depth)}}]"
+  run(
+    "a chain of {depth} conditions",
+    `{"a":"integer?"}`,
+    `{"a":"integer"}`,
+    rules,
+    `{}`,
+    `{"a":0}`,
+  )
+}
+
+fn main() {
+  long_list(1_000_000)
+  wide_record(100_000)
+  large_table(100_000)
+  deep_lists(9_990)
+  long_chain(9_990)
+}
