@@ -2,24 +2,27 @@
 import ./shapes { Kind, join_places }
 import ./syntax { Condition, Expression, Rule }
 
-// A place in the source's schema. Unlike a path, it never starts from an item's name.
-type Place = List<Step>
+// Identifies a place in the source's schema, such as `lines[].sku`. Unlike a path, it doesn't
+// depend on what the items around it are called.
+type Place = Int
 type Step = field(Text) | item
 
+const whole_source: Place = 0
+
 type Usage {
-  // Each place that a path leads to or passes through.
-  reached: Set<Place> = Set(),
+  // Each place that a path leads to or passes through, by the place that holds it and the step in.
+  reached: Map<(Place, Step), Place> = Map(),
   // The places whose values are read whole, with all that's inside them.
   taken: Set<Place> = Set(),
-  // The items that have names at this point in the mapping, with the innermost last.
-  items: List<(Text, Place)> = [],
+  // The lists whose items have names at this point in the mapping, with the innermost last.
+  named_lists: List<(Text, Place)> = [],
 }
 
 // Returns the outermost unused places, in the schema's order.
 pub fn unused_fields(source: Kind, rules: [Rule]) -> List<Text> {
   var usage = Usage {}
   usage.add_rules(rules)
-  usage.unused_inside(source, [])
+  usage.unused_inside(source, whole_source)
 }
 
 fn Usage.add_rules(edit self, rules: [Rule]) {
@@ -52,10 +55,11 @@ fn Usage.add_expression(edit self, expression: Expression) {
     }
     :join(parts, _) => @add_expression(parts)
     :each(each) => {
-      @items.push((each.name, @reach(each.list) + [Step.item]))
+      list = @reach(each.list)
+      @named_lists.push((each.name, list))
       @add_condition(each.condition)
       @add_expression(each.item)
-      _ = @items.pop()
+      _ = @named_lists.pop()
     }
   }
 }
@@ -70,43 +74,32 @@ fn Usage.add_condition(edit self, condition: Condition) {
 
 // Notes each place along a path, and returns the last.
 fn Usage.reach(edit self, path: [Text]) -> Place {
-  var place = Place()
+  var place = whole_source
   for index, name in path {
-    if index == 0 and @items.last_where(item => item.0 == name) is some((_, item_place)) {
-      place = item_place
-    } else {
-      place.push(:field(name))
-    }
-
-    @reached.add(place)
+    list = if index == 0 { @named_lists.last_where(list => list.0 == name)?.1 } else { none }
+    step = if list is some(holder) { (holder, Step.item) } else { (place, Step.field(name)) }
+    new_place = @reached.size + 1
+    place = @reached.get_or_insert(step, new_place)
   }
 
   place
 }
 
+// The results are relative to `place`.
 fn Usage.unused_inside(self, kind: Kind, place: Place) -> List<Text> {
   if @taken.has(place) { return [] }
 
   var unused = List<Text>()
-  if kind is :list(item) { unused += @unused_at(item.kind, place + [Step.item]) }
+  if kind is :list(item) { unused += @unused_at(place, :item, item.kind) }
   if kind is :record(schema) {
-    for name, shape in schema {
-      unused += @unused_at(shape.kind, copy place + [Step.field(name)])
-    }
+    for name, shape in schema { unused += @unused_at(place, :field(name), shape.kind) }
   }
 
   unused
 }
 
-fn Usage.unused_at(self, kind: Kind, place: Place) -> List<Text> {
-  if @reached.has(place) { @unused_inside(kind, place) } else { [place_text(place)] }
-}
-
-fn place_text(place: Place) -> Text {
-  var text = ""
-  for step in place {
-    text = join_places(text, if step is :field(name) { name } else { "[]" })
-  }
-
-  text
+fn Usage.unused_at(self, holder: Place, step: Step, kind: Kind) -> List<Text> {
+  label = if step is :field(name) { name } else { "[]" }
+  place = @reached.get((holder, step)) else return [label]
+  @unused_inside(kind, place).map(inner => join_places(label, inner))
 }
