@@ -2,7 +2,8 @@
 
 ## Open questions about the spec
 - **Is a document with a field that its schema doesn't list valid?** The spec doesn't say. Here it's refused, since the field would be lost without ever being listed as unused. A caller that prefers to lose it calls `without_unknown_fields` first.
-- **Is null the same as a missing field?** Here it is: both are *absent*. So a mapping can't tell them apart, and can't write a null field.
+- **Is null the same as a missing field?** Here it is: both are *absent*. So a mapping can't tell them apart, and a rule can't write a null field. A null inside a record that's moved whole, or inside a constant, stays as it is.
+- **Does testing a field count as using it?** Here it does, since the field can change the result, even though its value isn't copied.
 
 ## Rules that must always hold
 1. A mapping that passes the check converts every valid source, and the result has the target's shape.
@@ -11,3 +12,18 @@
 4. A source that doesn't match its schema is refused, and never half converted.
 5. A value that's moved arrives as it was. No number is rounded.
 6. A field that's listed as unused has no effect on any result.
+
+## Other rules
+- An integer may have any size, but no fraction or exponent, so 1.0 is only a number.
+- `equals` compares numbers by value, so 1 equals 1.0. If an exponent has over 15 digits, they have to be spelled alike.
+- A join spells a number as the source did. A lookup takes the integer -0 as 0.
+- A target's fields come in the order of the rules. An absent item of a list is written as null.
+- `to` is one field's name, dots and all. A nested record is built with `fields`.
+- Two rules may write the same field only in opposite branches of one `when`. Two separate `when`s can't, even if their conditions exclude each other.
+- Both branches of a condition are checked, and count as using their fields, even if one can never be taken.
+- A record that's moved whole needs a place in the target for each of its fields. Guards on its fields don't count for it.
+- The check refuses a table's key or an `equals` value that the source's type can never have, since it's probably misspelled.
+- An item's name hides a field of the source or an outer item with the same name, along with the guards on it.
+- If a whole record or list is unused, it's listed in place of what it holds. `lines[]` means that only the number of items is used.
+- A refused source is reported by its first mismatch.
+- JSON text is refused if an object repeats a name, or if it's over the parser's limits of 10,000 levels and 1 GiB.
