@@ -93,7 +93,7 @@ These hold for all schemas, rules and documents.
 - `convert` refuses every source that doesn't match its schema.
 - `check` accepts exactly the mappings that follow the typing rules in src/typing.stet.
 
-"Valid" and "the right shape" are `conforms` in src/shapes.stet.
+"Valid" and "the right shape" are `conforms` in src/shapes.stet. Its test of whether a number is written as an integer is shared with the code, so that much is only tested.
 
 ## What's only tested
 - That each field gets the right *value*. Examples test that, and thousands of random mappings are compared with a plain model.

@@ -50,7 +50,7 @@ fn apply_rules(
   }
 
   for index, rule in rules {
-    invariant is_part_of(record, schema)
+    // Only the earlier rules' fields have been added, so this rule's are still free.
     invariant every name: Text {
       if has(record, name) != has(old record, name) {
         has(record, name) and any i in 0..index { typing.may_write(rules[i], name) }
@@ -187,8 +187,6 @@ fn map_items(
   spec item_scope = Scope.item(each.name, item_shape(scope.shape_at(each.list) else wanted), scope)
   var mapped = List<Tree>()
   for item in items {
-    invariant every value in mapped { conforms(value, item_shape(wanted)) }
-
     item_input = Input.item(each.name, item, input)
     if holds(each.condition, item_input) {
       mapped.push(

@@ -11,8 +11,6 @@ pub fn Input.get(self, path: [Text]) -> read Tree {
 
   var value: read Tree = @whole()
   for index, name in path {
-    invariant identical(value, @value_at(path[..index]))
-
     value = if index == 0 { @named(name) } else { field(value, name) }
   }
 

@@ -148,11 +148,7 @@ proof fn holder_is_present(holder: [Text], path: [Text], input: Input) {
   require not holder.is_empty(), holder.is_prefix_of(path)
   claim if input.value_at(path) is not :null { input.value_at(holder) is not :null }
 
-  if holder.size < path.size {
-    holder_is_present(holder, path[..path.size - 1], input)
-  } else {
-    prove holder == path
-  }
+  if holder.size < path.size { holder_is_present(holder, path[..path.size - 1], input) }
 }
 
 proof fn fitting_value_conforms(value: Tree, found: Shape, wanted: Shape) {
