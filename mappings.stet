@@ -8,27 +8,31 @@ import ./src/checker
 import ./src/converter
 import ./src/problems
 import ./src/read
+import ./src/shapes
 import ./src/syntax
 import ./src/typing
 import ./src/usage
-import ./src/shapes
 
-pub type Condition = syntax.Condition
-
+// What a schema is made of.
 pub type Schema = shapes.Schema
 pub type Shape = shapes.Shape
 pub type Kind = shapes.Kind
-pub type Mismatch = shapes.Mismatch
-pub type Fault = shapes.Fault
-pub type Problem = problems.Problem
-pub type Reason = problems.Reason
-pub type Built = problems.Built
-pub type Malformed = read.Malformed
+
+// What a mapping is made of.
 pub type Rule = syntax.Rule
 pub type Expression = syntax.Expression
+pub type Condition = syntax.Condition
 pub type Table = syntax.Table
 pub type PerItem = syntax.PerItem
 pub type FieldPath = syntax.FieldPath
+
+// What can be wrong with their JSON, with a mapping, and with a document.
+pub type Malformed = read.Malformed
+pub type Problem = problems.Problem
+pub type Reason = problems.Reason
+pub type Built = problems.Built
+pub type Mismatch = shapes.Mismatch
+pub type Fault = shapes.Fault
 
 // Reads a schema from JSON, such as {"id": "integer", "note": "text?"}.
 pub fn read_schema(source: [u8]) -> Schema fails Malformed { read.read_schema(source) }
