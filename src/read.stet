@@ -24,7 +24,15 @@ pub fn read_rules(source: [u8]) -> List<Rule> fails Malformed {
 const deepest_json = 10_000
 
 pub fn parse(source: [u8]) -> json.Doc fails json.Error {
-  json.parse_with(source, json.Options { max_depth: deepest_json })
+  document = json.parse_with(source, json.Options { max_depth: deepest_json })
+
+  // The parser reads every such half as U+FFFD, which would change a moved text, and make different
+  // names or keys the same.
+  if json.has_lone_surrogate(source) {
+    fail json.Error { path: "", reason: "has an escape for half of a surrogate pair" }
+  }
+
+  document
 }
 
 fn malformed(e: json.Error) -> Malformed { Malformed { at: e.path, reason: "{e.reason}" } }

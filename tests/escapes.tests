@@ -1,0 +1,37 @@
+import json
+import mappings { Malformed, Mapping }
+import ./helpers { checked }
+
+fn copier() -> Mapping {
+  checked(`{"a": "text"}`, `[{"to": "a", "from": "a"}]`, `{"a": "text"}`)
+}
+
+test "a moved text keeps its characters, however they were escaped" {
+  (written, arrived) = each(
+    (` \"\\\n\r\t\u0000\u001f `, ` \"\\\n\r\t\u0000\u001f `),
+    (`\/\u0041\u00e9\ud83d\ude00\ufffd`, `/Aé😀�`),
+    (`\\ud83d`, `\\ud83d`),
+  )
+
+  expect copier().convert_json("\{\"a\":\"{written}\"}") == "\{\"a\":\"{arrived}\"}"
+}
+
+test "a name is the same name, however it's escaped" {
+  mapping =
+    checked(`{"\"\n": "text"}`, `[{"to": "\u0022\u000a", "from": "é"}]`, `{"\u00e9": "text"}`)
+  expect mapping.convert_json(`{"\u00E9": "b"}`) == `{"\"\n":"b"}`
+  expect mapping.convert_json(`{"é": "b", "\u00e9": "c"}`) fails json.Error {
+    cause: :duplicate_name,
+    ..,
+  }
+}
+
+test "half of a surrogate pair is refused, since it can't arrive as it was" {
+  half = each(`\ud83d`, `\uDE00`, `\ude00\ud83d`, `\ud83d x`)
+  expect copier().convert_json("\{\"a\": \"{half}\"}") fails json.Error { cause: :invalid, .. }
+  expect mappings.read_schema("\{\"{half}\": \"text\"}") fails Malformed { .. }
+  expect mappings.read_rules("[\{\"to\": \"a\", \"constant\": \"{half}\"}]") fails Malformed {
+    at: "",
+    reason: "has an escape for half of a surrogate pair",
+  }
+}
