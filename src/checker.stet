@@ -5,7 +5,7 @@ import ./problems { Problem, Reason }
 import ./syntax { Condition, Expression, PerItem, Rule, Table, path_text }
 import ./typing
 import ./scopes { Scope }
-import ./shapes { Kind, Schema, Shape, find_mismatch, is_integer, join_places, optional, required }
+import ./shapes { Kind, Schema, Shape, field_place, find_mismatch, is_integer, optional, required }
 
 // Checks the rules that build one record.
 pub fn check_record(rules: [Rule], schema: Schema, scope: Scope, at: Str) -> List<Problem> {
@@ -20,7 +20,7 @@ fn check_filled(schema: Schema, filled: Set<Text>, at: Str) -> List<Problem> {
   var problems = List<Problem>()
   for name, shape in schema {
     if not shape.is_optional and not filled.has(name) {
-      problems += problem(join_places(at, name), :unfilled)
+      problems += problem(field_place(at, name), :unfilled)
     }
   }
 
@@ -50,7 +50,7 @@ fn check_overlap(names: Set<Text>, written: Set<Text>, at: Str) -> List<Problem>
 
   var problems = List<Problem>()
   for name in names {
-    if written.has(name) { problems += problem(join_places(at, name), :written_twice) }
+    if written.has(name) { problems += problem(field_place(at, name), :written_twice) }
   }
 
   problems
@@ -93,7 +93,7 @@ fn check_rule(rule: Rule, schema: Schema, scope: Scope, at: Str) -> List<Problem
 
   match rule {
     :set(name, value) => {
-      place = join_places(at, name)
+      place = field_place(at, name)
       wanted = schema.get(name) else return problem(place, :unknown_target)
       check_expression(value, wanted, scope, place)
     }
@@ -298,9 +298,9 @@ fn check_schema_fit(found: Schema, wanted: Schema, source: Str, at: Str) -> List
         or (wanted.get(done) is some(wanted_shape) and typing.shape_fits(done_shape, wanted_shape))
     }
 
-    place = join_places(at, name)
+    place = field_place(at, name)
     problems += if wanted.get(name) is some(wanted_shape) {
-      check_shape_fit(shape, wanted_shape, join_places(source, name), place)
+      check_shape_fit(shape, wanted_shape, field_place(source, name), place)
     } else {
       problem(place, :unknown_target)
     }

@@ -5,7 +5,7 @@ import ./shapes { Kind, Mismatch }
 // `at` is the place in the target, as in `items[].sku`. It's empty for the target as a whole.
 pub data Problem { at: Text, reason: Reason }
 
-// A `source` is a path as the mapping spells it.
+// A `source` is a path in the mapping, so it may start with an item's name.
 pub type Reason =
   | unfilled
   | written_twice

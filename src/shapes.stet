@@ -128,11 +128,15 @@ fn find_record_mismatch(value: Tree, schema: Schema) -> Mismatch? {
 
   :object(fields) = value else return Mismatch { fault: :expected(:record(schema)) }
   for name in fields.names {
-    if not schema.has(name) { return Mismatch { at: name, fault: :unknown_field } }
+    if not schema.has(name) {
+      return Mismatch { at: field_place("", name), fault: :unknown_field }
+    }
   }
 
   for name, shape in schema {
-    if find_mismatch(field(value, name), shape) is some(mismatch) { return mismatch.inside(name) }
+    if find_mismatch(field(value, name), shape) is some(mismatch) {
+      return mismatch.inside(field_place("", name))
+    }
   }
 
   none
@@ -158,6 +162,16 @@ pub fn known_part(value: Tree, kind: Kind) -> Tree {
 // Returns the same mismatch, as seen from the value that holds this one at `outer`.
 pub fn Mismatch.inside(take self, outer: Str) -> Mismatch {
   Mismatch { at: join_places(outer, @at), fault: @fault }
+}
+
+// Returns the place of a field of the record at `outer`. A name that could be taken for some other
+// place is quoted, as in `prices["1.5"]`.
+pub fn field_place(outer: Str, name: Str) -> Text {
+  if name.is_empty() or name.bytes.any(byte => byte is '.' | '[' | ']') {
+    "{outer}[{json.quote(name)}]"
+  } else {
+    join_places(outer, name)
+  }
 }
 
 // Joins two parts of a place, as in `customer.name` or `lines[2]`. Either may be empty.

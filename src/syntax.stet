@@ -1,5 +1,6 @@
 // A mapping, as data. Nothing here has been checked.
 import json { Tree }
+import ./shapes { field_place }
 
 // The names that lead to a value in the source, or in an item that a PerItem has named. An empty
 // path is the whole source.
@@ -46,5 +47,9 @@ pub fn path(dotted: Str) -> FieldPath { dotted.split('.').map(name => copy name)
 
 // Returns a path as messages show it.
 pub fn path_text(path: [Text]) -> Text {
-  if path.is_empty() { "the source" } else { path.join(".") }
+  if path.is_empty() { return "the source" }
+
+  var text = ""
+  for name in path { text = field_place(text, name) }
+  text
 }

@@ -1,5 +1,5 @@
 // Finds the source's fields that a mapping doesn't use.
-import ./shapes { Kind, join_places }
+import ./shapes { Kind, field_place, join_places }
 import ./syntax { Condition, Expression, Rule }
 
 // Identifies a place in the source's schema, such as `lines[].sku`. Unlike a path, it doesn't
@@ -99,7 +99,7 @@ fn Usage.unused_inside(self, kind: Kind, place: Place) -> List<Text> {
 }
 
 fn Usage.unused_at(self, holder: Place, step: Step, kind: Kind) -> List<Text> {
-  label = if step is :field(name) { name } else { "[]" }
+  label = if step is :field(name) { field_place("", name) } else { "[]" }
   place = @reached.get((holder, step)) else return [label]
   @unused_inside(kind, place).map(inner => join_places(label, inner))
 }

@@ -63,6 +63,15 @@ test "an invalid source is refused, even where the mapping doesn't look" {
   expect mapping.convert_json(`{`) fails json.Error { .. }
 }
 
+test "a mismatch quotes a name that could be taken for another place" {
+  mapping = checked(`{}`, `[]`, `{"a": {"record": {"": "text"}}}`)
+  expect mapping.convert_json(`{"a": {}}`) fails Mismatch { at: `a[""]`, fault: :absent }
+  expect mapping.convert_json(`{"a[0]": 1}`) fails Mismatch {
+    at: `["a[0]"]`,
+    fault: :unknown_field,
+  }
+}
+
 test "unknown fields are refused unless the caller drops them" {
   mapping = checked(`{}`, `[]`, `{"a": {"list": {"record": {"b": "text"}}}}`)
   document = json.parse(`{"a": [{"x": 1, "b": "c"}], "y": null}`).tree()

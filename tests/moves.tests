@@ -84,3 +84,12 @@ test "constants, lists and records have to fit" {
   expect problems_of_x(`"text"`, `"list": []`) == ["x: must be text, but is given a list"]
   expect problems_of_x(`"text"`, `"fields": []`) == ["x: must be text, but is given a record"]
 }
+
+test "a problem quotes a name that could be taken for another place" {
+  rules = `[{"to": "a.b", "from": ["buyer.name"]}, {"to": "c", "constant": {}}]`
+  expect problems(`{"a.b": "text", "c": {"record": {"": "text"}}, "": "text"}`, rules) == [
+    `["a.b"]: ["buyer.name"] isn't in the source's schema`,
+    `c: constant[""] is required`,
+    `[""]: is required, but isn't always written`,
+  ]
+}

@@ -47,3 +47,16 @@ test "an item's fields are told apart from the source's" {
     `"each": "e", "as": "i", "item": {"join": {"each": "i.f", "as": "i", "item": "i"}}`,
   ) == ["a", "b", "e[].a"]
 }
+
+test "an unused field with an odd name isn't taken for one that's used" {
+  odd = `
+    {
+      "a": {"record": {"b": {"list": "text"}, "": "text", "b[]": "text"}},
+      "a.b": "text",
+      "": {"record": {"a": "text", "[\"\"]": "text"}}
+    }
+    `
+  rules = `[{"when": {"present": ""}, "then": [{"to": "x", "join": "a.b"}]}]`
+  expect checked(`{"x": "text?"}`, rules, odd).unused_fields()
+    == [`a[""]`, `a["b[]"]`, `["a.b"]`, `[""].a`, `[""]["[\"\"]"]`]
+}
