@@ -26,3 +26,9 @@ test "a list in the source can be joined" {
   expect mapping.convert_json(`{"a": []}`) == `{"x":""}`
   expect mapping.convert_json(`{}`) == `{}`
 }
+
+test "a join keeps the spaces and escapes in its parts and its separator" {
+  mapping =
+    checked(`{"x": "text"}`, `[{"to": "x", "join": "a", "with": " \t"}]`, `{"a": {"list": "text"}}`)
+  expect mapping.convert_json(`{"a": [" b ", "\"\\", "C\n"]}`) == `{"x":" b  \t\"\\ \tC\n"}`
+}

@@ -54,3 +54,10 @@ test "the integer -0 is looked up as 0, and the text isn't" {
     == `{"x":1}`
   expect checked(`{"x": "integer?"}`, rules, `{"a": "text"}`).convert_json(`{"a": "-0"}`) == `{}`
 }
+
+test "a text has to match its key exactly" {
+  rules = `[{"to": "x", "each": "a", "as": "key", "item": {"lookup": "key", "table": {"b": 1, " b": 2, "": 3}}}]`
+  mapping = checked(`{"x": {"list": "integer?"}}`, rules, `{"a": {"list": "text"}}`)
+  expect mapping.convert_json(`{"a": ["b", " b", "", "b ", "B", " "]}`)
+    == `{"x":[1,2,3,null,null,null]}`
+}

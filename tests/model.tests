@@ -1,8 +1,8 @@
 // Compares the package with a slow, plain reading of README.md, on random mappings.
 import json { Tree }
-import mappings { Condition, Expression, Mapping, Rule, Shape }
+import mappings { Condition, Expression, Rule, Shape }
 import random { Rng }
-import ./samples { Sample }
+import ./samples { try_samples }
 
 data World { document: Tree, items: Map<Text, Tree> = Map() }
 
@@ -83,27 +83,18 @@ fn World.passes(self, condition: Condition) -> Bool {
   }
 }
 
-// Calls `try_one` with each mapping that passes the check, and with several valid sources for it.
-fn try_samples(seed: u64, try_one: fn(Sample, Mapping, Tree, edit Rng) fails mappings.Mismatch) {
-  var rng = random.new(seed), accepted = 0
-  for _ in 0..1000 {
-    sample = samples.sample(edit rng)
-    mapping = mappings.check(sample.source, sample.target, sample.rules) catch _ { continue }
-    accepted += 1
-    for _ in 0..4 {
-      document = samples.value(edit rng, Shape { kind: :record(sample.source) })
-      try_one(sample, mapping, document, edit rng)
-    }
-  }
-
-  // Otherwise the samples would show little.
-  expect 300 < accepted < 900
-}
-
 test "a conversion gives what the model does, and writes no field twice" {
   try_samples(each(1, 2, 3), (sample, mapping, document, edit _) => {
     expect mapping.convert(document) == World { document }.value(:record(sample.rules))
   })
+}
+
+fn place_of(name: Str, outer: Str) -> Text {
+  if name == "" or [".", "[", "]"].any(mark => name.contains(mark)) {
+    return "{outer}[{json.quote(name)}]"
+  }
+
+  if outer == "" { name } else { "{outer}.{name}" }
 }
 
 // Draws new values for the unused places in a document.
@@ -116,7 +107,7 @@ fn redrawn(edit rng: Rng, value: Tree, shape: Shape, place: Str, unused: [Text])
     (:object(_), :record(schema)) => {
       var record = copy value
       for name, field in schema {
-        inner = if place.is_empty() { name } else { "{place}.{name}" }
+        inner = place_of(name, place)
         member = redrawn(edit rng, value.get(name) else :null, field, inner, unused)
         if member != :null or value.get(name) is not none { _ = record.put(name, member) }
       }

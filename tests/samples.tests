@@ -1,46 +1,92 @@
 // Makes random schemas, documents and mappings. Rules that were drawn blindly would hardly ever
 // pass the check, so these mostly have the right types, and take no care over what may be absent.
 import json { Tree }
-import mappings { Condition, Expression, FieldPath, Kind, PerItem, Rule, Schema, Shape, Table }
+import mappings {
+  Condition, Expression, FieldPath, Kind, Mapping, PerItem, Rule, Schema, Shape, Table,
+}
 import random { Rng }
 
-// Fields and items share these few names, so that items often hide fields.
-const names: List<Text> = ["a", "b", "c"]
+// A sample names its fields from one row. The names in a row are easily taken for each other, or
+// for paths that are made of the others.
+const name_sets: List<List<Text>> = [
+  ["a", "b", "a.b"],
+  ["a", "", "."],
+  ["a", "a[]", "[]"],
+  ["", `[""]`, "a[0]"],
+  ["a", " a", "A"],
+  ["\"", "\\", "é\n"],
+]
+
+// These differ in ways that trimming, folding case, normalizing, escaping or parsing would lose.
+const texts: List<Text> = [
+  "x",
+  " x",
+  "x\n",
+  "X",
+  "",
+  "é",
+  "e\u{301}",
+  "\"\\\u{0}😀",
+  "-0",
+  "01",
+  "null",
+]
+
+// Neither an Int nor an F64 can hold this.
+const long_integer = "123456789012345678901234567891"
 
 // A path that can be written at some point in a mapping, and the kind that it leads to.
 data Source { path: FieldPath, kind: Kind }
 
 pub data Sample { source: Schema, target: Schema, rules: List<Rule> }
 
-pub fn sample(edit rng: Rng) -> Sample {
-  source = schema(edit rng, 2)
+// Calls `try_one` with each mapping that passes the check, and with several valid sources for it.
+pub fn try_samples<E>(seed: u64, try_one: fn(Sample, Mapping, Tree, edit Rng) fails E) fails E {
+  var rng = random.new(seed), accepted = 0
+  for _ in 0..1000 {
+    drawn = sample(edit rng)
+    mapping = mappings.check(drawn.source, drawn.target, drawn.rules) catch _ { continue }
+    accepted += 1
+    for _ in 0..4 {
+      document = value(edit rng, Shape { kind: :record(drawn.source) })
+      try_one(drawn, mapping, document, edit rng)
+    }
+  }
+
+  // Otherwise the samples would show little.
+  expect 300 < accepted < 900
+}
+
+fn sample(edit rng: Rng) -> Sample {
+  names = pick(edit rng, name_sets)
+  source = schema(edit rng, names, 2)
   sources = sources_in(:record(source), [])
-  var target = schema(edit rng, 1)
-  target["c"] = Shape { kind: pick(edit rng, sources).kind, is_optional: rng.below(2) == 0 }
+  var target = schema(edit rng, names, 1)
+  target[names[2]] = Shape { kind: pick(edit rng, sources).kind, is_optional: rng.below(2) == 0 }
   Sample { rules: rules(edit rng, target, sources, 3), source, target }
 }
 
 fn pick<T: Copy + Owned>(edit rng: Rng, choices: [T]) -> T { choices[rng.below(choices.size)] }
 
-fn schema(edit rng: Rng, depth: Int) -> Schema {
+fn schema(edit rng: Rng, names: [Text], depth: Int) -> Schema {
   var fields = Schema()
   for name in names {
-    if rng.below(5) > 0 { fields[name] = shape(edit rng, depth) }
+    if rng.below(5) > 0 { fields[name] = shape(edit rng, names, depth) }
   }
 
   fields
 }
 
-fn shape(edit rng: Rng, depth: Int) -> Shape {
+fn shape(edit rng: Rng, names: [Text], depth: Int) -> Shape {
   kind: Kind = match rng.below(if depth > 0 { 11 } else { 7 }) {
     0 | 1 => :text
     2 => :integer
     3 => :number
     4 => :boolean
     5 => :scalar
-    6 => :one_of(Set.of(["x", "y"]))
-    7 | 8 => :list(shape(edit rng, depth - 1))
-    else => :record(schema(edit rng, depth - 1))
+    6 => :one_of(Set.of(["x", " x"]))
+    7 | 8 => :list(shape(edit rng, names, depth - 1))
+    else => :record(schema(edit rng, names, depth - 1))
   }
 
   Shape { kind, is_optional: rng.below(2) == 0 }
@@ -50,11 +96,11 @@ pub fn value(edit rng: Rng, shape: Shape) -> Tree {
   if shape.is_optional and rng.below(3) == 0 { return :null }
 
   spellings: List<Text> = match shape.kind {
-    :text => [`"x"`, `"y"`, `""`]
-    :integer => ["0", "1", "-0"]
-    :number => ["1", "1.0", "2.50"]
+    :text => texts.map(text => json.quote(text))
+    :integer => ["0", "1", "-0", "-1", long_integer]
+    :number => ["1", "1.0", "2.50", "1.00000000000000000001", "1E400", "1e401"]
     :boolean => ["true", "false"]
-    :scalar => [`"1"`, "1", "1.0", "true"]
+    :scalar => [`"1"`, `" 1"`, `"true"`, "1", "1.0", "true"]
     :one_of(options) => options.map(option => json.quote(option))
     :list(item) => return :list(List.filled_by(rng.below(3), _ => value(edit rng, item)))
     :record(fields) => {
@@ -119,7 +165,7 @@ fn expression(edit rng: Rng, wanted: Shape, sources: [Source], depth: Int) -> Ex
     (4, _) if not keys.is_empty() => lookup(edit rng, pick(edit rng, keys), wanted)
     (5..=7, :text | :scalar) => {
       parts = Shape { kind: :list(Shape { kind: :scalar }) }
-      :join(expression(edit rng, parts, sources, depth), pick(edit rng, names))
+      :join(expression(edit rng, parts, sources, depth), pick(edit rng, texts))
     }
     (5 | 6, :list(item)) if not lists.is_empty() =>
       per_item(edit rng, pick(edit rng, lists), item, sources, inner)
@@ -134,9 +180,10 @@ fn is_scalar(kind: Kind) -> Bool { kind is not :list(_) | :record(_) }
 
 fn lookup(edit rng: Rng, key: Source, wanted: Shape) -> Expression {
   keys: List<Text> = match key.kind {
-    :integer => ["0", "1"]
+    :integer => ["0", "1", "-1", long_integer]
     :boolean => ["true", "false"]
-    else => ["x", "y"]
+    :one_of(options) => options.keys()
+    else => texts
   }
 
   var table = Table()
@@ -155,7 +202,9 @@ fn per_item(
   depth: Int,
 ) -> Expression {
   :list(item) = list.kind else panic("only lists are passed")
-  name = pick(edit rng, names)
+
+  // The item's name usually hides a field, or an outer item.
+  name: Text = pick(edit rng, sources).path.first() else pick(edit rng, texts)
   inside = sources.filter(source => source.path.first() != name) + sources_in(item.kind, [name])
   :each(PerItem {
     list: list.path,
