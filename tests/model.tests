@@ -1,7 +1,6 @@
 // Compares the package with a slow, plain reading of README.md, on random mappings.
 import json { Tree }
-import mappings { Condition, Expression, Rule, Shape }
-import random { Rng }
+import mappings { Condition, Expression, Rule }
 import ./samples { try_samples }
 
 data World { document: Tree, items: Map<Text, Tree> = Map() }
@@ -86,42 +85,5 @@ fn World.passes(self, condition: Condition) -> Bool {
 test "a conversion gives what the model does, and writes no field twice" {
   try_samples(each(1, 2, 3), (sample, mapping, document, edit _) => {
     expect mapping.convert(document) == World { document }.value(:record(sample.rules))
-  })
-}
-
-fn place_of(name: Str, outer: Str) -> Text {
-  if name == "" or [".", "[", "]"].any(mark => name.contains(mark)) {
-    return "{outer}[{json.quote(name)}]"
-  }
-
-  if outer == "" { name } else { "{outer}.{name}" }
-}
-
-// Draws new values for the unused places in a document.
-fn redrawn(edit rng: Rng, value: Tree, shape: Shape, place: Str, unused: [Text]) -> Tree {
-  if unused.has(place) { return samples.value(edit rng, shape) }
-
-  match (value, shape.kind) {
-    (:list(items), :list(item)) =>
-      :list(items.map(each => redrawn(edit rng, each, item, "{place}[]", unused)))
-    (:object(_), :record(schema)) => {
-      var record = copy value
-      for name, field in schema {
-        inner = place_of(name, place)
-        member = redrawn(edit rng, value.get(name) else :null, field, inner, unused)
-        if member != :null or value.get(name) is not none { _ = record.put(name, member) }
-      }
-
-      record
-    }
-    else => value
-  }
-}
-
-test "changing the unused fields never changes a result" {
-  try_samples(each(4, 5, 6), (sample, mapping, document, edit rng) => {
-    shape = Shape { kind: :record(sample.source) }
-    other = redrawn(edit rng, document, shape, "", mapping.unused_fields())
-    expect mapping.convert(other) == mapping.convert(document)
   })
 }

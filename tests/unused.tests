@@ -17,6 +17,20 @@ test "the outermost unused fields are listed, in the schema's order" {
   expect unused(`"text?"`, `"from": "b.d"`) == ["a", "b.c", "e"]
 }
 
+test "a field of any kind is listed if it's unused" {
+  shape = each(
+    `"text"`,
+    `"integer"`,
+    `"number?"`,
+    `"boolean"`,
+    `"scalar"`,
+    `{"one_of": ["b"]}`,
+    `{"list": "text"}`,
+    `{"record": {}}`,
+  )
+  expect checked(`{}`, `[]`, "\{\"a\": {shape}}").unused_fields() == ["a"]
+}
+
 test "moving a record uses all of it" {
   expect unused(`{"record": {"c": "text?", "d": "text?"}}`, `"from": "b"`) == ["a", "e"]
   expect unused("\{\"record\": {source}}", `"from": []`) == []
