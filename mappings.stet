@@ -6,6 +6,7 @@ pub module
 import json { Tree }
 import ./src/checker
 import ./src/converter
+import ./src/meaning
 import ./src/problems
 import ./src/read
 import ./src/shapes
@@ -56,7 +57,9 @@ pub fn check(take source: Schema, take target: Schema, take rules: List<Rule>) -
     fails Refused {
   claim succeeds
     == typing.builds(old rules, old target, :source(Shape { kind: :record(old source) }))
-  claim if succeeds { result.maps(old source, old target) }
+  claim if succeeds {
+    result.maps(old source, old target) and result.has_rules(old rules)
+  }
 
   source_shape = shapes.required(:record(source))
   found = checker.check_record(rules, target, :source(source_shape), "")
@@ -72,6 +75,12 @@ pub fn Mapping.convert(self, document: Tree) -> Tree fails Mismatch {
 
   // The result has every required field, no unknown one, and the right type in each, at any depth.
   claim if succeeds { shapes.is_record_of(result, @target) }
+
+  // It has just the fields that the rules write, in their order, with the values that they give.
+  claim if succeeds {
+    meaning.value_of(result) == :record(meaning.written(@rules, :source(document)))
+  }
+
   claim never panics except ["deep recursion"]
   claim terminates
 
@@ -104,3 +113,6 @@ pub fn Mapping.unused_fields(self) -> List<Text> { usage.unused_fields(@source.k
 pub spec fn Mapping.maps(self, source: Schema, target: Schema) -> Bool {
   @source.kind is :record(schema) and identical(schema, source) and identical(@target, target)
 }
+
+// Whether these are the rules that this mapping converts by.
+pub spec fn Mapping.has_rules(self, rules: List<Rule>) -> Bool { identical(@rules, rules) }

@@ -5,6 +5,7 @@
 // the mapping, so that each result can be proved to have the shape that was wanted.
 import json { Tree }
 import ./inputs { Input }
+import ./meaning { value_of }
 import ./scopes { Scope }
 import ./shapes { Schema, Shape, conforms, is_record_of }
 import ./soundness { agrees, item_shape, record_schema }
@@ -19,6 +20,7 @@ pub fn build_record(
 ) -> Tree {
   proved require agrees(input, scope), typing.builds(rules, schema, scope)
   claim is_record_of(result, schema)
+  claim value_of(result) == :record(meaning.written(rules, input))
 
   var record = json.from_members([])
   apply_rules(edit record, rules, input, schema, scope)
@@ -49,7 +51,11 @@ fn apply_rules(
     if not shape.is_optional and typing.must_write(rules, name) { has(record, name) }
   }
 
+  claim members(record) == members(old record) + meaning.written(rules, input)
+
   for index, rule in rules {
+    invariant members(record) == members(old record) + meaning.written(rules[..index], input)
+
     // Only the earlier rules' fields have been added, so this rule's are still free.
     invariant every name: Text {
       if has(record, name) != has(old record, name) {
@@ -91,6 +97,8 @@ fn apply_rule(
     if not shape.is_optional and typing.always_writes(rule, name) { has(record, name) }
   }
 
+  claim members(record) == members(old record) + meaning.written_by(rule, input)
+
   match rule {
     :set(name, expression) => {
       value = evaluate(expression, input, proof_only(schema[name]), scope)
@@ -114,6 +122,8 @@ fn apply_rule(
 fn write(edit record: Tree, name: Str, take value: Tree) {
   // No target field is written twice.
   proved require record is :object(_) and not has(record, name)
+  claim members(record)
+    == members(old record) + [meaning.Member { name, value: value_of(old value) }]
 
   _ = record.put(name, value)
 }
@@ -126,6 +136,7 @@ fn evaluate(
 ) -> Tree {
   proved require agrees(input, scope), typing.gives(expression, wanted, scope)
   claim conforms(result, wanted)
+  claim value_of(result) == meaning.given(expression, input)
 
   match expression {
     :move(path) => {
@@ -164,6 +175,7 @@ fn evaluate_all(
 ) -> List<Tree> {
   proved require agrees(input, scope), every item in items { typing.gives(item, wanted, scope) }
   claim every value in result { conforms(value, wanted) }
+  claim result.map(value => value_of(value)) == items.map(item => meaning.given(item, input))
 
   var values = List<Tree>()
   for item in items { values.push(evaluate(item, input, wanted, scope)) }
@@ -178,6 +190,7 @@ fn map_items(
 ) -> Tree {
   proved require agrees(input, scope), typing.each_gives(each, wanted, scope)
   claim conforms(result, wanted)
+  claim value_of(result) == meaning.given(:each(each), input)
 
   proof soundness.value_has_its_shape(each.list, input, scope)
   list = input.get(each.list)
@@ -186,7 +199,10 @@ fn map_items(
 
   spec item_scope = Scope.item(each.name, item_shape(scope.shape_at(each.list) else wanted), scope)
   var mapped = List<Tree>()
-  for item in items {
+  for index, item in items {
+    invariant mapped.map(value => value_of(value))
+      == meaning.given_for_items(each, items[..index], input)
+
     item_input = Input.item(each.name, item, input)
     if holds(each.condition, item_input) {
       mapped.push(
@@ -212,6 +228,7 @@ fn look_up(
 ) -> Tree {
   proved require agrees(input, scope), typing.lookup_gives(path, table, wanted, scope)
   claim conforms(result, wanted)
+  claim result == (meaning.entry(table, input.value_at(path)) else :null)
 
   proof soundness.value_has_its_shape(path, input, scope)
   key = input.get(path)
@@ -224,6 +241,7 @@ fn look_up(
 
 fn joined(parts: [Tree], separator: Str) -> Text {
   proved require every part in parts { part is :text(_) | :number(_) | :bool(_) }
+  claim result == parts.map(part => meaning.spelled(value_of(part))).join(separator.bytes)
 
   var text = ""
   for index, part in parts {
@@ -236,6 +254,7 @@ fn joined(parts: [Tree], separator: Str) -> Text {
 
 fn spelling(scalar: Tree) -> Str {
   proved require scalar is :text(_) | :number(_) | :bool(_)
+  claim result == meaning.spelled(value_of(scalar))
 
   match scalar {
     :text(text) => text
@@ -248,6 +267,7 @@ fn spelling(scalar: Tree) -> Str {
 
 fn holds(condition: Condition, input: Input) -> Bool {
   claim soundness.allows(input, condition, result)
+  claim result == meaning.passes(condition, input)
 
   match condition {
     :present(path) => input.get(path) is not :null
@@ -265,6 +285,10 @@ fn is_same_scalar(a: Tree, b: Tree) -> Bool {
     (:number(x), :number(y)) => x.source == y.source or x.compare(y) == 0
     else => false
   }
+}
+
+spec fn members(record: Tree) -> [meaning.Member] {
+  if value_of(record) is :record(found) { found } else { [] }
 }
 
 spec fn has(record: Tree, name: Str) -> Bool { record.member_named(name) is not none }

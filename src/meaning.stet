@@ -1,0 +1,121 @@
+// What a mapping means, for proofs. The converter is proved to give just these values.
+import json { Tree }
+import ./inputs { Input }
+import ./syntax { Condition, Expression, PerItem, Rule, Table }
+
+// All that a Tree holds, in a form that a spec can build.
+pub spec type Value =
+  | null
+  | bool(Bool)
+  | number(spelling: List<u8>)
+  | text(List<u8>)
+  | list(List<Value>)
+  | record(List<Member>)
+
+pub spec data Member { name: Text, value: Value }
+
+pub spec fn value_of(tree: Tree) -> Value {
+  match tree {
+    :null => :null
+    :bool(truth) => :bool(truth)
+    :number(number) => :number(number.source.bytes)
+    :text(text) => :text(text.bytes)
+    :list(items) => :list(items.map(item => value_of(item)))
+    :object(fields) => :record(paired(fields.names, fields.values.map(value => value_of(value))))
+  }
+}
+
+spec fn paired(names: [Text], values: [Value]) -> [Member] {
+  name = names.last() else return []
+  value = values.last() else return []
+  paired(names[..names.size - 1], values[..values.size - 1]) + [Member { name, value }]
+}
+
+// The fields that these rules write, in order.
+pub spec fn written(rules: [Rule], input: Input) -> [Member] {
+  rules.flat_map(rule => written_by(rule, input))
+}
+
+pub spec fn written_by(rule: Rule, input: Input) -> [Member] {
+  match rule {
+    :set(name, expression) => {
+      value = given(expression, input)
+      if value is :null { [] } else { [Member { name, value }] }
+    }
+    :when(condition, then, otherwise) => if passes(condition, input) {
+      written(then, input)
+    } else {
+      written(otherwise, input)
+    }
+  }
+}
+
+// The value that an expression gives, or null if it's absent.
+pub spec fn given(expression: Expression, input: Input) -> Value {
+  match expression {
+    :move(path) => value_of(input.value_at(path))
+    :constant(value) => value_of(value)
+    :fallback(first, second) => if given(first, input) is :null {
+      given(second, input)
+    } else {
+      given(first, input)
+    }
+    :list(items) => :list(items.map(item => given(item, input)))
+    :record(rules) => :record(written(rules, input))
+    :choice(condition, then, otherwise) => if passes(condition, input) {
+      given(then, input)
+    } else {
+      given(otherwise, input)
+    }
+    :lookup(path, table) => value_of(entry(table, input.value_at(path)) else :null)
+    :join(parts, separator) => match given(parts, input) {
+      :list(values) => :text(values.map(value => spelled(value)).join(separator.bytes))
+      else => :null
+    }
+    :each(each) => match input.value_at(each.list) {
+      :list(items) => :list(given_for_items(each, items, input))
+      else => :null
+    }
+  }
+}
+
+// One value for each item that meets the condition, in order.
+pub spec fn given_for_items(each: PerItem, items: [Tree], input: Input) -> [Value] {
+  last = items.last() else return []
+  inside = Input.item(each.name, last, input)
+  earlier = given_for_items(each, items[..items.size - 1], input)
+  if passes(each.condition, inside) { earlier + [given(each.item, inside)] } else { earlier }
+}
+
+pub spec fn entry(table: Table, key: Tree) -> Tree? {
+  match key {
+    :text(text) => table.get(text)
+    :number(number) => if number.source == "-0" { table.get("0") } else { table.get(number.source) }
+    :bool(truth) => if truth { table.get("true") } else { table.get("false") }
+    :null | :list(_) | :object(_) => none
+  }
+}
+
+// The check lets only a scalar be spelled.
+pub spec fn spelled(scalar: Value) -> [u8] {
+  match scalar {
+    :text(bytes) | :number(bytes) => bytes
+    :bool(truth) => if truth { "true" } else { "false" }
+    :null | :list(_) | :record(_) => ""
+  }
+}
+
+pub spec fn passes(condition: Condition, input: Input) -> Bool {
+  match condition {
+    :present(path) => input.value_at(path) is not :null
+    :equals(path, value) => match input.value_at(path) {
+      :text(_) | :bool(_) => value == input.value_at(path)
+      :number(found) =>
+        value is :number(wanted) and (found.source == wanted.source or found.compare(wanted) == 0)
+      :null | :list(_) | :object(_) => false
+    }
+    :negated(inner) => not passes(inner, input)
+    :all_of(parts) => every part in parts { passes(part, input) }
+    :any_of(parts) => any part in parts { passes(part, input) }
+  }
+}
