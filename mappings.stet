@@ -81,6 +81,11 @@ pub fn Mapping.convert(self, document: Tree) -> Tree fails Mismatch {
     meaning.value_of(result) == :record(meaning.written(@rules, :source(document)))
   }
 
+  // A value that's simply moved is never lost or changed.
+  claim if succeeds {
+    every rule in @rules { meaning.arrives_intact(rule, :source(document), result) }
+  }
+
   claim never panics except ["deep recursion"]
   claim terminates
 

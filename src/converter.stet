@@ -21,6 +21,7 @@ pub fn build_record(
   proved require agrees(input, scope), typing.builds(rules, schema, scope)
   claim is_record_of(result, schema)
   claim value_of(result) == :record(meaning.written(rules, input))
+  claim every rule in rules { meaning.arrives_intact(rule, input, result) }
 
   var record = json.from_members([])
   apply_rules(edit record, rules, input, schema, scope)
@@ -42,7 +43,7 @@ fn apply_rules(
 
   claim is_part_of(record, schema)
   claim every name: Text {
-    if has(record, name) != has(old record, name) {
+    if record.member_named(name) != (old record).member_named(name) {
       has(record, name) and any rule in rules { typing.may_write(rule, name) }
     }
   }
@@ -52,13 +53,15 @@ fn apply_rules(
   }
 
   claim members(record) == members(old record) + meaning.written(rules, input)
+  claim every rule in rules { meaning.arrives_intact(rule, input, record) }
 
   for index, rule in rules {
     invariant members(record) == members(old record) + meaning.written(rules[..index], input)
+    invariant every i in 0..index { meaning.arrives_intact(rules[i], input, record) }
 
     // Only the earlier rules' fields have been added, so this rule's are still free.
     invariant every name: Text {
-      if has(record, name) != has(old record, name) {
+      if record.member_named(name) != (old record).member_named(name) {
         has(record, name) and any i in 0..index { typing.may_write(rules[i], name) }
       }
     }
@@ -88,7 +91,7 @@ fn apply_rule(
 
   claim is_part_of(record, schema)
   claim every name: Text {
-    if has(record, name) != has(old record, name) {
+    if record.member_named(name) != (old record).member_named(name) {
       has(record, name) and typing.may_write(rule, name)
     }
   }
@@ -98,6 +101,7 @@ fn apply_rule(
   }
 
   claim members(record) == members(old record) + meaning.written_by(rule, input)
+  claim meaning.arrives_intact(rule, input, record)
 
   match rule {
     :set(name, expression) => {
@@ -137,6 +141,7 @@ fn evaluate(
   proved require agrees(input, scope), typing.gives(expression, wanted, scope)
   claim conforms(result, wanted)
   claim value_of(result) == meaning.given(expression, input)
+  claim if expression is :move(path) { result == input.value_at(path) }
 
   match expression {
     :move(path) => {

@@ -1,6 +1,7 @@
 // What a mapping means, for proofs. The converter is proved to give just these values.
 import json { Tree }
 import ./inputs { Input }
+import ./shapes { field_of }
 import ./syntax { Condition, Expression, PerItem, Rule, Table }
 
 // All that a Tree holds, in a form that a spec can build.
@@ -118,4 +119,11 @@ pub spec fn passes(condition: Condition, input: Input) -> Bool {
     :all_of(parts) => every part in parts { passes(part, input) }
     :any_of(parts) => any part in parts { passes(part, input) }
   }
+}
+
+// Whether a rule's field holds the source's very value, if the rule is a plain move. This uses none
+// of the definitions above, so it doesn't share their mistakes.
+pub spec fn arrives_intact(rule: Rule, input: Input, record: Tree) -> Bool {
+  :set(name, :move(path)) = rule else return true
+  field_of(record, name) == input.value_at(path)
 }
