@@ -107,6 +107,9 @@ pub fn Mapping.convert_json(self, document: [u8]) -> Text fails json.Error | Mis
 // Drops the fields that the source's schema doesn't list, which `convert` would refuse. It's for a
 // sender that has more fields than you care to describe, or that may add some.
 pub fn Mapping.without_unknown_fields(self, document: Tree) -> Tree {
+  // Every unknown field goes, and nothing else is dropped, added or changed.
+  claim shapes.is_known_part(result, document, @source.kind)
+
   shapes.known_part(document, @source.kind)
 }
 

@@ -7,7 +7,7 @@ import json { Tree }
 import ./inputs { Input }
 import ./meaning { value_of }
 import ./scopes { Scope }
-import ./shapes { Schema, Shape, conforms, is_record_of }
+import ./shapes { Schema, Shape, conforms, has, is_record_of }
 import ./soundness { agrees, item_shape, record_schema }
 import ./syntax { Condition, Expression, PerItem, Rule, Table }
 import ./typing
@@ -295,8 +295,6 @@ fn is_same_scalar(a: Tree, b: Tree) -> Bool {
 spec fn members(record: Tree) -> [meaning.Member] {
   if value_of(record) is :record(found) { found } else { [] }
 }
-
-spec fn has(record: Tree, name: Str) -> Bool { record.member_named(name) is not none }
 
 // Whether a record that's being built has only the schema's fields so far, each of the right shape.
 spec fn is_part_of(record: Tree, schema: Schema) -> Bool {

@@ -79,6 +79,8 @@ pub spec fn is_record_of(value: Tree, schema: Schema) -> Bool {
 
 pub spec fn field_of(value: Tree, name: Str) -> Tree { value.member_named(name) else :null }
 
+pub spec fn has(value: Tree, name: Str) -> Bool { value.member_named(name) is not none }
+
 pub fn is_integer(number: json.Number) -> Bool {
   number.source.bytes.all(byte => byte.is_digit() or byte == '-')
 }
@@ -144,11 +146,24 @@ fn find_record_mismatch(value: Tree, schema: Schema) -> Mismatch? {
 
 // Copies a value without the fields that its kind doesn't list. Any other mismatch is left in it.
 pub fn known_part(value: Tree, kind: Kind) -> Tree {
+  claim is_known_part(result, value, kind)
+
   match (value, kind) {
     (:list(items), :list(shape)) => :list(items.map(item => known_part(item, shape.kind)))
     (:object(fields), :record(schema)) => {
       var record = json.from_members([])
       for index, name in fields.names {
+        invariant record is :object(_)
+        invariant every other: Text {
+          has(record, other) == (fields.names[..index].has(other) and schema.has(other))
+        }
+
+        invariant every other, wanted in schema {
+          if has(record, other) {
+            is_known_part(field_of(record, other), field_of(value, other), wanted.kind)
+          }
+        }
+
         shape = schema.get(name) else continue
         _ = record.put(name, known_part(fields.values[index], shape.kind))
       }
@@ -156,6 +171,24 @@ pub fn known_part(value: Tree, kind: Kind) -> Tree {
       record
     }
     else => value
+  }
+}
+
+// Whether `kept` has each field of `value` that the kind lists and no other, at any depth, and is
+// otherwise the same.
+pub spec fn is_known_part(kept: Tree, value: Tree, kind: Kind) -> Bool {
+  if value is :list(items) and kind is :list(shape) {
+    kept is :list(kept_items)
+      and kept_items.size == items.size
+      and every i in 0..items.size { is_known_part(kept_items[i], items[i], shape.kind) }
+  } else if value is :object(_) and kind is :record(schema) {
+    kept is :object(_)
+      and (every name: Text { has(kept, name) == (has(value, name) and schema.has(name)) })
+      and every name, shape in schema {
+        is_known_part(field_of(kept, name), field_of(value, name), shape.kind)
+      }
+  } else {
+    kept == value
   }
 }
 

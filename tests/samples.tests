@@ -68,6 +68,8 @@ fn sample(edit rng: Rng) -> Sample {
 
 fn pick<T: Copy + Owned>(edit rng: Rng, choices: [T]) -> T { choices[rng.below(choices.size)] }
 
+pub fn any_name(edit rng: Rng) -> Text { pick(edit rng, pick(edit rng, name_sets)) }
+
 fn schema(edit rng: Rng, names: [Text], depth: Int) -> Schema {
   var fields = Schema()
   for name in names {
