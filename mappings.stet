@@ -7,6 +7,7 @@ import json { Tree }
 import ./src/checker
 import ./src/converter
 import ./src/meaning
+import ./src/places
 import ./src/problems
 import ./src/read
 import ./src/shapes
@@ -115,7 +116,9 @@ pub fn Mapping.without_unknown_fields(self, document: Tree) -> Tree {
 
 // Lists the source's fields that no rule reads or tests, as in `lines[].color`. If a whole record
 // or list is unused, it's listed in place of what it holds.
-pub fn Mapping.unused_fields(self) -> List<Text> { usage.unused_fields(@source.kind, @rules) }
+pub fn Mapping.unused_fields(self) -> List<Text> {
+  usage.unused_routes(@source.kind, @rules).map(route => places.route_text(route))
+}
 
 // Whether this mapping was checked against these schemas.
 pub spec fn Mapping.maps(self, source: Schema, target: Schema) -> Bool {

@@ -197,18 +197,26 @@ pub fn Mismatch.inside(take self, outer: Str) -> Mismatch {
   Mismatch { at: join_places(outer, @at), fault: @fault }
 }
 
-// Returns the place of a field of the record at `outer`. A name that could be taken for some other
-// place is quoted, as in `prices["1.5"]`.
+// Returns the place of a field of the record at `outer`.
 pub fn field_place(outer: Str, name: Str) -> Text {
+  var place = copy outer
+  add_field(edit place, name)
+  place
+}
+
+// Extends a record's place to one of its fields. A name that could be taken for some other place is
+// quoted, as in `prices["1.5"]`.
+pub fn add_field(edit place: Text, name: Str) {
   if name.is_empty() or name.bytes.any(byte => byte is '.' | '[' | ']') {
-    "{outer}[{json.quote(name)}]"
+    place.add("[{json.quote(name)}]")
   } else {
-    join_places(outer, name)
+    if not place.is_empty() { place.push('.') }
+    place.add(name)
   }
 }
 
 // Joins two parts of a place, as in `customer.name` or `lines[2]`. Either may be empty.
-pub fn join_places(outer: Str, inner: Str) -> Text {
+fn join_places(outer: Str, inner: Str) -> Text {
   if outer.is_empty() or inner.is_empty() or inner.starts_with("[") {
     outer + inner
   } else {

@@ -1,6 +1,6 @@
 // A mapping, as data. Nothing here has been checked.
 import json { Tree }
-import ./shapes { field_place }
+import ./shapes { add_field }
 
 // The names that lead to a value in the source, or in an item that a PerItem has named. An empty
 // path is the whole source.
@@ -50,6 +50,6 @@ pub fn path_text(path: [Text]) -> Text {
   if path.is_empty() { return "the source" }
 
   var text = ""
-  for name in path { text = field_place(text, name) }
+  for name in path { add_field(edit text, name) }
   text
 }

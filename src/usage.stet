@@ -1,28 +1,26 @@
 // Finds the source's fields that a mapping doesn't use.
-import ./shapes { Kind, field_place, join_places }
+import ./places { Place, Places, Route, Step, whole_source }
+import ./shapes { Kind }
 import ./syntax { Condition, Expression, Rule }
 
-// Identifies a place in the source's schema, such as `lines[].sku`. Unlike a path, it doesn't
-// depend on what the items around it are called.
-type Place = Int
-type Step = field(Text) | item
-
-const whole_source: Place = 0
-
 type Usage {
-  // Each place that a path leads to or passes through, by the place that holds it and the step in.
-  reached: Map<(Place, Step), Place> = Map(),
+  // Each place that a path leads to or passes through.
+  reached: Places = Places(),
   // The places whose values are read whole, with all that's inside them.
   taken: Set<Place> = Set(),
   // The lists whose items have names at this point in the mapping, with the innermost last.
   named_lists: List<(Text, Place)> = [],
 }
+  claim every list in @named_lists { @reached.has(list.1) }
 
 // Returns the outermost unused places, in the schema's order.
-pub fn unused_fields(source: Kind, rules: [Rule]) -> List<Text> {
+pub fn unused_routes(source: Kind, rules: [Rule]) -> List<Route> {
   var usage = Usage {}
   usage.add_rules(rules)
-  usage.unused_inside(source, whole_source)
+
+  var route = Route(), unused = List<Route>()
+  usage.list_inside(source, whole_source, edit route, edit unused)
+  unused
 }
 
 fn Usage.add_rules(edit self, rules: [Rule]) {
@@ -74,32 +72,52 @@ fn Usage.add_condition(edit self, condition: Condition) {
 
 // Notes each place along a path, and returns the last.
 fn Usage.reach(edit self, path: [Text]) -> Place {
+  claim @reached.has(result)
+
   var place = whole_source
   for index, name in path {
     list = if index == 0 { @named_lists.last_where(list => list.0 == name)?.1 } else { none }
-    step = if list is some(holder) { (holder, Step.item) } else { (place, Step.field(name)) }
-    new_place = @reached.size + 1
-    place = @reached.get_or_insert(step, new_place)
+    place = if list is some(holder) {
+      @reached.enter(holder, :item)
+    } else {
+      @reached.enter(place, :field(name))
+    }
   }
 
   place
 }
 
-// The results are relative to `place`.
-fn Usage.unused_inside(self, kind: Kind, place: Place) -> List<Text> {
-  if @taken.has(place) { return [] }
+// Adds the unused places inside `place`, which `route` leads to.
+fn Usage.list_inside(self, kind: Kind, place: Place, edit route: Route, edit unused: List<Route>) {
+  proved require @reached.has(place)
 
-  var unused = List<Text>()
-  if kind is :list(item) { unused += @unused_at(place, :item, item.kind) }
+  if @taken.has(place) { return }
+
+  if kind is :list(item) { @list_at(item.kind, place, :item, edit route, edit unused) }
   if kind is :record(schema) {
-    for name, shape in schema { unused += @unused_at(place, :field(name), shape.kind) }
+    for name, shape in schema {
+      @list_at(shape.kind, place, :field(name), edit route, edit unused)
+    }
   }
-
-  unused
 }
 
-fn Usage.unused_at(self, holder: Place, step: Step, kind: Kind) -> List<Text> {
-  label = if step is :field(name) { field_place("", name) } else { "[]" }
-  place = @reached.get((holder, step)) else return [label]
-  @unused_inside(kind, place).map(inner => join_places(label, inner))
+// The same, for the place that's one step inside `holder`, and all that it holds.
+fn Usage.list_at(
+  self,
+  kind: Kind,
+  holder: Place,
+  step: Step,
+  edit route: Route,
+  edit unused: List<Route>,
+) {
+  proved require @reached.has(holder)
+
+  route.push(step)
+  if @reached.find(holder, step) is some(place) {
+    @list_inside(kind, place, edit route, edit unused)
+  } else {
+    unused.push(route)
+  }
+
+  _ = route.pop()
 }
