@@ -14,6 +14,7 @@ import ./src/shapes
 import ./src/syntax
 import ./src/typing
 import ./src/usage
+import ./src/uses
 
 // What a schema is made of.
 pub type Schema = shapes.Schema
@@ -117,6 +118,14 @@ pub fn Mapping.without_unknown_fields(self, document: Tree) -> Tree {
 // Lists the source's fields that no rule reads or tests, as in `lines[].color`. If a whole record
 // or list is unused, it's listed in place of what it holds.
 pub fn Mapping.unused_fields(self) -> List<Text> {
+  spec routes = usage.unused_routes(@source.kind, @rules)
+
+  // All that's unused is listed, and nothing else is.
+  claim result == routes.map(route => places.route_text(route))
+  claim every route: places.Route {
+    routes.has(route) == uses.is_unused_inside(route, [], @source.kind, @rules)
+  }
+
   usage.unused_routes(@source.kind, @rules).map(route => places.route_text(route))
 }
 

@@ -2,6 +2,7 @@
 import ./places { Place, Places, Route, Step, whole_source }
 import ./shapes { Kind }
 import ./syntax { Condition, Expression, Rule }
+import ./uses { NamedList, Use }
 
 type Usage {
   // Each place that a path leads to or passes through.
@@ -10,20 +11,35 @@ type Usage {
   taken: Set<Place> = Set(),
   // The lists whose items have names at this point in the mapping, with the innermost last.
   named_lists: List<(Text, Place)> = [],
+  // The same lists, by their routes.
+  lists: ProofOnly<List<NamedList>> = proof_only([]),
 }
-  claim every list in @named_lists { @reached.has(list.1) }
+  claim every place in @taken { @reached.has(place) }
+  claim @lists.size == @named_lists.size and every index, list in @named_lists {
+    @reached.has(list.1)
+      and @lists[index] == NamedList { name: list.0, route: @reached.routes[list.1] }
+  }
 
 // Returns the outermost unused places, in the schema's order.
 pub fn unused_routes(source: Kind, rules: [Rule]) -> List<Route> {
+  claim every route: Route {
+    result.has(route) == uses.is_unused_inside(route, [], source, rules)
+  }
+
   var usage = Usage {}
   usage.add_rules(rules)
 
   var route = Route(), unused = List<Route>()
-  usage.list_inside(source, whole_source, edit route, edit unused)
+  usage.list_inside(source, whole_source, edit route, edit unused, proof_only(rules))
   unused
 }
 
 fn Usage.add_rules(edit self, rules: [Rule]) {
+  claim @lists == old @lists
+  claim every use: Use {
+    @has(use) == ((old self).has(use) or uses.rules_make(rules, @lists, use))
+  }
+
   for rule in rules {
     match rule {
       :set(_, value) => @add_expression(value)
@@ -37,6 +53,11 @@ fn Usage.add_rules(edit self, rules: [Rule]) {
 }
 
 fn Usage.add_expression(edit self, expression: Expression) {
+  claim @lists == old @lists
+  claim every use: Use {
+    @has(use) == ((old self).has(use) or uses.expression_makes(expression, @lists, use))
+  }
+
   match expression {
     :move(path) | :lookup(path, _) => _ = @taken.add(@reach(path))
     :constant(_) => {}
@@ -55,14 +76,21 @@ fn Usage.add_expression(edit self, expression: Expression) {
     :each(each) => {
       list = @reach(each.list)
       @named_lists.push((each.name, list))
+      @lists = proof_only(@lists + [NamedList { name: each.name, route: @reached.routes[list] }])
       @add_condition(each.condition)
       @add_expression(each.item)
       _ = @named_lists.pop()
+      @lists = proof_only(@lists[..@lists.size - 1])
     }
   }
 }
 
 fn Usage.add_condition(edit self, condition: Condition) {
+  claim @lists == old @lists
+  claim every use: Use {
+    @has(use) == ((old self).has(use) or uses.condition_makes(condition, @lists, use))
+  }
+
   match condition {
     :present(path) | :equals(path, _) => _ = @reach(path)
     :negated(inner) => @add_condition(inner)
@@ -72,11 +100,21 @@ fn Usage.add_condition(edit self, condition: Condition) {
 
 // Notes each place along a path, and returns the last.
 fn Usage.reach(edit self, path: [Text]) -> Place {
-  claim @reached.has(result)
+  claim @reached.has(result) and @reached.routes[result] == uses.route_of(path, @lists)
+  claim @lists == old @lists
+  claim every use: Use {
+    @has(use) == ((old self).has(use) or uses.path_makes(path, @lists, use))
+  }
 
   var place = whole_source
   for index, name in path {
-    list = if index == 0 { @named_lists.last_where(list => list.0 == name)?.1 } else { none }
+    invariant @reached.has(place) and @reached.routes[place] == uses.route_of(path[..index], @lists)
+    invariant (old @reached.routes).is_prefix_of(@reached.routes)
+    invariant every use: Use {
+      @has(use) == ((old self).has(use) or uses.path_makes(path[..index], @lists, use))
+    }
+
+    list = if index == 0 { @list_named(name) } else { none }
     place = if list is some(holder) {
       @reached.enter(holder, :item)
     } else {
@@ -87,16 +125,42 @@ fn Usage.reach(edit self, path: [Text]) -> Place {
   place
 }
 
+// Returns the innermost list whose items have this name.
+fn Usage.list_named(self, name: Text) -> Place? {
+  claim if result is some(list) {
+    @reached.has(list) and uses.route_named(name, @lists) == @reached.routes[list] + [:item]
+  } else {
+    uses.route_named(name, @lists) == [:field(name)]
+  }
+
+  @named_lists.last_where(list => list.0 == name)?.1
+}
+
 // Adds the unused places inside `place`, which `route` leads to.
-fn Usage.list_inside(self, kind: Kind, place: Place, edit route: Route, edit unused: List<Route>) {
-  proved require @reached.has(place)
+fn Usage.list_inside(
+  self,
+  kind: Kind,
+  place: Place,
+  edit route: Route,
+  edit unused: List<Route>,
+  rules: ProofOnly<List<Rule>>,
+) {
+  proved require @is_of(rules), @reached.has(place), @reached.routes[place] == route
+  claim route == old route
+  claim every other: Route {
+    unused.has(other)
+      == ((old unused).has(other) or uses.is_unused_inside(other, route, kind, rules))
+  }
 
   if @taken.has(place) { return }
 
-  if kind is :list(item) { @list_at(item.kind, place, :item, edit route, edit unused) }
+  if kind is :list(item) {
+    @list_at(item.kind, place, :item, edit route, edit unused, rules)
+  }
+
   if kind is :record(schema) {
     for name, shape in schema {
-      @list_at(shape.kind, place, :field(name), edit route, edit unused)
+      @list_at(shape.kind, place, :field(name), edit route, edit unused, rules)
     }
   }
 }
@@ -109,15 +173,33 @@ fn Usage.list_at(
   step: Step,
   edit route: Route,
   edit unused: List<Route>,
+  rules: ProofOnly<List<Rule>>,
 ) {
-  proved require @reached.has(holder)
+  proved require @is_of(rules), @reached.has(holder), @reached.routes[holder] == route
+  claim route == old route
+  claim every other: Route {
+    unused.has(other)
+      == ((old unused).has(other) or uses.is_unused_at(other, route + [step], kind, rules))
+  }
 
   route.push(step)
   if @reached.find(holder, step) is some(place) {
-    @list_inside(kind, place, edit route, edit unused)
+    @list_inside(kind, place, edit route, edit unused, rules)
   } else {
     unused.push(route)
   }
 
   _ = route.pop()
+}
+
+spec fn Usage.has(self, use: Use) -> Bool {
+  match use {
+    :reached(route) => not route.is_empty() and @reached.routes.has(route)
+    :taken(route) => any place in @taken { @reached.routes[place] == route }
+  }
+}
+
+// Whether this holds just the uses that these rules make.
+spec fn Usage.is_of(self, rules: [Rule]) -> Bool {
+  every use: Use { @has(use) == uses.rules_make(rules, [], use) }
 }
