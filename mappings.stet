@@ -14,7 +14,6 @@ import ./src/shapes
 import ./src/syntax
 import ./src/typing
 import ./src/usage
-import ./src/uses
 
 // What a schema is made of.
 pub type Schema = shapes.Schema
@@ -118,13 +117,8 @@ pub fn Mapping.without_unknown_fields(self, document: Tree) -> Tree {
 // Lists the source's fields that no rule reads or tests, as in `lines[].color`. If a whole record
 // or list is unused, it's listed in place of what it holds.
 pub fn Mapping.unused_fields(self) -> List<Text> {
-  spec routes = usage.unused_routes(@source.kind, @rules)
-
-  // All that's unused is listed, and nothing else is.
-  claim result == routes.map(route => places.route_text(route))
-  claim every route: places.Route {
-    routes.has(route) == uses.is_unused_inside(route, [], @source.kind, @rules)
-  }
+  // The claims on `unused_routes` say which places these are, and that none can change a result.
+  claim result == usage.unused_routes(@source.kind, @rules).map(route => places.route_text(route))
 
   usage.unused_routes(@source.kind, @rules).map(route => places.route_text(route))
 }

@@ -1,4 +1,5 @@
 // Finds the source's fields that a mapping doesn't use.
+import ./no_effect
 import ./places { Place, Places, Route, Step, whole_source }
 import ./shapes { Kind }
 import ./syntax { Condition, Expression, Rule }
@@ -22,8 +23,14 @@ type Usage {
 
 // Returns the outermost unused places, in the schema's order.
 pub fn unused_routes(source: Kind, rules: [Rule]) -> List<Route> {
+  // All that's unused is listed, and nothing else is.
   claim every route: Route {
     result.has(route) == uses.is_unused_inside(route, [], source, rules)
+  }
+
+  // Nothing that's listed can change a result.
+  claim every route in result { no_effect.has_no_effect(route, rules) } by {
+    no_effect.unused_place_has_no_effect(route, source, rules)
   }
 
   var usage = Usage {}
