@@ -68,4 +68,6 @@ test "a malformed rule is refused, with the place" {
     == "[0].constant isn't allowed here"
   expect complaint_about_rules(`[{"to": "a", "from": "x", "fallback": 0}]`)
     == "[0].fallback must be a path, a list or an object"
+  expect complaint_about_rules(`[{"when": {"exists": "x"}, "then": []}]`)
+    == "[0].when must have present, equals, not, all or any"
 }

@@ -26,6 +26,16 @@ test "names have to be in the schemas, and all problems are reported at once" {
   ]
 }
 
+test "a lookup, an each and an equals each need a real source" {
+  value = each(
+    `"lookup": "nope", "table": {}`,
+    `"each": "nope", "as": "i", "item": "i"`,
+    `"if": {"field": "nope", "equals": 1}, "then": []`,
+  )
+  expect problems_of_x(`{"list": "text", "optional": true}`, value)
+    == ["x: nope isn't in the source's schema"]
+}
+
 test "a type fits itself and wider types" {
   sources = ["id", "total", "is_gift", "status", "buyer.name", "buyer", "lines"]
   cases: List<(Str, List<Str>)> = [
