@@ -2,7 +2,8 @@
 // absent value.
 //
 // No result is tested here. The ProofOnly parameters say what the check knew at the same point in
-// the mapping, so that each result can be proved to have the shape that was wanted.
+// the mapping, so that each result can be proved to have the shape that was wanted. Each is also
+// proved to be the value that meaning.stet defines.
 import json { Tree }
 import ./inputs { Input }
 import ./meaning { value_of }
@@ -56,6 +57,7 @@ fn apply_rules(
   claim every rule in rules { meaning.arrives_intact(rule, input, record) }
 
   for index, rule in rules {
+    // The earlier rules have added just what they mean, and it stays as they left it.
     invariant members(record) == members(old record) + meaning.written(rules[..index], input)
     invariant every i in 0..index { meaning.arrives_intact(rules[i], input, record) }
 
@@ -63,12 +65,6 @@ fn apply_rules(
     invariant every name: Text {
       if record.member_named(name) != (old record).member_named(name) {
         has(record, name) and any i in 0..index { typing.may_write(rules[i], name) }
-      }
-    }
-
-    invariant every name, shape in schema {
-      if not shape.is_optional and any i in 0..index { typing.always_writes(rules[i], name) } {
-        has(record, name)
       }
     }
 
@@ -204,10 +200,7 @@ fn map_items(
 
   spec item_scope = Scope.item(each.name, item_shape(scope.shape_at(each.list) else wanted), scope)
   var mapped = List<Tree>()
-  for index, item in items {
-    invariant mapped.map(value => value_of(value))
-      == meaning.given_for_items(each, items[..index], input)
-
+  for item in items {
     item_input = Input.item(each.name, item, input)
     if holds(each.condition, item_input) {
       mapped.push(

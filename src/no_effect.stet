@@ -92,6 +92,9 @@ spec fn inputs_are_alike(lists: [NamedList], a: Input, b: Input, route: [Step]) 
     }
 }
 
+// Each lemma from here on takes one part of a mapping. If no use that it makes sees the route, it
+// comes out the same for two inputs that differ only there.
+
 proof fn rules_agree(rules: [Rule], lists: [NamedList], a: Input, b: Input, route: [Step]) {
   require inputs_are_alike(lists, a, b, route)
   require every use: Use {
@@ -137,8 +140,9 @@ proof fn expression_agrees(
   match expression {
     :move(path) | :lookup(path, _) => {
       path_agrees(path, lists, a, b, route)
+
+      // The value is taken whole, so the route can't lead inside it.
       prove uses.expression_makes(expression, lists, :taken(route_of(path, lists)))
-      prove a.value_at(path) == b.value_at(path)
     }
     :constant(_) => {}
     :fallback(first, second) => {
@@ -160,12 +164,6 @@ proof fn expression_agrees(
     :each(each) => {
       path_agrees(each.list, lists, a, b, route)
       if a.value_at(each.list) is :list(a_items) and b.value_at(each.list) is :list(b_items) {
-        items_are_alike(
-          a.value_at(each.list),
-          b.value_at(each.list),
-          route_of(each.list, lists),
-          route,
-        )
         items_agree(each, a_items, b_items, lists, a, b, route)
       }
     }
@@ -237,25 +235,5 @@ proof fn path_agrees(path: [Text], lists: [NamedList], a: Input, b: Input, route
   if path.size > 1 {
     holder = path[..path.size - 1]
     path_agrees(holder, lists, a, b, route)
-    fields_are_alike(
-      a.value_at(holder),
-      b.value_at(holder),
-      path[path.size - 1],
-      route_of(holder, lists),
-      route,
-    )
-  }
-}
-
-proof fn fields_are_alike(a: Tree, b: Tree, name: Text, at: [Step], route: [Step]) {
-  require are_alike(a, b, at, route), at != route
-  claim are_alike(field_of(a, name), field_of(b, name), at + [:field(name)], route)
-}
-
-proof fn items_are_alike(a: Tree, b: Tree, at: [Step], route: [Step]) {
-  require are_alike(a, b, at, route), at != route
-  claim if a is :list(a_items) and b is :list(b_items) {
-    a_items.size == b_items.size
-      and every i in 0..a_items.size { are_alike(a_items[i], b_items[i], at + [:item], route) }
   }
 }

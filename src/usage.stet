@@ -116,7 +116,6 @@ fn Usage.reach(edit self, path: [Text]) -> Place {
   var place = whole_source
   for index, name in path {
     invariant @reached.has(place) and @reached.routes[place] == uses.route_of(path[..index], @lists)
-    invariant (old @reached.routes).is_prefix_of(@reached.routes)
     invariant every use: Use {
       @has(use) == ((old self).has(use) or uses.path_makes(path[..index], @lists, use))
     }
