@@ -1,4 +1,5 @@
 // Runs long, wide and deep inputs through the built package, and prints how long each takes.
+import json
 import mappings
 
 data WrongResult { case: Text }
@@ -75,10 +76,25 @@ fn long_chain(depth: Size) {
   )
 }
 
+fn left_out(count: Size) {
+  case = "{count} unused fields and as many unknown ones"
+  source = mappings.read_schema("\{{listed(count, i => "\"a.{i}\":\"integer?\"")}}")
+  document = json.parse("\{{listed(count, i => "\"a.{i}\":{i},\"b{i}\":0")}}").tree()
+
+  start = Clock.monotonic()
+  mapping = mappings.check(source, mappings.Schema(), [])
+  is_right = mapping.unused_fields().join(",") == listed(count, i => "[\"a.{i}\"]")
+    and mapping.without_unknown_fields(document).json()
+      == "\{{listed(count, i => "\"a.{i}\":{i}")}}"
+  if not is_right { fail WrongResult { case } }
+  Console.print("{case}: {(Clock.monotonic() - start).ms()} ms")
+}
+
 fn main() {
   long_list(1_000_000)
   wide_record(100_000)
   large_table(100_000)
+  left_out(100_000)
   deep_lists(9_990)
   long_chain(9_990)
 }
