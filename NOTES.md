@@ -4,6 +4,7 @@
 - **Is a document with a field that its schema doesn't list valid?** The spec doesn't say. Here it's refused, since the field would be lost without ever being listed as unused. A caller that prefers to lose it calls `without_unknown_fields` first.
 - **Is null the same as a missing field?** Here it is: both are *absent*. So a mapping can't tell them apart, and a rule can't write a null field. A null inside a record that's moved whole, or inside a constant, stays as it is.
 - **Does testing a field count as using it?** Here it does, since the field can change the result, even though its value isn't copied.
+- **What should become of half of a surrogate pair, such as a lone `\ud83d`?** JSON allows one, but a Stet text can't hold it. Here JSON text that has one anywhere is refused, since replacing it would break rule 5. A caller that prefers U+FFFD in its place parses the document with `json.parse` and calls `convert`.
 
 ## Rules that must always hold
 1. A mapping that passes the check converts every valid source, and the result has the target's shape.
@@ -11,7 +12,9 @@
 3. No target field is written twice.
 4. A source that doesn't match its schema is refused, and never half converted.
 5. A value that's moved arrives as it was. No number is rounded.
-6. A field that's listed as unused has no effect on any result.
+6. A field that's listed as unused has no effect on any result, and every unused field is listed, by itself or as part of what holds it.
+7. Each target field gets the value that its rule gives. No text is trimmed, or has its case or accents changed, when it's joined, looked up or compared.
+8. `without_unknown_fields` drops only the fields that the source's schema doesn't list.
 
 ## Other rules
 - An integer may have any size, but no fraction or exponent, so 1.0 is only a number.
@@ -28,4 +31,4 @@
 - In `unused_fields`, a problem or a mismatch, a name that's empty or has a dot or a square bracket is written as a JSON string in brackets, as in `prices["1.5"]`. So no two places are spelled alike.
 - A refused source is reported by its first mismatch.
 - A moved text keeps its characters, but not how they were escaped, so `"\u00e9"` is written as `"é"`.
-- JSON text is refused if an object repeats a name, if it has half of a surrogate pair such as a lone `\ud83d`, which couldn't arrive as it was, or if it's over the parser's limits of 10,000 levels and 1 GiB.
+- JSON text is refused if an object repeats a name, if it has half of a surrogate pair, or if it's over the parser's limits of 10,000 levels and 1 GiB.
