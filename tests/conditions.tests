@@ -123,3 +123,10 @@ test "equals compares texts exactly, numbers by their exact values, and nothing 
   expect equal_items(`[1e1000000000000000, 1E1000000000000000]`, `1e1000000000000000`)
     == `{"a":[1e1000000000000000]}`
 }
+
+test "equals compares numbers by value, however long their exponents are" {
+  expect equal_items(`[0e1000000000000000, 1e-1000000000000000]`, `0`)
+    == `{"a":[0e1000000000000000]}`
+  expect equal_items(`[10e999999999999999, 1e1000000000000001]`, `1e1000000000000000`)
+    == `{"a":[10e999999999999999]}`
+}
