@@ -1,0 +1,62 @@
+// Tries the two tests on numbers that the claims share with the code. Each number is spelled from
+// its parts, so what's expected doesn't depend on any reader of numbers.
+import mappings { Mismatch }
+import ./helpers { checked }
+
+// The number `digits` times ten to the power of `exponent`. Only zero's digits end in 0.
+data Exact { sign: Str, digits: Str, exponent: i128 }
+
+fn Exact.equals(self, other: Exact) -> Bool {
+  self == other or (@digits == "0" and other.digits == "0")
+}
+
+fn Exact.spellings(self) -> List<Text> {
+  [
+    "{@sign}{@digits}e{@exponent}",
+    "{@sign}{@digits}.00E{if @exponent < 0 { "-" } else { "+" }}000{@exponent.abs()}",
+    "{@sign}0.0{@digits}e{@exponent + i128(@digits.size) + 1}",
+  ]
+}
+
+// Numbers that differ only a little, with exponents close to this one.
+fn numbers_near(exponent: i128) -> List<Exact> {
+  var numbers = List<Exact>()
+  for sign in ["", "-"] {
+    for digits in ["0", "1", "100000000000000000001"] {
+      for offset in -1..=1 {
+        numbers.push(Exact { sign, digits, exponent: exponent + offset })
+      }
+    }
+  }
+
+  numbers
+}
+
+test "equals passes for each spelling of its number and for no other, at any size" {
+  var exponent = i128(each(1, -1))
+  for _ in 0..each(0..=24) { exponent *= 10 }
+
+  schema = `{"a": {"list": "number"}}`
+  numbers = numbers_near(exponent)
+  document = "\{\"a\":[{numbers.flat_map(number => number.spellings()).join(",")}]}"
+  for wanted in numbers {
+    equal = numbers.filter(number => number.equals(wanted)).flat_map(number => number.spellings())
+    for spelling in wanted.spellings() {
+      rules = `[{"to": "a", "each": "a", "as": "i", "item": "i", "where": {"field": "i", "equals": `
+        + "{spelling}}}]"
+      expect checked(schema, rules, schema).convert_json(document) == "\{\"a\":[{equal.join(",")}]}"
+    }
+  }
+}
+
+test "a number is an integer just if it has no fraction and no exponent" {
+  whole = each("", "-") + each("0", "7", "1234567890".repeat(5))
+  rest = each("", ".0", ".5") + each("", "e0", "E2", "e+2", "e-2")
+  mapping = checked(`{}`, `[]`, `{"a": "integer"}`)
+  document = "\{\"a\": {whole}{rest}}"
+  if rest.is_empty() {
+    expect mapping.convert_json(document) == `{}`
+  } else {
+    expect mapping.convert_json(document) fails Mismatch { at: "a", fault: :expected(:integer) }
+  }
+}
