@@ -18,7 +18,7 @@
 
 ## Other rules
 - An integer may have any size, but no fraction or exponent, so 1.0 is only a number.
-- `equals` compares numbers by value, so 1 equals 1.0. If an exponent has over 15 digits, they have to be spelled alike.
+- `equals` compares numbers by value, so 1 equals 1.0.
 - A join spells a number as the source did. A lookup takes the integer -0 as 0.
 - A target's fields come in the order of the rules. An absent item of a list is written as null.
 - `to` is one field's name, dots and all. A nested record is built with `fields`.

@@ -7,6 +7,7 @@
 import json { Tree }
 import ./inputs { Input }
 import ./meaning { value_of }
+import ./numbers
 import ./scopes { Scope }
 import ./shapes { Schema, Shape, conforms, has, is_record_of }
 import ./soundness { agrees, item_shape, record_schema }
@@ -280,7 +281,7 @@ fn is_same_scalar(a: Tree, b: Tree) -> Bool {
   match (a, b) {
     (:text(x), :text(y)) => x == y
     (:bool(x), :bool(y)) => x == y
-    (:number(x), :number(y)) => x.source == y.source or x.compare(y) == 0
+    (:number(x), :number(y)) => numbers.are_equal(x, y)
     else => false
   }
 }

@@ -1,6 +1,7 @@
 // What a mapping means, for proofs. The converter is proved to give just these values.
 import json { Tree }
 import ./inputs { Input }
+import ./numbers
 import ./shapes { field_of }
 import ./syntax { Condition, Expression, PerItem, Rule, Table }
 
@@ -111,8 +112,7 @@ pub spec fn passes(condition: Condition, input: Input) -> Bool {
     :present(path) => input.value_at(path) is not :null
     :equals(path, value) => match input.value_at(path) {
       :text(_) | :bool(_) => value == input.value_at(path)
-      :number(found) =>
-        value is :number(wanted) and (found.source == wanted.source or found.compare(wanted) == 0)
+      :number(found) => value is :number(wanted) and numbers.are_equal(found, wanted)
       :null | :list(_) | :object(_) => false
     }
     :negated(inner) => not passes(inner, input)

@@ -121,7 +121,7 @@ test "equals compares texts exactly, numbers by their exact values, and nothing 
   expect equal_items(`["b", " b", " b ", " B"]`, `" b"`) == `{"a":[" b"]}`
   expect equal_items(`[1.0, 10e-1, 1.00000000000000000001, "1", true]`, `1`) == `{"a":[1.0,10e-1]}`
   expect equal_items(`[1e1000000000000000, 1E1000000000000000]`, `1e1000000000000000`)
-    == `{"a":[1e1000000000000000]}`
+    == `{"a":[1e1000000000000000,1E1000000000000000]}`
 }
 
 test "equals compares numbers by value, however long their exponents are" {

@@ -18,13 +18,13 @@ fn Exact.spellings(self) -> List<Text> {
   ]
 }
 
-// Numbers that differ only a little, with exponents close to this one.
+// Numbers that differ only a little, with exponents close to this one, or else 0 or its opposite.
 fn numbers_near(exponent: i128) -> List<Exact> {
   var numbers = List<Exact>()
   for sign in ["", "-"] {
     for digits in ["0", "1", "100000000000000000001"] {
-      for offset in -1..=1 {
-        numbers.push(Exact { sign, digits, exponent: exponent + offset })
+      for other in [exponent - 1, exponent, exponent + 1, 0, -exponent] {
+        numbers.push(Exact { sign, digits, exponent: other })
       }
     }
   }
