@@ -22,6 +22,12 @@ test "a guard covers what holds its field, and the required fields inside it" {
   expect is_guarded(`{"present": "shipping"}`, "shipping.zip") == (false, false)
 }
 
+test "a guard on a field counts when its record is moved whole" {
+  buyer = `{"record": {"name": "text", "phone": "text"}, "optional": true}`
+  expect values_of_x(buyer, `"if": {"present": "buyer.phone"}, "then": "buyer"`)
+    == [`{"name":"Ada","phone":"555"}`, "absent"]
+}
+
 test "all and any establish only what's certain" {
   note = `{"present": "note"}`
   no_note = `{"not": {"present": "note"}}`
