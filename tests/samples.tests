@@ -36,7 +36,7 @@ const texts: List<Text> = [
 const long_integer = "123456789012345678901234567891"
 
 // A path that can be written at some point in a mapping, and the kind that it leads to.
-data Source { path: FieldPath, kind: Kind }
+pub data Source { path: FieldPath, kind: Kind }
 
 pub data Sample { source: Schema, target: Schema, rules: List<Rule> }
 
@@ -64,6 +64,15 @@ fn sample(edit rng: Rng) -> Sample {
   var target = schema(edit rng, names, 1)
   target[names[2]] = Shape { kind: pick(edit rng, sources).kind, is_optional: rng.below(2) == 0 }
   Sample { rules: rules(edit rng, target, sources, 3), source, target }
+}
+
+// Draws a schema, one of its records, and a condition that tests several of its fields.
+pub fn guarded_record(edit rng: Rng) -> (Schema, Source, Condition) {
+  source = schema(edit rng, pick(edit rng, name_sets), 2)
+  sources = sources_in(:record(source), [])
+  record = pick(edit rng, sources.filter(found => found.kind is :record(_)))
+  test = Condition.all_of(List.filled_by(rng.below(8), _ => condition(edit rng, sources, 1)))
+  (source, record, test)
 }
 
 fn pick<T: Copy + Owned>(edit rng: Rng, choices: [T]) -> T { choices[rng.below(choices.size)] }
