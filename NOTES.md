@@ -24,7 +24,7 @@
 - `to` is one field's name, dots and all. A nested record is built with `fields`.
 - Two rules may write the same field only in opposite branches of one `when`. Two separate `when`s can't, even if their conditions exclude each other.
 - Both branches of a condition are checked, and count as using their fields, even if one can never be taken.
-- A record that's moved whole needs a place in the target for each of its fields. Guards on its fields don't count for it.
+- A record that's moved whole needs a place in the target for each of its fields. Guards on its fields count, except inside a list, whose items only an `each` can guard.
 - The check refuses a table's key or an `equals` value that the source's type can never have, since it's probably misspelled.
 - An item's name hides a field of the source or an outer item with the same name, along with the guards on it.
 - If a whole record or list is unused, it's listed in place of what it holds. `lines[]` means that only the number of items is used.

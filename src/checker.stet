@@ -1,6 +1,7 @@
 // Finds every problem with a mapping. Each function is told the shape that the target wants, and
 // `at`, the place in the target that its problems are about.
 import json
+import ./origins { Origin }
 import ./problems { Problem, Reason }
 import ./syntax { Condition, Expression, PerItem, Rule, Table, path_text }
 import ./typing
@@ -142,7 +143,7 @@ fn check_expression(expression: Expression, wanted: Shape, scope: Scope, at: Str
       source = path_text(path)
       found = scope.find(path) else return problem(at, :unknown_source(source))
       check_presence(found.may_be_absent, wanted, source, at)
-        + check_fit(found.shape.kind, wanted.kind, source, at)
+        + check_fit(found.shape.kind, wanted.kind, :path(path), scope, at)
     }
     :constant(value) => {
       mismatch = find_mismatch(value, wanted) else return []
@@ -266,41 +267,57 @@ fn check_presence(may_be_absent: Bool, wanted: Shape, source: Str, at: Str) -> L
 }
 
 // Checks that every value of the kind that was found is also of the kind that's wanted.
-fn check_fit(found: Kind, wanted: Kind, source: Str, at: Str) -> List<Problem> {
-  claim result.is_empty() == typing.fits(found, wanted)
+fn check_fit(found: Kind, wanted: Kind, origin: Origin, scope: Scope, at: Str) -> List<Problem> {
+  claim result.is_empty() == typing.fits(found, wanted, origin, scope)
 
   match (found, wanted) {
     (:text | :one_of(_), :text) => []
     (:integer, :integer) | (:integer | :number, :number) | (:boolean, :boolean) => []
     (:text | :one_of(_) | :integer | :number | :boolean | :scalar, :scalar) => []
     (:one_of(options), :one_of(allowed)) if allowed.has_all(options) => []
-    (:list(item), :list(wanted_item)) => check_shape_fit(item, wanted_item, "{source}[]", "{at}[]")
-    (:record(schema), :record(wanted_schema)) => check_schema_fit(schema, wanted_schema, source, at)
-    else => problem(at, :source_misfit(source, found, wanted))
+    (:list(item), :list(wanted_item)) =>
+      check_shape_fit(item, wanted_item, :item(origin), scope, "{at}[]")
+    (:record(schema), :record(wanted_schema)) =>
+      check_schema_fit(schema, wanted_schema, origin, scope, at)
+    else => problem(at, :source_misfit(origin.text(), found, wanted))
   }
 }
 
-fn check_shape_fit(found: Shape, wanted: Shape, source: Str, at: Str) -> List<Problem> {
-  claim result.is_empty() == typing.shape_fits(found, wanted)
+fn check_shape_fit(
+  found: Shape,
+  wanted: Shape,
+  origin: Origin,
+  scope: Scope,
+  at: Str,
+) -> List<Problem> {
+  claim result.is_empty() == typing.shape_fits(found, wanted, origin, scope)
 
-  check_presence(found.is_optional, wanted, source, at)
-    + check_fit(found.kind, wanted.kind, source, at)
+  is_unguarded = found.is_optional and not wanted.is_optional and not origin.has_guard(scope)
+  presence = if is_unguarded { problem(at, :unguarded(origin.text())) } else { [] }
+  presence + check_fit(found.kind, wanted.kind, origin, scope, at)
 }
 
 // A record is moved whole, so the target needs a place for each of its fields.
-fn check_schema_fit(found: Schema, wanted: Schema, source: Str, at: Str) -> List<Problem> {
-  claim result.is_empty() == typing.schema_fits(found, wanted)
+fn check_schema_fit(
+  found: Schema,
+  wanted: Schema,
+  origin: Origin,
+  scope: Scope,
+  at: Str,
+) -> List<Problem> {
+  claim result.is_empty() == typing.schema_fits(found, wanted, origin, scope)
 
   var problems = List<Problem>()
   for name, shape in found {
     invariant problems.is_empty() == every done, done_shape in found {
       _rest.has(done)
-        or (wanted.get(done) is some(wanted_shape) and typing.shape_fits(done_shape, wanted_shape))
+        or (wanted.get(done) is some(wanted_shape)
+          and typing.shape_fits(done_shape, wanted_shape, :field(done, origin), scope))
     }
 
     place = field_place(at, name)
     problems += if wanted.get(name) is some(wanted_shape) {
-      check_shape_fit(shape, wanted_shape, field_place(source, name), place)
+      check_shape_fit(shape, wanted_shape, :field(name, origin), scope, place)
     } else {
       problem(place, :unknown_target)
     }

@@ -53,6 +53,17 @@ fn Scope.named(self, name: Str) -> read Shape? {
   }
 }
 
+// Whether an item around this point has this name.
+pub fn Scope.hides(self, name: Str) -> Bool {
+  claim result == @is_hidden(name)
+
+  match self {
+    :source(_) => false
+    :branch(_, _, outer) => outer.hides(name)
+    :item(item_name, _, outer) => name == item_name or outer.hides(name)
+  }
+}
+
 fn field_shape(shape: Shape, name: Str) -> read Shape? {
   from shape
 
@@ -61,7 +72,7 @@ fn field_shape(shape: Shape, name: Str) -> read Shape? {
 }
 
 // Whether a condition around this point has established that the path is present.
-fn Scope.guards(self, path: [Text]) -> Bool {
+pub fn Scope.guards(self, path: [Text]) -> Bool {
   claim result == @is_guarded(path)
 
   match self {
@@ -127,6 +138,14 @@ pub spec fn Scope.shape_named(self, name: Str) -> Shape? {
     } else {
       outer.shape_named(name)
     }
+  }
+}
+
+pub spec fn Scope.is_hidden(self, name: Str) -> Bool {
+  match self {
+    :source(_) => false
+    :branch(_, _, outer) => outer.is_hidden(name)
+    :item(item_name, _, outer) => name == item_name or outer.is_hidden(name)
   }
 }
 

@@ -1,6 +1,7 @@
 // Lemmas which show that what the checker knows about a path is true of every valid source.
 import json { Tree }
 import ./inputs { Input }
+import ./origins { Origin }
 import ./scopes { Scope, implies_present }
 import ./shapes { Kind, Schema, Shape, conforms, field_of }
 import ./syntax { Condition }
@@ -43,13 +44,14 @@ pub spec fn record_schema(record: Shape) -> Schema {
 
 pub proof fn moved_value_conforms(path: [Text], wanted: Shape, input: Input, scope: Scope) {
   require agrees(input, scope)
-  require scope.shape_at(path) is some(found) and typing.fits(found.kind, wanted.kind)
+  require scope.shape_at(path) is some(found)
+    and typing.fits(found.kind, wanted.kind, :path(path), scope)
   require wanted.is_optional or scope.is_certain(path)
   claim conforms(input.value_at(path), wanted)
 
   value_has_its_shape(path, input, scope)
   if scope.shape_at(path) is some(found) and input.value_at(path) is not :null {
-    fitting_value_conforms(input.value_at(path), found, wanted)
+    fitting_value_conforms(input.value_at(path), found, wanted, :path(path), input, scope)
   }
 }
 
@@ -151,8 +153,41 @@ proof fn holder_is_present(holder: [Text], path: [Text], input: Input) {
   if holder.size < path.size { holder_is_present(holder, path[..path.size - 1], input) }
 }
 
-proof fn fitting_value_conforms(value: Tree, found: Shape, wanted: Shape) {
-  require conforms(value, found), typing.fits(found.kind, wanted.kind)
+proof fn unhidden_name_is_the_sources(name: Str, input: Input, scope: Scope) {
+  require agrees(input, scope), not scope.is_hidden(name)
+  claim identical(input.value_named(name), field_of(input.source_value(), name))
+
+  if scope is :branch(_, _, outer) { unhidden_name_is_the_sources(name, input, outer) }
+  if scope is :item(_, _, outer) and input is :item(_, _, outer_input) {
+    unhidden_name_is_the_sources(name, outer_input, outer)
+  }
+}
+
+// Whether this is the value that the origin's path leads to, if it has one.
+spec fn comes_from(value: Tree, origin: Origin, input: Input, scope: Scope) -> Bool {
+  not origin.has_path(scope) or identical(value, input.value_at(origin.names()))
+}
+
+proof fn field_comes_from(value: Tree, name: Str, holder: Origin, input: Input, scope: Scope) {
+  require agrees(input, scope), comes_from(value, holder, input, scope)
+  claim comes_from(field_of(value, name), :field(name, holder), input, scope)
+  claim if Origin.field(name, holder).is_guarded(scope) { field_of(value, name) is not :null }
+
+  origin = Origin.field(name, holder)
+  if not scope.is_hidden(name) { unhidden_name_is_the_sources(name, input, scope) }
+  if origin.is_guarded(scope) { guarded_value_is_present(origin.names(), input, scope) }
+}
+
+proof fn fitting_value_conforms(
+  value: Tree,
+  found: Shape,
+  wanted: Shape,
+  origin: Origin,
+  input: Input,
+  scope: Scope,
+) {
+  require agrees(input, scope), comes_from(value, origin, input, scope)
+  require conforms(value, found), typing.fits(found.kind, wanted.kind, origin, scope)
   require value is not :null or wanted.is_optional
   claim conforms(value, wanted)
 
@@ -160,7 +195,7 @@ proof fn fitting_value_conforms(value: Tree, found: Shape, wanted: Shape) {
       and found.kind is :list(found_item)
       and wanted.kind is :list(wanted_item) {
     prove every item in items { conforms(item, wanted_item) } by {
-      fitting_value_conforms(item, found_item, wanted_item)
+      fitting_value_conforms(item, found_item, wanted_item, :item(origin), input, scope)
     }
   }
 
@@ -170,7 +205,15 @@ proof fn fitting_value_conforms(value: Tree, found: Shape, wanted: Shape) {
     prove every name, shape in schema {
       wanted_schema.get(name) is some(place) and conforms(field_of(value, name), place)
     } by {
-      fitting_value_conforms(field_of(value, name), shape, wanted_schema[name])
+      field_comes_from(value, name, origin, input, scope)
+      fitting_value_conforms(
+        field_of(value, name),
+        shape,
+        wanted_schema[name],
+        :field(name, origin),
+        input,
+        scope,
+      )
     }
   }
 }

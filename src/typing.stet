@@ -1,6 +1,7 @@
 // The rules that a mapping has to follow, for proofs. The checker is proved to accept just the
 // mappings that follow them, and the converter to get those right.
 import json
+import ./origins { Origin }
 import ./scopes { Scope }
 import ./shapes { Kind, Schema, Shape, conforms, is_integer }
 import ./syntax { Condition, Expression, PerItem, Rule, Table }
@@ -67,7 +68,7 @@ pub spec fn gives(expression: Expression, wanted: Shape, scope: Scope) -> Bool {
   match expression {
     :move(path) => scope.shape_at(path) is some(found)
       and (wanted.is_optional or scope.is_certain(path))
-      and fits(found.kind, wanted.kind)
+      and fits(found.kind, wanted.kind, :path(path), scope)
     :constant(value) => conforms(value, wanted)
     :fallback(first, second) =>
       gives(first, Shape { ..wanted, is_optional: true }, scope) and gives(second, wanted, scope)
@@ -124,7 +125,7 @@ pub spec fn covers(table: Table, kind: Kind) -> Bool {
 }
 
 // Whether a value of one kind can be moved to a place for another.
-pub spec fn fits(found: Kind, wanted: Kind) -> Bool {
+pub spec fn fits(found: Kind, wanted: Kind, origin: Origin, scope: Scope) -> Bool {
   match found {
     :text => wanted is :text | :scalar
     :integer => wanted is :integer | :number | :scalar
@@ -133,16 +134,20 @@ pub spec fn fits(found: Kind, wanted: Kind) -> Bool {
     :scalar => wanted is :scalar
     :one_of(options) => wanted is :text | :scalar
       or (wanted is :one_of(allowed) and every option in options { allowed.has(option) })
-    :list(item) => wanted is :list(wanted_item) and shape_fits(item, wanted_item)
-    :record(schema) => wanted is :record(wanted_schema) and schema_fits(schema, wanted_schema)
+    :list(item) =>
+      wanted is :list(wanted_item) and shape_fits(item, wanted_item, :item(origin), scope)
+    :record(schema) =>
+      wanted is :record(wanted_schema) and schema_fits(schema, wanted_schema, origin, scope)
   }
 }
 
-pub spec fn shape_fits(found: Shape, wanted: Shape) -> Bool {
-  (wanted.is_optional or not found.is_optional) and fits(found.kind, wanted.kind)
+pub spec fn shape_fits(found: Shape, wanted: Shape, origin: Origin, scope: Scope) -> Bool {
+  (wanted.is_optional or not found.is_optional or origin.is_guarded(scope))
+    and fits(found.kind, wanted.kind, origin, scope)
 }
 
-pub spec fn schema_fits(found: Schema, wanted: Schema) -> Bool {
-  (every name, shape in found { wanted.get(name) is some(place) and shape_fits(shape, place) })
-    and every name, shape in wanted { shape.is_optional or found.has(name) }
+pub spec fn schema_fits(found: Schema, wanted: Schema, origin: Origin, scope: Scope) -> Bool {
+  (every name, shape in found {
+    wanted.get(name) is some(place) and shape_fits(shape, place, :field(name, origin), scope)
+  }) and every name, shape in wanted { shape.is_optional or found.has(name) }
 }

@@ -1,6 +1,7 @@
 // Tests that a guard counts for a field whether it's moved by itself or with its whole record.
 import mappings { Condition, Expression, FieldPath, Kind, Schema, Shape }
 import random { Rng }
+import ./helpers { problems }
 import ./samples { Source }
 
 // Returns a record's kind with some optional fields made required, and adds those to `required`.
@@ -47,4 +48,13 @@ test "a record can be moved whole just if each of its fields could be moved by i
 
   // Otherwise the samples would show little.
   expect 50 < guarded < 500
+}
+
+test "a guard on an item doesn't count for the source's field that the item hides" {
+  source = `{"a": "text?", "b": {"list": "text?"}}`
+  target = `{"x": {"list": {"record": {"a": "text", "b": {"list": "text?"}}}}}`
+  rest = `"each": "b", "where": {"present": "a"}, "item": {"from": []}}]`
+  expect problems(target, `[{"to": "x", "as": "i", ` + rest, source) == []
+  expect problems(target, `[{"to": "x", "as": "a", ` + rest, source)
+    == ["x[].a: the source.a may be absent, so it needs a guard or a fallback"]
 }
