@@ -17,3 +17,38 @@ test "a large table whose keys are all in the wrong case is refused" {
   rules = "[\{\"to\": \"x\", \"lookup\": \"a\", \"table\": \{{listed(i => "\"k{i}\": {i}")}}}]"
   expect tasks.isolated(limits, f: () => problems(`{"x": "integer?"}`, rules, source).size) == count
 }
+
+// The members of a shape that is large in one of the ways that a shape can be.
+fn large_shape() -> Text {
+  each(
+    "\"one_of\": [{listed(i => "\"K{i}\"")}]",
+    "\"record\": \{{listed(i => "\"a{i}\": \"text?\"")}}",
+    `"list": {`.repeat(count) + `"list": "text"` + "}".repeat(count),
+  )
+}
+
+test "no kind of rule copies or prints a large shape each time that it's used" {
+  large = "\{{large_shape()}, \"optional\": true}"
+  source = "\{\"large\": {large}, \"small\": \"boolean\"}"
+  target = "\{\"x\": \{\"list\": {each(large, `"boolean?"`)}}}"
+  value = each(
+    `"large"`,
+    `"small"`,
+    `{"constant": 1}`,
+    `{"list": []}`,
+    `{"fields": []}`,
+    `{"join": []}`,
+    `{"if": {"field": "large", "equals": 1}, "then": {"constant": null}}`,
+    `{"lookup": "large", "table": {"?": null}}`,
+    `{"lookup": "small", "table": {"true": 1}}`,
+    `{"each": "large", "as": "i", "item": {"constant": 1}}`,
+  )
+
+  // The value comes many times in a row, or once inside many fallbacks.
+  around = `{"if": {"all": []}, "fallback": {"constant": null}, "then": `
+  items = each(listed(_ => copy value), around.repeat(count) + value + "}".repeat(count))
+  rules = "[\{\"to\": \"x\", \"list\": [{items}]}]"
+
+  messages = tasks.isolated(limits, f: () => problems(target, rules, source))
+  expect messages.all(message => message.size < 200)
+}
