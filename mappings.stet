@@ -33,6 +33,7 @@ pub type Malformed = read.Malformed
 pub type Problem = problems.Problem
 pub type Reason = problems.Reason
 pub type Built = problems.Built
+pub type Outline = shapes.Outline
 pub type Mismatch = shapes.Mismatch
 pub type Fault = shapes.Fault
 

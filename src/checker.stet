@@ -6,7 +6,20 @@ import ./problems { Problem, Reason }
 import ./syntax { Condition, Expression, PerItem, Rule, Table, path_text }
 import ./typing
 import ./scopes { Scope }
-import ./shapes { Kind, Schema, Shape, field_place, find_mismatch, is_integer, optional, required }
+import ./shapes { Kind, Mismatch, Schema, Shape, field_place, find_mismatch, is_integer, required }
+
+// The shape that a value has to have. A fallback makes that optional, without a copy of it.
+data Wanted { shape: read Shape, has_fallback: Bool = false }
+
+fn Wanted.is_optional(self) -> Bool { @shape.is_optional or @has_fallback }
+
+fn Wanted.mismatch(self, value: json.Tree) -> Mismatch? {
+  claim (result is none) == shapes.conforms(value, @as_shape())
+
+  if value is :null and @has_fallback { none } else { find_mismatch(value, @shape) }
+}
+
+spec fn Wanted.as_shape(self) -> Shape { Shape { ..@shape, is_optional: @is_optional() } }
 
 // Checks the rules that build one record.
 pub fn check_record(rules: [Rule], schema: Schema, scope: Scope, at: Str) -> List<Problem> {
@@ -95,8 +108,8 @@ fn check_rule(rule: Rule, schema: Schema, scope: Scope, at: Str) -> List<Problem
   match rule {
     :set(name, value) => {
       place = field_place(at, name)
-      wanted = schema.get(name) else return problem(place, :unknown_target)
-      check_expression(value, wanted, scope, place)
+      shape = schema.get(name) else return problem(place, :unknown_target)
+      check_expression(value, Wanted { shape }, scope, place)
     }
     :when(condition, then, otherwise) => check_condition(condition, scope, at)
       + check_rules(then, schema, :branch(condition, true, scope), at)
@@ -117,11 +130,13 @@ fn check_condition(condition: Condition, scope: Scope, at: Str) -> List<Problem>
       source = path_text(path)
       found = scope.find(path) else return problem(at, :unknown_source(source))
       kind = found.shape.kind
-      if kind is :list(_) | :record(_) { return problem(at, :not_comparable(source, kind)) }
+      if kind is :list(_) | :record(_) {
+        return problem(at, :not_comparable(source, kind.outline()))
+      }
 
       // A test that can never pass is nearly always a misspelling.
       if value is :null or find_mismatch(value, found.shape) is not none {
-        return problem(at, :never_equal(source, kind, value))
+        return problem(at, :never_equal(source, kind.outline(), value))
       }
 
       []
@@ -135,35 +150,42 @@ fn check_condition(condition: Condition, scope: Scope, at: Str) -> List<Problem>
   }
 }
 
-fn check_expression(expression: Expression, wanted: Shape, scope: Scope, at: Str) -> List<Problem> {
-  claim result.is_empty() == typing.gives(expression, wanted, scope)
+fn check_expression(
+  expression: Expression,
+  wanted: Wanted,
+  scope: Scope,
+  at: Str,
+) -> List<Problem> {
+  claim result.is_empty() == typing.gives(expression, wanted.as_shape(), scope)
 
   match expression {
     :move(path) => {
       source = path_text(path)
       found = scope.find(path) else return problem(at, :unknown_source(source))
       check_presence(found.may_be_absent, wanted, source, at)
-        + check_fit(found.shape.kind, wanted.kind, :path(path), scope, at)
+        + check_fit(found.shape.kind, wanted.shape.kind, :path(path), scope, at)
     }
     :constant(value) => {
-      mismatch = find_mismatch(value, wanted) else return []
+      mismatch = wanted.mismatch(value) else return []
       problem(at, :constant_misfit(mismatch))
     }
-    :fallback(first, second) => check_expression(first, optional(copy wanted.kind), scope, at)
-      + check_expression(second, wanted, scope, at)
+    :fallback(first, second) => {
+      optional = Wanted { ..wanted, has_fallback: true }
+      check_expression(first, optional, scope, at) + check_expression(second, wanted, scope, at)
+    }
     :list(items) => {
       :list(item_shape) =
-        wanted.kind else return problem(at, :built_misfit(:list, copy wanted.kind))
+        wanted.shape.kind else return problem(at, :built_misfit(:list, wanted.shape.kind.outline()))
       var problems = List<Problem>()
       for index, item in items {
-        problems += check_expression(item, item_shape, scope, "{at}[{index}]")
+        problems += check_expression(item, Wanted { shape: item_shape }, scope, "{at}[{index}]")
       }
 
       problems
     }
     :record(rules) => {
-      :record(schema) =
-        wanted.kind else return problem(at, :built_misfit(:record, copy wanted.kind))
+      :record(schema) = wanted.shape.kind
+        else return problem(at, :built_misfit(:record, wanted.shape.kind.outline()))
       check_record(rules, schema, scope, at)
     }
     :choice(condition, then, otherwise) => check_condition(condition, scope, at)
@@ -171,64 +193,76 @@ fn check_expression(expression: Expression, wanted: Shape, scope: Scope, at: Str
       + check_expression(otherwise, wanted, :branch(condition, false, scope), at)
     :lookup(path, table) => check_lookup(path, table, wanted, scope, at)
     :join(parts, _) => {
-      if wanted.kind is not :text | :scalar {
-        return problem(at, :built_misfit(:text, copy wanted.kind))
+      if wanted.shape.kind is not :text | :scalar {
+        return problem(at, :built_misfit(:text, wanted.shape.kind.outline()))
       }
 
-      check_expression(parts, parts_shape(wanted), scope, at)
+      check_expression(parts, Wanted { shape: parts_shape(wanted) }, scope, at)
     }
     :each(each) => check_each(each, wanted, scope, at)
   }
 }
 
-fn check_each(each: PerItem, wanted: Shape, scope: Scope, at: Str) -> List<Problem> {
-  claim result.is_empty() == typing.each_gives(each, wanted, scope)
+fn check_each(each: PerItem, wanted: Wanted, scope: Scope, at: Str) -> List<Problem> {
+  claim result.is_empty() == typing.each_gives(each, wanted.as_shape(), scope)
 
   source = path_text(each.list)
   found = scope.find(each.list) else return problem(at, :unknown_source(source))
   :list(item_shape) =
-    found.shape.kind else return problem(at, :not_a_list(source, found.shape.kind))
-  :list(wanted_item) = wanted.kind else return problem(at, :built_misfit(:list, copy wanted.kind))
+    found.shape.kind else return problem(at, :not_a_list(source, found.shape.kind.outline()))
+  :list(wanted_item) =
+    wanted.shape.kind else return problem(at, :built_misfit(:list, wanted.shape.kind.outline()))
 
   item_scope = Scope.item(each.name, item_shape, scope)
   check_presence(found.may_be_absent, wanted, source, at)
     + check_condition(each.condition, item_scope, at)
-    + check_expression(each.item, wanted_item, :branch(each.condition, true, item_scope), "{at}[]")
+    + check_expression(
+      each.item,
+      Wanted { shape: wanted_item },
+      :branch(each.condition, true, item_scope),
+      "{at}[]",
+    )
 }
 
 // What a join needs. If its whole list is absent then so is the text, but each part has to be
 // there.
-fn parts_shape(wanted: Shape) -> Shape {
-  Shape { kind: :list(required(:scalar)), is_optional: wanted.is_optional }
+fn parts_shape(wanted: Wanted) -> Shape {
+  Shape { kind: :list(required(:scalar)), is_optional: wanted.is_optional() }
 }
 
-fn check_lookup(path: [Text], table: Table, wanted: Shape, scope: Scope, at: Str) -> List<Problem> {
-  claim result.is_empty() == typing.lookup_gives(path, table, wanted, scope)
+fn check_lookup(
+  path: [Text],
+  table: Table,
+  wanted: Wanted,
+  scope: Scope,
+  at: Str,
+) -> List<Problem> {
+  claim result.is_empty() == typing.lookup_gives(path, table, wanted.as_shape(), scope)
 
   source = path_text(path)
   found = scope.find(path) else return problem(at, :unknown_source(source))
   kind = found.shape.kind
   if kind is not :text | :one_of(_) | :integer | :boolean {
-    return problem(at, :not_a_key(source, kind))
+    return problem(at, :not_a_key(source, kind.outline()))
   }
 
   check_presence(found.may_be_absent, wanted, source, at)
     + check_entries(table, kind, wanted, source, at)
-    + if wanted.is_optional { [] } else { check_coverage(table, kind, source, at) }
+    + if wanted.is_optional() { [] } else { check_coverage(table, kind, source, at) }
 }
 
-fn check_entries(table: Table, kind: Kind, wanted: Shape, source: Str, at: Str) -> List<Problem> {
+fn check_entries(table: Table, kind: Kind, wanted: Wanted, source: Str, at: Str) -> List<Problem> {
   claim result.is_empty() == every key, value in table {
-    typing.is_key_of(key, kind) and shapes.conforms(value, wanted)
+    typing.is_key_of(key, kind) and shapes.conforms(value, wanted.as_shape())
   }
 
   var problems = List<Problem>()
   for key, value in table {
     if not can_occur(key, kind) {
-      problems += problem(at, :never_equal(source, copy kind, :text(key)))
+      problems += problem(at, :never_equal(source, kind.outline(), :text(key)))
     }
 
-    if find_mismatch(value, wanted) is some(mismatch) {
+    if wanted.mismatch(value) is some(mismatch) {
       problems += problem(at, :entry_misfit(key, mismatch))
     }
   }
@@ -262,8 +296,8 @@ fn check_coverage(table: Table, kind: Kind, source: Str, at: Str) -> List<Proble
   if unlisted.is_empty() { [] } else { problem(at, :keys_unlisted(source, unlisted)) }
 }
 
-fn check_presence(may_be_absent: Bool, wanted: Shape, source: Str, at: Str) -> List<Problem> {
-  if may_be_absent and not wanted.is_optional { problem(at, :unguarded(source)) } else { [] }
+fn check_presence(may_be_absent: Bool, wanted: Wanted, source: Str, at: Str) -> List<Problem> {
+  if may_be_absent and not wanted.is_optional() { problem(at, :unguarded(source)) } else { [] }
 }
 
 // Checks that every value of the kind that was found is also of the kind that's wanted.
@@ -279,7 +313,7 @@ fn check_fit(found: Kind, wanted: Kind, origin: Origin, scope: Scope, at: Str) -
       check_shape_fit(item, wanted_item, :item(origin), scope, "{at}[]")
     (:record(schema), :record(wanted_schema)) =>
       check_schema_fit(schema, wanted_schema, origin, scope, at)
-    else => problem(at, :source_misfit(origin.text(), found, wanted))
+    else => problem(at, :source_misfit(origin.text(), found.outline(), wanted.outline()))
   }
 }
 

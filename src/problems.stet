@@ -1,6 +1,6 @@
 // What the check can find wrong with a mapping.
 import json { Tree }
-import ./shapes { Kind, Mismatch }
+import ./shapes { Mismatch, Outline }
 
 // `at` is the place in the target, as in `items[].sku`. It's empty for the target as a whole.
 pub data Problem { at: Text, reason: Reason }
@@ -12,16 +12,16 @@ pub type Reason =
   | unknown_target
   | unknown_source(source: Text)
   | unguarded(source: Text)
-  | source_misfit(source: Text, found: Kind, wanted: Kind)
+  | source_misfit(source: Text, found: Outline, wanted: Outline)
   | constant_misfit(Mismatch)
-  | built_misfit(built: Built, wanted: Kind)
-  | not_comparable(source: Text, found: Kind)
-  | never_equal(source: Text, found: Kind, value: Tree)
-  | not_a_key(source: Text, found: Kind)
+  | built_misfit(built: Built, wanted: Outline)
+  | not_comparable(source: Text, found: Outline)
+  | never_equal(source: Text, found: Outline, value: Tree)
+  | not_a_key(source: Text, found: Outline)
   | entry_misfit(key: Text, mismatch: Mismatch)
   | keys_unlisted(source: Text, keys: List<Text>)
   | open_lookup(source: Text)
-  | not_a_list(source: Text, found: Kind)
+  | not_a_list(source: Text, found: Outline)
 
 // What an expression builds, whatever its parts are.
 pub table Built | noun: Str {

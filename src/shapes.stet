@@ -21,7 +21,46 @@ pub fn required(take kind: Kind) -> Shape { Shape { kind } }
 
 pub fn optional(take kind: Kind) -> Shape { Shape { kind, is_optional: true } }
 
+// As much of a kind as a message tells. Problems and mismatches hold this and never a Kind, since
+// there may be thousands of them about one large kind.
+pub type Outline =
+  | text
+  | integer
+  | number
+  | boolean
+  | scalar
+  | one_of(first_options: List<Text>, count: Size)
+  | list
+  | record
+
+const options_shown = 10
+
+pub fn Kind.outline(self) -> Outline {
+  match self {
+    :text => :text
+    :integer => :integer
+    :number => :number
+    :boolean => :boolean
+    :scalar => :scalar
+    :one_of(options) => {
+      var first = List<Text>()
+      for option in options {
+        if first.size == options_shown { break }
+        first.push(option)
+      }
+
+      :one_of(first, options.size)
+    }
+    :list(_) => :list
+    :record(_) => :record
+  }
+}
+
 Kind is Shown {
+  fn text(self) -> Text { "{@outline()}" }
+}
+
+Outline is Shown {
   fn text(self) -> Text {
     match self {
       :text => "text"
@@ -29,9 +68,12 @@ Kind is Shown {
       :number => "a number"
       :boolean => "a boolean"
       :scalar => "text, a number or a boolean"
-      :one_of(options) => "one of {options.map(option => json.quote(option)).join(", ")}"
-      :list(_) => "a list"
-      :record(_) => "a record"
+      :one_of(first, count) => {
+        rest = if count > first.size { " and {count - first.size} more" } else { "" }
+        "one of {first.map(option => json.quote(option)).join(", ")}{rest}"
+      }
+      :list => "a list"
+      :record => "a record"
     }
   }
 }
@@ -40,7 +82,7 @@ Kind is Shown {
 // the value as a whole.
 pub data Mismatch { at: Text = "", fault: Fault }
 
-pub type Fault = absent | unknown_field | expected(Kind)
+pub type Fault = absent | unknown_field | expected(Outline)
 
 Mismatch is Shown {
   fn text(self) -> Text {
@@ -109,7 +151,7 @@ pub fn find_mismatch(value: Tree, shape: Shape) -> Mismatch? {
     (:bool(_), :boolean | :scalar) => none
     (:list(items), :list(item_shape)) => find_item_mismatch(items, item_shape)
     (_, :record(schema)) => find_record_mismatch(value, schema)
-    else => Mismatch { fault: :expected(shape.kind) }
+    else => Mismatch { fault: :expected(shape.kind.outline()) }
   }
 }
 
@@ -128,7 +170,7 @@ fn find_record_mismatch(value: Tree, schema: Schema) -> Mismatch? {
   decreases (value.weight(), 0)
   claim (result is none) == is_record_of(value, schema)
 
-  :object(fields) = value else return Mismatch { fault: :expected(:record(schema)) }
+  :object(fields) = value else return Mismatch { fault: :expected(:record) }
   for name in fields.names {
     if not schema.has(name) {
       return Mismatch { at: field_place("", name), fault: :unknown_field }

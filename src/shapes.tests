@@ -50,3 +50,9 @@ test "a mismatch says where it is" {
   expect mismatch_in(`{"id": 1, "lines": [], "x": 1}`, order()) == "x isn't in the schema"
   expect mismatch_in(`[]`, order()) == "the value must be a record"
 }
+
+test "a mismatch names ten options, and counts the rest" {
+  (count, rest) = each((10, ""), (11, " and 1 more"))
+  expect mismatch_in(`1`, required(:one_of(Set.of(List.filled_by(count, i => "{i}")))))
+    == `the value must be one of "0", "1", "2", "3", "4", "5", "6", "7", "8", "9"` + rest
+}

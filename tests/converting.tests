@@ -1,5 +1,5 @@
 import json
-import mappings { Mismatch }
+import mappings { Mapping, Mismatch }
 import ./helpers { bare_order, checked, full_order, values_of_x }
 
 test "fields are written in the order of the rules, and absent ones are left out" {
@@ -83,4 +83,16 @@ test "unknown fields are refused unless the caller drops them" {
 
   mistyped = mapping.without_unknown_fields(json.parse(`{"a": {"x": 1}}`).tree())
   expect mapping.convert(mistyped) fails Mismatch { at: "a", .. }
+}
+
+fn built_in_mapping() -> Mapping {
+  checked(`{"x": "integer"}`, `[{"to": "x", "from": "id"}]`) catch _ {
+    panic("it passes the check")
+  }
+}
+
+const built_in: Mapping = built_in_mapping()
+
+test "a mapping can be a constant, which is checked when the program is built" {
+  expect built_in.convert_json(bare_order) == `{"x":8}`
 }
