@@ -32,3 +32,7 @@ test "a join keeps the spaces and escapes in its parts and its separator" {
     checked(`{"x": "text"}`, `[{"to": "x", "join": "a", "with": " \t"}]`, `{"a": {"list": "text"}}`)
   expect mapping.convert_json(`{"a": [" b ", "\"\\", "C\n"]}`) == `{"x":" b  \t\"\\ \tC\n"}`
 }
+
+test "a join of something that isn't a list doesn't blame the target" {
+  expect problems_of_x(`"text"`, `"join": "id"`) == ["x.join: must be a list, but id is an integer"]
+}
