@@ -29,6 +29,7 @@
 - An item's name hides a field of the source or an outer item with the same name, along with the guards on it.
 - If a whole record or list is unused, it's listed in place of what it holds. `lines[]` means that only the number of items is used.
 - In `unused_fields`, a problem or a mismatch, a name that's empty or has a dot or a square bracket is written as a JSON string in brackets, as in `prices["1.5"]`. So no two places are spelled alike.
+- A problem with the list that's joined to make `name` is reported at `name.join`.
 - A problem or a mismatch names the first ten options of a `one_of`, and counts the rest.
 - A refused source is reported by its first mismatch.
 - A moved text keeps its characters, but not how they were escaped, so `"\u00e9"` is written as `"é"`.

@@ -197,7 +197,7 @@ fn check_expression(
         return problem(at, :built_misfit(:text, wanted.shape.kind.outline()))
       }
 
-      check_expression(parts, Wanted { shape: parts_shape(wanted) }, scope, at)
+      check_expression(parts, Wanted { shape: parts_shape(wanted) }, scope, field_place(at, "join"))
     }
     :each(each) => check_each(each, wanted, scope, at)
   }

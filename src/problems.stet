@@ -3,6 +3,7 @@ import json { Tree }
 import ./shapes { Mismatch, Outline }
 
 // `at` is the place in the target, as in `items[].sku`. It's empty for the target as a whole.
+// The list that's joined to make `name` is at `name.join`.
 pub data Problem { at: Text, reason: Reason }
 
 // A `source` is a path in the mapping, so it may start with an item's name.

@@ -8,8 +8,8 @@ test "a join spells text, numbers and booleans as they're written" {
 
 test "each part has to be a scalar that's present, even for an optional target" {
   expect problems_of_x(each(`"text"`, `"text?"`), `"join": ["buyer", "note"]`) == [
-    "x[0]: must be text, a number or a boolean, but buyer is a record",
-    "x[1]: note may be absent, so it needs a guard or a fallback",
+    "x.join[0]: must be text, a number or a boolean, but buyer is a record",
+    "x.join[1]: note may be absent, so it needs a guard or a fallback",
   ]
 }
 
