@@ -86,8 +86,8 @@ A value that may be absent can only go to an optional target, unless it has a fa
 A lookup can fill a required target without a fallback if its key is present, and the table lists every option of a `one_of` or both booleans.
 
 ## What's proved
-These hold for all schemas, rules and documents.
-- **A mapping that passes the check turns every valid source into a target of the right shape.** `convert` ends, doesn't fail, and returns every required field, no unknown one and the right type in each, at every depth. The one exception is running out of stack, on a mapping that's nested too deeply for it.
+These hold for all schemas, rules and documents, unless the stack or the memory runs out.
+- **A mapping that passes the check turns every valid source into a target of the right shape.** `convert` ends, doesn't fail, and returns every required field, no unknown one and the right type in each, at every depth.
 - **No required target is left empty because an optional source was absent.** That follows from the above, since the converter has no defaults of its own.
 - **No target field is written twice.**
 - **Each field gets the value that its rule says.** `convert` applies the rules that `check` was given, and returns just the fields that they write, in their order, at every depth. src/meaning.stet defines each move, constant, lookup, join, condition, fallback and `each`, down to the bytes of a text and the spelling of a number.
@@ -96,16 +96,16 @@ These hold for all schemas, rules and documents.
 - `without_unknown_fields` drops each field that the schema doesn't list, at every depth, and keeps every other field and value.
 - `convert` refuses every source that doesn't match its schema.
 - `check` accepts exactly the mappings that follow the typing rules in src/typing.stet.
+- `check`, `unused_fields` and `without_unknown_fields` also end without a panic.
 
 "Valid" and "the right shape" are `conforms` in src/shapes.stet.
 
 ## What's only tested
 The proofs stop at these points.
-- **JSON text.** The proofs are about schemas, rules and `json.Tree`s, so they don't cover `read_schema`, `read_rules`, or how `convert_json` parses and writes.
+- **JSON text.** The proofs are about schemas, rules and `json.Tree`s, so they don't cover `read_schema`, `read_rules` or `convert_json`.
 - **How an unused field is spelled,** as in `lines[].price` or `prices["1.5"]`, and that the list is in the schema's order with no repeats.
-- **Two tests on numbers,** which the claims share with the code: whether one is written as an integer, and whether two that are spelled differently are equal.
+- **Two tests on numbers,** which the claims share with the code: whether one is written as an integer, and whether two are equal.
 - The order of the fields that `without_unknown_fields` keeps, and what each problem or mismatch says.
-- That the calls other than `convert` end without a panic. Their proofs are about what they return.
 - Size. test/large.stet runs a list of a million items, records of 100,000 fields and a table of 100,000 keys, each in under a second, and mappings nested 9,990 deep in a few seconds.
 
 Besides examples, the tests compare thousands of random mappings with plain models of conversion and of `unused_fields`, and pass them through JSON text. Their names may be empty or have dots, brackets, spaces or escapes, and their texts and numbers are ones that trimming or rounding would change.

@@ -63,6 +63,9 @@ pub fn check(take source: Schema, take target: Schema, take rules: List<Rule>) -
     result.maps(old source, old target) and result.has_rules(old rules)
   }
 
+  claim never panics except ["deep recursion"]
+  claim terminates
+
   source_shape = shapes.required(:record(source))
   found = checker.check_record(rules, target, :source(source_shape), "")
   if not found.is_empty() { fail Refused { problems: found } }
@@ -112,6 +115,9 @@ pub fn Mapping.without_unknown_fields(self, document: Tree) -> Tree {
   // Every unknown field goes, and nothing else is dropped, added or changed.
   claim shapes.is_known_part(result, document, @source.kind)
 
+  claim never panics except ["deep recursion"]
+  claim terminates
+
   shapes.known_part(document, @source.kind)
 }
 
@@ -120,6 +126,9 @@ pub fn Mapping.without_unknown_fields(self, document: Tree) -> Tree {
 pub fn Mapping.unused_fields(self) -> List<Text> {
   // The claims on `unused_routes` say which places these are, and that none can change a result.
   claim result == usage.unused_routes(@source.kind, @rules).map(route => places.route_text(route))
+
+  claim never panics except ["deep recursion"]
+  claim terminates
 
   usage.unused_routes(@source.kind, @rules).map(route => places.route_text(route))
 }
