@@ -71,3 +71,72 @@ test "a malformed rule is refused, with the place" {
   expect complaint_about_rules(`[{"when": {"exists": "x"}, "then": []}]`)
     == "[0].when must have present, equals, not, all or any"
 }
+
+// Each word of README.md's format, with a value that it may have, and one misspelled word.
+const members: List<Str> = [
+  `"to": "z"`,
+  `"when": {"all": []}`,
+  `"then": []`,
+  `"else": []`,
+  `"from": "z"`,
+  `"constant": 1`,
+  `"lookup": "z"`,
+  `"table": {}`,
+  `"join": []`,
+  `"with": ""`,
+  `"if": {"all": []}`,
+  `"each": "z"`,
+  `"as": "z"`,
+  `"where": {"all": []}`,
+  `"item": "z"`,
+  `"fields": []`,
+  `"list": []`,
+  `"fallback": "z"`,
+  `"present": "z"`,
+  `"field": "z"`,
+  `"equals": 1`,
+  `"not": {"all": []}`,
+  `"all": []`,
+  `"any": []`,
+  `"esle": []`,
+]
+
+fn member(name: Str) -> Str {
+  members.first_where(member => member.starts_with("\"{name}\"")) else panic("it's listed")
+}
+
+test "a member that would be ignored is refused" {
+  rule = (`[`, `]`)
+  value = (`[{"to": "a", "list": [`, `]}]`)
+  condition = (`[{"then": [], "when": `, `}]`)
+  ((before, after), needed, allowed) = each(
+    (rule, "to from", "fallback"),
+    (rule, "when then", "else"),
+    (value, "from", "fallback"),
+    (value, "constant", "fallback"),
+    (value, "lookup table", "fallback"),
+    (value, "join", "with fallback"),
+    (value, "if then", "else fallback"),
+    (value, "each as item", "where fallback"),
+    (value, "fields", "fallback"),
+    (value, "list", "fallback"),
+    (condition, "present", ""),
+    (condition, "field equals", ""),
+    (condition, "not", ""),
+    (condition, "all", ""),
+    (condition, "any", ""),
+  )
+
+  form = needed.words().map(name => member(name)).join(", ")
+  accepted = members.filter(
+    extra => complaint_about_rules("{before}\{{form}, {extra}}{after}") == "accepted"
+  )
+  expect accepted == allowed.words().map(name => member(name))
+}
+
+test "a member that may be left out is still refused if it has the wrong type" {
+  expect complaint_about_schema(`{"a": {"list": "text", "optional": "true"}}`)
+    == "a.optional must be true or false"
+  expect complaint_about_rules(`[{"to": "a", "join": [], "with": 0}]`)
+    .starts_with("[0].with must be")
+}

@@ -56,3 +56,20 @@ test "a mismatch names ten options, and counts the rest" {
   expect mismatch_in(`1`, required(:one_of(Set.of(List.filled_by(count, i => "{i}")))))
     == `the value must be one of "0", "1", "2", "3", "4", "5", "6", "7", "8", "9"` + rest
 }
+
+test "a mismatch says what each kind has to be" {
+  (kind, wanted): (Kind, Str) = each(
+    (:text, "text"),
+    (:integer, "an integer"),
+    (:number, "a number"),
+    (:boolean, "a boolean"),
+    (:scalar, "text, a number or a boolean"),
+    (:list(required(:text)), "a list"),
+  )
+  expect mismatch_in(`{}`, required(kind)) == "the value must be {wanted}"
+}
+
+test "a name is quoted if it has a dot or either bracket" {
+  name = each("a.", "a[", "a]")
+  expect field_place("b", name) == "b[\"{name}\"]"
+}
