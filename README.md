@@ -81,7 +81,7 @@ A PATH is names joined by dots. If a name has a dot in it, write a list of names
 | `{"not": CONDITION}`, `{"all": [CONDITION, …]}`, `{"any": [CONDITION, …]}` | As they say |
 
 ## Guards
-A value that may be absent can only go to an optional target, unless it has a fallback or a *guard*. That's a condition around it which establishes that it's present. Where `present` or `equals` has passed for `shipping.zip`, the check knows that `shipping.zip` is there, and so are `shipping` and its required fields. It follows that through `not`, `all` and `any`, into `then`, `else` and an `each`'s `item`.
+A value that may be absent can only go to an optional target, unless it has a fallback or a *guard*. That's a condition around it which establishes that it's present. Where `present` or `equals` has passed for `shipping.zip`, the check knows that `shipping.zip` is there, and so are `shipping` and its required fields. It follows that through `not`, `all` and `any`, into `then`, `else` and an `each`'s `item`. A guard on a field also counts where its record is moved whole.
 
 A lookup can fill a required target without a fallback if its key is present, and the table lists every option of a `one_of` or both booleans.
 
@@ -106,6 +106,6 @@ The proofs stop at these points.
 - **How an unused field is spelled,** as in `lines[].price` or `prices["1.5"]`, and that the list is in the schema's order with no repeats.
 - **Two tests on numbers,** which the claims share with the code: whether one is written as an integer, and whether two are equal.
 - The order of the fields that `without_unknown_fields` keeps, and what each problem or mismatch says.
-- Size. test/large.stet runs a list of a million items, records of 100,000 fields and a table of 100,000 keys, each in under a second, and mappings nested 9,990 deep in a few seconds.
+- Size. test/large.stet runs a list of a million items, records of 100,000 fields and a table of 100,000 keys, each in under a second, and mappings nested 9,990 deep in a few seconds. Other shapes cost more: one `all` that guards 30,000 fields takes two seconds to check, which grows with their square, and NOTES.md has a case for `convert`.
 
 Besides examples, the tests compare thousands of random mappings with plain models of conversion and of `unused_fields`, and pass them through JSON text. Their names may be empty or have dots, brackets, spaces or escapes, and their texts and numbers are ones that trimming or rounding would change.

@@ -47,7 +47,7 @@ pub fn read_rules(source: [u8]) -> List<Rule> fails Malformed { read.read_rules(
 pub type Mapping { source: Shape, target: Schema, rules: List<Rule> }
   claim not @source.is_optional and typing.builds(@rules, @target, :source(@source))
 
-// Everything that's wrong with a mapping.
+// What's wrong with a mapping. Mending one problem may uncover others inside the same value.
 pub data Refused { problems: List<Problem> }
 
 Refused is Shown {

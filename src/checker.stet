@@ -1,4 +1,4 @@
-// Finds every problem with a mapping. Each function is told the shape that the target wants, and
+// Finds the problems with a mapping. Each function is told the shape that the target wants, and
 // `at`, the place in the target that its problems are about.
 import json
 import ./origins { Origin }
