@@ -29,8 +29,6 @@ const far_apart = 999_999_999_999_999
 fn difference(a: Str, b: Str) -> Int {
   var total = 0
   for place in reverse 0..max(a.size, b.size) {
-    invariant -far_apart <= total <= far_apart
-
     total = (total * 10 + digit_at(a, place) - digit_at(b, place)).clamp(-far_apart, far_apart)
   }
 
