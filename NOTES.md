@@ -1,12 +1,7 @@
 # Notes
 
 ## Open questions about the spec
-- **Is a document with a field that its schema doesn't list valid?** The spec doesn't say. Here it's refused, since the field would be lost without ever being listed as unused. That goes for one that's null too, though nothing would be lost. A caller that prefers to lose it calls `without_unknown_fields` first.
-- **Is null the same as a missing field?** Here it is: both are *absent*. So a mapping can't tell them apart, and a rule can't write a null field. A null inside a record that's moved whole, or inside a constant, stays as it is.
-- **Does testing a field count as using it?** Here it does, since the field can change the result, even though its value isn't copied.
-- **What should become of half of a surrogate pair, such as a lone `\ud83d`?** JSON allows one, but a Stet text can't hold it. Here JSON text that has one anywhere is refused, since replacing it would break rule 5. A caller that prefers U+FFFD in its place parses the document with `json.parse` and calls `convert`. A caller of `without_unknown_fields` has to parse that way too, so it gets U+FFFD unless it tests `json.has_lone_surrogate` first.
-- **Should a conversion have a limit on its work?** Here it has none. A rule inside an `each` that reads a field outside the item pays for that field's size at every item, so time, and for a move the result too, can grow with the square of a document's size. An `equals` on a number of 100,000 digits, for 50,000 items, takes 6 s on a document of 200 KB. A caller with untrusted senders has to use `tasks.isolated` with limits. The alternative is a limit in `convert`, which would refuse some valid sources.
-- **Should the check reason about how conditions relate?** Here it follows one field at a time, so it refuses some safe mappings: `email` with the fallback `phone` for a required target, where `any` has established that one of them is present, and two separate `when`s that write one field under conditions that exclude each other. Both can be written with a nested `else`. Accepting them would take a search that can be exponential.
+There are none.
 
 ## Rules that must always hold
 1. A mapping that passes the check converts every valid source, and the result has the target's shape.
@@ -19,6 +14,11 @@
 8. `without_unknown_fields` drops only the fields that the source's schema doesn't list.
 
 ## Other rules
+- A field that the source's schema doesn't list is refused, even if it's null, unless the caller drops it.
+- Null and missing are both absent. So a mapping can't tell them apart, and a rule can't write a null field. A null inside a record that's moved whole, or inside a constant, stays as it is.
+- A field that's only tested counts as used.
+- A conversion has no limit on its work, since it has to convert every valid source.
+- The check doesn't reason across conditions.
 - An integer may have any size, but no fraction or exponent, so 1.0 is only a number.
 - `equals` compares numbers by value, so 1 equals 1.0.
 - A join spells a number as the source did. A lookup takes the integer -0 as 0.
@@ -36,4 +36,4 @@
 - A refused mapping may have more problems than are listed, since a value isn't looked into if its target is unknown or of another kind.
 - A refused source is reported by its first mismatch.
 - A moved text keeps its characters, but not how they were escaped, so `"\u00e9"` is written as `"é"`.
-- JSON text is refused if an object repeats a name, if it has half of a surrogate pair, or if it's over the parser's limits of 10,000 levels and 1 GiB.
+- JSON text is refused if an object repeats a name, if it has half of a surrogate pair anywhere, or if it's over the parser's limits of 10,000 levels and 1 GiB.

@@ -85,6 +85,18 @@ A value that may be absent can only go to an optional target, unless it has a fa
 
 A lookup can fill a required target without a fallback if its key is present, and the table lists every option of a `one_of` or both booleans.
 
+The check doesn't reason across conditions, so it refuses some safe mappings. It doesn't see that two separate `when`s exclude each other, and says that a field which both write may be written twice. Nor does it see that `email` with the fallback `phone` has a value, where `any` has established that one of them is present. Write either with a nested `else`:
+
+```json
+[
+  {"when": {"present": "email"}, "then": [{"to": "contact", "from": "email"}], "else": [
+    {"when": {"present": "phone"}, "then": [{"to": "contact", "from": "phone"}], "else": [
+      {"to": "contact", "constant": "unknown"}
+    ]}
+  ]}
+]
+```
+
 ## What's proved
 These hold for all schemas, rules and documents, unless the stack or the memory runs out.
 - **A mapping that passes the check turns every valid source into a target of the right shape.** `convert` ends, doesn't fail, and returns every required field, no unknown one and the right type in each, at every depth.
@@ -106,6 +118,6 @@ The proofs stop at these points.
 - **How an unused field is spelled,** as in `lines[].price` or `prices["1.5"]`, and that the list is in the schema's order with no repeats.
 - **Two tests on numbers,** which the claims share with the code: whether one is written as an integer, and whether two are equal.
 - The order of the fields that `without_unknown_fields` keeps, and what each problem or mismatch says.
-- Size. test/large.stet runs a list of a million items, records of 100,000 fields and a table of 100,000 keys, each in under a second, and mappings nested 9,990 deep in a few seconds. Other shapes cost more: one `all` that guards 30,000 fields takes two seconds to check, which grows with their square, and NOTES.md has a case for `convert`.
+- Size. test/large.stet runs a list of a million items, records of 100,000 fields and a table of 100,000 keys, each in under a second, and mappings nested 9,990 deep in a few seconds. Other shapes cost more: one `all` that guards 30,000 fields takes two seconds to check, which grows with their square.
 
 Besides examples, the tests compare thousands of random mappings with plain models of conversion and of `unused_fields`, and pass them through JSON text. Their names may be empty or have dots, brackets, spaces or escapes, and their texts and numbers are ones that trimming or rounding would change.

@@ -1,0 +1,34 @@
+// Tests that README.md's examples do what it says.
+import ./helpers { checked, problems }
+
+const readme: [u8] = embed "../README.md"
+
+// Returns the first block of code after these words.
+fn block_after(words: Str) -> Str {
+  rest = readme.utf8()?.cut_text(words).1 else panic("README.md has the words")
+  block = rest.split_text("```").get(1) else panic("a block follows them")
+  block.cut('\n').1 else panic("a block's first line names its language")
+}
+
+test "a nested else is accepted where the check would have to reason across conditions" {
+  source = `{"email": "text?", "phone": "text?"}`
+  target = `{"contact": "text"}`
+  separate = `
+    [
+      {"when": {"present": "email"}, "then": [{"to": "contact", "from": "email"}]},
+      {"when": {"not": {"present": "email"}}, "then": [{"to": "contact", "constant": "unknown"}]}
+    ]
+    `
+  either = `
+    [{"to": "contact", "if": {"any": [{"present": "email"}, {"present": "phone"}]},
+      "then": {"from": "email", "fallback": "phone"}, "else": {"constant": "unknown"}}]
+    `
+  expect problems(target, separate, source).has("contact: may be written twice")
+  expect problems(target, either, source)
+    == ["contact: phone may be absent, so it needs a guard or a fallback"]
+
+  mapping = checked(target, block_after("a nested `else`"), source)
+  expect mapping.convert_json(`{"email": "a", "phone": "5"}`) == `{"contact":"a"}`
+  expect mapping.convert_json(`{"phone": "5"}`) == `{"contact":"5"}`
+  expect mapping.convert_json(`{}`) == `{"contact":"unknown"}`
+}
