@@ -61,3 +61,8 @@ pub fn values_of_x(shape: Str, value: Str) -> List<Text> {
     target.get("x")?.json() else "absent"
   })
 }
+
+// Moves the text `name` to `n`.
+pub fn name_mover() -> Mapping {
+  checked(`{"n": "text"}`, `[{"to": "n", "from": "name"}]`, `{"name": "text"}`)
+}
