@@ -1,7 +1,9 @@
 // Tests converting JSON text whose unknown fields are to be dropped.
 import json
 import mappings { Mapping, Mismatch }
-import ./helpers { name_mover }
+import ./helpers { checked, name_mover }
+import ./samples { try_samples }
+import ./unknown { padded }
 
 // What a caller has to write for that.
 fn convert_ignoring(mapping: Mapping, text: [u8]) -> Text {
@@ -19,4 +21,52 @@ test "half of a surrogate pair is refused, whether its field is moved or dropped
   document = each(`{"name":"Ann \ud83d","x":1}`, `{"name":"a","x":"\udc00"}`)
   expect convert_ignoring(name_mover(), document) fails json.Error { cause: :invalid, .. }
   expect convert_ignoring(name_mover(), `{"name":"\\ud83d"}`) == `{"n":"\\ud83d"}`
+}
+
+// Returns the converted text, or else the refusal's message.
+fn answer(mapping: Mapping, text: [u8], is_ignoring: Bool) -> Text {
+  (if is_ignoring { convert_ignoring(mapping, text) } else { mapping.convert_json(text) }) catch e {
+    "refused: {e}"
+  }
+}
+
+fn nested(depth: Size) -> Text { "[".repeat(depth) + "]".repeat(depth) }
+
+// Values that readers of JSON disagree about, and a few plain ones.
+fn odd_value() -> List<u8> {
+  each(
+    concat([each(`"a"`, `null`, `1E400`, `01`, `NaN`, `[1,]`, `1 /**/`, "\"\n\"", `"\u0000"`)]),
+    concat([each(`"\ud83d"`, `["\udc00"]`, `{"\ud83d":1}`, `"\ud83d\ude00"`, `"\\ud83d"`)]),
+    concat([each(`{"a":1,"a":1}`, `[{"a":1,"\u0061":2}]`)]),
+    concat([nested(each(101, 9_999, 10_000))]),
+    concat(["\"", [0xff], "\""]),
+  )
+}
+
+test "a value is read just as convert_json reads it, whether it's known or dropped" {
+  start = each("", "\u{feff}") + `{"name": "a", "x": `
+  text = concat([start, odd_value(), "}"])
+  knows_x = checked(
+    `{"n": "text", "x": "scalar?"}`,
+    `[{"to": "n", "from": "name"}, {"to": "x", "from": "x"}]`,
+    `{"name": "text", "x": "scalar?"}`,
+  )
+  expect answer(knows_x, text, is_ignoring: true) == answer(knows_x, text, is_ignoring: false)
+
+  strict = answer(name_mover(), text, is_ignoring: false)
+  expect answer(name_mover(), text, is_ignoring: true)
+    == if strict == "refused: x isn't in the schema" { `{"n":"a"}` } else { strict[..] }
+}
+
+test "unknown fields make no difference to the answer, even for an invalid source" {
+  try_samples(14, (sample, mapping, valid, edit rng) => {
+    // Leaving a field out often makes a source invalid.
+    var document = copy valid
+    _ = document.remove(samples.any_name(edit rng))
+
+    strict = answer(mapping, document.json(), is_ignoring: false)
+    expect answer(mapping, document.json(), is_ignoring: true) == strict
+    with_unknown = padded(edit rng, document, :record(sample.source))
+    expect answer(mapping, with_unknown.json(), is_ignoring: true) == strict
+  })
 }

@@ -20,7 +20,7 @@ fn maybe_add_unknown(edit rng: Rng, edit record: Tree, known: [Text]) {
 }
 
 // Scatters unknown fields through a value's records.
-fn padded(edit rng: Rng, value: Tree, kind: Kind) -> Tree {
+pub fn padded(edit rng: Rng, value: Tree, kind: Kind) -> Tree {
   match (value, kind) {
     (:list(items), :list(shape)) => :list(items.map(item => padded(edit rng, item, shape.kind)))
     (:object(fields), :record(schema)) => {
