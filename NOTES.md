@@ -12,6 +12,8 @@ There are none.
 6. A field that's listed as unused has no effect on any result, and every unused field is listed, by itself or as part of what holds it.
 7. Each target field gets the value that its rule gives. No text is trimmed, or has its case or accents changed, when it's joined, looked up or compared.
 8. `without_unknown_fields` drops only the fields that the source's schema doesn't list.
+9. A call that takes JSON text never changes a moved value silently.
+10. On a document with no unknown fields, `convert_json_ignoring_unknown` answers just as `convert_json` does.
 
 ## Other rules
 - A field that the source's schema doesn't list is refused, even if it's null, unless the caller drops it.

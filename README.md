@@ -35,8 +35,20 @@ Without the fallback, `check` fails with `phone: phone may be absent, so it need
 | `check(source, target, rules)` | Returns a `Mapping`. | `Refused`, which lists the `problems` |
 | `mapping.convert(tree)` | Converts a `json.Tree`. | `Mismatch`, if it isn't a valid source |
 | `mapping.convert_json(json)` | The same, from text to text. | That, or `json.Error` |
-| `mapping.without_unknown_fields(tree)` | Drops the fields that the source's schema doesn't list, which `convert` would refuse. | |
+| `mapping.convert_json_ignoring_unknown(json)` | The same, but it drops the fields that the source's schema doesn't list. | The same |
+| `mapping.without_unknown_fields(tree)` | Drops those fields from a `json.Tree`. | |
 | `mapping.unused_fields()` | Lists what no rule reads or tests, as in `lines[].price`. | |
+
+## Senders with extra fields
+`convert` and `convert_json` refuse a field that the source's schema doesn't list, even if it's null. To take such documents, write:
+
+```stet
+mapping.convert_json_ignoring_unknown(`{"first": "Ada", "last": "Byron", "age": 36, "pet": "cat"}`)
+```
+
+It reads the text exactly as `convert_json` does, with the same limits and refusals, even inside a field that it drops.
+
+**Your own parse may change a text.** `json.parse` silently replaces half of a surrogate pair, such as the `\ud83d` of an emoji that was cut in two, with U+FFFD. `convert` and `without_unknown_fields` can't tell that it did. The calls that take text refuse such a document, so use them whenever you have text.
 
 ## Schemas
 A schema is an object with a shape for each field. An optional value may be *absent*, which is missing or null.
@@ -114,7 +126,7 @@ These hold for all schemas, rules and documents, unless the stack or the memory 
 
 ## What's only tested
 The proofs stop at these points.
-- **JSON text.** The proofs are about schemas, rules and `json.Tree`s, so they don't cover `read_schema`, `read_rules` or `convert_json`.
+- **JSON text.** The proofs are about schemas, rules and `json.Tree`s, so they don't cover `read_schema`, `read_rules`, `convert_json` or `convert_json_ignoring_unknown`. That includes that the last two answer alike if there's no unknown field.
 - **How an unused field is spelled,** as in `lines[].price` or `prices["1.5"]`, and that the list is in the schema's order with no repeats.
 - **Two tests on numbers,** which the claims share with the code: whether one is written as an integer, and whether two are equal.
 - The order of the fields that `without_unknown_fields` keeps, and what each problem or mismatch says.

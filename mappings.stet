@@ -109,8 +109,17 @@ pub fn Mapping.convert_json(self, document: [u8]) -> Text fails json.Error | Mis
   @convert(read.parse(document).tree()).json()
 }
 
-// Drops the fields that the source's schema doesn't list, which `convert` would refuse. It's for a
-// sender that has more fields than you care to describe, or that may add some.
+// The same, but it drops the fields that the source's schema doesn't list. It's for a sender that
+// has more fields than you care to describe, or that may add some. What `convert_json` can't read
+// is refused here too, even inside a field that's dropped.
+pub fn Mapping.convert_json_ignoring_unknown(self, document: [u8]) -> Text
+    fails json.Error | Mismatch {
+  known = @without_unknown_fields(read.parse(document).tree())
+  @convert(known).json()
+}
+
+// Drops the fields that the source's schema doesn't list, which `convert` would refuse. If you have
+// JSON text, call `convert_json_ignoring_unknown`, since `json.parse` may change a text.
 pub fn Mapping.without_unknown_fields(self, document: Tree) -> Tree {
   // Every unknown field goes, and nothing else is dropped, added or changed.
   claim shapes.is_known_part(result, document, @source.kind)

@@ -5,27 +5,35 @@ import ./helpers { checked, name_mover }
 import ./samples { try_samples }
 import ./unknown { padded }
 
-// What a caller has to write for that.
-fn convert_ignoring(mapping: Mapping, text: [u8]) -> Text {
-  mapping.convert(mapping.without_unknown_fields(json.parse(text).tree())).json()
-}
-
 test "unknown fields are dropped, and the rest is converted or refused as usual" {
   document = `{"x":{"y":[1]},"name":"Ann \ud83d\ude00","z":null}`
-  expect convert_ignoring(name_mover(), document) == `{"n":"Ann 😀"}`
+  expect name_mover().convert_json_ignoring_unknown(document) == `{"n":"Ann 😀"}`
   expect name_mover().convert_json(document) fails Mismatch { at: "x", fault: :unknown_field }
-  expect convert_ignoring(name_mover(), `{"x":1}`) fails Mismatch { at: "name", fault: :absent }
+  expect name_mover().convert_json_ignoring_unknown(`{"x":1}`) fails Mismatch {
+    at: "name",
+    fault: :absent,
+  }
 }
 
 test "half of a surrogate pair is refused, whether its field is moved or dropped" {
   document = each(`{"name":"Ann \ud83d","x":1}`, `{"name":"a","x":"\udc00"}`)
-  expect convert_ignoring(name_mover(), document) fails json.Error { cause: :invalid, .. }
-  expect convert_ignoring(name_mover(), `{"name":"\\ud83d"}`) == `{"n":"\\ud83d"}`
+  expect name_mover().convert_json_ignoring_unknown(document) fails json.Error {
+    cause: :invalid,
+    ..,
+  }
+
+  expect name_mover().convert_json_ignoring_unknown(`{"name":"\\ud83d"}`) == `{"n":"\\ud83d"}`
 }
 
 // Returns the converted text, or else the refusal's message.
 fn answer(mapping: Mapping, text: [u8], is_ignoring: Bool) -> Text {
-  (if is_ignoring { convert_ignoring(mapping, text) } else { mapping.convert_json(text) }) catch e {
+  {
+    if is_ignoring {
+      mapping.convert_json_ignoring_unknown(text)
+    } else {
+      mapping.convert_json(text)
+    }
+  } catch e {
     "refused: {e}"
   }
 }
