@@ -66,3 +66,9 @@ pub fn values_of_x(shape: Str, value: Str) -> List<Text> {
 pub fn name_mover() -> Mapping {
   checked(`{"n": "text"}`, `[{"to": "n", "from": "name"}]`, `{"name": "text"}`)
 }
+
+// Whether no message may have this character as it is.
+pub fn is_control(character: Char) -> Bool {
+  code = Int(character)
+  code <= 0x1f or 0x7f <= code <= 0x9f or code == 0x2028 or code == 0x2029
+}

@@ -1,6 +1,7 @@
 // Tests how messages spell the names and values that come from outside.
+import json
 import mappings { Mismatch }
-import ./helpers { checked, name_mover }
+import ./helpers { checked, is_control, name_mover, problems }
 
 fn refusal(document: Str) -> Text {
   name_mover().convert_json(document) catch Mismatch(mismatch) { "{mismatch}" }
@@ -14,4 +15,71 @@ test "a name with a control character is quoted and escaped" {
   source = `{"name":"text","a\tb":"text"}`
   expect checked(`{"n":"text"}`, `[{"to":"n","from":"name"}]`, source).unused_fields()
     == [`["a\tb"]`]
+}
+
+// Returns each kind of message that can have a name, a key, an option or a value in it, with `name`
+// as all of those.
+fn messages_about(name: Str) -> List<Text> {
+  quoted = json.quote(name)
+  source = `
+    {"a": {"record": {
+      $: {"one_of": [$], "optional": true}, "b": {"record": {$: {"list": "text"}}, "optional": true}
+    }}}
+    `.replace("$", quoted)
+
+  var messages = List<Text>()
+  for value in [
+    `"from": [$]`,
+    `"from": ["a", $]`,
+    `"from": "a.b"`,
+    `"constant": {$: 1}`,
+    `"fields": []`,
+    `"fields": [{"to": $, "constant": $}, {"to": $, "constant": 1}]`,
+    `"if": {"field": ["a", $], "equals": {$: [$]}}, "then": []`,
+    `"if": {"field": ["a", "b", $], "equals": 1}, "then": []`,
+    `"lookup": ["a", $], "table": {}`,
+    `"lookup": ["a", $], "table": {$: {$: 1}, "c": null}`,
+    `"lookup": ["a", "b", $], "table": {}`,
+    `"each": ["a", $], "as": $, "item": []`,
+    `"each": ["a", "b", $], "as": $, "item": {"lookup": [$], "table": {}}`,
+  ] {
+    for shape in [`{"record": {$: {"one_of": [$]}}}`, `{"record": {}}`, `{"list": "text"}`] {
+      target = "\{$: {shape}}".replace("$", quoted)
+      messages += problems(target, "[\{\"to\": $, {value}}]".replace("$", quoted), source)
+    }
+  }
+
+  mapping = checked(`{}`, `[{"when": {"present": "a"}, "then": []}]`, source)
+  for document in [`{$: 1}`, `{"a": {$: 1}}`, `{"a": {"b": {}}}`, `{"a": {"b": {$: [1]}}}`] {
+    messages.push(mapping.convert_json(document.replace("$", quoted)) catch e { "{e}" })
+  }
+
+  messages + mapping.unused_fields()
+}
+
+test "every message spells a control character as it would a dot, but escaped" {
+  character =
+    Char.of(u32(each(each(0..=0x1f), each(0x7f..=0x9f), 0x2028, 0x2029))) else panic("valid")
+  name = "é{character}{character}z"
+
+  // However it's escaped, the name can be read back from its place.
+  place = checked(`{}`, `[]`, "\{{json.quote(name)}: \"text\"}").unused_fields()[0]
+  quoted = place.trim_prefix("[").trim_suffix("]")
+  expect json.unquote(quoted) == name and not quoted.chars.any(is_control)
+
+  expect messages_about(name)
+    == messages_about("N.").map(message => message.replace(`"N."`, quoted))
+}
+
+test "no other character is escaped" {
+  name = each(" ", "~", "\u{a0}", "\u{100}", "\u{2027}", "\u{202a}", "\u{3028}", "😀")
+  expect messages_about(name)
+    == messages_about("NAME").map(message => message.replace("NAME", name))
+}
+
+test "a converted document has only the escapes that JSON needs" {
+  schema = `{"\u0085": "text"}`
+  mapping = checked(schema, `[{"to": "\u0085", "from": "\u0085"}]`, schema)
+  expect mapping.convert_json(`{"\u0085": "\n\u007f\u009b\u2028\u2029"}`)
+    == "\{\"\u{85}\":\"\\n\u{7f}\u{9b}\u{2028}\u{2029}\"}"
 }

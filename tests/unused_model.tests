@@ -2,10 +2,11 @@
 import json { Tree }
 import mappings { Condition, Expression, Kind, Rule, Shape }
 import random { Rng }
+import ./helpers { is_control }
 import ./samples { try_samples }
 
 fn place_of(name: Str, outer: Str) -> Text {
-  if name == "" or [".", "[", "]"].any(mark => name.contains(mark)) {
+  if name == "" or [".", "[", "]"].any(mark => name.contains(mark)) or name.chars.any(is_control) {
     return "{outer}[{json.quote(name)}]"
   }
 
