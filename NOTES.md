@@ -14,6 +14,7 @@ There are none.
 8. `without_unknown_fields` drops only the fields that the source's schema doesn't list.
 9. A call that takes JSON text never changes a moved value silently.
 10. On a document with no unknown fields, `convert_json_ignoring_unknown` answers just as `convert_json` does.
+11. No message has a raw control character from a name or a value, and no two places are spelled alike.
 
 ## Other rules
 - A field that the source's schema doesn't list is refused, even if it's null, unless the caller drops it.
@@ -32,7 +33,8 @@ There are none.
 - The check refuses a table's key or an `equals` value that the source's type can never have, since it's probably misspelled.
 - An item's name hides a field of the source or an outer item with the same name, along with the guards on it.
 - If a whole record or list is unused, it's listed in place of what it holds. `lines[]` means that only the number of items is used.
-- In `unused_fields`, a problem or a mismatch, a name that's empty or has a dot or a square bracket is written as a JSON string in brackets, as in `prices["1.5"]`. So no two places are spelled alike.
+- In `unused_fields`, a problem or a mismatch, a name that's empty or has a dot, a square bracket or a control character is written as a JSON string in brackets, as in `prices["1.5"]`.
+- The control characters are U+0000 to U+001F, U+007F to U+009F, U+2028 and U+2029. Each is escaped in a place, and in a key, an option or a value that a message quotes. A converted document has only the escapes that JSON needs.
 - A problem with the list that's joined to make `name` is reported at `name.join`.
 - A problem or a mismatch names the first ten options of a `one_of`, and counts the rest.
 - A refused mapping may have more problems than are listed, since a value isn't looked into if its target is unknown or of another kind.

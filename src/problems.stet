@@ -1,5 +1,6 @@
 // What the check can find wrong with a mapping.
 import json { Tree }
+import ./quoting { quote, quote_value }
 import ./shapes { Mismatch, Outline }
 
 // `at` is the place in the target, as in `items[].sku`. It's empty for the target as a whole.
@@ -50,10 +51,11 @@ Reason is Shown {
       :constant_misfit(mismatch) => "{mismatch.inside("constant")}"
       :built_misfit(built, wanted) => "must be {wanted}, but is given {built.noun}"
       :not_comparable(source, found) => "{source} is {found}, so it can't be compared"
-      :never_equal(source, found, value) => "{source} is {found}, so it's never {value.json()}"
+      :never_equal(source, found, value) =>
+        "{source} is {found}, so it's never {quote_value(value)}"
       :not_a_key(source, found) => "{source} is {found}, so it can't be looked up"
-      :entry_misfit(key, mismatch) => "{mismatch.inside("table[{json.quote(key)}]")}"
-      :keys_unlisted(source, keys) => "the table needs a fallback, or an entry for {source} being {keys.map(key => json.quote(key)).join(", ")}"
+      :entry_misfit(key, mismatch) => "{mismatch.inside("table[{quote(key)}]")}"
+      :keys_unlisted(source, keys) => "the table needs a fallback, or an entry for {source} being {keys.map(key => quote(key)).join(", ")}"
       :open_lookup(source) => "the table can't list every value of {source}, so it needs a fallback"
       :not_a_list(source, found) => "{source} is {found}, so it has no items"
     }

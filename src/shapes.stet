@@ -1,5 +1,6 @@
 // Schemas, and what it means for a JSON value to match one.
 import json { Tree }
+import ./quoting { is_control, quote }
 
 // The fields of a record, by name.
 pub type Schema = Map<Text, Shape>
@@ -70,7 +71,7 @@ Outline is Shown {
       :scalar => "text, a number or a boolean"
       :one_of(first, count) => {
         rest = if count > first.size { " and {count - first.size} more" } else { "" }
-        "one of {first.map(option => json.quote(option)).join(", ")}{rest}"
+        "one of {first.map(option => quote(option)).join(", ")}{rest}"
       }
       :list => "a list"
       :record => "a record"
@@ -246,11 +247,11 @@ pub fn field_place(outer: Str, name: Str) -> Text {
   place
 }
 
-// Extends a record's place to one of its fields. A name that could be taken for some other place is
-// quoted, as in `prices["1.5"]`.
+// Extends a record's place to one of its fields. A name that could be taken for some other place,
+// or that has a control character, is quoted, as in `prices["1.5"]`.
 pub fn add_field(edit place: Text, name: Str) {
-  if name.is_empty() or name.bytes.any(byte => byte is '.' | '[' | ']') {
-    place.add("[{json.quote(name)}]")
+  if name.is_empty() or name.chars.any(char => char is '.' | '[' | ']' or is_control(char)) {
+    place.add("[{quote(name)}]")
   } else {
     if not place.is_empty() { place.push('.') }
     place.add(name)
