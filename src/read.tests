@@ -140,3 +140,12 @@ test "a member that may be left out is still refused if it has the wrong type" {
   expect complaint_about_rules(`[{"to": "a", "join": [], "with": 0}]`)
     .starts_with("[0].with must be")
 }
+
+test "a name that could be taken for another place is quoted" {
+  expect read_schema(`{"prices":{"record":{"1.5":"txt"}}}`) fails Malformed {
+    at: `prices.record["1.5"]`,
+    ..,
+  }
+
+  expect read_schema(`{"":"txt"}`) fails Malformed { at: `[""]`, .. }
+}
