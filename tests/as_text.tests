@@ -13,7 +13,7 @@ fn object(members: Members) -> Tree {
   tree
 }
 
-fn schema_json(schema: Schema) -> Tree {
+pub fn schema_json(schema: Schema) -> Tree {
   object(schema.map((name, shape) => (copy name, shape_json(shape))))
 }
 
@@ -39,7 +39,7 @@ fn path_json(path: [Text]) -> Tree {
   :text(path.join("."))
 }
 
-fn rules_json(rules: [Rule]) -> Tree {
+pub fn rules_json(rules: [Rule]) -> Tree {
   :list(rules.map(rule => match rule {
     :set(name, value) => with_member(expression_json(value), "to", :text(name))
     :when(test, then, otherwise) => object([

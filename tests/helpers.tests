@@ -72,3 +72,12 @@ pub fn is_control(character: Char) -> Bool {
   code = Int(character)
   code <= 0x1f or 0x7f <= code <= 0x9f or code == 0x2028 or code == 0x2029
 }
+
+// Spells the place of a field, for the names that samples.tests draws.
+pub fn place_of(name: Str, outer: Str) -> Text {
+  if name == "" or [".", "[", "]"].any(mark => name.contains(mark)) or name.chars.any(is_control) {
+    return "{outer}[{json.quote(name)}]"
+  }
+
+  if outer == "" { name } else { "{outer}.{name}" }
+}

@@ -2,16 +2,8 @@
 import json { Tree }
 import mappings { Condition, Expression, Kind, Rule, Shape }
 import random { Rng }
-import ./helpers { is_control }
+import ./helpers { place_of }
 import ./samples { try_samples }
-
-fn place_of(name: Str, outer: Str) -> Text {
-  if name == "" or [".", "[", "]"].any(mark => name.contains(mark)) or name.chars.any(is_control) {
-    return "{outer}[{json.quote(name)}]"
-  }
-
-  if outer == "" { name } else { "{outer}.{name}" }
-}
 
 // A rule either reads all of a place, or only tests it or passes through it.
 type Use = whole(Text) | touched(Text)
