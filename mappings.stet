@@ -7,6 +7,7 @@ import json { Tree }
 import ./src/checker
 import ./src/converter
 import ./src/meaning
+import ./src/parts
 import ./src/places
 import ./src/problems
 import ./src/read
@@ -29,7 +30,7 @@ pub type PerItem = syntax.PerItem
 pub type FieldPath = syntax.FieldPath
 
 // What can be wrong with their JSON, with a mapping, and with a document.
-pub type Malformed = read.Malformed
+pub type Malformed = parts.Malformed
 pub type Problem = problems.Problem
 pub type Reason = problems.Reason
 pub type Built = problems.Built

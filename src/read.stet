@@ -1,22 +1,19 @@
 // Reads schemas and rules from JSON. README.md describes the format.
-import json { Node }
-import ./syntax { Condition, Expression, FieldPath, PerItem, Rule, Table }
+import json
+import ./parts { Malformed, Part }
+import ./syntax { Condition, Expression, FieldPath, PerItem, Rule }
 import ./shapes { Kind, Schema, Shape }
 
-// JSON that isn't a schema or a list of rules. It stands in for a json.Error, whose message hides
-// the names of fields in case they're private, which these aren't.
-pub data Malformed { at: Text, reason: Text }
-
-Malformed is Shown {
-  fn text(self) -> Text { "{if @at.is_empty() { "the text" } else { @at }} {@reason}" }
-}
-
 pub fn read_schema(source: [u8]) -> Schema fails Malformed {
-  schema_in(parse(source).root()) catch e { fail malformed(e) }
+  schema_in(parts.whole(parse_definition(source)))
 }
 
 pub fn read_rules(source: [u8]) -> List<Rule> fails Malformed {
-  rules_in(parse(source).root()) catch e { fail malformed(e) }
+  rules_in(parts.whole(parse_definition(source)))
+}
+
+fn parse_definition(source: [u8]) -> json.Doc fails Malformed {
+  parse(source) catch e { fail Malformed { at: "", reason: "{e.reason}" } }
 }
 
 // The parser stops at 100 levels by default, which a long chain of conditions would reach. This is
@@ -35,33 +32,33 @@ pub fn parse(source: [u8]) -> json.Doc fails json.Error {
   document
 }
 
-fn malformed(e: json.Error) -> Malformed { Malformed { at: e.path, reason: "{e.reason}" } }
-
 // allow(may-not-terminate): each call reads a part of the last one's JSON, which has an end.
-fn schema_in(node: Node) -> Schema fails json.Error {
-  var schema = Schema()
-  for member in node.entries() { schema[member.name] = shape_in(member.value) }
-  schema
-}
+fn schema_in(part: Part) -> Schema fails Malformed { part.members(shape_in) }
 
-fn shape_in(node: Node) -> Shape fails json.Error {
-  if node.as_text() is some(word) {
-    kind = kind_named(word.trim_suffix("?")) else fail node.error(
+fn shape_in(part: Part) -> Shape fails Malformed {
+  if part.node.as_text() is some(word) {
+    kind = kind_named(word.trim_suffix("?")) else fail part.error(
       "must be text, integer, number, boolean or scalar, with a ? if it's optional"
     )
     return Shape { kind, is_optional: word.ends_with("?") }
   }
 
-  form = form_of(node, ["one_of", "list", "record"])
-    else fail node.error("must be a type's name, or have one_of, list or record")
-  node.deny_unknown_names([form, "optional"])
+  form = form_of(part, ["one_of", "list", "record"])
+    else fail part.error("must be a type's name, or have one_of, list or record")
+  part.deny_unknown_names([form, "optional"])
   kind: Kind = match form {
-    "one_of" => :one_of(Set.of(node.at(form).list(min_items: 1, f: option => option.text())))
-    "list" => :list(shape_in(node.at(form)))
-    else => :record(schema_in(node.at(form)))
+    "one_of" => :one_of(options_in(part.at(form)))
+    "list" => :list(shape_in(part.at(form)))
+    else => :record(schema_in(part.at(form)))
   }
 
-  Shape { kind, is_optional: node.at("optional").opt_bool() else false }
+  Shape { kind, is_optional: part.at("optional").read(node => node.opt_bool()) else false }
+}
+
+fn options_in(part: Part) -> Set<Text> fails Malformed {
+  options = part.list(option => option.text())
+  if options.is_empty() { fail part.error("must have 1 or more items") }
+  Set.of(options)
 }
 
 table kind_named(name: Str) -> Kind? {
@@ -74,21 +71,27 @@ table kind_named(name: Str) -> Kind? {
 }
 
 // allow(may-not-terminate): each call reads a part of the last one's JSON, which has an end.
-fn rules_in(node: Node) -> List<Rule> fails json.Error { node.list(f: rule_in) }
+fn rules_in(part: Part) -> List<Rule> fails Malformed { part.list(rule_in) }
 
-fn rule_in(node: Node) -> Rule fails json.Error {
-  condition = node.get("when") else return :set(node.at("to").text(), expression_with(node, ["to"]))
-  node.deny_unknown_names(["when", "then", "else"])
-  otherwise = if node.get("else") is some(rules) { rules_in(rules) } else { [] }
-  :when(condition_in(condition), rules_in(node.at("then")), otherwise)
+fn rule_in(part: Part) -> Rule fails Malformed {
+  condition = part.get("when") else return :set(target_in(part), expression_with(part, ["to"]))
+  part.deny_unknown_names(["when", "then", "else"])
+  otherwise = if part.get("else") is some(rules) { rules_in(rules) } else { [] }
+  :when(condition_in(condition), rules_in(part.at("then")), otherwise)
 }
 
-fn expression_in(node: Node) -> Expression fails json.Error {
-  match node.value() {
+fn target_in(rule: Part) -> Text fails Malformed {
+  rule.at("to").text() catch e {
+    fail if rule.node.value() is :object(_) | :null { e } else { rule.error("must be an object") }
+  }
+}
+
+fn expression_in(part: Part) -> Expression fails Malformed {
+  match part.node.value() {
     :text(dotted) => :move(syntax.path(dotted))
-    :list(_) => :list(node.list(f: expression_in))
-    :object(_) => expression_with(node, [])
-    else => fail node.error("must be a path, a list or an object")
+    :list(_) => :list(part.list(expression_in))
+    :object(_) => expression_with(part, [])
+    else => fail part.error("must be a path, a list or an object")
   }
 }
 
@@ -106,74 +109,68 @@ table Form | key: Str   | others: List<Str> {
 }
 
 // Reads an object as an expression. The caller reads the members named in `outer_names`.
-fn expression_with(node: Node, outer_names: [Str]) -> Expression fails json.Error {
-  form = Form.all.first_where(form => node.get(form.key) is not none)
-    else fail node.error("must have from, constant, list, fields, if, lookup, join or each")
-  node.deny_unknown_names([form.key, "fallback"] + form.others + outer_names)
+fn expression_with(part: Part, outer_names: [Str]) -> Expression fails Malformed {
+  form = Form.all.first_where(form => part.node.get(form.key) is not none)
+    else fail part.error("must have from, constant, list, fields, if, lookup, join or each")
+  part.deny_unknown_names([form.key, "fallback"] + form.others + outer_names)
 
-  main = node.at(form.key)
+  main = part.at(form.key)
   expression: Expression = match form {
     :move => :move(path_in(main))
     :constant => :constant(main.tree())
-    :list => :list(main.list(f: expression_in))
+    :list => :list(main.list(expression_in))
     :record => :record(rules_in(main))
     :choice => {
-      otherwise = if node.get("else") is some(value) {
+      otherwise = if part.get("else") is some(value) {
         expression_in(value)
       } else {
         :constant(:null)
       }
 
-      :choice(condition_in(main), expression_in(node.at("then")), otherwise)
+      :choice(condition_in(main), expression_in(part.at("then")), otherwise)
     }
-    :lookup => :lookup(path_in(main), table_in(node.at("table")))
-    :join => :join(expression_in(main), node.at("with").opt_text() else "")
+    :lookup => :lookup(path_in(main), part.at("table").members(entry => entry.tree()))
+    :join => :join(expression_in(main), part.at("with").read(node => node.opt_text()) else "")
     :each => :each(PerItem {
       list: path_in(main),
-      name: node.at("as").text(),
-      condition: if node.get("where") is some(test) { condition_in(test) } else { :all_of([]) },
-      item: expression_in(node.at("item")),
+      name: part.at("as").text(),
+      condition: if part.get("where") is some(test) { condition_in(test) } else { :all_of([]) },
+      item: expression_in(part.at("item")),
     })
   }
 
-  fallback = node.get("fallback") else return expression
+  fallback = part.get("fallback") else return expression
   :fallback(expression, expression_in(fallback))
 }
 
-fn table_in(node: Node) -> Table fails json.Error {
-  var table = Table()
-  for member in node.entries() { table[member.name] = member.value.tree() }
-  table
-}
-
 // allow(may-not-terminate): each call reads a part of the last one's JSON, which has an end.
-fn condition_in(node: Node) -> Condition fails json.Error {
-  form = form_of(node, ["present", "equals", "not", "all", "any"])
-    else fail node.error("must have present, equals, not, all or any")
-  node.deny_unknown_names(if form == "equals" { ["field", "equals"] } else { [form] })
+fn condition_in(part: Part) -> Condition fails Malformed {
+  form = form_of(part, ["present", "equals", "not", "all", "any"])
+    else fail part.error("must have present, equals, not, all or any")
+  part.deny_unknown_names(if form == "equals" { ["field", "equals"] } else { [form] })
 
-  main = node.at(form)
+  main = part.at(form)
   match form {
     "present" => :present(path_in(main))
-    "equals" => :equals(path_in(node.at("field")), main.tree())
+    "equals" => :equals(path_in(part.at("field")), main.tree())
     "not" => :negated(condition_in(main))
-    "all" => :all_of(main.list(f: condition_in))
-    else => :any_of(main.list(f: condition_in))
+    "all" => :all_of(main.list(condition_in))
+    else => :any_of(main.list(condition_in))
   }
 }
 
 // A path is dotted text, or else a list of names, which may themselves have dots.
-fn path_in(node: Node) -> FieldPath fails json.Error {
-  if node.value() is :list(_) {
-    node.list(f: name => name.text())
+fn path_in(part: Part) -> FieldPath fails Malformed {
+  if part.node.value() is :list(_) {
+    part.list(name => name.text())
   } else {
-    syntax.path(node.text())
+    syntax.path(part.text())
   }
 }
 
 // Returns the first of these names that the object has.
-fn form_of(node: Node, names: [Str]) -> Str? {
+fn form_of(part: Part, names: [Str]) -> Str? {
   from names
 
-  names.first_where(name => node.get(name) is not none)
+  names.first_where(name => part.node.get(name) is not none)
 }

@@ -63,6 +63,7 @@ test "rules move, set constants, and build lists and records" {
 
 test "a malformed rule is refused, with the place" {
   expect complaint_about_rules(`[{"from": "x"}]`) == "[0].to is needed"
+  expect complaint_about_rules(`[1]`) == "[0] must be an object"
   expect complaint_about_rules(`[{"to": "a", "form": "x"}]`).starts_with("[0] must have from, ")
   expect complaint_about_rules(`[{"to": "a", "from": "x", "constant": 1}]`)
     == "[0].constant isn't allowed here"

@@ -1,0 +1,81 @@
+// Reads the values in parsed JSON as a json.Node does, but spells their places as a mismatch does.
+// A json.Error's own path won't do, since it cuts names short and quotes none of them.
+import json { Node, Tree }
+import ./shapes { add_field }
+
+// JSON that isn't a schema or a list of rules.
+pub data Malformed { at: Text, reason: Text }
+
+Malformed is Shown {
+  fn text(self) -> Text { "{if @at.is_empty() { "the text" } else { @at }} {@reason}" }
+}
+
+// A value, which may be missing, and the way to it.
+pub type Part { pub readonly node: Node, way: Way }
+
+type Way = whole | member(name: Str, holder: read Way) | item(index: Int, holder: read Way)
+
+pub fn whole(document: json.Doc) -> Part { Part { node: document.root(), way: :whole } }
+
+pub fn Part.place(self) -> Text { @way.text() }
+
+fn Way.text(self) -> Text {
+  match self {
+    :whole => ""
+    :member(name, holder) => {
+      var text = holder.text()
+      add_field(edit text, name)
+      text
+    }
+    :item(index, holder) => holder.text() + "[{index}]"
+  }
+}
+
+pub fn Part.error(self, reason: Str) -> Malformed { Malformed { at: @place(), reason } }
+
+fn Part.member(self, name: Str, node: Node) -> Part { Part { node, way: :member(name, @way) } }
+
+pub fn Part.get(self, name: Str) -> Part? { @member(name, try @node.get(name)) }
+
+// Returns a member of an object, even if it's missing.
+pub fn Part.at(self, name: Str) -> Part { @member(name, @node.at(name)) }
+
+// Reads this value with one of Node's methods. `f` mustn't fail for a value inside it.
+pub fn Part.read<T>(self, f: fn(Node) -> T fails json.Error) -> T fails Malformed {
+  f(@node) catch e { fail @error("{e.reason}") }
+}
+
+pub fn Part.text(self) -> Text fails Malformed { @read(node => node.text()) }
+
+pub fn Part.tree(self) -> Tree fails Malformed { @read(node => node.tree()) }
+
+// Reads each item of a list.
+pub fn Part.list<T: Owned>(self, f: fn(Part) -> T fails Malformed) -> List<T> fails Malformed {
+  var items = List<T>()
+  for node in @read(node => node.items()) {
+    items.push(f(Part { node, way: :item(items.size, @way) }))
+  }
+
+  items
+}
+
+// Reads each member of an object.
+pub fn Part.members<T: Owned>(self, f: fn(Part) -> T fails Malformed) -> Map<Text, T>
+    fails Malformed {
+  var members = Map<Text, T>()
+  for member in @read(node => node.entries()) {
+    members[member.name] = f(@member(member.name, member.value))
+  }
+
+  members
+}
+
+pub fn Part.deny_unknown_names(self, names: [Str]) fails Malformed {
+  @node.deny_unknown_names(names) catch e {
+    for member in @read(node => node.entries()) {
+      if not names.has(member.name) { fail @member(member.name, member.value).error("{e.reason}") }
+    }
+
+    panic("an object is only refused for a name that isn't listed")
+  }
+}
