@@ -81,3 +81,13 @@ pub fn place_of(name: Str, outer: Str) -> Text {
 
   if outer == "" { name } else { "{outer}.{name}" }
 }
+
+// Returns what each call that takes text says of this one.
+pub fn complaints(text: Str) -> List<Text> {
+  [
+    ("{mappings.read_schema(text).size} fields") catch e { "{e}" },
+    ("{mappings.read_rules(text).size} rules") catch e { "{e}" },
+    name_mover().convert_json(text) catch e { "{e}" },
+    name_mover().convert_json_ignoring_unknown(text) catch e { "{e}" },
+  ]
+}
