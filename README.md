@@ -34,7 +34,7 @@ Without the fallback, `check` fails with `phone: phone may be absent, so it need
 | `read_schema(json)`, `read_rules(json)` | Reads the formats below. You can also build a `Schema` or a `List<Rule>` in code. | `Malformed` |
 | `check(source, target, rules)` | Returns a `Mapping`. | `Refused`, which lists the `problems` |
 | `mapping.convert(tree)` | Converts a `json.Tree`. | `Mismatch`, if it isn't a valid source |
-| `mapping.convert_json(json)` | The same, from text to text. | That, or `json.Error` |
+| `mapping.convert_json(json)` | The same, from text to text. | That, also for a repeated name, or `json.Error` |
 | `mapping.convert_json_ignoring_unknown(json)` | The same, but it drops the fields that the source's schema doesn't list. | The same |
 | `mapping.without_unknown_fields(tree)` | Drops those fields from a `json.Tree`. | |
 | `mapping.unused_fields()` | Lists what no rule reads or tests, as in `lines[].price`. | |

@@ -35,6 +35,8 @@ pub fn Part.error(self, reason: Str) -> Malformed { Malformed { at: @place(), re
 
 fn Part.member(self, name: Str, node: Node) -> Part { Part { node, way: :member(name, @way) } }
 
+fn Part.item(self, index: Int, node: Node) -> Part { Part { node, way: :item(index, @way) } }
+
 pub fn Part.get(self, name: Str) -> Part? { @member(name, try @node.get(name)) }
 
 // Returns a member of an object, even if it's missing.
@@ -52,9 +54,7 @@ pub fn Part.tree(self) -> Tree fails Malformed { @read(node => node.tree()) }
 // Reads each item of a list.
 pub fn Part.list<T: Owned>(self, f: fn(Part) -> T fails Malformed) -> List<T> fails Malformed {
   var items = List<T>()
-  for node in @read(node => node.items()) {
-    items.push(f(Part { node, way: :item(items.size, @way) }))
-  }
+  for node in @read(node => node.items()) { items.push(f(@item(items.size, node))) }
 
   items
 }
@@ -78,4 +78,29 @@ pub fn Part.deny_unknown_names(self, names: [Str]) fails Malformed {
 
     panic("an object is only refused for a name that isn't listed")
   }
+}
+
+// Returns the place of the repeated name whose second use comes first in the text.
+// allow(may-not-terminate): each call reads a part of the last one's JSON, which has an end.
+pub fn Part.first_repeat(self) -> Text? {
+  match @node.value() {
+    :list(items) => {
+      var index = 0
+      for node in items {
+        if @item(index, node).first_repeat() is some(place) { return place }
+        index += 1
+      }
+    }
+    :object(members) => {
+      var names = Set<Str>()
+      for member in members {
+        part = @member(member.name, member.value)
+        if not names.add(member.name) { return part.place() }
+        if part.first_repeat() is some(place) { return place }
+      }
+    }
+    else => {}
+  }
+
+  none
 }

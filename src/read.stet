@@ -2,7 +2,7 @@
 import json
 import ./parts { Malformed, Part }
 import ./syntax { Condition, Expression, FieldPath, PerItem, Rule }
-import ./shapes { Kind, Schema, Shape }
+import ./shapes { Kind, Mismatch, Schema, Shape }
 
 pub fn read_schema(source: [u8]) -> Schema fails Malformed {
   schema_in(parts.whole(parse_definition(source)))
@@ -13,23 +13,38 @@ pub fn read_rules(source: [u8]) -> List<Rule> fails Malformed {
 }
 
 fn parse_definition(source: [u8]) -> json.Doc fails Malformed {
-  parse(source) catch e { fail Malformed { at: "", reason: "{e.reason}" } }
+  parse(source) catch e {
+    fail match e {
+      json.Error(error) => Malformed { at: "", reason: "{error.reason}" }
+      Mismatch(repeat) => Malformed { at: repeat.at, reason: "is repeated" }
+    }
+  }
 }
 
 // The parser stops at 100 levels by default, which a long chain of conditions would reach. This is
 // the most that it can read.
-const deepest_json = 10_000
+const limits = json.Options { max_depth: 10_000 }
 
-pub fn parse(source: [u8]) -> json.Doc fails json.Error {
-  document = json.parse_with(source, json.Options { max_depth: deepest_json })
+// A repeated name is a Mismatch, since a json.Error's message can't hold a place as it's spelled:
+// it escapes the quotes, and cuts a long one short.
+pub fn parse(source: [u8]) -> json.Doc fails json.Error | Mismatch {
+  document = json.parse_with(source, limits) catch json.Error { cause: :duplicate_name, .. } {
+    deny_half_pair(source)  // The names may differ only in that.
+    lenient = json.parse_with(source, json.Options { ..limits, allow_duplicates: true })
+    place = parts.whole(lenient).first_repeat() else panic("the parser found a repeated name")
+    fail Mismatch { at: place, fault: :repeated }
+  }
 
-  // The parser reads every such half as U+FFFD, which would change a moved text, and make different
-  // names or keys the same.
+  deny_half_pair(source)
+  document
+}
+
+// The parser reads half of a surrogate pair as U+FFFD, which would change a moved text, and make
+// different names or keys the same.
+fn deny_half_pair(source: [u8]) fails json.Error {
   if json.has_lone_surrogate(source) {
     fail json.Error { path: "", reason: "has an escape for half of a surrogate pair" }
   }
-
-  document
 }
 
 // allow(may-not-terminate): each call reads a part of the last one's JSON, which has an end.

@@ -40,8 +40,7 @@ test "a malformed schema is refused, with the place" {
   expect complaint_about_schema(`{"a": {"list": "text", "optinal": true}}`)
     == "a.optinal isn't allowed here. Did you mean optional?"
   expect complaint_about_schema(`{"a": {"one_of": []}}`) == "a.one_of must have 1 or more items"
-  expect complaint_about_schema(`{"a": "text", "a": "integer"}`)
-    == "the text has a duplicate key in an object"
+  expect complaint_about_schema(`{"a": "text", "a": "integer"}`) == "a is repeated"
 }
 
 test "rules move, set constants, and build lists and records" {

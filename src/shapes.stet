@@ -83,7 +83,8 @@ Outline is Shown {
 // the value as a whole.
 pub data Mismatch { at: Text = "", fault: Fault }
 
-pub type Fault = absent | unknown_field | expected(Outline)
+// Only JSON text can have a name that's `repeated`.
+pub type Fault = absent | unknown_field | expected(Outline) | repeated
 
 Mismatch is Shown {
   fn text(self) -> Text {
@@ -92,6 +93,7 @@ Mismatch is Shown {
       :absent => "{subject} is required"
       :unknown_field => "{subject} isn't in the schema"
       :expected(kind) => "{subject} must be {kind}"
+      :repeated => "{subject} is repeated"
     }
   }
 }

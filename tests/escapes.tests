@@ -1,5 +1,5 @@
 import json
-import mappings { Malformed, Mapping }
+import mappings { Malformed, Mapping, Mismatch }
 import ./helpers { checked }
 
 fn copier() -> Mapping {
@@ -20,9 +20,9 @@ test "a name is the same name, however it's escaped" {
   mapping =
     checked(`{"\"\n": "text"}`, `[{"to": "\u0022\u000a", "from": "é"}]`, `{"\u00e9": "text"}`)
   expect mapping.convert_json(`{"\u00E9": "b"}`) == `{"\"\n":"b"}`
-  expect mapping.convert_json(`{"é": "b", "\u00e9": "c"}`) fails json.Error {
-    cause: :duplicate_name,
-    ..,
+  expect mapping.convert_json(`{"é": "b", "\u00e9": "c"}`) fails Mismatch {
+    at: "é",
+    fault: :repeated,
   }
 }
 
@@ -33,5 +33,12 @@ test "half of a surrogate pair is refused, since it can't arrive as it was" {
   expect mappings.read_rules("[\{\"to\": \"a\", \"constant\": \"{half}\"}]") fails Malformed {
     at: "",
     reason: "has an escape for half of a surrogate pair",
+  }
+}
+
+test "names that differ in half of a surrogate pair aren't taken for a repeat" {
+  expect copier().convert_json(`{"\ud83d": 1, "\ud83e": 2}`) fails json.Error {
+    cause: :invalid,
+    ..,
   }
 }
