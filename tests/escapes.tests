@@ -1,6 +1,6 @@
 import json
 import mappings { Malformed, Mapping, Mismatch }
-import ./helpers { checked }
+import ./helpers { checked, name_mover }
 
 fn copier() -> Mapping {
   checked(`{"a": "text"}`, `[{"to": "a", "from": "a"}]`, `{"a": "text"}`)
@@ -41,4 +41,10 @@ test "names that differ in half of a surrogate pair aren't taken for a repeat" {
     cause: :invalid,
     ..,
   }
+}
+
+test "the refusal of half of a surrogate pair gives its byte" {
+  (document, byte) = each((`{"name":"Ann \ud83d","x":1}`, 13), (`{"name":"a","x":"\udc00"}`, 17))
+  expect (name_mover().convert_json_ignoring_unknown(document) catch e { "{e}" })
+    == "has an escape for half of a surrogate pair at byte {byte}"
 }
