@@ -1,6 +1,6 @@
 import json
 import mappings { Malformed, Mapping, Mismatch }
-import ./helpers { checked, name_mover }
+import ./helpers { checked, complaints, name_mover }
 
 fn copier() -> Mapping {
   checked(`{"a": "text"}`, `[{"to": "a", "from": "a"}]`, `{"a": "text"}`)
@@ -47,4 +47,46 @@ test "the refusal of half of a surrogate pair gives its byte" {
   (document, byte) = each((`{"name":"Ann \ud83d","x":1}`, 13), (`{"name":"a","x":"\udc00"}`, 17))
   expect (name_mover().convert_json_ignoring_unknown(document) catch e { "{e}" })
     == "has an escape for half of a surrogate pair at byte {byte}"
+}
+
+type Piece = high | low | other
+
+// A part of a list of strings, as it's written.
+fn any_piece() -> (Str, Piece) {
+  each(
+    (each(`\ud800`, `\uDBFF`), Piece.high),
+    (each(`\udc00`, `\uDFFF`), Piece.low),
+    (each(`\\`, `ud800`, `\"`, `\ud7ff`, `é`, `","`), Piece.other),
+  )
+}
+
+fn offset_of_refusal(text: Str) -> Size? {
+  _ = name_mover().convert_json(text) catch json.Error(e) { return e.offset }
+  none
+}
+
+test "every call that takes text gives the first half's byte, as it would a syntax error's" {
+  start = each("", "\u{feff}") + `["`
+  pieces = [any_piece(), any_piece(), any_piece()]
+  written = pieces.map(piece => piece.0)
+  text = start + written.join("") + `"]`
+
+  half = [0, 1, 2].first_where(i => match pieces[i].1 {
+    :high => i == 2 or pieces[i + 1].1 != :low
+    :low => i == 0 or pieces[i - 1].1 != :high
+    :other => false
+  }) else {
+    expect complaints(text).all(complaint => not complaint.contains("surrogate"))
+    return
+  }
+
+  // This has a syntax error just where the half's backslash is.
+  broken = start + written[..half].join("") + "\n" + written[half..].join("") + `"]`
+  expect complaints(text) == complaints(broken).map(
+    complaint => complaint.replace(
+      "must be JSON, but has a syntax error",
+      "has an escape for half of a surrogate pair",
+    )
+  )
+  expect offset_of_refusal(text) == offset_of_refusal(broken)
 }
