@@ -42,3 +42,4 @@ There are none.
 - A moved text keeps its characters, but not how they were escaped, so `"\u00e9"` is written as `"é"`.
 - JSON text is refused if an object repeats a name, if it has half of a surrogate pair anywhere, or if it's over the parser's limits of 10,000 levels and 1 GiB.
 - A repeated name is reported at its place. If there are several, it's the one whose second use comes first in the text. In a document it's a `Mismatch`, with the fault `repeated`.
+- Half of a surrogate pair is reported by the byte of the first such escape's backslash. As for a syntax error, that's counted from 0, after any byte-order mark. A syntax error is reported before it, and a repeated name after it.

@@ -1,5 +1,6 @@
 // Reads schemas and rules from JSON. README.md describes the format.
 import json
+import scan
 import ./parts { Malformed, Part }
 import ./syntax { Condition, Expression, FieldPath, PerItem, Rule }
 import ./shapes { Kind, Mismatch, Schema, Shape }
@@ -42,8 +43,33 @@ pub fn parse(source: [u8]) -> json.Doc fails json.Error | Mismatch {
 // The parser reads half of a surrogate pair as U+FFFD, which would change a moved text, and make
 // different names or keys the same.
 fn deny_half_pair(source: [u8]) fails json.Error {
-  if json.has_lone_surrogate(source) {
-    fail json.Error { path: "", reason: "has an escape for half of a surrogate pair" }
+  if not json.has_lone_surrogate(source) { return }
+
+  // As for a syntax error, the offset counts a byte-order mark, and the message doesn't.
+  offset = first_half_pair(source)
+  byte = offset - if source.starts_with(byte_order_mark) { byte_order_mark.size } else { 0 }
+  fail json.Error {
+    path: "",
+    reason: "has an escape for half of a surrogate pair at byte {byte}",
+    offset,
+  }
+}
+
+const byte_order_mark = "\u{feff}"
+
+// Returns the offset of the escape. The source is JSON, so it has backslashes only in strings.
+fn first_half_pair(source: [u8]) -> Size {
+  var at = 0
+  loop {
+    decreases source.size - at
+
+    at += source[at..].find('\\') else panic("the source has half of a pair")
+    if source[at + 1] == 'u' {
+      (_, size) = scan.unicode_escape(source[at..]) else return at
+      at += size
+    } else {
+      at += 2
+    }
   }
 }
 

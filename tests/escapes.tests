@@ -32,7 +32,7 @@ test "half of a surrogate pair is refused, since it can't arrive as it was" {
   expect mappings.read_schema("\{\"{half}\": \"text\"}") fails Malformed { .. }
   expect mappings.read_rules("[\{\"to\": \"a\", \"constant\": \"{half}\"}]") fails Malformed {
     at: "",
-    reason: "has an escape for half of a surrogate pair",
+    reason: "has an escape for half of a surrogate pair at byte 26",
   }
 }
 
