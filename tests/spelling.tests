@@ -83,3 +83,7 @@ test "a converted document has only the escapes that JSON needs" {
   expect mapping.convert_json(`{"\u0085": "\n\u007f\u009b\u2028\u2029"}`)
     == "\{\"\u{85}\":\"\\n\u{7f}\u{9b}\u{2028}\u{2029}\"}"
 }
+
+test "a field isn't taken for the whole value" {
+  expect refusal(`{"name": "a", "the value": 1}`) == `["the value"] isn't in the schema`
+}
