@@ -1,6 +1,6 @@
 // Tests how messages spell the names and values that come from outside.
 import json
-import mappings { Mismatch }
+import mappings { Malformed, Mismatch }
 import ./helpers { checked, is_control, name_mover, problems }
 
 fn refusal(document: Str) -> Text {
@@ -86,4 +86,33 @@ test "a converted document has only the escapes that JSON needs" {
 
 test "a field isn't taken for the whole value" {
   expect refusal(`{"name": "a", "the value": 1}`) == `["the value"] isn't in the schema`
+}
+
+// Returns messages about each kind of whole, and then the same messages about a field of each.
+fn of_wholes_and_fields(field: Str) -> (List<Text>, List<Text>) {
+  name = json.quote(field)
+  source = `{"a": "text?", $: {"record": {"a": "text?"}}}`.replace("$", name)
+  target =
+    `{"x": {"record": {"a": "text", $: {"record": {"a": "text?"}, "optional": true}}}, "y": "text"}`
+  moves = `[{"to": "x", "from": [$]}, {"to": "y", "from": [$]}]`
+  bad_test = `[{"when": {"present": "?"}, "then": []}]`
+  mapping = checked(`{}`, `[]`, source)
+
+  of_wholes = problems(target.replace("$", name), moves.replace("$", ""), source)
+    + problems(`{}`, bad_test)
+    + [mapping.convert_json(`null`) catch e { "{e}" }, "{Malformed { at: "", reason: "is wrong" }}"]
+  of_fields = problems(target.replace("$", name), moves.replace("$", name), source)
+    + problems(source, "[\{\"to\": {name}, \"fields\": {bad_test}}]")
+    + [
+      mapping.convert_json(`{}`) catch e { "{e}" },
+      "{Malformed { at: field, reason: "is wrong" }}",
+    ]
+  (of_wholes, of_fields)
+}
+
+test "no field is spelled as a whole is, whichever two words stand for that" {
+  words = of_wholes_and_fields("b").0.join(" ").replace(":", "").words().map(word => copy word)
+  first = each(0..words.size - 1)
+  (of_wholes, of_fields) = of_wholes_and_fields("{words[first]} {words[first + 1]}")
+  expect of_fields.filter(message => of_wholes.has(message)) == []
 }
