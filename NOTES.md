@@ -34,6 +34,7 @@ There are none.
 - An item's name hides a field of the source or an outer item with the same name, along with the guards on it.
 - If a whole record or list is unused, it's listed in place of what it holds. `lines[]` means that only the number of items is used.
 - In every place that the package spells, a name that's empty or has a dot, a square bracket or a control character is written as a JSON string in brackets, as in `prices["1.5"]`.
+- A message calls the whole "the text", "the value", "the target" or "the source". A top-level field whose name is those words is quoted there, as in `["the value"] is required`.
 - The control characters are U+0000 to U+001F, U+007F to U+009F, U+2028 and U+2029. Each is escaped in a place, and in a key, an option or a value that a message quotes. A converted document has only the escapes that JSON needs.
 - A problem with the list that's joined to make `name` is reported at `name.join`.
 - A problem or a mismatch names the first ten options of a `one_of`, and counts the rest.

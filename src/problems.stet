@@ -1,7 +1,7 @@
 // What the check can find wrong with a mapping.
 import json { Tree }
 import ./quoting { quote, quote_value }
-import ./shapes { Mismatch, Outline }
+import ./shapes { Mismatch, Outline, place_or_whole }
 
 // `at` is the place in the target, as in `items[].sku`. It's empty for the target as a whole.
 // The list that's joined to make `name` is at `name.join`.
@@ -33,9 +33,7 @@ pub table Built | noun: Str {
 }
 
 Problem is Shown {
-  fn text(self) -> Text {
-    "{if @at.is_empty() { "the target" } else { @at }}: {@reason}"
-  }
+  fn text(self) -> Text { "{place_or_whole(@at, "the target")}: {@reason}" }
 }
 
 Reason is Shown {

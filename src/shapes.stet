@@ -88,7 +88,7 @@ pub type Fault = absent | unknown_field | expected(Outline) | repeated
 
 Mismatch is Shown {
   fn text(self) -> Text {
-    subject = if @at.is_empty() { "the value" } else { @at }
+    subject = place_or_whole(@at, "the value")
     match @fault {
       :absent => "{subject} is required"
       :unknown_field => "{subject} isn't in the schema"
@@ -258,6 +258,12 @@ pub fn add_field(edit place: Text, name: Str) {
     if not place.is_empty() { place.push('.') }
     place.add(name)
   }
+}
+
+// Returns a place as a message shows it. The words `whole` stand for the empty place, so a field
+// that has them for its name is quoted.
+pub fn place_or_whole(take place: Text, whole: Str) -> Text {
+  if place.is_empty() { whole } else if place == whole { "[{quote(whole)}]" } else { place }
 }
 
 // Joins two parts of a place, as in `customer.name` or `lines[2]`. Either may be empty.

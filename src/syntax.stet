@@ -1,6 +1,6 @@
 // A mapping, as data. Nothing here has been checked.
 import json { Tree }
-import ./shapes { add_field }
+import ./shapes { add_field, place_or_whole }
 
 // The names that lead to a value in the source, or in an item that a PerItem has named. An empty
 // path is the whole source.
@@ -47,9 +47,9 @@ pub fn path(dotted: Str) -> FieldPath { dotted.split('.').map(name => copy name)
 
 // Returns a path as messages show it.
 pub fn path_text(path: [Text]) -> Text {
-  if path.is_empty() { return "the source" }
-
   var text = ""
-  for name in path { add_field(edit text, name) }
+  if path.first() is some(name) { add_field(edit text, name) }
+  text = place_or_whole(text, "the source")
+  for index in 1..path.size { add_field(edit text, path[index]) }
   text
 }
