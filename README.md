@@ -109,6 +109,43 @@ The check doesn't reason across conditions, so it refuses some safe mappings. It
 ]
 ```
 
+## A small document can cost a lot
+A rule inside an `each` that reads a field outside the item pays for that field's size again at every item. So a sender who makes both the field and the list long can make the time grow with the square of the document's size, and for a move the memory too. An `equals` has taken 23 s on a document of 400 KB, a lookup in 250 keys has taken 14 s on 800 KB, and a move has turned 40 KB into 200 MB.
+
+The package sets no limit on that, since it has to convert every valid source. If you don't trust a sender, bound each conversion with `tasks.isolated`:
+
+```stet
+import acme/mappings
+import tasks
+
+// Stops the conversion, and fails with a StopReport, after a second of work or at about 64 MB.
+pub fn convert_bounded(mapping: mappings.Mapping, document: [u8]) -> Text {
+  limits = tasks.Limits { cpu: :total(1s), memory: 64 << 20 }
+  tasks.isolated(limits, f: () => mapping.convert_json(document))
+}
+
+fn main() {
+  source = mappings.read_schema(`{"version": "number", "lines": {"list": "integer"}}`)
+  target = mappings.read_schema(`{"items": {"list": "integer"}}`)
+  rules = mappings.read_rules(`
+    [{"to": "items", "each": "lines", "as": "l", "where": {"field": "version", "equals": 2}, "item": "l"}]
+    `)
+  mapping = mappings.check(source, target, rules)
+
+  costly = `{"version":` + "7".repeat(200_000) + `,"lines":[1` + ",1".repeat(99_999) + "]}"
+  for document in [costly, `{"version":2,"lines":[1,2]}`] {
+    answer = convert_bounded(mapping, document) catch tasks.StopReport(_) { "Stopped" }
+    Console.print(answer)
+  }
+}
+```
+```
+Stopped
+{"items":[1,2]}
+```
+
+A stop ends only that conversion, and the runtime logs it to standard error. A document that's refused fails as usual, and the other calls that convert can be bounded in the same way. Choose limits that leave room for your largest honest document. The one on memory is loose, so a conversion may briefly use two or three times as much, and a JavaScript build enforces neither.
+
 ## What's proved
 These hold for all schemas, rules and documents, unless the stack or the memory runs out.
 - **A mapping that passes the check turns every valid source into a target of the right shape.** `convert` ends, doesn't fail, and returns every required field, no unknown one and the right type in each, at every depth.
@@ -131,6 +168,7 @@ The proofs stop at these points.
 - **Two tests on numbers,** which the claims share with the code: whether one is written as an integer, and whether two are equal.
 - The order of the fields that `without_unknown_fields` keeps, and what each problem or mismatch says.
 - That no message has a raw control character from a name or a value, so a sender can't write lines in your output.
+- That the bound above stops a costly `equals`, lookup or move, which test/bounded.stet tries.
 - Size. test/large.stet runs a list of a million items, records of 100,000 fields and a table of 100,000 keys, each in under a second, and mappings nested 9,990 deep in a few seconds. Other shapes cost more: one `all` that guards 30,000 fields takes two seconds to check, which grows with their square.
 
 Besides examples, the tests compare thousands of random mappings with plain models of conversion and of `unused_fields`, and pass them through JSON text. Their names may be empty or have dots, brackets, spaces or escapes, and their texts and numbers are ones that trimming or rounding would change.

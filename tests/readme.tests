@@ -32,3 +32,9 @@ test "a nested else is accepted where the check would have to reason across cond
   expect mapping.convert_json(`{"phone": "5"}`) == `{"contact":"5"}`
   expect mapping.convert_json(`{}`) == `{"contact":"unknown"}`
 }
+
+const bounded_demo: [u8] = embed "../demo/bounded.stet"
+
+test "the example of a bound is the demo, which has tests of its own" {
+  expect block_after("`tasks.isolated`:").replace("acme/mappings", "mappings").bytes == bounded_demo
+}
