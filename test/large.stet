@@ -1,6 +1,7 @@
 // Runs long, wide and deep inputs through the built package, and prints how long each takes.
 import json
 import mappings
+import tasks
 
 data WrongResult { case: Text }
 
@@ -90,6 +91,28 @@ fn left_out(count: Size) {
   Console.print("{case}: {(Clock.monotonic() - start).ms()} ms")
 }
 
+// Each kind of fault comes at the very end of a text, after many items and deep inside.
+fn late_faults(count: Size, depth: Size) {
+  case = "faults after {count} unknown items, {depth} deep"
+  mapping = mappings.check(mappings.Schema(), mappings.Schema(), [])
+  before = "\{\"x\":[{listed(count, i => "\{\"b\":\"\\u00e9{i}\"}")}]," + `"a":{`.repeat(depth)
+  after = "}".repeat(depth + 1)
+  schema = `{"a":` + `{"list":`.repeat(depth) + `"txt"` + after
+
+  start = Clock.monotonic()
+  is_right = answer(mapping, before + after) == "\{}"
+    and answer(mapping, before + `"b":1,"b":2` + after) == "a.".repeat(depth) + "b is repeated"
+    and answer(mapping, before + `"\ud83d":1` + after).ends_with("at byte {before.size + 1}")
+    and (("{mappings.read_schema(schema).size}") catch e { e.at }) == "a" + ".list".repeat(depth)
+  if not is_right { fail WrongResult { case } }
+  Console.print("{case}: {(Clock.monotonic() - start).ms()} ms")
+}
+
+// This runs in a task, as a service's conversion would.
+fn answer(mapping: mappings.Mapping, document: Str) -> Text {
+  tasks.isolated(f: () => mapping.convert_json_ignoring_unknown(document)) catch e { "{e}" }
+}
+
 fn main() {
   long_list(1_000_000)
   wide_record(100_000)
@@ -97,4 +120,5 @@ fn main() {
   left_out(100_000)
   deep_lists(9_990)
   long_chain(9_990)
+  late_faults(1_000_000, 9_990)
 }
