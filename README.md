@@ -34,7 +34,7 @@ Without the fallback, `check` fails with `phone: phone may be absent, so it need
 | `read_schema(json)`, `read_rules(json)` | Reads the formats below. You can also build a `Schema` or a `List<Rule>` in code. | `Malformed` |
 | `check(source, target, rules)` | Returns a `Mapping`. | `Refused`, which lists the `problems` |
 | `mapping.convert(tree)` | Converts a `json.Tree`. | `Mismatch`, if it isn't a valid source |
-| `mapping.convert_json(json)` | The same, from text to text. | That, also for a repeated name, or `json.Error` |
+| `mapping.convert_json(json)` | The same, from text to text. | `Mismatch`, which covers a repeated name too, or `json.Error` |
 | `mapping.convert_json_ignoring_unknown(json)` | The same, but it drops the fields that the source's schema doesn't list. | The same |
 | `mapping.without_unknown_fields(tree)` | Drops those fields from a `json.Tree`. | |
 | `mapping.unused_fields()` | Lists what no rule reads or tests, as in `lines[].price`. | |
@@ -167,7 +167,7 @@ The proofs stop at these points.
 - **How an unused field is spelled,** as in `lines[].price` or `prices["1.5"]`, and that the list is in the schema's order with no repeats.
 - **Two tests on numbers,** which the claims share with the code: whether one is written as an integer, and whether two are equal.
 - The order of the fields that `without_unknown_fields` keeps, and what each problem or mismatch says.
-- That no message has a raw control character from a name or a value, so a sender can't write lines in your output.
+- That no message has a raw control character from a name or a value, that no two places are spelled alike, and where a repeated name or half of a surrogate pair is reported.
 - That the bound above stops a costly `equals`, lookup or move, which test/bounded.stet tries.
 - Size. test/large.stet runs a list of a million items, records of 100,000 fields and a table of 100,000 keys, each in under a second, and mappings nested 9,990 deep in a few seconds. Other shapes cost more: one `all` that guards 30,000 fields takes two seconds to check, which grows with their square.
 

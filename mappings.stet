@@ -74,7 +74,8 @@ pub fn check(take source: Schema, take target: Schema, take rules: List<Rule>) -
   Mapping { source: source_shape, target, rules }
 }
 
-// Converts a document, or fails if it doesn't match the source's schema.
+// Converts a document, or fails if it doesn't match the source's schema. It has no limit on its
+// work, so README.md shows how to bound it for a sender that you don't trust.
 pub fn Mapping.convert(self, document: Tree) -> Tree fails Mismatch {
   // Every valid source is converted, and no other is.
   claim succeeds == shapes.conforms(document, @source)
@@ -105,7 +106,7 @@ pub fn Mapping.convert(self, document: Tree) -> Tree fails Mismatch {
   )
 }
 
-// Converts JSON text to JSON text.
+// Converts JSON text to JSON text. A repeated name is a Mismatch, which gives its place.
 pub fn Mapping.convert_json(self, document: [u8]) -> Text fails json.Error | Mismatch {
   @convert(read.parse(document).tree()).json()
 }

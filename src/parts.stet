@@ -17,7 +17,7 @@ type Way = whole | member(name: Str, holder: read Way) | item(index: Int, holder
 
 pub fn whole(document: json.Doc) -> Part { Part { node: document.root(), way: :whole } }
 
-pub fn Part.place(self) -> Text { @way.text() }
+fn Part.place(self) -> Text { @way.text() }
 
 fn Way.text(self) -> Text {
   match self {
@@ -55,7 +55,6 @@ pub fn Part.tree(self) -> Tree fails Malformed { @read(node => node.tree()) }
 pub fn Part.list<T: Owned>(self, f: fn(Part) -> T fails Malformed) -> List<T> fails Malformed {
   var items = List<T>()
   for node in @read(node => node.items()) { items.push(f(@item(items.size, node))) }
-
   items
 }
 
