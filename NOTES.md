@@ -15,6 +15,7 @@ There are none.
 9. A call that takes JSON text never changes a moved value silently.
 10. On a document with no unknown fields, `convert_json_ignoring_unknown` answers just as `convert_json` does.
 11. No message has a raw control character from a name or a value, and no two places are spelled alike.
+12. A sum is never rounded, and is spelled the same whatever the order of its items.
 
 ## Other rules
 - A field that the source's schema doesn't list is refused, even if it's null, unless the caller drops it.
@@ -22,8 +23,12 @@ There are none.
 - A field that's only tested counts as used.
 - A conversion has no limit on its work, since it has to convert every valid source.
 - The check doesn't reason across conditions.
-- An integer may have any size, but no fraction or exponent, so 1.0 is only a number.
-- `equals` compares numbers by value, so 1 equals 1.0.
+- An integer may have any size, but no fraction or exponent, so 1.0 is a decimal, and 1e0 is only a number.
+- `equals` compares numbers and decimals by value, so 1 equals 1.0. It compares a `decimal_text` as text, and so does a lookup, so "1" isn't "1.0" and "-0" isn't "0".
+- A `one_of` doesn't fit a `decimal_text`, even if each option spells a decimal, and nor does joined text.
+- A `number` never fits an integer, even if its text has no point.
+- A sum of one item is spelled as any sum is, so -0.0 gives 0.0.
+- `first` takes an empty text, list or record, 0 and false as present.
 - A join spells a number as the source did. A lookup takes the integer -0 as 0.
 - A target's fields come in the order of the rules. An absent item of a list is written as null.
 - `to` is one field's name, dots and all. A nested record is built with `fields`.
@@ -36,7 +41,7 @@ There are none.
 - In every place that the package spells, a name that's empty or has a dot, a square bracket or a control character is written as a JSON string in brackets, as in `prices["1.5"]`.
 - A message calls the whole "the text", "the value", "the target" or "the source". A top-level field whose name is those words is quoted there, as in `["the value"] is required`.
 - The control characters are U+0000 to U+001F, U+007F to U+009F, U+2028 and U+2029. Each is escaped in a place, and in a key, an option or a value that a message quotes. A converted document has only the escapes that JSON needs.
-- A problem with the list that's joined to make `name` is reported at `name.join`.
+- A problem with the list that's joined to make `name` is reported at `name.join`, and one with another operand at `name.number`, `name.first`, `name.count`, `name.flatten` or `name.sum`. A problem with a `count`'s condition is at `name`, as one with an `each`'s is.
 - A problem or a mismatch names the first ten options of a `one_of`, and counts the rest.
 - A refused mapping may have more problems than are listed, since a value isn't looked into if its target is unknown or of another kind.
 - A refused source is reported by its first mismatch.
