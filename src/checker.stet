@@ -242,7 +242,7 @@ fn check_lookup(
   source = path_text(path)
   found = scope.find(path) else return problem(at, :unknown_source(source))
   kind = found.shape.kind
-  if kind is not :text | :one_of(_) | :integer | :boolean {
+  if kind is not :text | :decimal_text | :one_of(_) | :integer | :boolean {
     return problem(at, :not_a_key(source, kind.outline()))
   }
 
@@ -278,6 +278,7 @@ fn can_occur(key: Str, kind: Kind) -> Bool {
     :one_of(options) => options.has(key)
     :boolean => key is "true" | "false"
     :integer => json.Number.of(key) is some(number) and is_integer(number) and key != "-0"
+    :decimal_text => shapes.is_decimal_text(key)
     else => true
   }
 }
@@ -305,9 +306,10 @@ fn check_fit(found: Kind, wanted: Kind, origin: Origin, scope: Scope, at: Str) -
   claim result.is_empty() == typing.fits(found, wanted, origin, scope)
 
   match (found, wanted) {
-    (:text | :one_of(_), :text) => []
-    (:integer, :integer) | (:integer | :number, :number) | (:boolean, :boolean) => []
-    (:text | :one_of(_) | :integer | :number | :boolean | :scalar, :scalar) => []
+    (:text | :decimal_text | :one_of(_), :text | :scalar) => []
+    (:integer | :decimal | :number, :number | :scalar) => []
+    (:integer, :integer) | (:integer | :decimal, :decimal) | (:decimal_text, :decimal_text) => []
+    (:boolean, :boolean) | (:boolean | :scalar, :scalar) => []
     (:one_of(options), :one_of(allowed)) if allowed.has_all(options) => []
     (:list(item), :list(wanted_item)) =>
       check_shape_fit(item, wanted_item, :item(origin), scope, "{at}[]")

@@ -79,7 +79,7 @@ fn schema_in(part: Part) -> Schema fails Malformed { part.members(shape_in) }
 fn shape_in(part: Part) -> Shape fails Malformed {
   if part.node.as_text() is some(word) {
     kind = kind_named(word.trim_suffix("?")) else fail part.error(
-      "must be text, integer, number, boolean or scalar, with a ? if it's optional"
+      "must be text, integer, decimal, decimal_text, number, boolean or scalar, with a ? if it's optional"
     )
     return Shape { kind, is_optional: word.ends_with("?") }
   }
@@ -103,12 +103,14 @@ fn options_in(part: Part) -> Set<Text> fails Malformed {
 }
 
 table kind_named(name: Str) -> Kind? {
-  "text"    => :text
-  "integer" => :integer
-  "number"  => :number
-  "boolean" => :boolean
-  "scalar"  => :scalar
-  else      => none
+  "text"         => :text
+  "integer"      => :integer
+  "decimal"      => :decimal
+  "decimal_text" => :decimal_text
+  "number"       => :number
+  "boolean"      => :boolean
+  "scalar"       => :scalar
+  else           => none
 }
 
 // allow(may-not-terminate): each call reads a part of the last one's JSON, which has an end.

@@ -16,7 +16,8 @@ test "a schema has every kind of shape" {
       "a": "text", "b": "integer?", "c": "number", "d": "boolean", "e": "scalar?",
       "f": {"one_of": ["x", "y"]},
       "g": {"list": "text?", "optional": true},
-      "h": {"record": {"i": "text"}}
+      "h": {"record": {"i": "text"}},
+      "j": "decimal", "k": "decimal_text?"
     }
     `)
 
@@ -29,12 +30,14 @@ test "a schema has every kind of shape" {
     ("f", required(:one_of(Set.of(["x", "y"])))),
     ("g", optional(:list(optional(:text)))),
     ("h", required(:record(Map.of_pairs([("i", required(:text))])))),
+    ("j", required(:decimal)),
+    ("k", optional(:decimal_text)),
   ])
 }
 
 test "a malformed schema is refused, with the place" {
   expect complaint_about_schema(`{"a": {"list": "txt"}}`)
-    == "a.list must be text, integer, number, boolean or scalar, with a ? if it's optional"
+    == "a.list must be text, integer, decimal, decimal_text, number, boolean or scalar, with a ? if it's optional"
   expect complaint_about_schema(`{"a": {"b": "text"}}`)
     == "a must be a type's name, or have one_of, list or record"
   expect complaint_about_schema(`{"a": {"list": "text", "optinal": true}}`)

@@ -10,7 +10,9 @@ pub data Shape { kind: Kind, is_optional: Bool = false }
 
 pub type Kind =
   | text
-  | integer  // A number of any size that's written with no fraction or exponent.
+  | integer       // A number of any size that's written with no fraction or exponent.
+  | decimal       // A number of any length that's written with no exponent.
+  | decimal_text  // Text that's exactly such a number, as in "19.90".
   | number
   | boolean
   | scalar  // Any text, number or boolean.
@@ -27,6 +29,8 @@ pub fn optional(take kind: Kind) -> Shape { Shape { kind, is_optional: true } }
 pub type Outline =
   | text
   | integer
+  | decimal
+  | decimal_text
   | number
   | boolean
   | scalar
@@ -40,6 +44,8 @@ pub fn Kind.outline(self) -> Outline {
   match self {
     :text => :text
     :integer => :integer
+    :decimal => :decimal
+    :decimal_text => :decimal_text
     :number => :number
     :boolean => :boolean
     :scalar => :scalar
@@ -66,6 +72,8 @@ Outline is Shown {
     match self {
       :text => "text"
       :integer => "an integer"
+      :decimal => "a decimal"
+      :decimal_text => "decimal text"
       :number => "a number"
       :boolean => "a boolean"
       :scalar => "text, a number or a boolean"
@@ -105,6 +113,8 @@ pub spec fn conforms(value: Tree, shape: Shape) -> Bool {
   match shape.kind {
     :text => value is :text(_)
     :integer => value is :number(number) and is_integer(number)
+    :decimal => value is :number(number) and is_decimal(number)
+    :decimal_text => value is :text(text) and is_decimal_text(text)
     :number => value is :number(_)
     :boolean => value is :bool(_)
     :scalar => value is :text(_) | :number(_) | :bool(_)
@@ -130,6 +140,14 @@ pub fn is_integer(number: json.Number) -> Bool {
   number.source.bytes.all(byte => byte.is_digit() or byte == '-')
 }
 
+pub fn is_decimal(number: json.Number) -> Bool {
+  number.source.bytes.all(byte => byte is not 'e' | 'E')
+}
+
+pub fn is_decimal_text(text: Str) -> Bool {
+  json.Number.of(text) is some(number) and is_decimal(number)
+}
+
 const absent: Tree = :null
 
 // Returns a field's value without copying it, or null if there's no such field.
@@ -151,6 +169,8 @@ pub fn find_mismatch(value: Tree, shape: Shape) -> Mismatch? {
     (:text(text), :one_of(options)) if options.has(text) => none
     (:number(_), :number | :scalar) => none
     (:number(number), :integer) if is_integer(number) => none
+    (:number(number), :decimal) if is_decimal(number) => none
+    (:text(text), :decimal_text) if is_decimal_text(text) => none
     (:bool(_), :boolean | :scalar) => none
     (:list(items), :list(item_shape)) => find_item_mismatch(items, item_shape)
     (_, :record(schema)) => find_record_mismatch(value, schema)

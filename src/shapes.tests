@@ -16,6 +16,8 @@ test "each kind accepts its own values and no others" {
   cases: List<(Kind, List<Str>)> = [
     (:text, [`"a"`, `"b"`]),
     (:integer, [`7`]),
+    (:decimal, [`7`, `1.5`]),
+    (:decimal_text, []),
     (:number, [`7`, `1.5`]),
     (:boolean, [`true`]),
     (:scalar, [`"a"`, `"b"`, `7`, `1.5`, `true`]),
@@ -61,6 +63,8 @@ test "a mismatch says what each kind has to be" {
   (kind, wanted): (Kind, Str) = each(
     (:text, "text"),
     (:integer, "an integer"),
+    (:decimal, "a decimal"),
+    (:decimal_text, "decimal text"),
     (:number, "a number"),
     (:boolean, "a boolean"),
     (:scalar, "text, a number or a boolean"),

@@ -3,7 +3,7 @@
 import json
 import ./origins { Origin }
 import ./scopes { Scope }
-import ./shapes { Kind, Schema, Shape, conforms, is_integer }
+import ./shapes { Kind, Schema, Shape, conforms, is_decimal_text, is_integer }
 import ./syntax { Condition, Expression, PerItem, Rule, Table }
 
 // Whether these rules build a record of this schema.
@@ -102,7 +102,7 @@ pub spec fn each_gives(each: PerItem, wanted: Shape, scope: Scope) -> Bool {
 
 pub spec fn lookup_gives(path: [Text], table: Table, wanted: Shape, scope: Scope) -> Bool {
   scope.shape_at(path) is some(found)
-    and found.kind is :text | :one_of(_) | :integer | :boolean
+    and found.kind is :text | :decimal_text | :one_of(_) | :integer | :boolean
     and (every key, value in table { is_key_of(key, found.kind) and conforms(value, wanted) })
     and (wanted.is_optional or (scope.is_certain(path) and covers(table, found.kind)))
 }
@@ -112,6 +112,7 @@ pub spec fn is_key_of(key: Str, kind: Kind) -> Bool {
     :one_of(options) => options.has(key)
     :boolean => key == "true" or key == "false"
     :integer => json.Number.of(key) is some(number) and is_integer(number) and key != "-0"
+    :decimal_text => is_decimal_text(key)
     else => true
   }
 }
@@ -128,7 +129,9 @@ pub spec fn covers(table: Table, kind: Kind) -> Bool {
 pub spec fn fits(found: Kind, wanted: Kind, origin: Origin, scope: Scope) -> Bool {
   match found {
     :text => wanted is :text | :scalar
-    :integer => wanted is :integer | :number | :scalar
+    :integer => wanted is :integer | :decimal | :number | :scalar
+    :decimal => wanted is :decimal | :number | :scalar
+    :decimal_text => wanted is :decimal_text | :text | :scalar
     :number => wanted is :number | :scalar
     :boolean => wanted is :boolean | :scalar
     :scalar => wanted is :scalar

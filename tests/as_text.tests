@@ -23,6 +23,8 @@ fn shape_json(shape: Shape) -> Tree {
   match shape.kind {
     :text => :text("text{mark}")
     :integer => :text("integer{mark}")
+    :decimal => :text("decimal{mark}")
+    :decimal_text => :text("decimal_text{mark}")
     :number => :text("number{mark}")
     :boolean => :text("boolean{mark}")
     :scalar => :text("scalar{mark}")

@@ -35,6 +35,9 @@ const texts: List<Text> = [
 // Neither an Int nor an F64 can hold this.
 const long_integer = "123456789012345678901234567891"
 
+// Some of these are equal, and some would be changed by rounding.
+const decimals: List<Text> = ["1", "1.0", "-0", "0", "-2.50", "99.99", "0.00000000000000000001"]
+
 // A path that can be written at some point in a mapping, and the kind that it leads to.
 pub data Source { path: FieldPath, kind: Kind }
 
@@ -89,14 +92,16 @@ fn schema(edit rng: Rng, names: [Text], depth: Int) -> Schema {
 }
 
 fn shape(edit rng: Rng, names: [Text], depth: Int) -> Shape {
-  kind: Kind = match rng.below(if depth > 0 { 11 } else { 7 }) {
+  kind: Kind = match rng.below(if depth > 0 { 14 } else { 9 }) {
     0 | 1 => :text
     2 => :integer
     3 => :number
     4 => :boolean
     5 => :scalar
     6 => :one_of(Set.of(["x", " x"]))
-    7 | 8 => :list(shape(edit rng, names, depth - 1))
+    7 => :decimal
+    8 => :decimal_text
+    9..=11 => :list(shape(edit rng, names, depth - 1))
     else => :record(schema(edit rng, names, depth - 1))
   }
 
@@ -109,6 +114,8 @@ pub fn value(edit rng: Rng, shape: Shape) -> Tree {
   spellings: List<Text> = match shape.kind {
     :text => texts.map(text => json.quote(text))
     :integer => ["0", "1", "-0", "-1", long_integer]
+    :decimal => decimals
+    :decimal_text => decimals.map(decimal => json.quote(decimal))
     :number => ["1", "1.0", "2.50", "1.00000000000000000001", "1E400", "1e401"]
     :boolean => ["true", "false"]
     :scalar => [`"1"`, `" 1"`, `"true"`, "1", "1.0", "true"]
@@ -159,7 +166,9 @@ fn expression(edit rng: Rng, wanted: Shape, sources: [Source], depth: Int) -> Ex
   alike = sources.filter(
     source => source.kind == wanted.kind or (wanted.kind is :scalar and is_scalar(source.kind))
   )
-  keys = sources.filter(source => source.kind is :text | :integer | :boolean | :one_of(_))
+  keys = sources.filter(
+    source => source.kind is :text | :decimal_text | :integer | :boolean | :one_of(_)
+  )
   lists = sources.filter(source => source.kind is :list(_))
   inner = depth - 1
   match (rng.below(if depth > 0 { 8 } else { 2 }), wanted.kind) {
@@ -192,6 +201,7 @@ fn is_scalar(kind: Kind) -> Bool { kind is not :list(_) | :record(_) }
 fn lookup(edit rng: Rng, key: Source, wanted: Shape) -> Expression {
   keys: List<Text> = match key.kind {
     :integer => ["0", "1", "-1", long_integer]
+    :decimal_text => decimals
     :boolean => ["true", "false"]
     :one_of(options) => options.keys()
     else => texts
