@@ -200,7 +200,19 @@ fn check_expression(
       check_expression(parts, Wanted { shape: parts_shape(wanted) }, scope, field_place(at, "join"))
     }
     :each(each) => check_each(each, wanted, scope, at)
+    :number(text) => check_number(text, wanted, scope, at)
   }
+}
+
+fn check_number(text: Expression, wanted: Wanted, scope: Scope, at: Str) -> List<Problem> {
+  claim result.is_empty() == typing.gives(:number(text), wanted.as_shape(), scope)
+
+  if wanted.shape.kind is not :decimal | :number | :scalar {
+    return problem(at, :built_misfit(:decimal, wanted.shape.kind.outline()))
+  }
+
+  shape = Shape { kind: :decimal_text, is_optional: wanted.is_optional() }
+  check_expression(text, Wanted { shape }, scope, field_place(at, "number"))
 }
 
 fn check_each(each: PerItem, wanted: Wanted, scope: Scope, at: Str) -> List<Problem> {

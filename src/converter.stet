@@ -166,7 +166,22 @@ fn evaluate(
       }
     }
     :each(each) => map_items(each, input, wanted, scope)
+    :number(text) =>
+      as_number(evaluate(text, input, proof_only(typing.decimal_text(wanted.is_optional)), scope))
   }
+}
+
+fn as_number(value: Tree) -> Tree {
+  proved require conforms(value, typing.decimal_text(true))
+  claim if value is :text(text) {
+    result is :number(number) and number.source == text and shapes.is_decimal(number)
+  } else {
+    result is :null
+  }
+
+  if value is :null { return :null }
+  :text(text) = value else panic("the check lets only text be made a number")
+  :number(json.Number.of(text) else panic("decimal text spells a number"))
 }
 
 fn evaluate_all(

@@ -78,6 +78,10 @@ pub spec fn given(expression: Expression, input: Input) -> Value {
       :list(items) => :list(given_for_items(each, items, input))
       else => :null
     }
+    :number(text) => match given(text, input) {
+      :text(spelling) => :number(spelling)
+      else => :null
+    }
   }
 }
 

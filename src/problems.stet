@@ -30,6 +30,7 @@ pub table Built | noun: Str {
   list          | "a list"
   record        | "a record"
   text          | "joined text"
+  decimal       | "a decimal"
 }
 
 Problem is Shown {

@@ -149,12 +149,13 @@ table Form | key: Str   | others: List<Str> {
   lookup   | "lookup"   | ["table"]
   join     | "join"     | ["with"]
   each     | "each"     | ["as", "where", "item"]
+  number   | "number"   | []
 }
 
 // Reads an object as an expression. The caller reads the members named in `outer_names`.
 fn expression_with(part: Part, outer_names: [Str]) -> Expression fails Malformed {
   form = Form.all.first_where(form => part.node.get(form.key) is not none)
-    else fail part.error("must have from, constant, list, fields, if, lookup, join or each")
+    else fail part.error("must have from, constant, list, fields, if, lookup, join, each or number")
   part.deny_unknown_names([form.key, "fallback"] + form.others + outer_names)
 
   main = part.at(form.key)
@@ -180,6 +181,7 @@ fn expression_with(part: Part, outer_names: [Str]) -> Expression fails Malformed
       condition: if part.get("where") is some(test) { condition_in(test) } else { :all_of([]) },
       item: expression_in(part.at("item")),
     })
+    :number => :number(expression_in(main))
   }
 
   fallback = part.get("fallback") else return expression

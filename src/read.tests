@@ -92,6 +92,7 @@ const members: List<Str> = [
   `"as": "z"`,
   `"where": {"all": []}`,
   `"item": "z"`,
+  `"number": "z"`,
   `"fields": []`,
   `"list": []`,
   `"fallback": "z"`,
@@ -121,6 +122,7 @@ test "a member that would be ignored is refused" {
     (value, "join", "with fallback"),
     (value, "if then", "else fallback"),
     (value, "each as item", "where fallback"),
+    (value, "number", "fallback"),
     (value, "fields", "fallback"),
     (value, "list", "fallback"),
     (condition, "present", ""),

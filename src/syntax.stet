@@ -19,9 +19,10 @@ pub type Expression =
   | list(List<Expression>)
   | record(List<Rule>)
   | choice(condition: Condition, then: Expression, otherwise: Expression)
-  | lookup(key: FieldPath, table: Table)      // Absent if the key is absent or isn't in the table.
+  | lookup(key: FieldPath, table: Table)  // Absent if the key is absent or isn't in the table.
   | join(parts: Expression, separator: Text)  // Makes text of a list of scalars.
-  | each(PerItem)                             // Absent if the list is.
+  | each(PerItem)  // Absent if the list is.
+  | number(text: Expression)  // Makes a decimal of decimal text, with the same spelling.
 
 // Makes a list with one `item` for each item of the source's `list` that meets `condition`. In both
 // of those, a path that starts with `name` leads into the source's item.

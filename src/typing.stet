@@ -82,12 +82,16 @@ pub spec fn gives(expression: Expression, wanted: Shape, scope: Scope) -> Bool {
     :join(parts, _) =>
       wanted.kind is :text | :scalar and gives(parts, scalars(wanted.is_optional), scope)
     :each(each) => each_gives(each, wanted, scope)
+    :number(text) => wanted.kind is :decimal | :number | :scalar
+      and gives(text, decimal_text(wanted.is_optional), scope)
   }
 }
 
 pub spec fn scalars(is_optional: Bool) -> Shape {
   Shape { kind: :list(Shape { kind: :scalar }), is_optional }
 }
+
+pub spec fn decimal_text(is_optional: Bool) -> Shape { Shape { kind: :decimal_text, is_optional } }
 
 pub spec fn each_gives(each: PerItem, wanted: Shape, scope: Scope) -> Bool {
   found = scope.shape_at(each.list) else return false

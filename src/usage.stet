@@ -79,7 +79,7 @@ fn Usage.add_expression(edit self, expression: Expression) {
       @add_expression(then)
       @add_expression(otherwise)
     }
-    :join(parts, _) => @add_expression(parts)
+    :join(operand, _) | :number(operand) => @add_expression(operand)
     :each(each) => {
       list = @reach(each.list)
       @named_lists.push((each.name, list))

@@ -85,6 +85,7 @@ fn expression_json(expression: Expression) -> Tree {
       ("where", condition_json(per_item.condition)),
       ("item", expression_json(per_item.item)),
     ])
+    :number(text) => object([("number", expression_json(text))])
   }
 }
 

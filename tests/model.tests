@@ -60,6 +60,10 @@ fn World.value(self, expression: Expression) -> Tree {
 
       :list(mapped)
     }
+    :number(operand) => {
+      :text(text) = @value(operand) else return :null
+      Tree.read_json(text) else panic("decimal text is JSON")
+    }
   }
 }
 

@@ -171,7 +171,7 @@ fn expression(edit rng: Rng, wanted: Shape, sources: [Source], depth: Int) -> Ex
   )
   lists = sources.filter(source => source.kind is :list(_))
   inner = depth - 1
-  match (rng.below(if depth > 0 { 8 } else { 2 }), wanted.kind) {
+  match (rng.below(if depth > 0 { 9 } else { 2 }), wanted.kind) {
     (0 | 1, _) if not alike.is_empty() => :move(pick(edit rng, alike).path)
     (2, _) => :fallback(
       expression(edit rng, Shape { ..wanted, is_optional: true }, sources, inner),
@@ -192,6 +192,8 @@ fn expression(edit rng: Rng, wanted: Shape, sources: [Source], depth: Int) -> Ex
     (5..=7, :list(item)) =>
       :list(List.filled_by(rng.below(3), _ => expression(edit rng, item, sources, inner)))
     (5..=7, :record(fields)) => :record(rules(edit rng, fields, sources, inner))
+    (5 | 8, :decimal | :number | :scalar) =>
+      :number(expression(edit rng, Shape { ..wanted, kind: :decimal_text }, sources, inner))
     else => :constant(value(edit rng, wanted))
   }
 }
