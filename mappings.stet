@@ -27,6 +27,7 @@ pub type Expression = syntax.Expression
 pub type Condition = syntax.Condition
 pub type Table = syntax.Table
 pub type PerItem = syntax.PerItem
+pub type Count = syntax.Count
 pub type FieldPath = syntax.FieldPath
 
 // What can be wrong with their JSON, with a mapping, and with a document.

@@ -3,7 +3,7 @@
 import json
 import ./origins { Origin }
 import ./problems { Problem, Reason }
-import ./syntax { Condition, Expression, PerItem, Rule, Table, path_text }
+import ./syntax { Condition, Count, Expression, PerItem, Rule, Table, path_text }
 import ./typing
 import ./scopes { Scope }
 import ./shapes { Kind, Mismatch, Schema, Shape, field_place, find_mismatch, is_integer, required }
@@ -201,6 +201,7 @@ fn check_expression(
     }
     :each(each) => check_each(each, wanted, scope, at)
     :number(text) => check_number(text, wanted, scope, at)
+    :count(count) => check_count(count, wanted, scope, at)
   }
 }
 
@@ -234,6 +235,23 @@ fn check_each(each: PerItem, wanted: Wanted, scope: Scope, at: Str) -> List<Prob
       :branch(each.condition, true, item_scope),
       "{at}[]",
     )
+}
+
+fn check_count(count: Count, wanted: Wanted, scope: Scope, at: Str) -> List<Problem> {
+  claim result.is_empty() == typing.count_gives(count, wanted.as_shape(), scope)
+
+  if wanted.shape.kind is not :integer | :decimal | :number | :scalar {
+    return problem(at, :built_misfit(:count, wanted.shape.kind.outline()))
+  }
+
+  source = path_text(count.list)
+  place = field_place(at, "count")
+  found = scope.find(count.list) else return problem(place, :unknown_source(source))
+  :list(item_shape) =
+    found.shape.kind else return problem(place, :not_a_list(source, found.shape.kind.outline()))
+
+  check_presence(found.may_be_absent, wanted, source, place)
+    + check_condition(count.condition, :item(count.name, item_shape, scope), at)
 }
 
 // What a join needs. If its whole list is absent then so is the text, but each part has to be

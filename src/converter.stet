@@ -11,7 +11,7 @@ import ./numbers
 import ./scopes { Scope }
 import ./shapes { Schema, Shape, conforms, has, is_record_of }
 import ./soundness { agrees, item_shape, record_schema }
-import ./syntax { Condition, Expression, PerItem, Rule, Table }
+import ./syntax { Condition, Count, Expression, PerItem, Rule, Table }
 import ./typing
 
 pub fn build_record(
@@ -168,6 +168,7 @@ fn evaluate(
     :each(each) => map_items(each, input, wanted, scope)
     :number(text) =>
       as_number(evaluate(text, input, proof_only(typing.decimal_text(wanted.is_optional)), scope))
+    :count(count) => count_items(count, input, wanted, scope)
   }
 }
 
@@ -231,6 +232,24 @@ fn map_items(
   }
 
   :list(mapped)
+}
+
+fn count_items(
+  count: Count,
+  input: Input,
+  wanted: ProofOnly<Shape>,
+  scope: ProofOnly<Scope>,
+) -> Tree {
+  proved require agrees(input, scope), typing.count_gives(count, wanted, scope)
+  claim conforms(result, wanted)
+  claim value_of(result) == meaning.given(:count(count), input)
+
+  proof soundness.value_has_its_shape(count.list, input, scope)
+  list = input.get(count.list)
+  if list is :null { return :null }
+  :list(items) = list else panic("the check lets only a list be counted")
+
+  json.from_int(items.count(item => holds(count.condition, :item(count.name, item, input))))
 }
 
 fn look_up(

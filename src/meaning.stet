@@ -3,7 +3,7 @@ import json { Tree }
 import ./inputs { Input }
 import ./numbers
 import ./shapes { field_of }
-import ./syntax { Condition, Expression, PerItem, Rule, Table }
+import ./syntax { Condition, Count, Expression, PerItem, Rule, Table }
 
 // All that a Tree holds, in a form that a spec can build.
 pub spec type Value =
@@ -82,6 +82,10 @@ pub spec fn given(expression: Expression, input: Input) -> Value {
       :text(spelling) => :number(spelling)
       else => :null
     }
+    :count(count) => match input.value_at(count.list) {
+      :list(items) => :number(signed_decimal(counted(count, items, input)))
+      else => :null
+    }
   }
 }
 
@@ -91,6 +95,10 @@ pub spec fn given_for_items(each: PerItem, items: [Tree], input: Input) -> [Valu
   inside = Input.item(each.name, last, input)
   earlier = given_for_items(each, items[..items.size - 1], input)
   if passes(each.condition, inside) { earlier + [given(each.item, inside)] } else { earlier }
+}
+
+pub spec fn counted(count: Count, items: [Tree], input: Input) -> Int {
+  items.count(item => passes(count.condition, :item(count.name, item, input)))
 }
 
 pub spec fn entry(table: Table, key: Tree) -> Tree? {

@@ -167,6 +167,7 @@ proof fn expression_agrees(
         items_agree(each, a_items, b_items, lists, a, b, route)
       }
     }
+    :count(count) => path_agrees(count.list, lists, a, b, route)
   }
 }
 

@@ -2,7 +2,7 @@
 import json
 import scan
 import ./parts { Malformed, Part }
-import ./syntax { Condition, Expression, FieldPath, PerItem, Rule }
+import ./syntax { Condition, Count, Expression, FieldPath, PerItem, Rule }
 import ./shapes { Kind, Mismatch, Schema, Shape }
 
 pub fn read_schema(source: [u8]) -> Schema fails Malformed {
@@ -150,12 +150,14 @@ table Form | key: Str   | others: List<Str> {
   join     | "join"     | ["with"]
   each     | "each"     | ["as", "where", "item"]
   number   | "number"   | []
+  count    | "count"    | ["as", "where"]
 }
 
 // Reads an object as an expression. The caller reads the members named in `outer_names`.
 fn expression_with(part: Part, outer_names: [Str]) -> Expression fails Malformed {
-  form = Form.all.first_where(form => part.node.get(form.key) is not none)
-    else fail part.error("must have from, constant, list, fields, if, lookup, join, each or number")
+  form = Form.all.first_where(form => part.node.get(form.key) is not none) else fail part.error(
+    "must have from, constant, list, fields, if, lookup, join, each, number or count"
+  )
   part.deny_unknown_names([form.key, "fallback"] + form.others + outer_names)
 
   main = part.at(form.key)
@@ -182,10 +184,18 @@ fn expression_with(part: Part, outer_names: [Str]) -> Expression fails Malformed
       item: expression_in(part.at("item")),
     })
     :number => :number(expression_in(main))
+    :count => :count(count_in(part))
   }
 
   fallback = part.get("fallback") else return expression
   :fallback(expression, expression_in(fallback))
+}
+
+fn count_in(part: Part) -> Count fails Malformed {
+  list = path_in(part.at("count"))
+  test = part.get("where")
+    else return Count { list, name: part.at("as").read(node => node.opt_text()) else "" }
+  Count { list, name: part.at("as").text(), condition: condition_in(test) }
 }
 
 // allow(may-not-terminate): each call reads a part of the last one's JSON, which has an end.

@@ -93,6 +93,7 @@ const members: List<Str> = [
   `"where": {"all": []}`,
   `"item": "z"`,
   `"number": "z"`,
+  `"count": "z"`,
   `"fields": []`,
   `"list": []`,
   `"fallback": "z"`,
@@ -123,6 +124,8 @@ test "a member that would be ignored is refused" {
     (value, "if then", "else fallback"),
     (value, "each as item", "where fallback"),
     (value, "number", "fallback"),
+    (value, "count", "as fallback"),
+    (value, "count as", "where fallback"),
     (value, "fields", "fallback"),
     (value, "list", "fallback"),
     (condition, "present", ""),
@@ -144,6 +147,7 @@ test "a member that may be left out is still refused if it has the wrong type" {
     == "a.optional must be true or false"
   expect complaint_about_rules(`[{"to": "a", "join": [], "with": 0}]`)
     .starts_with("[0].with must be")
+  expect complaint_about_rules(`[{"to": "a", "count": "b", "as": 0}]`).starts_with("[0].as must be")
 }
 
 test "a name that could be taken for another place is quoted" {

@@ -23,6 +23,7 @@ pub type Expression =
   | join(parts: Expression, separator: Text)  // Makes text of a list of scalars.
   | each(PerItem)  // Absent if the list is.
   | number(text: Expression)  // Makes a decimal of decimal text, with the same spelling.
+  | count(Count)  // Absent if the list is.
 
 // Makes a list with one `item` for each item of the source's `list` that meets `condition`. In both
 // of those, a path that starts with `name` leads into the source's item.
@@ -32,6 +33,10 @@ pub data PerItem {
   condition: Condition = :all_of([]),
   item: Expression,
 }
+
+// Counts the items of the source's `list` that meet `condition`, in which a path that starts with
+// `name` leads into the item. Without a condition, it needs no name.
+pub data Count { list: FieldPath, name: Text = "", condition: Condition = :all_of([]) }
 
 // A key that's an integer or a boolean is spelled as it is in JSON.
 pub type Table = Map<Text, Tree>

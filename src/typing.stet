@@ -4,7 +4,7 @@ import json
 import ./origins { Origin }
 import ./scopes { Scope }
 import ./shapes { Kind, Schema, Shape, conforms, is_decimal_text, is_integer }
-import ./syntax { Condition, Expression, PerItem, Rule, Table }
+import ./syntax { Condition, Count, Expression, PerItem, Rule, Table }
 
 // Whether these rules build a record of this schema.
 pub spec fn builds(rules: [Rule], schema: Schema, scope: Scope) -> Bool {
@@ -84,6 +84,7 @@ pub spec fn gives(expression: Expression, wanted: Shape, scope: Scope) -> Bool {
     :each(each) => each_gives(each, wanted, scope)
     :number(text) => wanted.kind is :decimal | :number | :scalar
       and gives(text, decimal_text(wanted.is_optional), scope)
+    :count(count) => count_gives(count, wanted, scope)
   }
 }
 
@@ -102,6 +103,15 @@ pub spec fn each_gives(each: PerItem, wanted: Shape, scope: Scope) -> Bool {
   (wanted.is_optional or scope.is_certain(each.list))
     and is_testable(each.condition, item_scope)
     and gives(each.item, wanted_item, :branch(each.condition, true, item_scope))
+}
+
+pub spec fn count_gives(count: Count, wanted: Shape, scope: Scope) -> Bool {
+  found = scope.shape_at(count.list) else return false
+  :list(item_shape) = found.kind else return false
+
+  wanted.kind is :integer | :decimal | :number | :scalar
+    and (wanted.is_optional or scope.is_certain(count.list))
+    and is_testable(count.condition, :item(count.name, item_shape, scope))
 }
 
 pub spec fn lookup_gives(path: [Text], table: Table, wanted: Shape, scope: Scope) -> Bool {

@@ -81,15 +81,31 @@ fn Usage.add_expression(edit self, expression: Expression) {
     }
     :join(operand, _) | :number(operand) => @add_expression(operand)
     :each(each) => {
-      list = @reach(each.list)
-      @named_lists.push((each.name, list))
-      @lists = proof_only(@lists + [NamedList { name: each.name, route: @reached.routes[list] }])
+      @name_items(each.list, each.name)
       @add_condition(each.condition)
       @add_expression(each.item)
-      _ = @named_lists.pop()
-      @lists = proof_only(@lists[..@lists.size - 1])
+      @forget_last_name()
+    }
+    :count(count) => {
+      @name_items(count.list, count.name)
+      @add_condition(count.condition)
+      @forget_last_name()
     }
   }
+}
+
+// Reaches a list, and lets the paths that follow lead into its items by this name.
+fn Usage.name_items(edit self, path: [Text], name: Text) {
+  list = @reach(path)
+  @named_lists.push((name, list))
+  @lists = proof_only(@lists + [NamedList { name, route: @reached.routes[list] }])
+}
+
+fn Usage.forget_last_name(edit self) {
+  proved require not @lists.is_empty()
+
+  _ = @named_lists.pop()
+  @lists = proof_only(@lists[..@lists.size - 1])
 }
 
 fn Usage.add_condition(edit self, condition: Condition) {

@@ -63,6 +63,10 @@ pub spec fn expression_makes(expression: Expression, lists: [NamedList], use: Us
         or condition_makes(each.condition, inside, use)
         or expression_makes(each.item, inside, use)
     }
+    :count(count) => {
+      inside = lists + [NamedList { name: count.name, route: route_of(count.list, lists) }]
+      path_makes(count.list, lists, use) or condition_makes(count.condition, inside, use)
+    }
   }
 }
 

@@ -86,6 +86,11 @@ fn expression_json(expression: Expression) -> Tree {
       ("item", expression_json(per_item.item)),
     ])
     :number(text) => object([("number", expression_json(text))])
+    :count(count) => object([
+      ("count", path_json(count.list)),
+      ("as", :text(count.name)),
+      ("where", condition_json(count.condition)),
+    ])
   }
 }
 

@@ -64,6 +64,14 @@ fn World.value(self, expression: Expression) -> Tree {
       :text(text) = @value(operand) else return :null
       Tree.read_json(text) else panic("decimal text is JSON")
     }
+    :count(count) => {
+      :list(items) = @at(count.list) else return :null
+      json.from_int(items.count(item => {
+        var inside = copy self
+        inside.items[count.name] = item
+        inside.passes(count.condition)
+      }))
+    }
   }
 }
 

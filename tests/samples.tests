@@ -2,7 +2,7 @@
 // pass the check, so these mostly have the right types, and take no care over what may be absent.
 import json { Tree }
 import mappings {
-  Condition, Expression, FieldPath, Kind, Mapping, PerItem, Rule, Schema, Shape, Table,
+  Condition, Count, Expression, FieldPath, Kind, Mapping, PerItem, Rule, Schema, Shape, Table,
 }
 import random { Rng }
 
@@ -192,6 +192,8 @@ fn expression(edit rng: Rng, wanted: Shape, sources: [Source], depth: Int) -> Ex
     (5..=7, :list(item)) =>
       :list(List.filled_by(rng.below(3), _ => expression(edit rng, item, sources, inner)))
     (5..=7, :record(fields)) => :record(rules(edit rng, fields, sources, inner))
+    (4 | 6, :integer | :decimal | :number | :scalar) if not lists.is_empty() =>
+      count(edit rng, pick(edit rng, lists), sources)
     (5 | 8, :decimal | :number | :scalar) =>
       :number(expression(edit rng, Shape { ..wanted, kind: :decimal_text }, sources, inner))
     else => :constant(value(edit rng, wanted))
@@ -224,17 +226,30 @@ fn per_item(
   sources: [Source],
   depth: Int,
 ) -> Expression {
-  :list(item) = list.kind else panic("only lists are passed")
-
-  // The item's name usually hides a field, or an outer item.
-  name: Text = pick(edit rng, sources).path.first() else pick(edit rng, texts)
-  inside = sources.filter(source => source.path.first() != name) + sources_in(item.kind, [name])
+  (name, inside) = name_items(edit rng, list, sources)
   :each(PerItem {
     list: list.path,
     condition: if rng.below(2) == 0 { condition(edit rng, inside, 1) } else { :all_of([]) },
     item: expression(edit rng, wanted, inside, depth),
     name,
   })
+}
+
+fn count(edit rng: Rng, list: Source, sources: [Source]) -> Expression {
+  if rng.below(4) == 0 { return :count(Count { list: list.path }) }
+
+  (name, inside) = name_items(edit rng, list, sources)
+  :count(Count { list: list.path, name, condition: condition(edit rng, inside, 1) })
+}
+
+// Draws a name for a list's items, and returns it with the paths that can then be written.
+fn name_items(edit rng: Rng, list: Source, sources: [Source]) -> (Text, List<Source>) {
+  :list(item) = list.kind else panic("only lists are passed")
+
+  // The item's name usually hides a field, or an outer item.
+  name: Text = pick(edit rng, sources).path.first() else pick(edit rng, texts)
+  inside = sources.filter(source => source.path.first() != name) + sources_in(item.kind, [name])
+  (name, inside)
 }
 
 fn condition(edit rng: Rng, sources: [Source], depth: Int) -> Condition {

@@ -54,6 +54,11 @@ fn uses(expression: Expression, items: Items) -> List<Use> {
         + condition_uses(per_item.condition, inside)
         + uses(per_item.item, inside)
     }
+    :count(count) => {
+      var inside = copy items
+      inside[count.name] = "{place_at(count.list, items)}[]"
+      path_uses(count.list, items) + condition_uses(count.condition, inside)
+    }
   }
 }
 
