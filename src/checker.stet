@@ -7,19 +7,7 @@ import ./syntax { Condition, Count, Expression, PerItem, Rule, Table, path_text 
 import ./typing
 import ./scopes { Scope }
 import ./shapes { Kind, Mismatch, Schema, Shape, field_place, find_mismatch, is_integer, required }
-
-// The shape that a value has to have. A fallback makes that optional, without a copy of it.
-data Wanted { shape: read Shape, has_fallback: Bool = false }
-
-fn Wanted.is_optional(self) -> Bool { @shape.is_optional or @has_fallback }
-
-fn Wanted.mismatch(self, value: json.Tree) -> Mismatch? {
-  claim (result is none) == shapes.conforms(value, @as_shape())
-
-  if value is :null and @has_fallback { none } else { find_mismatch(value, @shape) }
-}
-
-spec fn Wanted.as_shape(self) -> Shape { Shape { ..@shape, is_optional: @is_optional() } }
+import ./wants { Wanted, WantedKind }
 
 // Checks the rules that build one record.
 pub fn check_record(rules: [Rule], schema: Schema, scope: Scope, at: Str) -> List<Problem> {
@@ -109,7 +97,7 @@ fn check_rule(rule: Rule, schema: Schema, scope: Scope, at: Str) -> List<Problem
     :set(name, value) => {
       place = field_place(at, name)
       shape = schema.get(name) else return problem(place, :unknown_target)
-      check_expression(value, Wanted { shape }, scope, place)
+      check_expression(value, wants.of(shape), scope, place)
     }
     :when(condition, then, otherwise) => check_condition(condition, scope, at)
       + check_rules(then, schema, :branch(condition, true, scope), at)
@@ -163,29 +151,29 @@ fn check_expression(
       source = path_text(path)
       found = scope.find(path) else return problem(at, :unknown_source(source))
       check_presence(found.may_be_absent, wanted, source, at)
-        + check_fit(found.shape.kind, wanted.shape.kind, :path(path), scope, at)
+        + check_move(found.shape.kind, wanted.kind, :path(path), scope, at)
     }
     :constant(value) => {
       mismatch = wanted.mismatch(value) else return []
       problem(at, :constant_misfit(mismatch))
     }
     :fallback(first, second) => {
-      optional = Wanted { ..wanted, has_fallback: true }
+      optional = Wanted { ..wanted, is_optional: true }
       check_expression(first, optional, scope, at) + check_expression(second, wanted, scope, at)
     }
     :list(items) => {
-      :list(item_shape) =
-        wanted.shape.kind else return problem(at, :built_misfit(:list, wanted.shape.kind.outline()))
+      wanted_item =
+        wanted.kind.item() else return problem(at, :built_misfit(:list, wanted.kind.outline()))
       var problems = List<Problem>()
       for index, item in items {
-        problems += check_expression(item, Wanted { shape: item_shape }, scope, "{at}[{index}]")
+        problems += check_expression(item, wanted_item, scope, "{at}[{index}]")
       }
 
       problems
     }
     :record(rules) => {
-      :record(schema) = wanted.shape.kind
-        else return problem(at, :built_misfit(:record, wanted.shape.kind.outline()))
+      :plain(:record(schema)) =
+        wanted.kind else return problem(at, :built_misfit(:record, wanted.kind.outline()))
       check_record(rules, schema, scope, at)
     }
     :choice(condition, then, otherwise) => check_condition(condition, scope, at)
@@ -193,27 +181,28 @@ fn check_expression(
       + check_expression(otherwise, wanted, :branch(condition, false, scope), at)
     :lookup(path, table) => check_lookup(path, table, wanted, scope, at)
     :join(parts, _) => {
-      if wanted.shape.kind is not :text | :scalar {
-        return problem(at, :built_misfit(:text, wanted.shape.kind.outline()))
+      if wanted.kind is not :plain(:text | :scalar) {
+        return problem(at, :built_misfit(:text, wanted.kind.outline()))
       }
 
-      check_expression(parts, Wanted { shape: parts_shape(wanted) }, scope, field_place(at, "join"))
+      check_expression(parts, wants.of(parts_shape(wanted)), scope, field_place(at, "join"))
     }
     :each(each) => check_each(each, wanted, scope, at)
     :number(text) => check_number(text, wanted, scope, at)
     :count(count) => check_count(count, wanted, scope, at)
+    :first(list) => check_first(list, wanted, scope, at)
   }
 }
 
 fn check_number(text: Expression, wanted: Wanted, scope: Scope, at: Str) -> List<Problem> {
   claim result.is_empty() == typing.gives(:number(text), wanted.as_shape(), scope)
 
-  if wanted.shape.kind is not :decimal | :number | :scalar {
-    return problem(at, :built_misfit(:decimal, wanted.shape.kind.outline()))
+  if wanted.kind is not :plain(:decimal | :number | :scalar) {
+    return problem(at, :built_misfit(:decimal, wanted.kind.outline()))
   }
 
-  shape = Shape { kind: :decimal_text, is_optional: wanted.is_optional() }
-  check_expression(text, Wanted { shape }, scope, field_place(at, "number"))
+  shape = Shape { kind: :decimal_text, is_optional: wanted.is_optional }
+  check_expression(text, wants.of(shape), scope, field_place(at, "number"))
 }
 
 fn check_each(each: PerItem, wanted: Wanted, scope: Scope, at: Str) -> List<Problem> {
@@ -223,25 +212,20 @@ fn check_each(each: PerItem, wanted: Wanted, scope: Scope, at: Str) -> List<Prob
   found = scope.find(each.list) else return problem(at, :unknown_source(source))
   :list(item_shape) =
     found.shape.kind else return problem(at, :not_a_list(source, found.shape.kind.outline()))
-  :list(wanted_item) =
-    wanted.shape.kind else return problem(at, :built_misfit(:list, wanted.shape.kind.outline()))
+  wanted_item =
+    wanted.kind.item() else return problem(at, :built_misfit(:list, wanted.kind.outline()))
 
   item_scope = Scope.item(each.name, item_shape, scope)
   check_presence(found.may_be_absent, wanted, source, at)
     + check_condition(each.condition, item_scope, at)
-    + check_expression(
-      each.item,
-      Wanted { shape: wanted_item },
-      :branch(each.condition, true, item_scope),
-      "{at}[]",
-    )
+    + check_expression(each.item, wanted_item, :branch(each.condition, true, item_scope), "{at}[]")
 }
 
 fn check_count(count: Count, wanted: Wanted, scope: Scope, at: Str) -> List<Problem> {
   claim result.is_empty() == typing.count_gives(count, wanted.as_shape(), scope)
 
-  if wanted.shape.kind is not :integer | :decimal | :number | :scalar {
-    return problem(at, :built_misfit(:count, wanted.shape.kind.outline()))
+  if wanted.kind is not :plain(:integer | :decimal | :number | :scalar) {
+    return problem(at, :built_misfit(:count, wanted.kind.outline()))
   }
 
   source = path_text(count.list)
@@ -254,10 +238,18 @@ fn check_count(count: Count, wanted: Wanted, scope: Scope, at: Str) -> List<Prob
     + check_condition(count.condition, :item(count.name, item_shape, scope), at)
 }
 
+fn check_first(list: Expression, wanted: Wanted, scope: Scope, at: Str) -> List<Problem> {
+  claim result.is_empty() == typing.gives(:first(list), wanted.as_shape(), scope)
+
+  presence = if wanted.is_optional { [] } else { problem(at, :open_first) }
+  wanted_list = Wanted { kind: :list_of(wanted.kind), is_optional: true }
+  presence + check_expression(list, wanted_list, scope, field_place(at, "first"))
+}
+
 // What a join needs. If its whole list is absent then so is the text, but each part has to be
 // there.
 fn parts_shape(wanted: Wanted) -> Shape {
-  Shape { kind: :list(required(:scalar)), is_optional: wanted.is_optional() }
+  Shape { kind: :list(required(:scalar)), is_optional: wanted.is_optional }
 }
 
 fn check_lookup(
@@ -278,7 +270,7 @@ fn check_lookup(
 
   check_presence(found.may_be_absent, wanted, source, at)
     + check_entries(table, kind, wanted, source, at)
-    + if wanted.is_optional() { [] } else { check_coverage(table, kind, source, at) }
+    + if wanted.is_optional { [] } else { check_coverage(table, kind, source, at) }
 }
 
 fn check_entries(table: Table, kind: Kind, wanted: Wanted, source: Str, at: Str) -> List<Problem> {
@@ -328,10 +320,26 @@ fn check_coverage(table: Table, kind: Kind, source: Str, at: Str) -> List<Proble
 }
 
 fn check_presence(may_be_absent: Bool, wanted: Wanted, source: Str, at: Str) -> List<Problem> {
-  if may_be_absent and not wanted.is_optional() { problem(at, :unguarded(source)) } else { [] }
+  if may_be_absent and not wanted.is_optional { problem(at, :unguarded(source)) } else { [] }
 }
 
 // Checks that every value of the kind that was found is also of the kind that's wanted.
+fn check_move(
+  found: Kind,
+  wanted: WantedKind,
+  origin: Origin,
+  scope: Scope,
+  at: Str,
+) -> List<Problem> {
+  claim result.is_empty() == typing.fits(found, wanted.as_kind(), origin, scope)
+
+  match (found, wanted) {
+    (_, :plain(kind)) => check_fit(found, kind, origin, scope, at)
+    (:list(item), :list_of(kind)) => check_move(item.kind, kind, :item(origin), scope, "{at}[]")
+    else => problem(at, :source_misfit(origin.text(), found.outline(), :list))
+  }
+}
+
 fn check_fit(found: Kind, wanted: Kind, origin: Origin, scope: Scope, at: Str) -> List<Problem> {
   claim result.is_empty() == typing.fits(found, wanted, origin, scope)
 

@@ -169,6 +169,7 @@ fn evaluate(
     :number(text) =>
       as_number(evaluate(text, input, proof_only(typing.decimal_text(wanted.is_optional)), scope))
     :count(count) => count_items(count, input, wanted, scope)
+    :first(list) => first_item(evaluate(list, input, proof_only(typing.list_of(wanted)), scope))
   }
 }
 
@@ -183,6 +184,18 @@ fn as_number(value: Tree) -> Tree {
   if value is :null { return :null }
   :text(text) = value else panic("the check lets only text be made a number")
   :number(json.Number.of(text) else panic("decimal text spells a number"))
+}
+
+fn first_item(take list: Tree) -> Tree {
+  proved require list is :null | :list(_)
+
+  if list is :null { return :null }
+  :list(items) = take list else panic("the check lets only a list have a first item")
+  for item in take items {
+    if item is not :null { return item }
+  }
+
+  :null
 }
 
 fn evaluate_all(

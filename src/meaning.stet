@@ -86,6 +86,10 @@ pub spec fn given(expression: Expression, input: Input) -> Value {
       :list(items) => :number(signed_decimal(counted(count, items, input)))
       else => :null
     }
+    :first(list) => match given(list, input) {
+      :list(values) => values.first_where(value => value is not :null) else :null
+      else => :null
+    }
   }
 }
 

@@ -160,7 +160,8 @@ proof fn expression_agrees(
       expression_agrees(then, lists, a, b, route)
       expression_agrees(otherwise, lists, a, b, route)
     }
-    :join(operand, _) | :number(operand) => expression_agrees(operand, lists, a, b, route)
+    :join(operand, _) | :number(operand) | :first(operand) =>
+      expression_agrees(operand, lists, a, b, route)
     :each(each) => {
       path_agrees(each.list, lists, a, b, route)
       if a.value_at(each.list) is :list(a_items) and b.value_at(each.list) is :list(b_items) {

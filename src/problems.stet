@@ -24,6 +24,7 @@ pub type Reason =
   | keys_unlisted(source: Text, keys: List<Text>)
   | open_lookup(source: Text)
   | not_a_list(source: Text, found: Outline)
+  | open_first
 
 // What an expression builds, whatever its parts are.
 pub table Built | noun: Str {
@@ -58,6 +59,7 @@ Reason is Shown {
       :keys_unlisted(source, keys) => "the table needs a fallback, or an entry for {source} being {keys.map(key => quote(key)).join(", ")}"
       :open_lookup(source) => "the table can't list every value of {source}, so it needs a fallback"
       :not_a_list(source, found) => "{source} is {found}, so it has no items"
+      :open_first => "the list may have no first item, so it needs a fallback"
     }
   }
 }

@@ -94,6 +94,7 @@ const members: List<Str> = [
   `"item": "z"`,
   `"number": "z"`,
   `"count": "z"`,
+  `"first": "z"`,
   `"fields": []`,
   `"list": []`,
   `"fallback": "z"`,
@@ -126,6 +127,7 @@ test "a member that would be ignored is refused" {
     (value, "number", "fallback"),
     (value, "count", "as fallback"),
     (value, "count as", "where fallback"),
+    (value, "first", "fallback"),
     (value, "fields", "fallback"),
     (value, "list", "fallback"),
     (condition, "present", ""),

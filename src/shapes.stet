@@ -160,11 +160,19 @@ pub fn field(value: Tree, name: Str) -> read Tree {
 
 // Returns the first place where the value departs from the shape.
 pub fn find_mismatch(value: Tree, shape: Shape) -> Mismatch? {
-  decreases (value.weight(), 1)
+  decreases (value.weight(), 2)
   claim (result is none) == conforms(value, shape)
 
-  match (value, shape.kind) {
-    (:null, _) => if shape.is_optional { none } else { Mismatch { fault: :absent } }
+  if value is :null and shape.is_optional { none } else { find_kind_mismatch(value, shape.kind) }
+}
+
+// The same, for a value that's required.
+pub fn find_kind_mismatch(value: Tree, kind: Kind) -> Mismatch? {
+  decreases (value.weight(), 1)
+  claim (result is none) == conforms(value, Shape { kind })
+
+  match (value, kind) {
+    (:null, _) => Mismatch { fault: :absent }
     (:text(_), :text | :scalar) => none
     (:text(text), :one_of(options)) if options.has(text) => none
     (:number(_), :number | :scalar) => none
@@ -174,12 +182,12 @@ pub fn find_mismatch(value: Tree, shape: Shape) -> Mismatch? {
     (:bool(_), :boolean | :scalar) => none
     (:list(items), :list(item_shape)) => find_item_mismatch(items, item_shape)
     (_, :record(schema)) => find_record_mismatch(value, schema)
-    else => Mismatch { fault: :expected(shape.kind.outline()) }
+    else => Mismatch { fault: :expected(kind.outline()) }
   }
 }
 
 fn find_item_mismatch(items: [Tree], shape: Shape) -> Mismatch? {
-  decreases (items.sum(item => item.weight()), 2)
+  decreases (items.sum(item => item.weight()), 3)
   claim (result is none) == every item in items { conforms(item, shape) }
 
   for index, item in items {

@@ -85,6 +85,7 @@ pub spec fn gives(expression: Expression, wanted: Shape, scope: Scope) -> Bool {
     :number(text) => wanted.kind is :decimal | :number | :scalar
       and gives(text, decimal_text(wanted.is_optional), scope)
     :count(count) => count_gives(count, wanted, scope)
+    :first(list) => wanted.is_optional and gives(list, list_of(wanted), scope)
   }
 }
 
@@ -93,6 +94,11 @@ pub spec fn scalars(is_optional: Bool) -> Shape {
 }
 
 pub spec fn decimal_text(is_optional: Bool) -> Shape { Shape { kind: :decimal_text, is_optional } }
+
+// A list whose items have this shape or are absent. It's optional if the shape is.
+pub spec fn list_of(shape: Shape) -> Shape {
+  Shape { ..shape, kind: :list(Shape { ..shape, is_optional: true }) }
+}
 
 pub spec fn each_gives(each: PerItem, wanted: Shape, scope: Scope) -> Bool {
   found = scope.shape_at(each.list) else return false

@@ -91,6 +91,7 @@ fn expression_json(expression: Expression) -> Tree {
       ("as", :text(count.name)),
       ("where", condition_json(count.condition)),
     ])
+    :first(list) => object([("first", expression_json(list))])
   }
 }
 

@@ -42,6 +42,8 @@ test "no kind of rule copies or prints a large shape each time that it's used" {
     `{"lookup": "large", "table": {"?": null}}`,
     `{"lookup": "small", "table": {"true": 1}}`,
     `{"each": "large", "as": "i", "item": {"constant": 1}}`,
+    `{"count": "large"}`,
+    `{"first": ["large"]}`,
   )
 
   // The value comes many times in a row, or once inside many fallbacks.

@@ -72,6 +72,10 @@ fn World.value(self, expression: Expression) -> Tree {
         inside.passes(count.condition)
       }))
     }
+    :first(list) => {
+      :list(items) = @value(list) else return :null
+      items.filter(item => item != :null).first() else :null
+    }
   }
 }
 

@@ -171,7 +171,7 @@ fn expression(edit rng: Rng, wanted: Shape, sources: [Source], depth: Int) -> Ex
   )
   lists = sources.filter(source => source.kind is :list(_))
   inner = depth - 1
-  match (rng.below(if depth > 0 { 9 } else { 2 }), wanted.kind) {
+  match (rng.below(if depth > 0 { 10 } else { 2 }), wanted.kind) {
     (0 | 1, _) if not alike.is_empty() => :move(pick(edit rng, alike).path)
     (2, _) => :fallback(
       expression(edit rng, Shape { ..wanted, is_optional: true }, sources, inner),
@@ -196,8 +196,15 @@ fn expression(edit rng: Rng, wanted: Shape, sources: [Source], depth: Int) -> Ex
       count(edit rng, pick(edit rng, lists), sources)
     (5 | 8, :decimal | :number | :scalar) =>
       :number(expression(edit rng, Shape { ..wanted, kind: :decimal_text }, sources, inner))
+    (9, _) => :first(expression(edit rng, list_of(edit rng, wanted), sources, depth))
     else => :constant(value(edit rng, wanted))
   }
+}
+
+// A list of this kind. It and its items may each be optional.
+fn list_of(edit rng: Rng, item: Shape) -> Shape {
+  kind = Kind.list(Shape { ..item, is_optional: rng.below(2) == 0 })
+  Shape { kind, is_optional: rng.below(2) == 0 }
 }
 
 fn is_scalar(kind: Kind) -> Bool { kind is not :list(_) | :record(_) }
