@@ -191,6 +191,7 @@ fn check_expression(
     :number(text) => check_number(text, wanted, scope, at)
     :count(count) => check_count(count, wanted, scope, at)
     :first(list) => check_first(list, wanted, scope, at)
+    :flatten(lists) => check_flatten(lists, wanted, scope, at)
   }
 }
 
@@ -244,6 +245,17 @@ fn check_first(list: Expression, wanted: Wanted, scope: Scope, at: Str) -> List<
   presence = if wanted.is_optional { [] } else { problem(at, :open_first) }
   wanted_list = Wanted { kind: :list_of(wanted.kind), is_optional: true }
   presence + check_expression(list, wanted_list, scope, field_place(at, "first"))
+}
+
+fn check_flatten(lists: Expression, wanted: Wanted, scope: Scope, at: Str) -> List<Problem> {
+  claim result.is_empty() == typing.gives(:flatten(lists), wanted.as_shape(), scope)
+
+  if wanted.kind.item() is none {
+    return problem(at, :built_misfit(:list, wanted.kind.outline()))
+  }
+
+  wanted_lists = Wanted { ..wanted, kind: :list_of(wanted.kind) }
+  check_expression(lists, wanted_lists, scope, field_place(at, "flatten"))
 }
 
 // What a join needs. If its whole list is absent then so is the text, but each part has to be

@@ -170,6 +170,7 @@ fn evaluate(
       as_number(evaluate(text, input, proof_only(typing.decimal_text(wanted.is_optional)), scope))
     :count(count) => count_items(count, input, wanted, scope)
     :first(list) => first_item(evaluate(list, input, proof_only(typing.list_of(wanted)), scope))
+    :flatten(lists) => flattened(evaluate(lists, input, proof_only(typing.list_of(wanted)), scope))
   }
 }
 
@@ -196,6 +197,19 @@ fn first_item(take list: Tree) -> Tree {
   }
 
   :null
+}
+
+fn flattened(take lists: Tree) -> Tree {
+  proved require lists is :null | :list(_)
+
+  if lists is :null { return :null }
+  :list(inner_lists) = take lists else panic("the check lets only a list be flattened")
+  var all = List<Tree>()
+  for inner in take inner_lists {
+    if take inner is :list(items) { all.append(items) }
+  }
+
+  :list(all)
 }
 
 fn evaluate_all(

@@ -90,6 +90,10 @@ pub spec fn given(expression: Expression, input: Input) -> Value {
       :list(values) => values.first_where(value => value is not :null) else :null
       else => :null
     }
+    :flatten(lists) => match given(lists, input) {
+      :list(values) => :list(values.flat_map(value => items_in(value)))
+      else => :null
+    }
   }
 }
 
@@ -103,6 +107,10 @@ pub spec fn given_for_items(each: PerItem, items: [Tree], input: Input) -> [Valu
 
 pub spec fn counted(count: Count, items: [Tree], input: Input) -> Int {
   items.count(item => passes(count.condition, :item(count.name, item, input)))
+}
+
+pub spec fn items_in(list: Value) -> [Value] {
+  if list is :list(items) { items } else { [] }
 }
 
 pub spec fn entry(table: Table, key: Tree) -> Tree? {

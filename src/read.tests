@@ -95,6 +95,7 @@ const members: List<Str> = [
   `"number": "z"`,
   `"count": "z"`,
   `"first": "z"`,
+  `"flatten": "z"`,
   `"fields": []`,
   `"list": []`,
   `"fallback": "z"`,
@@ -128,6 +129,7 @@ test "a member that would be ignored is refused" {
     (value, "count", "as fallback"),
     (value, "count as", "where fallback"),
     (value, "first", "fallback"),
+    (value, "flatten", "fallback"),
     (value, "fields", "fallback"),
     (value, "list", "fallback"),
     (condition, "present", ""),

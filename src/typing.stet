@@ -86,6 +86,7 @@ pub spec fn gives(expression: Expression, wanted: Shape, scope: Scope) -> Bool {
       and gives(text, decimal_text(wanted.is_optional), scope)
     :count(count) => count_gives(count, wanted, scope)
     :first(list) => wanted.is_optional and gives(list, list_of(wanted), scope)
+    :flatten(lists) => wanted.kind is :list(_) and gives(lists, list_of(wanted), scope)
   }
 }
 

@@ -79,7 +79,8 @@ fn Usage.add_expression(edit self, expression: Expression) {
       @add_expression(then)
       @add_expression(otherwise)
     }
-    :join(operand, _) | :number(operand) | :first(operand) => @add_expression(operand)
+    :join(operand, _) | :number(operand) | :first(operand) | :flatten(operand) =>
+      @add_expression(operand)
     :each(each) => {
       @name_items(each.list, each.name)
       @add_condition(each.condition)

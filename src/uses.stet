@@ -56,7 +56,8 @@ pub spec fn expression_makes(expression: Expression, lists: [NamedList], use: Us
     :choice(condition, then, otherwise) => condition_makes(condition, lists, use)
       or expression_makes(then, lists, use)
       or expression_makes(otherwise, lists, use)
-    :join(operand, _) | :number(operand) | :first(operand) => expression_makes(operand, lists, use)
+    :join(operand, _) | :number(operand) | :first(operand) | :flatten(operand) =>
+      expression_makes(operand, lists, use)
     :each(each) => {
       inside = lists + [NamedList { name: each.name, route: route_of(each.list, lists) }]
       path_makes(each.list, lists, use)

@@ -92,6 +92,7 @@ fn expression_json(expression: Expression) -> Tree {
       ("where", condition_json(count.condition)),
     ])
     :first(list) => object([("first", expression_json(list))])
+    :flatten(lists) => object([("flatten", expression_json(lists))])
   }
 }
 

@@ -44,6 +44,7 @@ test "no kind of rule copies or prints a large shape each time that it's used" {
     `{"each": "large", "as": "i", "item": {"constant": 1}}`,
     `{"count": "large"}`,
     `{"first": ["large"]}`,
+    `{"flatten": ["large"]}`,
   )
 
   // The value comes many times in a row, or once inside many fallbacks.

@@ -76,6 +76,16 @@ fn World.value(self, expression: Expression) -> Tree {
       :list(items) = @value(list) else return :null
       items.filter(item => item != :null).first() else :null
     }
+    :flatten(lists) => {
+      :list(inner_lists) = @value(lists) else return :null
+      var all = List<Tree>()
+      for inner in inner_lists.filter(inner => inner != :null) {
+        :list(items) = inner else panic("the check lets only lists be flattened")
+        for item in items { all.push(item) }
+      }
+
+      :list(all)
+    }
   }
 }
 

@@ -196,6 +196,7 @@ fn expression(edit rng: Rng, wanted: Shape, sources: [Source], depth: Int) -> Ex
       count(edit rng, pick(edit rng, lists), sources)
     (5 | 8, :decimal | :number | :scalar) =>
       :number(expression(edit rng, Shape { ..wanted, kind: :decimal_text }, sources, inner))
+    (8, :list(_)) => :flatten(expression(edit rng, list_of(edit rng, wanted), sources, depth))
     (9, _) => :first(expression(edit rng, list_of(edit rng, wanted), sources, depth))
     else => :constant(value(edit rng, wanted))
   }

@@ -46,7 +46,8 @@ fn uses(expression: Expression, items: Items) -> List<Use> {
     :record(rules) => rule_uses(rules, items)
     :choice(test, then, otherwise) =>
       condition_uses(test, items) + uses(then, items) + uses(otherwise, items)
-    :join(operand, _) | :number(operand) | :first(operand) => uses(operand, items)
+    :join(operand, _) | :number(operand) | :first(operand) | :flatten(operand) =>
+      uses(operand, items)
     :each(per_item) => {
       var inside = copy items
       inside[per_item.name] = "{place_at(per_item.list, items)}[]"
