@@ -192,6 +192,7 @@ fn check_expression(
     :count(count) => check_count(count, wanted, scope, at)
     :first(list) => check_first(list, wanted, scope, at)
     :flatten(lists) => check_flatten(lists, wanted, scope, at)
+    :sum(list) => check_sum(list, wanted, scope, at)
   }
 }
 
@@ -256,6 +257,20 @@ fn check_flatten(lists: Expression, wanted: Wanted, scope: Scope, at: Str) -> Li
 
   wanted_lists = Wanted { ..wanted, kind: :list_of(wanted.kind) }
   check_expression(lists, wanted_lists, scope, field_place(at, "flatten"))
+}
+
+fn check_sum(list: Expression, wanted: Wanted, scope: Scope, at: Str) -> List<Problem> {
+  claim result.is_empty() == typing.gives(:sum(list), wanted.as_shape(), scope)
+
+  // The items are never of the kind `number`, whose exponent could call for a billion digits.
+  item: Kind = match wanted.kind {
+    :plain(:integer) => :integer
+    :plain(:decimal | :number | :scalar) => :decimal
+    else => return problem(at, :built_misfit(:sum, wanted.kind.outline()))
+  }
+
+  shape = Shape { kind: :list(required(item)), is_optional: wanted.is_optional }
+  check_expression(list, wants.of(shape), scope, field_place(at, "sum"))
 }
 
 // What a join needs. If its whole list is absent then so is the text, but each part has to be

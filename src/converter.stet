@@ -11,6 +11,7 @@ import ./numbers
 import ./scopes { Scope }
 import ./shapes { Schema, Shape, conforms, has, is_record_of }
 import ./soundness { agrees, item_shape, record_schema }
+import ./sums
 import ./syntax { Condition, Count, Expression, PerItem, Rule, Table }
 import ./typing
 
@@ -171,6 +172,7 @@ fn evaluate(
     :count(count) => count_items(count, input, wanted, scope)
     :first(list) => first_item(evaluate(list, input, proof_only(typing.list_of(wanted)), scope))
     :flatten(lists) => flattened(evaluate(lists, input, proof_only(typing.list_of(wanted)), scope))
+    :sum(list) => summed(evaluate(list, input, proof_only(typing.addends(wanted)), scope))
   }
 }
 
@@ -210,6 +212,14 @@ fn flattened(take lists: Tree) -> Tree {
   }
 
   :list(all)
+}
+
+fn summed(list: Tree) -> Tree {
+  proved require list is :null | :list(_)
+
+  if list is :null { return :null }
+  :list(items) = list else panic("the check lets only a list be added up")
+  :number(sums.sum(items.map(item => spelling(item))))
 }
 
 fn evaluate_all(

@@ -1,5 +1,6 @@
 // What a mapping means, for proofs. The converter is proved to give just these values.
 import json { Tree }
+import ./decimals
 import ./inputs { Input }
 import ./numbers
 import ./shapes { field_of }
@@ -92,6 +93,10 @@ pub spec fn given(expression: Expression, input: Input) -> Value {
     }
     :flatten(lists) => match given(lists, input) {
       :list(values) => :list(values.flat_map(value => items_in(value)))
+      else => :null
+    }
+    :sum(list) => match given(list, input) {
+      :list(values) => :number(decimals.total(values.map(value => spelled(value))))
       else => :null
     }
   }

@@ -160,7 +160,7 @@ proof fn expression_agrees(
       expression_agrees(then, lists, a, b, route)
       expression_agrees(otherwise, lists, a, b, route)
     }
-    :join(operand, _) | :number(operand) | :first(operand) | :flatten(operand) =>
+    :join(operand, _) | :number(operand) | :first(operand) | :flatten(operand) | :sum(operand) =>
       expression_agrees(operand, lists, a, b, route)
     :each(each) => {
       path_agrees(each.list, lists, a, b, route)

@@ -33,6 +33,7 @@ pub table Built | noun: Str {
   text          | "joined text"
   decimal       | "a decimal"
   count         | "a count"
+  sum           | "a sum"
 }
 
 Problem is Shown {

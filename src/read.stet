@@ -153,12 +153,13 @@ table Form | key: Str   | others: List<Str> {
   count    | "count"    | ["as", "where"]
   first    | "first"    | []
   flatten  | "flatten"  | []
+  sum      | "sum"      | []
 }
 
 // Reads an object as an expression. The caller reads the members named in `outer_names`.
 fn expression_with(part: Part, outer_names: [Str]) -> Expression fails Malformed {
   form = Form.all.first_where(form => part.node.get(form.key) is not none) else fail part.error(
-    "must have from, constant, list, fields, if, lookup, join, each, number, count, first or flatten"
+    "must have from, constant, list, fields, if, lookup, join, each, number, count, first, flatten or sum"
   )
   part.deny_unknown_names([form.key, "fallback"] + form.others + outer_names)
 
@@ -189,6 +190,7 @@ fn expression_with(part: Part, outer_names: [Str]) -> Expression fails Malformed
     :count => :count(count_in(part))
     :first => :first(expression_in(main))
     :flatten => :flatten(expression_in(main))
+    :sum => :sum(expression_in(main))
   }
 
   fallback = part.get("fallback") else return expression

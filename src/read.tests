@@ -66,7 +66,9 @@ test "rules move, set constants, and build lists and records" {
 test "a malformed rule is refused, with the place" {
   expect complaint_about_rules(`[{"from": "x"}]`) == "[0].to is needed"
   expect complaint_about_rules(`[1]`) == "[0] must be an object"
-  expect complaint_about_rules(`[{"to": "a", "form": "x"}]`).starts_with("[0] must have from, ")
+  expect complaint_about_rules(`[{"to": "a", "form": "x"}]`)
+    == "[0] must have from, constant, list, fields, if, lookup, join, each, "
+      + "number, count, first, flatten or sum"
   expect complaint_about_rules(`[{"to": "a", "from": "x", "constant": 1}]`)
     == "[0].constant isn't allowed here"
   expect complaint_about_rules(`[{"to": "a", "from": "x", "fallback": 0}]`)
@@ -96,6 +98,7 @@ const members: List<Str> = [
   `"count": "z"`,
   `"first": "z"`,
   `"flatten": "z"`,
+  `"sum": "z"`,
   `"fields": []`,
   `"list": []`,
   `"fallback": "z"`,
@@ -130,6 +133,7 @@ test "a member that would be ignored is refused" {
     (value, "count as", "where fallback"),
     (value, "first", "fallback"),
     (value, "flatten", "fallback"),
+    (value, "sum", "fallback"),
     (value, "fields", "fallback"),
     (value, "list", "fallback"),
     (condition, "present", ""),

@@ -26,6 +26,7 @@ pub type Expression =
   | count(Count)  // Absent if the list is.
   | first(list: Expression)  // The first item that isn't absent, if there is one.
   | flatten(lists: Expression)  // The items of each inner list that isn't absent.
+  | sum(list: Expression)  // Adds integers or decimals exactly.
 
 // Makes a list with one `item` for each item of the source's `list` that meets `condition`. In both
 // of those, a path that starts with `name` leads into the source's item.

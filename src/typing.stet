@@ -87,6 +87,8 @@ pub spec fn gives(expression: Expression, wanted: Shape, scope: Scope) -> Bool {
     :count(count) => count_gives(count, wanted, scope)
     :first(list) => wanted.is_optional and gives(list, list_of(wanted), scope)
     :flatten(lists) => wanted.kind is :list(_) and gives(lists, list_of(wanted), scope)
+    :sum(list) =>
+      wanted.kind is :integer | :decimal | :number | :scalar and gives(list, addends(wanted), scope)
   }
 }
 
@@ -99,6 +101,14 @@ pub spec fn decimal_text(is_optional: Bool) -> Shape { Shape { kind: :decimal_te
 // A list whose items have this shape or are absent. It's optional if the shape is.
 pub spec fn list_of(shape: Shape) -> Shape {
   Shape { ..shape, kind: :list(Shape { ..shape, is_optional: true }) }
+}
+
+// The list that a sum of this shape needs.
+pub spec fn addends(sum: Shape) -> Shape {
+  Shape {
+    ..sum,
+    kind: :list(Shape { kind: if sum.kind is :integer { :integer } else { :decimal } }),
+  }
 }
 
 pub spec fn each_gives(each: PerItem, wanted: Shape, scope: Scope) -> Bool {

@@ -79,7 +79,7 @@ fn Usage.add_expression(edit self, expression: Expression) {
       @add_expression(then)
       @add_expression(otherwise)
     }
-    :join(operand, _) | :number(operand) | :first(operand) | :flatten(operand) =>
+    :join(operand, _) | :number(operand) | :first(operand) | :flatten(operand) | :sum(operand) =>
       @add_expression(operand)
     :each(each) => {
       @name_items(each.list, each.name)

@@ -56,7 +56,7 @@ pub spec fn expression_makes(expression: Expression, lists: [NamedList], use: Us
     :choice(condition, then, otherwise) => condition_makes(condition, lists, use)
       or expression_makes(then, lists, use)
       or expression_makes(otherwise, lists, use)
-    :join(operand, _) | :number(operand) | :first(operand) | :flatten(operand) =>
+    :join(operand, _) | :number(operand) | :first(operand) | :flatten(operand) | :sum(operand) =>
       expression_makes(operand, lists, use)
     :each(each) => {
       inside = lists + [NamedList { name: each.name, route: route_of(each.list, lists) }]

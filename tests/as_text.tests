@@ -93,6 +93,7 @@ fn expression_json(expression: Expression) -> Tree {
     ])
     :first(list) => object([("first", expression_json(list))])
     :flatten(lists) => object([("flatten", expression_json(lists))])
+    :sum(list) => object([("sum", expression_json(list))])
   }
 }
 

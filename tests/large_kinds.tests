@@ -43,6 +43,8 @@ test "no kind of rule copies or prints a large shape each time that it's used" {
     `{"lookup": "small", "table": {"true": 1}}`,
     `{"each": "large", "as": "i", "item": {"constant": 1}}`,
     `{"count": "large"}`,
+    `{"number": "large"}`,
+    `{"sum": "large"}`,
     `{"first": ["large"]}`,
     `{"flatten": ["large"]}`,
   )

@@ -1,6 +1,7 @@
 // Compares the package with a slow, plain reading of README.md, on random mappings.
 import json { Tree }
 import mappings { Condition, Expression, Rule }
+import ../src/sums { plain_sum }
 import ./samples { try_samples }
 
 data World { document: Tree, items: Map<Text, Tree> = Map() }
@@ -85,6 +86,10 @@ fn World.value(self, expression: Expression) -> Tree {
       }
 
       :list(all)
+    }
+    :sum(list) => {
+      :list(items) = @value(list) else return :null
+      Tree.read_json(plain_sum(items.map(item => item.json()))) else panic("a sum is JSON")
     }
   }
 }

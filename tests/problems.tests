@@ -27,11 +27,20 @@ test "a problem asks of a place in the target just what the target's schema does
     `{"constant": true}`,
     `{"fields": []}`,
     `{"join": []}`,
+    `{"number": "note"}`,
+    `{"count": "tags"}`,
+    `{"first": "lines"}`,
+    `{"flatten": "lines"}`,
+    `{"sum": "lines"}`,
     `{"lookup": "is_gift", "table": {"true": 1, "false": []}}`,
     `{"each": "lines", "as": "line", "item": "line"}`,
   )
   outer = each(
     `"join": `,
+    `"number": `,
+    `"first": `,
+    `"flatten": `,
+    `"sum": `,
     `"from": "note", "fallback": `,
     `"if": {"present": "note"}, "then": `,
     `"each": "lines", "as": "line", "item": `,

@@ -197,6 +197,10 @@ fn expression(edit rng: Rng, wanted: Shape, sources: [Source], depth: Int) -> Ex
     (5 | 8, :decimal | :number | :scalar) =>
       :number(expression(edit rng, Shape { ..wanted, kind: :decimal_text }, sources, inner))
     (8, :list(_)) => :flatten(expression(edit rng, list_of(edit rng, wanted), sources, depth))
+    (6 | 7, :integer | :decimal | :number | :scalar) => {
+      item = Shape { kind: if wanted.kind is :integer { :integer } else { :decimal } }
+      :sum(expression(edit rng, Shape { ..wanted, kind: :list(item) }, sources, depth))
+    }
     (9, _) => :first(expression(edit rng, list_of(edit rng, wanted), sources, depth))
     else => :constant(value(edit rng, wanted))
   }

@@ -46,7 +46,7 @@ fn uses(expression: Expression, items: Items) -> List<Use> {
     :record(rules) => rule_uses(rules, items)
     :choice(test, then, otherwise) =>
       condition_uses(test, items) + uses(then, items) + uses(otherwise, items)
-    :join(operand, _) | :number(operand) | :first(operand) | :flatten(operand) =>
+    :join(operand, _) | :number(operand) | :first(operand) | :flatten(operand) | :sum(operand) =>
       uses(operand, items)
     :each(per_item) => {
       var inside = copy items
