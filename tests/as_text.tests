@@ -117,3 +117,16 @@ test "a mapping and a document that are written as JSON give the same result" {
     expect reread.unused_fields() == mapping.unused_fields()
   })
 }
+
+test "the samples that pass the check have many of each kind of value" {
+  keys: List<Str> = ["lookup", "join", "each", "number", "count", "first", "flatten", "sum"]
+  var seen = List.filled(keys.size, 0)
+  try_samples(each(1, 2, 3), (sample, _, _, edit _) => {
+    text = rules_json(sample.rules).json()
+    for index, key in keys {
+      if text.contains("\"{key}\":") { seen[index] += 1 }
+    }
+  })
+
+  expect seen.all(count => count > 40)
+}
