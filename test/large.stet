@@ -77,6 +77,56 @@ fn long_chain(depth: Size) {
   )
 }
 
+fn long_sum(case: Str, items: Str, total: Str) {
+  run(
+    case,
+    source: `{"a":{"list":"decimal"}}`,
+    target: `{"s":"number"}`,
+    rules: `[{"to":"s","sum":"a"}]`,
+    document: "\{\"a\":[{items}]}",
+    expected: "\{\"s\":{total}}",
+  )
+}
+
+// If each short item were carried through the long one, or padded to its length, these would take
+// 20 billion steps.
+fn long_sums() {
+  nines = "9".repeat(200_000)
+  ones = "1".repeat(200_000)
+  long_sum("a sum of 1000000 cents", "0.01" + ",0.01".repeat(999_999), "10000.00")
+  long_sum("a sum that goes up and down at 200000 nines", nines + ",1,-1".repeat(50_000), nines)
+  long_sum("a sum with 200000 places", "0.{ones}" + ",1".repeat(100_000), "100000.{ones}")
+}
+
+fn long_order(count: Size) {
+  run(
+    "{count} lines, counted, picked from, flattened and added up",
+    source: `{"a": {"list": {"record": {"b": "decimal_text", "c": {"list": "integer?"}}}}}`,
+    target: `{"count": "integer", "first": "integer?", "sum": "decimal"}`,
+    rules: `
+      [
+        {"to": "count", "count": "a", "as": "i", "where": {"field": "i.b", "equals": "0.5"}},
+        {"to": "first", "first": {"flatten": {"each": "a", "as": "i", "item": "i.c"}}},
+        {"to": "sum", "sum": {"each": "a", "as": "i", "item": {"number": "i.b"}}}
+      ]
+      `,
+    document: `{"a":[` + `{"b":"0.5","c":[null]},`.repeat(count - 1) + `{"b":"-0.5","c":[7]}]}`,
+    expected: "\{\"count\":{count - 1},\"first\":7,\"sum\":{count / 2 - 1}.0}",
+  )
+}
+
+fn deep_picks(depth: Size) {
+  rule = `"first":{"flatten":{`.repeat(depth / 2) + `"from":"a"` + "}".repeat(depth)
+  run(
+    "firsts and flattens {depth} deep",
+    source: `{"a":` + `{"list":`.repeat(depth) + `"text"` + "}".repeat(depth + 1),
+    target: `{"a":"text?"}`,
+    rules: "[\{\"to\":\"a\",{rule}}]",
+    document: `{"a":` + "[".repeat(depth) + `"b"` + "]".repeat(depth) + "}",
+    expected: `{"a":"b"}`,
+  )
+}
+
 fn left_out(count: Size) {
   case = "{count} unused fields and as many unknown ones"
   source = mappings.read_schema("\{{listed(count, i => "\"a.{i}\":\"integer?\"")}}")
@@ -117,8 +167,11 @@ fn main() {
   long_list(1_000_000)
   wide_record(100_000)
   large_table(100_000)
+  long_sums()
+  long_order(1_000_000)
   left_out(100_000)
   deep_lists(9_990)
   long_chain(9_990)
+  deep_picks(9_990)
   late_faults(1_000_000, 9_990)
 }
