@@ -159,7 +159,7 @@ pub fn field(value: Tree, name: Str) -> read Tree {
 }
 
 // Returns the first place where the value departs from the shape.
-pub fn find_mismatch(value: Tree, shape: Shape) -> Mismatch? {
+pub inline fn find_mismatch(value: Tree, shape: Shape) -> Mismatch? {
   decreases (value.weight(), 2)
   claim (result is none) == conforms(value, shape)
 
