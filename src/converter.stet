@@ -167,30 +167,34 @@ fn evaluate(
       }
     }
     :each(each) => map_items(each, input, wanted, scope)
-    :number(text) =>
-      as_number(evaluate(text, input, proof_only(typing.decimal_text(wanted.is_optional)), scope))
+    :number(text) => as_number(
+      evaluate(text, input, proof_only(typing.decimal_text(wanted.is_optional)), scope),
+      wanted,
+    )
     :count(count) => count_items(count, input, wanted, scope)
-    :first(list) => first_item(evaluate(list, input, proof_only(typing.list_of(wanted)), scope))
-    :flatten(lists) => flattened(evaluate(lists, input, proof_only(typing.list_of(wanted)), scope))
-    :sum(list) => summed(evaluate(list, input, proof_only(typing.addends(wanted)), scope))
+    :first(list) =>
+      first_item(evaluate(list, input, proof_only(typing.list_of(wanted)), scope), wanted)
+    :flatten(lists) =>
+      flattened(evaluate(lists, input, proof_only(typing.list_of(wanted)), scope), wanted)
+    :sum(list) => summed(evaluate(list, input, proof_only(typing.addends(wanted)), scope), wanted)
   }
 }
 
-fn as_number(value: Tree) -> Tree {
-  proved require conforms(value, typing.decimal_text(true))
-  claim if value is :text(text) {
-    result is :number(number) and number.source == text and shapes.is_decimal(number)
-  } else {
-    result is :null
-  }
+fn as_number(value: Tree, wanted: ProofOnly<Shape>) -> Tree {
+  proved require wanted.kind is :decimal | :number | :scalar
+  proved require conforms(value, typing.decimal_text(wanted.is_optional))
+  claim conforms(result, wanted)
+  claim value_of(result) == meaning.number_of(value_of(value))
 
   if value is :null { return :null }
   :text(text) = value else panic("the check lets only text be made a number")
   :number(json.Number.of(text) else panic("decimal text spells a number"))
 }
 
-fn first_item(take list: Tree) -> Tree {
-  proved require list is :null | :list(_)
+fn first_item(take list: Tree, wanted: ProofOnly<Shape>) -> Tree {
+  proved require wanted.is_optional, conforms(list, typing.list_of(wanted))
+  claim conforms(result, wanted)
+  claim value_of(result) == meaning.first_of(value_of(old list))
 
   if list is :null { return :null }
   :list(items) = take list else panic("the check lets only a list have a first item")
@@ -201,25 +205,35 @@ fn first_item(take list: Tree) -> Tree {
   :null
 }
 
-fn flattened(take lists: Tree) -> Tree {
-  proved require lists is :null | :list(_)
+fn flattened(take lists: Tree, wanted: ProofOnly<Shape>) -> Tree {
+  proved require wanted.kind is :list(_), conforms(lists, typing.list_of(wanted))
+  claim conforms(result, wanted)
+  claim value_of(result) == meaning.flattening_of(value_of(old lists))
 
   if lists is :null { return :null }
   :list(inner_lists) = take lists else panic("the check lets only a list be flattened")
+  spec values = inner_lists.map(inner => value_of(inner))
   var all = List<Tree>()
-  for inner in take inner_lists {
+  for index, inner in take inner_lists {
+    invariant all.map(item => value_of(item))
+      == values[..index].flat_map(done => meaning.items_in(done))
+
+    prove value_of(inner) == values[index]
     if take inner is :list(items) { all.append(items) }
   }
 
   :list(all)
 }
 
-fn summed(list: Tree) -> Tree {
-  proved require list is :null | :list(_)
+fn summed(list: Tree, wanted: ProofOnly<Shape>) -> Tree {
+  proved require wanted.kind is :integer | :decimal | :number | :scalar
+  proved require conforms(list, typing.addends(wanted))
+  claim conforms(result, wanted)
+  claim value_of(result) == meaning.sum_of(value_of(list))
 
   if list is :null { return :null }
   :list(items) = list else panic("the check lets only a list be added up")
-  :number(sums.sum(items.map(item => spelling(item))))
+  :number(sums.sum(items.map(item => spelling(item).bytes)))
 }
 
 fn evaluate_all(

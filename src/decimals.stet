@@ -1,5 +1,6 @@
 // What a decimal is worth, and what a sum of decimals is, for proofs. Their arithmetic has no
 // limit.
+import json/grammar
 
 // The sum of these decimals, as it's spelled.
 pub spec fn total(decimals: [[u8]]) -> [u8] {
@@ -11,14 +12,25 @@ pub spec fn total(decimals: [[u8]]) -> [u8] {
 pub spec fn places_of(decimal: [u8]) -> Int { max(decimal.size - decimal.find_or_end('.') - 1, 0) }
 
 pub spec fn most_places(decimals: [[u8]]) -> Int {
+  claim result >= 0 and every decimal in decimals { places_of(decimal) <= result }
+  claim result == 0 or any decimal in decimals { places_of(decimal) == result }
+
   last = decimals.last() else return 0
   max(most_places(decimals[..decimals.size - 1]), places_of(last))
 }
 
 // A decimal's value times ten to the power of `places`, which is at least as many as it has.
 pub spec fn units(decimal: [u8], places: Int) -> Int {
-  magnitude = value_of_digits(digits_in(decimal), 10) * pow10(places - places_of(decimal))
-  if decimal.starts_with("-") { -magnitude } else { magnitude }
+  signed(decimal.starts_with("-"), shifted(decimal, places - places_of(decimal)))
+}
+
+pub spec fn signed(is_negative: Bool, size: Int) -> Int {
+  if is_negative { -size } else { size }
+}
+
+// The number that a decimal's digits spell, with this many zeros after them.
+pub spec fn shifted(decimal: [u8], zeros: Int) -> Int {
+  value_of_digits(digits_in(decimal), 10) * pow10(zeros)
 }
 
 pub spec fn digits_in(decimal: [u8]) -> [u8] { decimal.filter(byte => '0' <= byte <= '9') }
@@ -32,4 +44,127 @@ pub spec fn spelling(count: Int, places: Int) -> [u8] {
 pub spec fn with_point(digits: [u8], places: Int) -> [u8] {
   point = digits.size - places
   if 0 < point < digits.size { digits[..point] + ['.'] + digits[point..] } else { digits }
+}
+
+pub spec fn are_digits(bytes: [u8]) -> Bool {
+  every byte in bytes { '0' <= byte <= '9' }
+}
+
+// A sum is never rounded. Read as any decimal is, it has the places of the item with most, and is
+// worth just what the items are together.
+pub proof fn total_is_exact(decimals: [[u8]]) {
+  spec places = most_places(decimals)
+
+  claim places_of(total(decimals)) == places
+  claim units(total(decimals), places) == decimals.sum(decimal => units(decimal, places))
+
+  spelling_reads_back(decimals.sum(decimal => units(decimal, places)), places)
+}
+
+// A sum is spelled the same whatever the order of its items.
+pub proof fn order_is_ignored(a: [[u8]], b: [[u8]]) {
+  require is_permutation(a, b)
+  claim total(a) == total(b)
+
+  prove most_places(a) == most_places(b)
+
+  permutation_sum(a, b, decimal => units(decimal, most_places(a)))
+}
+
+// The lemmas from here on are about how numbers are spelled.
+
+pub proof fn first_digit_is_shifted(digits: [u8]) {
+  require not digits.is_empty()
+  claim value_of_digits(digits, 10)
+    == digit_of(digits[0]) * pow10(digits.size - 1) + value_of_digits(digits[1..], 10)
+
+  if digits.size > 1 {
+    first_digit_is_shifted(digits[..digits.size - 1])
+    prove digits[..digits.size - 1][1..] == digits[1..][..digits.size - 2]
+  }
+}
+
+// A number has only one spelling with at least `width` digits and no needless zero.
+pub proof fn digits_are_padded(digits: [u8], width: Int) {
+  require are_digits(digits), 1 <= width <= digits.size
+  require digits.size == width or digits[0] != '0'
+  claim digits == zero_padded(value_of_digits(digits, 10), width)
+
+  if digits.size > 1 and digits[0] == '0' {
+    first_digit_is_shifted(digits)
+    digits_are_padded(digits[1..], width - 1)
+  } else {
+    one_decimal(digits)
+  }
+}
+
+pub proof fn spelling_is_a_decimal(count: Int, places: Int) {
+  require places >= 0
+
+  spec text = spelling(count, places)
+
+  claim grammar.number_end(text, 0) == text.size
+  claim every byte in text {
+    '0' <= byte <= '9' or byte == '-' or (byte == '.' and places > 0)
+  }
+
+  size = max(count, -count)
+  digits = zero_padded(size, places + 1)
+  start = if count < 0 { 1 } else { 0 }
+  point = start + digits.size - places
+  decimal_is_plain(size)
+  prove are_digits(digits) and digits.size > places
+  prove digits[0] != '0' or digits.size == places + 1
+  prove every i in start..point { text[i] == digits[i - start] }
+  digits_are_skipped(text, start, point)
+  if places > 0 { digits_are_skipped(text, point + 1, text.size) }
+}
+
+proof fn decimal_is_plain(n: Int) {
+  require n >= 0
+  claim are_digits(decimal(n)) and decimal(n).size >= 1
+  claim decimal(n)[0] != '0' or (n == 0 and decimal(n).size == 1)
+
+  if n >= 10 { decimal_is_plain(n / 10) }
+}
+
+proof fn digits_are_skipped(text: [u8], from: Int, to: Int) {
+  decreases to - from
+  require 0 <= from <= to <= text.size, every i in from..to { '0' <= text[i] <= '9' }
+  require to == text.size or text[to] == '.'
+  claim grammar.skip_digits(text, from) == to
+
+  if from < to { digits_are_skipped(text, from + 1, to) }
+}
+
+proof fn spelling_reads_back(count: Int, places: Int) {
+  require places >= 0
+  claim places_of(spelling(count, places)) == places
+  claim units(spelling(count, places), places) == count
+
+  size = max(count, -count)
+  digits = zero_padded(size, places + 1)
+  point = digits.size - places
+  decimal_is_plain(size)
+  padding_is_worthless(size, places + 1)
+  prove are_digits(digits) and digits.size > places
+  prove digits_in(digits) == digits
+  prove digits_in(digits[..point]) == digits[..point]
+  prove digits_in(digits[point..]) == digits[point..]
+  prove digits_in(with_point(digits, places)) == digits
+  prove digits_in(spelling(count, places)) == digits
+  prove spelling(count, places).starts_with("-") == (count < 0)
+}
+
+proof fn padding_is_worthless(n: Int, width: Int) {
+  decreases max(width, 0)
+  require n >= 0
+  claim value_of_digits(zero_padded(n, width), 10) == n
+
+  decimal_back(n)
+  if width > decimal(n).size {
+    padding_is_worthless(n, width - 1)
+    first_digit_is_shifted(zero_padded(n, width))
+    prove zero_padded(n, width)[1..] == zero_padded(n, width - 1)
+  }
 }

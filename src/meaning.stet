@@ -79,26 +79,14 @@ pub spec fn given(expression: Expression, input: Input) -> Value {
       :list(items) => :list(given_for_items(each, items, input))
       else => :null
     }
-    :number(text) => match given(text, input) {
-      :text(spelling) => :number(spelling)
-      else => :null
-    }
+    :number(text) => number_of(given(text, input))
     :count(count) => match input.value_at(count.list) {
       :list(items) => :number(signed_decimal(counted(count, items, input)))
       else => :null
     }
-    :first(list) => match given(list, input) {
-      :list(values) => values.first_where(value => value is not :null) else :null
-      else => :null
-    }
-    :flatten(lists) => match given(lists, input) {
-      :list(values) => :list(values.flat_map(value => items_in(value)))
-      else => :null
-    }
-    :sum(list) => match given(list, input) {
-      :list(values) => :number(decimals.total(values.map(value => spelled(value))))
-      else => :null
-    }
+    :first(list) => first_of(given(list, input))
+    :flatten(lists) => flattening_of(given(lists, input))
+    :sum(list) => sum_of(given(list, input))
   }
 }
 
@@ -112,6 +100,24 @@ pub spec fn given_for_items(each: PerItem, items: [Tree], input: Input) -> [Valu
 
 pub spec fn counted(count: Count, items: [Tree], input: Input) -> Int {
   items.count(item => passes(count.condition, :item(count.name, item, input)))
+}
+
+pub spec fn number_of(text: Value) -> Value {
+  if text is :text(spelling) { :number(spelling) } else { :null }
+}
+
+pub spec fn first_of(list: Value) -> Value {
+  items_in(list).first_where(item => item is not :null) else :null
+}
+
+pub spec fn flattening_of(lists: Value) -> Value {
+  :list(inner_lists) = lists else return :null
+  :list(inner_lists.flat_map(inner => items_in(inner)))
+}
+
+pub spec fn sum_of(list: Value) -> Value {
+  :list(items) = list else return :null
+  :number(decimals.total(items.map(item => spelled(item))))
 }
 
 pub spec fn items_in(list: Value) -> [Value] {

@@ -1,10 +1,10 @@
 // Lemmas which show that a place that's listed as unused has no effect on any result.
 import json { Tree }
 import ./inputs { Input }
-import ./meaning { given, given_for_items, passes, written, written_by }
+import ./meaning { counted, given, given_for_items, passes, written, written_by }
 import ./places { Step }
 import ./shapes { Kind, field_of }
-import ./syntax { Condition, Expression, PerItem, Rule }
+import ./syntax { Condition, Count, Expression, PerItem, Rule }
 import ./uses { NamedList, Use, route_of }
 
 // Whether these rules write the same fields, whatever a document has at this route.
@@ -168,7 +168,12 @@ proof fn expression_agrees(
         items_agree(each, a_items, b_items, lists, a, b, route)
       }
     }
-    :count(count) => path_agrees(count.list, lists, a, b, route)
+    :count(count) => {
+      path_agrees(count.list, lists, a, b, route)
+      if a.value_at(count.list) is :list(a_items) and b.value_at(count.list) is :list(b_items) {
+        counts_agree(count, a_items, b_items, lists, a, b, route)
+      }
+    }
   }
 }
 
@@ -201,6 +206,37 @@ proof fn items_agree(
     b_inside = Input.item(each.name, b_items[last], b)
     condition_agrees(each.condition, inside, a_inside, b_inside, route)
     expression_agrees(each.item, inside, a_inside, b_inside, route)
+  }
+}
+
+proof fn counts_agree(
+  count: Count,
+  a_items: [Tree],
+  b_items: [Tree],
+  lists: [NamedList],
+  a: Input,
+  b: Input,
+  route: [Step],
+) {
+  require inputs_are_alike(lists, a, b, route)
+  require every use: Use {
+    not (uses.expression_makes(:count(count), lists, use) and sees(use, route))
+  }
+
+  require a_items.size == b_items.size and every i in 0..a_items.size {
+    are_alike(a_items[i], b_items[i], route_of(count.list, lists) + [:item], route)
+  }
+
+  claim counted(count, a_items, a) == counted(count, b_items, b)
+
+  if not a_items.is_empty() {
+    last = a_items.size - 1
+    counts_agree(count, a_items[..last], b_items[..last], lists, a, b, route)
+
+    inside = lists + [NamedList { name: count.name, route: route_of(count.list, lists) }]
+    a_inside = Input.item(count.name, a_items[last], a)
+    b_inside = Input.item(count.name, b_items[last], b)
+    condition_agrees(count.condition, inside, a_inside, b_inside, route)
   }
 }
 

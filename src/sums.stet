@@ -3,49 +3,114 @@
 // Each digit is added to its column, and nothing is carried until the end. Carrying as each item is
 // added would let a short one run through all of a long total, as 1 and -1 do with 999….
 import json { Number }
+import ./carrying { worth }
+import ./decimals { are_digits, most_places, places_of, units }
+import ./shapes
 
-pub fn sum(decimals: [Str]) -> Number {
+pub fn sum(items: [[u8]]) -> Number {
+  claim result.source == decimals.total(items)
+  claim shapes.is_decimal(result)
+  claim if every item in items { not item.has('.') } { shapes.is_integer(result) }
+  claim never panics
+  claim terminates
+
   var places = 0, before_point = 0
-  for decimal in decimals {
-    places = max(places, count_places(decimal))
-    before_point = max(before_point, decimal.size - count_places(decimal))
+  for index, item in items {
+    invariant places == most_places(items[..index])
+    invariant 0 <= places <= 1 << 56 and 0 <= before_point <= 1 << 56
+    invariant every i in 0..index { items[i].size - places_of(items[i]) <= before_point }
+
+    places = max(places, count_places(item))
+    before_point = max(before_point, item.size - count_places(item))
   }
 
   // The first column is the last place after the point.
   var columns = List.filled(places + before_point + 1, 0)
-  for decimal in decimals { add(edit columns, decimal, places - count_places(decimal)) }
+  proof carrying.zeros_are_worthless(columns)
+  for index, item in items {
+    invariant columns.size == places + before_point + 1
+    invariant worth(columns) == items[..index].sum(done => units(done, places))
+    invariant every column in columns { -9 * index <= column <= 9 * index }
 
-  if carried(columns, 1) is some(digits) { return spell("", digits, places) }
-  spell("-", carried(columns, -1) else panic("a total has only one sign"), places)
+    add(edit columns, item, places, proof_only(9 * index))
+  }
+
+  if carried(columns, 1) is some(digits) { return spell(false, digits, places) }
+  spell(true, carried(columns, -1) else panic("a total has only one sign"), places)
 }
 
-// Returns how many digits there are after the point.
-fn count_places(decimal: [u8]) -> Size { max(decimal.size - decimal.find_or_end('.') - 1, 0) }
+fn count_places(decimal: [u8]) -> Size {
+  claim result == places_of(decimal)
 
-// Adds each of a decimal's digits to a column, with the last at `first_column`.
-fn add(edit columns: List<Int>, decimal: [u8], first_column: Size) {
-  sign = if decimal.starts_with("-") { -1 } else { 1 }
-  var column = first_column
-  for byte in reverse decimal {
+  max(decimal.size - decimal.find_or_end('.') - 1, 0)
+}
+
+// No list has enough items to take a column past this, so none can overflow.
+const column_limit = 9 * (1 << 56)
+
+// Adds each of a decimal's digits to its column. No column is further from 0 than `bound`.
+fn add(edit columns: List<Int>, decimal: [u8], places: Int, bound: ProofOnly<Int>) {
+  proved require places_of(decimal) <= places,
+    places + decimal.size - places_of(decimal) <= columns.size
+  proved require bound <= column_limit, every column in columns { -bound <= column <= bound }
+  claim columns.size == old columns.size
+  claim worth(columns) == worth(old columns) + units(decimal, places)
+  claim every column in columns { -bound - 9 <= column <= bound + 9 }
+
+  is_negative = decimal.starts_with("-")
+  var at = places - count_places(decimal)
+  for index, byte in reverse decimal {
+    invariant columns.size == old columns.size
+    invariant 0 <= at <= places - places_of(decimal) + decimal.size - index
+    invariant every i in 0..columns.size { -bound - 9 <= columns[i] <= bound + 9 }
+    invariant every i in at..columns.size { -bound <= columns[i] <= bound }
+
+    // The digits that remain are worth just what the columns still lack.
+    invariant worth(columns) + decimals.signed(is_negative, decimals.shifted(decimal[..index], at))
+      == worth(old columns) + units(decimal, places)
+
+    proof carrying.last_digit_is_shifted(decimal[..=index], at)
     if byte.is_digit() {
-      columns[column] += sign * Int(byte - '0')
-      column += 1
+      digit = Int(byte - '0')
+      step = if is_negative { -digit } else { digit }
+      proof carrying.column_adds_to_worth(columns, at, step)
+      columns[at] += step
+      at += 1
     }
   }
 }
 
-// Returns the digits of `sign` times the columns' total, or none if that's negative. There's at
-// least one digit for each column.
+// Returns the digits of `sign` times the columns' total, or none if that's negative.
 fn carried(columns: [Int], sign: Int) -> List<u8>? {
+  proved require sign == 1 or sign == -1
+  proved require every column in columns { -column_limit <= column <= column_limit }
+  claim (result is none) == (sign * worth(columns) < 0)
+  claim if result is some(digits) {
+    are_digits(digits)
+      and digits.size >= columns.size
+      and value_of_digits(digits, 10) == sign * worth(columns)
+  }
+
+  // The digits are found from the last to the first.
   var digits = List<u8>(), carry = 0
-  for column in columns {
+  for index, column in columns {
+    invariant digits.size == index and are_digits(digits)
+    invariant -column_limit <= carry <= column_limit
+    invariant carrying.with_carry(digits, carry) == sign * worth(columns[..index])
+
     due = sign * column + carry
+    proof carrying.carrying_keeps_worth(digits, due)
     digits.push('0' + u8(due.floor_mod(10)))
     carry = due.floor_div(10)
   }
 
+  proof carrying.carry_has_the_sign(digits, carry)
   if carry < 0 { return none }
   while carry > 0 {
+    invariant digits.size >= columns.size and are_digits(digits) and carry >= 0
+    invariant carrying.with_carry(digits, carry) == sign * worth(columns)
+
+    proof carrying.carrying_keeps_worth(digits, carry)
     digits.push('0' + u8(carry % 10))
     carry /= 10
   }
@@ -55,17 +120,35 @@ fn carried(columns: [Int], sign: Int) -> List<u8>? {
 }
 
 // Puts a point before the last `places` digits, and drops the needless zeros at their start.
-fn spell(sign: Str, digits: [u8], places: Size) -> Number {
+fn spell(is_negative: Bool, digits: [u8], places: Size) -> Number {
+  proved require are_digits(digits), places < digits.size
+  proved require not is_negative or value_of_digits(digits, 10) > 0
+  spec count = decimals.signed(is_negative, value_of_digits(digits, 10))
+
+  claim result.source == decimals.spelling(count, places)
+  claim shapes.is_decimal(result) and (places > 0 or shapes.is_integer(result))
+
   point = digits.size - places
   var start = 0
-  while start < point - 1 and digits[start] == '0' { start += 1 }
+  while start < point - 1 and digits[start] == '0' {
+    invariant 0 <= start < point
+    invariant value_of_digits(digits[start..], 10) == value_of_digits(digits, 10)
 
-  var bytes = concat([sign, digits[start..point]])
+    proof decimals.first_digit_is_shifted(digits[start..])
+    start += 1
+  }
+
+  proof decimals.digits_are_padded(digits[start..], places + 1)
+  var bytes = List<u8>()
+  if is_negative { bytes.push('-') }
+  bytes.extend(digits[start..point])
   if places > 0 {
     bytes.push('.')
     bytes.extend(digits[point..])
   }
 
+  prove bytes == decimals.spelling(count, places)
+  proof decimals.spelling_is_a_decimal(count, places)
   text = bytes.utf8() else panic("digits are text")
   Number.of(text) else panic("digits spell a number")
 }

@@ -13,13 +13,13 @@ test "a sum has as many places as the item with most, no needless zero, and no m
     ("-10 -90", "-100"),
     ("9223372036854775807 1", "9223372036854775808"),
   )
-  expect sum(items.words().list()).source == total
+  expect sum(items.words().map(item => item.bytes)).source == total
 }
 
 test "a carry may have more digits than any item" {
   sign = each("", "-")
   item = "{sign}9"
-  expect sum(List.filled(111_111, item[..])).source == "{sign}999999"
+  expect sum(List.filled(111_111, item.bytes)).source == "{sign}999999"
 }
 
 // Nines and zeros are common, since they make long carries and borrows.
@@ -60,9 +60,9 @@ test "a sum is what big integers give, in any order" {
   for _ in 0..1000 {
     var items = List.filled_by(rng.below(12), _ => random_decimal(edit rng))
     total = plain_sum(items)
-    expect sum(items.map(item => item[..])).source == total
+    expect sum(items.map(item => item.bytes)).source == total
 
     rng.shuffle(edit items)
-    expect sum(items.map(item => item[..])).source == total
+    expect sum(items.map(item => item.bytes)).source == total
   }
 }
