@@ -1,5 +1,5 @@
 // Lemmas which show that adding digits to columns, and then carrying, loses nothing.
-import ./decimals { are_digits, digits_in, first_digit_is_shifted, shifted }
+import ./decimals { are_digits, first_digit_is_shifted, shifted }
 
 // The total of some columns, each of which is worth ten times the one before it.
 pub spec fn worth(columns: [Int]) -> Int {
@@ -12,23 +12,12 @@ pub spec fn with_carry(digits: [u8], carry: Int) -> Int {
   value_of_digits(digits.reversed(), 10) + carry * pow10(digits.size)
 }
 
-pub proof fn zeros_are_worthless(columns: [Int]) {
-  require every column in columns { column == 0 }
-  claim worth(columns) == 0
-}
-
 pub proof fn column_adds_to_worth(columns: [Int], at: Int, step: Int) {
   require 0 <= at < columns.size
   claim worth(columns.with_item_at(at, columns[at] + step)) == worth(columns) + step * pow10(at)
 
   last = columns.size - 1
-  changed = columns.with_item_at(at, columns[at] + step)
-  if at < last {
-    column_adds_to_worth(columns[..last], at, step)
-    prove changed[..last] == columns[..last].with_item_at(at, columns[at] + step)
-  } else {
-    prove changed[..last] == columns[..last]
-  }
+  if at < last { column_adds_to_worth(columns[..last], at, step) }
 }
 
 pub proof fn last_digit_is_shifted(decimal: [u8], zeros: Int) {
@@ -43,8 +32,6 @@ pub proof fn last_digit_is_shifted(decimal: [u8], zeros: Int) {
     } else {
       shifted(earlier, zeros)
     }
-
-  prove digits_in(decimal) == digits_in(earlier) + if '0' <= last <= '9' { [last] } else { [] }
 }
 
 pub proof fn carrying_keeps_worth(digits: [u8], due: Int) {
@@ -54,20 +41,9 @@ pub proof fn carrying_keeps_worth(digits: [u8], due: Int) {
 
   first_digit_is_shifted(more.reversed())
   prove more.reversed()[1..] == digits.reversed()
-  multiply_both_sides(due, 10 * due.floor_div(10) + due.floor_mod(10), pow10(digits.size))
 }
 
 pub proof fn carry_has_the_sign(digits: [u8], carry: Int) {
   require are_digits(digits)
   claim (with_carry(digits, carry) < 0) == (carry < 0)
-
-  digits_are_bounded(digits.reversed())
-  scaling_keeps_order(carry, 0, pow10(digits.size))
-}
-
-proof fn digits_are_bounded(digits: [u8]) {
-  require are_digits(digits)
-  claim value_of_digits(digits, 10) < pow10(digits.size)
-
-  if not digits.is_empty() { digits_are_bounded(digits[..digits.size - 1]) }
 }

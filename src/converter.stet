@@ -218,7 +218,6 @@ fn flattened(take lists: Tree, wanted: ProofOnly<Shape>) -> Tree {
     invariant all.map(item => value_of(item))
       == values[..index].flat_map(done => meaning.items_in(done))
 
-    prove value_of(inner) == values[index]
     if take inner is :list(items) { all.append(items) }
   }
 

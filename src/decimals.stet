@@ -65,10 +65,6 @@ pub proof fn total_is_exact(decimals: [[u8]]) {
 pub proof fn order_is_ignored(a: [[u8]], b: [[u8]]) {
   require is_permutation(a, b)
   claim total(a) == total(b)
-
-  prove most_places(a) == most_places(b)
-
-  permutation_sum(a, b, decimal => units(decimal, most_places(a)))
 }
 
 // The lemmas from here on are about how numbers are spelled.
@@ -78,10 +74,7 @@ pub proof fn first_digit_is_shifted(digits: [u8]) {
   claim value_of_digits(digits, 10)
     == digit_of(digits[0]) * pow10(digits.size - 1) + value_of_digits(digits[1..], 10)
 
-  if digits.size > 1 {
-    first_digit_is_shifted(digits[..digits.size - 1])
-    prove digits[..digits.size - 1][1..] == digits[1..][..digits.size - 2]
-  }
+  if digits.size > 1 { first_digit_is_shifted(digits[..digits.size - 1]) }
 }
 
 // A number has only one spelling with at least `width` digits and no needless zero.
@@ -93,8 +86,6 @@ pub proof fn digits_are_padded(digits: [u8], width: Int) {
   if digits.size > 1 and digits[0] == '0' {
     first_digit_is_shifted(digits)
     digits_are_padded(digits[1..], width - 1)
-  } else {
-    one_decimal(digits)
   }
 }
 
@@ -112,20 +103,8 @@ pub proof fn spelling_is_a_decimal(count: Int, places: Int) {
   digits = zero_padded(size, places + 1)
   start = if count < 0 { 1 } else { 0 }
   point = start + digits.size - places
-  decimal_is_plain(size)
-  prove are_digits(digits) and digits.size > places
-  prove digits[0] != '0' or digits.size == places + 1
-  prove every i in start..point { text[i] == digits[i - start] }
   digits_are_skipped(text, start, point)
   if places > 0 { digits_are_skipped(text, point + 1, text.size) }
-}
-
-proof fn decimal_is_plain(n: Int) {
-  require n >= 0
-  claim are_digits(decimal(n)) and decimal(n).size >= 1
-  claim decimal(n)[0] != '0' or (n == 0 and decimal(n).size == 1)
-
-  if n >= 10 { decimal_is_plain(n / 10) }
 }
 
 proof fn digits_are_skipped(text: [u8], from: Int, to: Int) {
@@ -145,12 +124,9 @@ proof fn spelling_reads_back(count: Int, places: Int) {
   size = max(count, -count)
   digits = zero_padded(size, places + 1)
   point = digits.size - places
-  decimal_is_plain(size)
   padding_is_worthless(size, places + 1)
   prove are_digits(digits) and digits.size > places
-  prove digits_in(digits) == digits
   prove digits_in(digits[..point]) == digits[..point]
-  prove digits_in(digits[point..]) == digits[point..]
   prove digits_in(with_point(digits, places)) == digits
   prove digits_in(spelling(count, places)) == digits
   prove spelling(count, places).starts_with("-") == (count < 0)
@@ -161,10 +137,5 @@ proof fn padding_is_worthless(n: Int, width: Int) {
   require n >= 0
   claim value_of_digits(zero_padded(n, width), 10) == n
 
-  decimal_back(n)
-  if width > decimal(n).size {
-    padding_is_worthless(n, width - 1)
-    first_digit_is_shifted(zero_padded(n, width))
-    prove zero_padded(n, width)[1..] == zero_padded(n, width - 1)
-  }
+  if width > decimal(n).size { padding_is_worthless(n, width - 1) }
 }

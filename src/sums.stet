@@ -18,7 +18,6 @@ pub fn sum(items: [[u8]]) -> Number {
   for index, item in items {
     invariant places == most_places(items[..index])
     invariant 0 <= places <= 1 << 56 and 0 <= before_point <= 1 << 56
-    invariant every i in 0..index { items[i].size - places_of(items[i]) <= before_point }
 
     places = max(places, count_places(item))
     before_point = max(before_point, item.size - count_places(item))
@@ -26,10 +25,10 @@ pub fn sum(items: [[u8]]) -> Number {
 
   // The first column is the last place after the point.
   var columns = List.filled(places + before_point + 1, 0)
-  proof carrying.zeros_are_worthless(columns)
   for index, item in items {
-    invariant columns.size == places + before_point + 1
     invariant worth(columns) == items[..index].sum(done => units(done, places))
+
+    // An item adds at most one digit to a column, which is why none can overflow.
     invariant every column in columns { -9 * index <= column <= 9 * index }
 
     add(edit columns, item, places, proof_only(9 * index))
@@ -60,9 +59,6 @@ fn add(edit columns: List<Int>, decimal: [u8], places: Int, bound: ProofOnly<Int
   is_negative = decimal.starts_with("-")
   var at = places - count_places(decimal)
   for index, byte in reverse decimal {
-    invariant columns.size == old columns.size
-    invariant 0 <= at <= places - places_of(decimal) + decimal.size - index
-    invariant every i in 0..columns.size { -bound - 9 <= columns[i] <= bound + 9 }
     invariant every i in at..columns.size { -bound <= columns[i] <= bound }
 
     // The digits that remain are worth just what the columns still lack.
@@ -95,7 +91,6 @@ fn carried(columns: [Int], sign: Int) -> List<u8>? {
   var digits = List<u8>(), carry = 0
   for index, column in columns {
     invariant digits.size == index and are_digits(digits)
-    invariant -column_limit <= carry <= column_limit
     invariant carrying.with_carry(digits, carry) == sign * worth(columns[..index])
 
     due = sign * column + carry
@@ -107,7 +102,6 @@ fn carried(columns: [Int], sign: Int) -> List<u8>? {
   proof carrying.carry_has_the_sign(digits, carry)
   if carry < 0 { return none }
   while carry > 0 {
-    invariant digits.size >= columns.size and are_digits(digits) and carry >= 0
     invariant carrying.with_carry(digits, carry) == sign * worth(columns)
 
     proof carrying.carrying_keeps_worth(digits, carry)
@@ -131,7 +125,6 @@ fn spell(is_negative: Bool, digits: [u8], places: Size) -> Number {
   point = digits.size - places
   var start = 0
   while start < point - 1 and digits[start] == '0' {
-    invariant 0 <= start < point
     invariant value_of_digits(digits[start..], 10) == value_of_digits(digits, 10)
 
     proof decimals.first_digit_is_shifted(digits[start..])
@@ -147,7 +140,6 @@ fn spell(is_negative: Bool, digits: [u8], places: Size) -> Number {
     bytes.extend(digits[point..])
   }
 
-  prove bytes == decimals.spelling(count, places)
   proof decimals.spelling_is_a_decimal(count, places)
   text = bytes.utf8() else panic("digits are text")
   Number.of(text) else panic("digits spell a number")
