@@ -56,12 +56,14 @@ A schema is an object with a shape for each field. An optional value may be *abs
 | Shape | Holds | To make it optional |
 |-|-|-|
 | `"text"`, `"integer"`, `"number"`, `"boolean"` | That JSON type | `"text?"` |
+| `"decimal"` | A number with no exponent, of any length | `"decimal?"` |
+| `"decimal_text"` | Text that's exactly such a JSON number, like `"19.90"` or `"-3"`, but not `"+1"`, `"007"`, `".5"` or `"1e3"` | `"decimal_text?"` |
 | `"scalar"` | Any of those | `"scalar?"` |
 | `{"one_of": ["open", "paid"]}` | One of these texts | Add `"optional": true` |
 | `{"list": SHAPE}` | An array | The same |
 | `{"record": SCHEMA}` | An object | The same |
 
-A type fits itself and anything wider: an integer fits a number, and a `one_of` fits text or a `one_of` with more options. Nothing is converted silently, so to make text of a number, join it.
+A type fits itself and anything wider: an integer fits a decimal, a decimal fits a number, a `decimal_text` fits text, and a `one_of` fits text or a `one_of` with more options. Conditions, lookups and joins treat a decimal as a number, and a `decimal_text` as text. Nothing is converted silently, so to make text of a number, join it, and to make a decimal of a `decimal_text`, use `number`.
 
 ## Rules
 A mapping is a list of rules, which build one record.
@@ -75,14 +77,19 @@ A mapping is a list of rules, which build one record.
 |-|-|
 | `{"from": PATH}`, or just `"buyer.name"` | The source's value |
 | `{"constant": JSON}` | That value. Null is absent. |
-| `{"lookup": PATH, "table": {KEY: JSON, …}}` | The table's entry. The source is text, a `one_of`, an integer or a boolean. |
+| `{"lookup": PATH, "table": {KEY: JSON, …}}` | The table's entry. The source is text, a `decimal_text`, a `one_of`, an integer or a boolean. |
 | `{"join": VALUE, "with": TEXT}` | Text made from a list of scalars, none of which may be absent. `with` is optional. |
 | `{"if": CONDITION, "then": VALUE, "else": VALUE}` | One value or the other. With no `else`, the other is absent. |
 | `{"each": PATH, "as": NAME, "where": CONDITION, "item": VALUE}` | A list with a value for each item of the source's list. Inside, a path that starts with NAME leads into the item. `where` is optional. |
 | `{"fields": RULES}` | A record |
 | `{"list": [VALUE, …]}`, or just `[VALUE, …]` | A list |
+| `{"number": VALUE}` | A decimal with the same spelling as a `decimal_text`. Plain text is refused. |
+| `{"first": VALUE}` | A list's first item that isn't absent. There may be none, so it always needs a fallback or an optional target. |
+| `{"count": PATH, "as": NAME, "where": CONDITION}` | An integer: how many items of the source's list meet the condition. NAME works as in an `each`. Without `where` it counts them all, even nulls, and needs no `as`. |
+| `{"flatten": VALUE}` | The items of a list of lists, in order, one level deep. An absent inner list adds nothing. An absent item of one stays, so the target must allow it. |
+| `{"sum": VALUE}` | The exact sum of a list of integers or decimals, none of which may be absent. It's a decimal, and fits an integer only if its items do. |
 
-Any of these objects may add `"fallback": VALUE`, which is used if the value is absent. A lookup is absent if its key is absent or isn't in the table, and a `join` or an `each` is absent if its list is.
+Any of these objects may add `"fallback": VALUE`, which is used if the value is absent. A lookup is absent if its key is absent or isn't in the table, a `number` is absent if its text is, and a `join`, `each`, `first`, `count`, `flatten` or `sum` is absent if its list is.
 
 A PATH is names joined by dots. If a name has a dot in it, write a list of names, as in `{"from": ["a.b", "c"]}`. The empty list is the whole source.
 
@@ -91,6 +98,64 @@ A PATH is names joined by dots. If a name has a dot in it, write a list of names
 | `{"present": PATH}` | The value isn't absent |
 | `{"field": PATH, "equals": JSON}` | The value is this scalar |
 | `{"not": CONDITION}`, `{"all": [CONDITION, …]}`, `{"any": [CONDITION, …]}` | As they say |
+
+## Totals, counts and picks
+Values may stand inside one another, so an `each` can make the list that's added up, picked from or flattened. This is demo/totals.stet:
+
+```stet
+import acme/mappings
+
+fn main() {
+  source = mappings.read_schema(`
+    {
+      "phones": {"list": {"record": {"type": "text", "number": "text?"}}},
+      "lines": {"list": {"record": {"sku": "text", "amount": "decimal_text", "gift": "boolean?"}}},
+      "parcels": {"list": {"record": {"codes": {"list": "text", "optional": true}}}}
+    }
+    `)
+  target = mappings.read_schema(`
+    {"mobile": "text", "lines": "integer", "gifts": "integer", "total": "decimal",
+      "codes": {"list": "text"}}
+    `)
+  rules = mappings.read_rules(`
+    [
+      {"to": "mobile", "fallback": {"constant": "none"}, "first": {
+        "each": "phones", "as": "p", "where": {"field": "p.type", "equals": "mobile"},
+        "item": "p.number"
+      }},
+      {"to": "lines", "count": "lines"},
+      {"to": "gifts", "count": "lines", "as": "l", "where": {"field": "l.gift", "equals": true}},
+      {"to": "total", "sum": {"each": "lines", "as": "l", "item": {"number": "l.amount"}}},
+      {"to": "codes", "flatten": {"each": "parcels", "as": "p", "item": "p.codes"}}
+    ]
+    `)
+  order = `
+    {
+      "phones": [{"type": "home", "number": "1"}, {"type": "mobile", "number": "2"}],
+      "lines": [
+        {"sku": "a", "amount": "19.90"},
+        {"sku": "b", "amount": "0.1", "gift": true},
+        {"sku": "c", "amount": "-5"}
+      ],
+      "parcels": [{"codes": ["X", "Y"]}, {}, {"codes": ["Z"]}]
+    }
+    `
+
+  mapping = mappings.check(source, target, rules)
+  Console.print(mapping.convert_json(order))
+  Console.print("Unused: {mapping.unused_fields().join(", ")}")
+}
+```
+```
+{"mobile":"2","lines":3,"gifts":1,"total":15.00,"codes":["X","Y","Z"]}
+Unused: lines[].sku
+```
+
+**A sum is exact, at any size.** It has as many digits after the point as the item that has most, with no exponent, no needless leading zero and no minus on zero. An empty list gives `0`. Its time grows in step with the total length of its items. The check refuses items of the type `number`, whose exponent could call for a billion digits.
+
+A `count` uses its list and what its condition tests, and nothing else in the items. The other four use what their operand uses. A problem with an operand is placed inside its target, as at `total.sum`.
+
+`flatten` also gives a join an optional part, as in `{"join": {"flatten": [["first"], {"if": {"present": "middle"}, "then": ["middle"]}, ["last"]]}, "with": " "}`.
 
 ## Guards
 A value that may be absent can only go to an optional target, unless it has a fallback or a *guard*. That's a condition around it which establishes that it's present. Where `present` or `equals` has passed for `shipping.zip`, the check knows that `shipping.zip` is there, and so are `shipping` and its required fields. It follows that through `not`, `all` and `any`, into `then`, `else` and an `each`'s `item`. A guard on a field also counts where its record is moved whole.
@@ -110,7 +175,7 @@ The check doesn't reason across conditions, so it refuses some safe mappings. It
 ```
 
 ## A small document can cost a lot
-A rule inside an `each` that reads a field outside the item pays for that field's size again at every item. So a sender who makes both the field and the list long can make the time grow with the square of the document's size, and for a move the memory too. An `equals` has taken 23 s on a document of 400 KB, a lookup in 250 keys has taken 14 s on 800 KB, and a move has turned 40 KB into 200 MB.
+A rule inside an `each`, or a `count`'s condition, that reads a field outside the item pays for that field's size again at every item. So a sender who makes both the field and the list long can make the time grow with the square of the document's size, and for a move the memory too. An `equals` has taken 23 s on a document of 400 KB, a lookup in 250 keys has taken 14 s on 800 KB, and a move has turned 40 KB into 200 MB.
 
 The package sets no limit on that, since it has to convert every valid source. If you don't trust a sender, bound each conversion with `tasks.isolated`:
 
@@ -151,7 +216,8 @@ These hold for all schemas, rules and documents, unless the stack or the memory 
 - **A mapping that passes the check turns every valid source into a target of the right shape.** `convert` ends, doesn't fail, and returns every required field, no unknown one and the right type in each, at every depth.
 - **No required target is left empty because an optional source was absent.** That follows from the above, since the converter has no defaults of its own.
 - **No target field is written twice.**
-- **Each field gets the value that its rule says.** `convert` applies the rules that `check` was given, and returns just the fields that they write, in their order, at every depth. src/meaning.stet defines each move, constant, lookup, join, condition, fallback and `each`, down to the bytes of a text and the spelling of a number.
+- **Each field gets the value that its rule says.** `convert` applies the rules that `check` was given, and returns just the fields that they write, in their order, at every depth. src/meaning.stet defines each move, constant, lookup, join, condition, fallback, `each`, `number`, `first`, `count`, `flatten` and `sum`, down to the bytes of a text and the spelling of a number.
+- **A sum is never rounded, and is spelled the same whatever the order of its items.** It's worth exactly what its items are together, and has as many places as the one with most. src/decimals.stet defines what a decimal is worth and how a sum is spelled.
 - **A field that's listed as unused can't change a result.** Two valid sources that differ only in that field are converted alike.
 - `unused_fields` finds every outermost field that no rule reads or tests, and no other. src/uses.stet defines a use.
 - `without_unknown_fields` drops each field that the schema doesn't list, at every depth, and keeps every other field and value.
@@ -165,10 +231,11 @@ These hold for all schemas, rules and documents, unless the stack or the memory 
 The proofs stop at these points.
 - **JSON text.** The proofs are about schemas, rules and `json.Tree`s, so they don't cover `read_schema`, `read_rules`, `convert_json` or `convert_json_ignoring_unknown`. That includes that the last two answer alike if there's no unknown field.
 - **How an unused field is spelled,** as in `lines[].price` or `prices["1.5"]`, and that the list is in the schema's order with no repeats.
-- **Two tests on numbers,** which the claims share with the code: whether one is written as an integer, and whether two are equal.
+- **Four tests on numbers,** which the claims share with the code: whether one is written as an integer, whether it's written as a decimal, whether a text spells a decimal, and whether two numbers are equal.
 - The order of the fields that `without_unknown_fields` keeps, and what each problem or mismatch says.
 - That no message has a raw control character from a name or a value, that no two places are spelled alike, and where a repeated name or half of a surrogate pair is reported.
 - That the bound above stops a costly `equals`, lookup or move, which test/bounded.stet tries.
+- That a sum's time grows in step with its items' length. test/large.stet adds a million items, and 100,000 short ones to one of 200,000 digits, each in well under a second.
 - Size. test/large.stet runs a list of a million items, records of 100,000 fields and a table of 100,000 keys, each in under a second, and mappings nested 9,990 deep in a few seconds. Other shapes cost more: one `all` that guards 30,000 fields takes two seconds to check, which grows with their square.
 
-Besides examples, the tests compare thousands of random mappings with plain models of conversion and of `unused_fields`, and pass them through JSON text. Their names may be empty or have dots, brackets, spaces or escapes, and their texts and numbers are ones that trimming or rounding would change.
+Besides examples, the tests compare thousands of random mappings with plain models of conversion and of `unused_fields`, and pass them through JSON text. Their names may be empty or have dots, brackets, spaces or escapes, and their texts and numbers are ones that trimming or rounding would change. Random sums are compared with big integers.

@@ -1,5 +1,5 @@
-// Tries the two tests on numbers that the claims share with the code. Each number is spelled from
-// its parts, so what's expected doesn't depend on any reader of numbers.
+// Tries two of the tests on numbers that the claims share with the code. Each number is spelled
+// from its parts, so what's expected doesn't depend on any reader of numbers.
 import mappings { Mismatch }
 import ./helpers { checked }
 

@@ -38,3 +38,9 @@ const bounded_demo: [u8] = embed "../demo/bounded.stet"
 test "the example of a bound is the demo, which has tests of its own" {
   expect block_after("`tasks.isolated`:").replace("acme/mappings", "mappings").bytes == bounded_demo
 }
+
+const totals_demo: [u8] = embed "../demo/totals.stet"
+
+test "the example of an order is the demo, which has tests of its own" {
+  expect block_after("demo/totals.stet:").replace("acme/mappings", "mappings").bytes == totals_demo
+}
