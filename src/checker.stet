@@ -367,6 +367,7 @@ fn check_move(
   }
 }
 
+// The same, for a kind that's written out.
 fn check_fit(found: Kind, wanted: Kind, origin: Origin, scope: Scope, at: Str) -> List<Problem> {
   claim result.is_empty() == typing.fits(found, wanted, origin, scope)
 
