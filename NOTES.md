@@ -8,7 +8,7 @@ There are none.
 2. A required target never depends on an optional source without a guard or a fallback.
 3. No target field is written twice.
 4. A source that doesn't match its schema is refused, and never half converted.
-5. A value that's moved arrives as it was. No number is rounded.
+5. A value that's moved or copied arrives as it was. No number is rounded.
 6. A field that's listed as unused has no effect on any result, and every unused field is listed, by itself or as part of what holds it.
 7. Each target field gets the value that its rule gives. No text is trimmed, or has its case or accents changed, when it's joined, looked up or compared.
 8. `without_unknown_fields` drops only the fields that the source's schema doesn't list.
@@ -16,6 +16,7 @@ There are none.
 10. On a document with no unknown fields, `convert_json_ignoring_unknown` answers just as `convert_json` does.
 11. No message has a raw control character from a name or a value, and no two places are spelled alike.
 12. A sum is never rounded, and is spelled the same whatever the order of its items.
+13. A field that a copy leaves behind, and that no other rule uses, is listed as unused.
 
 ## Other rules
 - A field that the source's schema doesn't list is refused, even if it's null, unless the caller drops it.
@@ -35,6 +36,11 @@ There are none.
 - Two rules may write the same field only in opposite branches of one `when`. Two separate `when`s can't, even if their conditions exclude each other.
 - Both branches of a condition are checked, and count as using their fields, even if one can never be taken.
 - A record that's moved whole needs a place in the target for each of its fields. Guards on its fields count, except inside a list, whose items only an `each` can guard.
+- Each field that a copy takes is checked as a move of it would be. So if the copy's record may be absent, it needs a guard or optional targets, and a misfit inside a list or a record is placed inside the field, as at `geo[]`.
+- A copy doesn't give way to another rule. A field that both write is written twice, unless it's in `except`.
+- A name in `except` may be repeated, and needn't be in the target's schema. It's one field's name, dots and all.
+- A copy of `[]` takes the source's own fields, even one whose name an item hides.
+- A problem with a copy's path or its `except`, or that it has no field to take, is reported at the record that's being built.
 - The check refuses a table's key or an `equals` value that the source's type can never have, since it's probably misspelled.
 - An item's name hides a field of the source or an outer item with the same name, along with the guards on it.
 - If a whole record or list is unused, it's listed in place of what it holds. `lines[]` means that only the number of items is used.
