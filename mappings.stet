@@ -11,6 +11,7 @@ import ./src/parts
 import ./src/places
 import ./src/problems
 import ./src/read
+import ./src/resolver
 import ./src/shapes
 import ./src/syntax
 import ./src/typing
@@ -23,6 +24,7 @@ pub type Kind = shapes.Kind
 
 // What a mapping is made of.
 pub type Rule = syntax.Rule
+pub type FieldCopy = syntax.FieldCopy
 pub type Expression = syntax.Expression
 pub type Condition = syntax.Condition
 pub type Table = syntax.Table
@@ -69,6 +71,7 @@ pub fn check(take source: Schema, take target: Schema, take rules: List<Rule>) -
   claim terminates
 
   source_shape = shapes.required(:record(source))
+  resolver.resolve_rules(edit rules, target, :source(source_shape))
   found = checker.check_record(rules, target, :source(source_shape), "")
   if not found.is_empty() { fail Refused { problems: found } }
 

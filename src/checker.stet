@@ -3,9 +3,9 @@
 import json
 import ./origins { Origin }
 import ./problems { Problem, Reason }
-import ./syntax { Condition, Count, Expression, PerItem, Rule, Table, path_text }
+import ./syntax { Condition, Count, Expression, FieldCopy, PerItem, Rule, Table, path_text }
 import ./typing
-import ./scopes { Scope }
+import ./scopes { Found, Scope }
 import ./shapes { Kind, Mismatch, Schema, Shape, field_place, find_mismatch, is_integer, required }
 import ./wants { Wanted, WantedKind }
 
@@ -69,6 +69,7 @@ fn ever_written(rule: Rule) -> Set<Text> {
       for inner in then { names.add_all(ever_written(inner)) }
       for inner in otherwise { names.add_all(ever_written(inner)) }
     }
+    :copy_fields(copying) => names.extend(copying.fields)
   }
 
   names
@@ -84,6 +85,7 @@ fn always_written(rules: [Rule]) -> Set<Text> {
       :set(name, _) => _ = names.add(name)
       :when(_, then, otherwise) =>
         names.add_all(always_written(then).intersection(always_written(otherwise)))
+      :copy_fields(copying) => names.extend(copying.fields)
     }
   }
 
@@ -102,7 +104,49 @@ fn check_rule(rule: Rule, schema: Schema, scope: Scope, at: Str) -> List<Problem
     :when(condition, then, otherwise) => check_condition(condition, scope, at)
       + check_rules(then, schema, :branch(condition, true, scope), at)
       + check_rules(otherwise, schema, :branch(condition, false, scope), at)
+    :copy_fields(copying) => check_copy(copying, schema, scope, at)
   }
+}
+
+fn check_copy(copying: FieldCopy, schema: Schema, scope: Scope, at: Str) -> List<Problem> {
+  source = path_text(copying.record)
+  found = scope.find(copying.record) else return problem(at, :unknown_source(source))
+  :record(fields) =
+    found.shape.kind else return problem(at, :not_a_record(source, found.shape.kind.outline()))
+
+  var problems = List<Problem>()
+  for name in copying.except {
+    if not fields.has(name) {
+      problems += problem(at, :unknown_source(path_text(copying.record + [name])))
+    }
+  }
+
+  if copying.fields.is_empty() { problems += problem(at, :nothing_to_copy(source)) }
+  for name in copying.fields {
+    problems += check_copied(name, copying.record, found, schema, scope, field_place(at, name))
+  }
+
+  problems
+}
+
+// Checks one field that's copied from the `record` at this path, as a move of it would be checked.
+fn check_copied(
+  name: Str,
+  path: [Text],
+  record: Found,
+  schema: Schema,
+  scope: Scope,
+  at: Str,
+) -> List<Problem> {
+  origin = Origin.field(name, :path(path))
+  shape =
+    scopes.field_shape(record.shape, name) else return problem(at, :unknown_source(origin.text()))
+  wanted = schema.get(name) else return problem(at, :unknown_target)
+
+  may_be_absent = record.may_be_absent or shape.is_optional
+  is_unguarded = may_be_absent and not wanted.is_optional and not origin.has_guard(scope)
+  presence = if is_unguarded { problem(at, :unguarded(origin.text())) } else { [] }
+  presence + check_fit(shape.kind, wanted.kind, origin, scope, at)
 }
 
 fn check_condition(condition: Condition, scope: Scope, at: Str) -> List<Problem> {

@@ -12,7 +12,7 @@ import ./scopes { Scope }
 import ./shapes { Schema, Shape, conforms, has, is_record_of }
 import ./soundness { agrees, item_shape, record_schema }
 import ./sums
-import ./syntax { Condition, Count, Expression, PerItem, Rule, Table }
+import ./syntax { Condition, Count, Expression, FieldCopy, PerItem, Rule, Table }
 import ./typing
 
 pub fn build_record(
@@ -117,6 +117,15 @@ fn apply_rule(
         proof_only(:branch(condition, false, scope)),
       )
     }
+    :copy_fields(copying) => copy_fields(edit record, copying, input)
+  }
+}
+
+fn copy_fields(edit record: Tree, copying: FieldCopy, input: Input) {
+  source = input.get(copying.record)
+  for name in copying.fields {
+    value = shapes.field(source, name)
+    if value is not :null { write(edit record, name, value) }
   }
 }
 

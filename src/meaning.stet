@@ -50,7 +50,16 @@ pub spec fn written_by(rule: Rule, input: Input) -> [Member] {
     } else {
       written(otherwise, input)
     }
+    :copy_fields(copying) => copied(copying.fields, input.value_at(copying.record))
   }
+}
+
+// The fields with these names that the record has, in the order of the names.
+pub spec fn copied(names: [Text], record: Tree) -> [Member] {
+  names.flat_map(name => {
+    value = value_of(field_of(record, name))
+    if value is :null { [] } else { [Member { name, value }] }
+  })
 }
 
 // The value that an expression gives, or null if it's absent.

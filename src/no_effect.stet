@@ -120,6 +120,7 @@ proof fn rule_agrees(rule: Rule, lists: [NamedList], a: Input, b: Input, route: 
       rules_agree(then, lists, a, b, route)
       rules_agree(otherwise, lists, a, b, route)
     }
+    :copy_fields(copying) => path_agrees(copying.record, lists, a, b, route)
   }
 }
 

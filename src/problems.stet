@@ -25,6 +25,8 @@ pub type Reason =
   | open_lookup(source: Text)
   | not_a_list(source: Text, found: Outline)
   | open_first
+  | not_a_record(source: Text, found: Outline)
+  | nothing_to_copy(source: Text)
 
 // What an expression builds, whatever its parts are.
 pub table Built | noun: Str {
@@ -61,6 +63,8 @@ Reason is Shown {
       :open_lookup(source) => "the table can't list every value of {source}, so it needs a fallback"
       :not_a_list(source, found) => "{source} is {found}, so it has no items"
       :open_first => "the list may have no first item, so it needs a fallback"
+      :not_a_record(source, found) => "{source} is {found}, so it has no fields to copy"
+      :nothing_to_copy(source) => "the copy of {source} has no field to take"
     }
   }
 }

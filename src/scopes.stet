@@ -64,7 +64,7 @@ pub fn Scope.hides(self, name: Str) -> Bool {
   }
 }
 
-fn field_shape(shape: Shape, name: Str) -> read Shape? {
+pub fn field_shape(shape: Shape, name: Str) -> read Shape? {
   from shape
 
   :record(schema) = shape.kind else return none

@@ -1,6 +1,6 @@
 // A mapping, as data. Nothing here has been checked.
 import json { Tree }
-import ./shapes { add_field, place_or_whole }
+import ./shapes { Schema, add_field, place_or_whole }
 
 // The names that lead to a value in the source, or in an item that a PerItem has named. An empty
 // path is the whole source.
@@ -10,6 +10,28 @@ pub type FieldPath = List<Text>
 pub type Rule =
   | set(field: Text, value: Expression)
   | when(condition: Condition, then: List<Rule>, otherwise: List<Rule>)
+  | copy_fields(FieldCopy)
+
+// Takes each field that both the source's `record` and the record that's being built list under the
+// same name, other than those in `except`.
+pub type FieldCopy {
+  pub record: FieldPath,
+  pub except: List<Text>,
+  // The fields that it takes, in the source's order. There are none until it's resolved.
+  internal readonly fields: List<Text> = [],
+}
+
+pub FieldCopy is Equal
+
+pub fn FieldCopy.new(take record: FieldPath, take except: List<Text> = []) -> FieldCopy {
+  FieldCopy { record, except }
+}
+
+// Chooses the fields, given the schemas of the two records.
+internal fn FieldCopy.resolve(edit self, source: Schema, target: Schema) {
+  skipped = Set.of(@except)
+  @fields = source.keys().filter(name => target.has(name) and not skipped.has(name))
+}
 
 // Gives a value, or is absent.
 pub type Expression =

@@ -4,7 +4,7 @@ import json
 import ./origins { Origin }
 import ./scopes { Scope }
 import ./shapes { Kind, Schema, Shape, conforms, is_decimal_text, is_integer }
-import ./syntax { Condition, Count, Expression, PerItem, Rule, Table }
+import ./syntax { Condition, Count, Expression, FieldCopy, PerItem, Rule, Table }
 
 // Whether these rules build a record of this schema.
 pub spec fn builds(rules: [Rule], schema: Schema, scope: Scope) -> Bool {
@@ -29,7 +29,26 @@ pub spec fn is_sound(rule: Rule, schema: Schema, scope: Scope) -> Bool {
     :when(condition, then, otherwise) => is_testable(condition, scope)
       and are_sound(then, schema, :branch(condition, true, scope))
       and are_sound(otherwise, schema, :branch(condition, false, scope))
+    :copy_fields(copying) => can_copy(copying, schema, scope)
   }
+}
+
+pub spec fn can_copy(copying: FieldCopy, schema: Schema, scope: Scope) -> Bool {
+  scope.shape_at(copying.record) is some(found)
+    and found.kind is :record(fields)
+    and (every name in copying.except { fields.has(name) })
+    and not copying.fields.is_empty()
+    and every name in copying.fields { can_copy_field(name, copying.record, schema, scope) }
+}
+
+pub spec fn can_copy_field(name: Str, path: [Text], schema: Schema, scope: Scope) -> Bool {
+  record = scope.shape_at(path) else return false
+  found = scopes.shape_inside(record, name) else return false
+  wanted = schema.get(name) else return false
+
+  origin = Origin.field(name, :path(path))
+  is_present = origin.is_guarded(scope) or (scope.is_certain(path) and not found.is_optional)
+  (wanted.is_optional or is_present) and fits(found.kind, wanted.kind, origin, scope)
 }
 
 pub spec fn may_write(rule: Rule, name: Str) -> Bool {
@@ -37,6 +56,7 @@ pub spec fn may_write(rule: Rule, name: Str) -> Bool {
     :set(field, _) => field == name
     :when(_, then, otherwise) => (any inner in then { may_write(inner, name) })
       or any inner in otherwise { may_write(inner, name) }
+    :copy_fields(copying) => copying.fields.has(name)
   }
 }
 
@@ -48,6 +68,7 @@ pub spec fn always_writes(rule: Rule, name: Str) -> Bool {
   match rule {
     :set(field, _) => field == name
     :when(_, then, otherwise) => must_write(then, name) and must_write(otherwise, name)
+    :copy_fields(copying) => copying.fields.has(name)
   }
 }
 

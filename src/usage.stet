@@ -2,7 +2,7 @@
 import ./no_effect
 import ./places { Place, Places, Route, Step, whole_source }
 import ./shapes { Kind }
-import ./syntax { Condition, Expression, Rule }
+import ./syntax { Condition, Expression, FieldCopy, Rule }
 import ./uses { NamedList, Use }
 
 type Usage {
@@ -55,8 +55,14 @@ fn Usage.add_rules(edit self, rules: [Rule]) {
         @add_rules(then)
         @add_rules(otherwise)
       }
+      :copy_fields(copying) => @add_copy(copying)
     }
   }
+}
+
+fn Usage.add_copy(edit self, copying: FieldCopy) {
+  record = @reach(copying.record)
+  for name in copying.fields { _ = @taken.add(@reached.enter(record, :field(name))) }
 }
 
 fn Usage.add_expression(edit self, expression: Expression) {

@@ -41,7 +41,14 @@ pub spec fn rule_makes(rule: Rule, lists: [NamedList], use: Use) -> Bool {
     :when(condition, then, otherwise) => condition_makes(condition, lists, use)
       or rules_make(then, lists, use)
       or rules_make(otherwise, lists, use)
+    :copy_fields(copying) => path_makes(copying.record, lists, use)
+      or any name in copying.fields { takes(route_of(copying.record, lists) + [:field(name)], use) }
   }
+}
+
+// Whether this is a use that reading the whole of a place makes.
+pub spec fn takes(route: [Step], use: Use) -> Bool {
+  use == :reached(route) or use == :taken(route)
 }
 
 pub spec fn expression_makes(expression: Expression, lists: [NamedList], use: Use) -> Bool {

@@ -49,6 +49,7 @@ pub fn rules_json(rules: [Rule]) -> Tree {
       ("then", rules_json(then)),
       ("else", rules_json(otherwise)),
     ])
+    :copy_fields(_) => panic("the samples have no copies")
   }))
 }
 

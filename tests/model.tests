@@ -20,6 +20,7 @@ fn World.writes(self, rules: [Rule]) -> List<(Text, Tree)> {
   rules.flat_map(rule => match rule {
     :set(name, value) => [(copy name, @value(value))]
     :when(test, then, otherwise) => @writes(if @passes(test) { then } else { otherwise })
+    :copy_fields(_) => panic("the samples have no copies")
   })
 }
 

@@ -34,6 +34,7 @@ fn rule_uses(rules: [Rule], items: Items) -> List<Use> {
     :set(_, value) => uses(value, items)
     :when(test, then, otherwise) =>
       condition_uses(test, items) + rule_uses(then, items) + rule_uses(otherwise, items)
+    :copy_fields(_) => panic("the samples have no copies")
   })
 }
 

@@ -1,0 +1,55 @@
+// Works out which fields each copy takes. That's done once, before the check, so that converting a
+// document needs no schema. What can't be worked out is left as it is, for the check to refuse.
+import ./scopes { Scope }
+import ./shapes { Kind, Schema }
+import ./syntax { Expression, Rule }
+
+// Resolves the rules that build a record of this schema.
+pub fn resolve_rules(edit rules: List<Rule>, schema: Schema, scope: Scope) {
+  for edit rule in rules { resolve_rule(edit rule, schema, scope) }
+}
+
+fn resolve_rule(edit rule: Rule, schema: Schema, scope: Scope) {
+  match edit rule {
+    :set(name, value) => if schema.get(name) is some(shape) {
+      resolve_expression(edit value, shape.kind, scope)
+    }
+    :when(_, then, otherwise) => {
+      resolve_rules(edit then, schema, scope)
+      resolve_rules(edit otherwise, schema, scope)
+    }
+    :copy_fields(copying) => if scope.find(copying.record) is some(found)
+        and found.shape.kind is :record(source) {
+      copying.resolve(source, schema)
+    }
+  }
+}
+
+// `field` is the kind of the target's field that the expression is for, or is a part of.
+fn resolve_expression(edit expression: Expression, field: Kind, scope: Scope) {
+  match edit expression {
+    :move(_) | :constant(_) | :lookup(_, _) | :count(_) => {}
+    :fallback(first, second) | :choice(_, first, second) => {
+      resolve_expression(edit first, field, scope)
+      resolve_expression(edit second, field, scope)
+    }
+    :list(items) => for edit item in items { resolve_expression(edit item, field, scope) }
+    :record(rules) => if record_in(field) is some(schema) {
+      resolve_rules(edit rules, schema, scope)
+    }
+    :join(operand, _) | :number(operand) | :first(operand) | :flatten(operand) | :sum(operand) =>
+      resolve_expression(edit operand, field, scope)
+    :each(each) => if scope.find(each.list) is some(found) and found.shape.kind is :list(item) {
+      resolve_expression(edit each.item, field, :item(each.name, item, scope))
+    }
+  }
+}
+
+// A field has room for only one kind of record, however many lists are around it.
+fn record_in(field: Kind) -> read Schema? {
+  match field {
+    :record(schema) => schema
+    :list(item) => record_in(item.kind)
+    else => none
+  }
+}
