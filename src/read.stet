@@ -2,7 +2,7 @@
 import json
 import scan
 import ./parts { Malformed, Part }
-import ./syntax { Condition, Count, Expression, FieldPath, PerItem, Rule }
+import ./syntax { Condition, Count, Expression, FieldCopy, FieldPath, PerItem, Rule }
 import ./shapes { Kind, Mismatch, Schema, Shape }
 
 pub fn read_schema(source: [u8]) -> Schema fails Malformed {
@@ -117,10 +117,21 @@ table kind_named(name: Str) -> Kind? {
 fn rules_in(part: Part) -> List<Rule> fails Malformed { part.list(rule_in) }
 
 fn rule_in(part: Part) -> Rule fails Malformed {
-  condition = part.get("when") else return :set(target_in(part), expression_with(part, ["to"]))
+  condition = part.get("when") else {
+    if part.get("copy") is not none { return :copy_fields(copy_in(part)) }
+    return :set(target_in(part), expression_with(part, ["to"]))
+  }
+
   part.deny_unknown_names(["when", "then", "else"])
   otherwise = if part.get("else") is some(rules) { rules_in(rules) } else { [] }
   :when(condition_in(condition), rules_in(part.at("then")), otherwise)
+}
+
+fn copy_in(part: Part) -> FieldCopy fails Malformed {
+  part.deny_unknown_names(["copy", "except"])
+  record = path_in(part.at("copy"))
+  names = part.get("except") else return FieldCopy(record)
+  FieldCopy(record, except: names.list(name => name.text()))
 }
 
 fn target_in(rule: Part) -> Text fails Malformed {

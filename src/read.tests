@@ -83,6 +83,8 @@ const members: List<Str> = [
   `"when": {"all": []}`,
   `"then": []`,
   `"else": []`,
+  `"copy": "z"`,
+  `"except": []`,
   `"from": "z"`,
   `"constant": 1`,
   `"lookup": "z"`,
@@ -122,6 +124,7 @@ test "a member that would be ignored is refused" {
   ((before, after), needed, allowed) = each(
     (rule, "to from", "fallback"),
     (rule, "when then", "else"),
+    (rule, "copy", "except"),
     (value, "from", "fallback"),
     (value, "constant", "fallback"),
     (value, "lookup table", "fallback"),

@@ -1,4 +1,83 @@
-import mappings { FieldCopy, Refused, Rule }
+import mappings { FieldCopy, Malformed, Refused, Rule }
+import ./helpers { checked, problems }
+
+test "a copy of the whole source stands among the rules, and keeps the source's order" {
+  mapping = checked(
+    `{"kind":"text","note":"text?","name":"text","id":"number"}`,
+    `[{"to":"kind","constant":"person"},{"copy":[]}]`,
+    source: `{"id":"integer","name":"text","note":"text?","secret":"text"}`,
+  )
+  expect mapping.convert_json(`{"note":"hi","name":"Ada","secret":"x","id":7}`)
+    == `{"kind":"person","id":7,"name":"Ada","note":"hi"}`
+  expect mapping.convert_json(`{"note":null,"name":"Ada","secret":"x","id":7}`)
+    == `{"kind":"person","id":7,"name":"Ada"}`
+  expect mapping.unused_fields() == ["secret"]
+}
+
+test "a field whose type doesn't fit is refused, unless it's left to another rule" {
+  source = `{"id":"integer","total":"decimal_text"}`
+  target = `{"id":"integer","total":"decimal"}`
+  expect problems(target, `[{"copy":[]}]`, source)
+    == ["total: must be a decimal, but the source.total is decimal text"]
+
+  rules = `[{"copy":[],"except":["total"]},{"to":"total","number":"total"}]`
+  expect checked(target, rules, source).convert_json(`{"id":1,"total":"19.90"}`)
+    == `{"id":1,"total":19.90}`
+  expect problems(target, rules.replace(`["total"]`, `["total","totl"]`), source)
+    == ["the target: totl isn't in the source's schema"]
+}
+
+test "a copy takes the fields of each item" {
+  mapping = checked(
+    `{"items":{"list":{"record":{"sku":"text","qty":"integer"}}}}`,
+    `[{"to":"items","each":"lines","as":"l","item":{"fields":[{"copy":"l"}]}}]`,
+    source: `{"lines":{"list":{"record":{"sku":"text","qty":"integer","cost":"decimal"}}}}`,
+  )
+  document = `{"lines":[{"sku":"a","qty":2,"cost":1.50},{"cost":3,"qty":1,"sku":"b"}]}`
+  expect mapping.convert_json(document) == `{"items":[{"sku":"a","qty":2},{"sku":"b","qty":1}]}`
+  expect mapping.unused_fields() == ["lines[].cost"]
+}
+
+const parcel = `
+  {"ship":"boolean","address":{"record":{"city":"text","zip":"text","geo":{"list":"number"}}}}
+  `
+
+const label = `{"city":"text?","geo":{"list":"number","optional":true}}`
+
+test "a copy takes the fields of a nested record, and a list whole" {
+  rules = `[{"when":{"field":"ship","equals":true},"then":[{"copy":"address"}]}]`
+  document = `{"ship":true,"address":{"city":"Oslo","zip":"0150","geo":[59.90,1e1]}}`
+  mapping = checked(label, rules, parcel)
+  expect mapping.convert_json(document) == `{"city":"Oslo","geo":[59.90,1e1]}`
+  expect mapping.convert_json(document.replace("true", "false")) == `{}`
+  expect mapping.unused_fields() == ["address.zip"]
+
+  fewer = checked(label, rules.replace(`"address"`, `"address","except":["geo"]`), parcel)
+  expect fewer.convert_json(document) == `{"city":"Oslo"}`
+  expect fewer.unused_fields() == ["address.zip", "address.geo"]
+}
+
+test "a copy needs a record of the source, and a field to take" {
+  expect problems(label, `[{"copy":"ship"}]`, parcel)
+    == ["the target: ship is a boolean, so it has no fields to copy"]
+  expect problems(label, `[{"copy":"adress"}]`, parcel)
+    == ["the target: adress isn't in the source's schema"]
+  expect problems(label, `[{"copy":[]}]`, parcel)
+    == ["the target: the copy of the source has no field to take"]
+  expect problems(label, `[{"copy":"address","except":["city","geo"]}]`, parcel)
+    == ["the target: the copy of address has no field to take"]
+}
+
+test "a copy has only a path and a list of names" {
+  (rules, place) = each(
+    (`[{"copy":"address","except":"city"}]`, "[0].except"),
+    (`[{"copy":"address","except":null}]`, "[0].except"),
+    (`[{"copy":"address","except":[["city"]]}]`, "[0].except[0]"),
+    (`[{"to":"city","copy":"address"}]`, "[0].to"),
+    (`[{"copy":null}]`, "[0].copy"),
+  )
+  expect (("{mappings.read_rules(rules).size} rules") catch Malformed(e) { copy e.at }) == place
+}
 
 test "a copy can be built in code" {
   source = mappings.read_schema(`{"a": "text", "b": "integer?", "c": "text", "d": "text"}`)
