@@ -3,7 +3,9 @@
 import json
 import ./origins { Origin }
 import ./problems { Problem, Reason }
-import ./syntax { Condition, Count, Expression, FieldCopy, PerItem, Rule, Table, path_text }
+import ./syntax {
+  Condition, Count, Expression, FieldCopy, FieldPath, PerItem, Rule, Table, path_text,
+}
 import ./typing
 import ./scopes { Found, Scope }
 import ./shapes { Kind, Mismatch, Schema, Shape, field_place, find_mismatch, is_integer, required }
@@ -138,7 +140,15 @@ fn check_copied(
   scope: Scope,
   at: Str,
 ) -> List<Problem> {
-  origin = Origin.field(name, :path(path))
+  // Messages call a field of the whole source by its name alone, unless an item has that name.
+  alone: FieldPath = [name]
+  record_origin = Origin.path(path)
+  origin: Origin = if path.is_empty() and not scope.hides(name) {
+    :path(alone)
+  } else {
+    :field(name, record_origin)
+  }
+
   shape =
     scopes.field_shape(record.shape, name) else return problem(at, :unknown_source(origin.text()))
   wanted = schema.get(name) else return problem(at, :unknown_target)

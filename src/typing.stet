@@ -46,7 +46,12 @@ pub spec fn can_copy_field(name: Str, path: [Text], schema: Schema, scope: Scope
   found = scopes.shape_inside(record, name) else return false
   wanted = schema.get(name) else return false
 
-  origin = Origin.field(name, :path(path))
+  origin: Origin = if path.is_empty() and not scope.is_hidden(name) {
+    :path([name])
+  } else {
+    :field(name, :path(path))
+  }
+
   is_present = origin.is_guarded(scope) or (scope.is_certain(path) and not found.is_optional)
   (wanted.is_optional or is_present) and fits(found.kind, wanted.kind, origin, scope)
 }

@@ -1,5 +1,5 @@
 import mappings { FieldCopy, Malformed, Refused, Rule }
-import ./helpers { checked, problems }
+import ./helpers { checked, problems, problems_of_x, values_of_x }
 
 test "a copy of the whole source stands among the rules, and keeps the source's order" {
   mapping = checked(
@@ -18,7 +18,7 @@ test "a field whose type doesn't fit is refused, unless it's left to another rul
   source = `{"id":"integer","total":"decimal_text"}`
   target = `{"id":"integer","total":"decimal"}`
   expect problems(target, `[{"copy":[]}]`, source)
-    == ["total: must be a decimal, but the source.total is decimal text"]
+    == ["total: must be a decimal, but total is decimal text"]
 
   rules = `[{"copy":[],"except":["total"]},{"to":"total","number":"total"}]`
   expect checked(target, rules, source).convert_json(`{"id":1,"total":"19.90"}`)
@@ -77,6 +77,77 @@ test "a copy has only a path and a list of names" {
     (`[{"copy":null}]`, "[0].copy"),
   )
   expect (("{mappings.read_rules(rules).size} rules") catch Malformed(e) { copy e.at }) == place
+}
+
+test "a copied field that may be absent needs a guard on it, or an optional target" {
+  source =
+    `{"note": "text?", "shipping": {"record": {"city": "text", "zip": "text?"}, "optional": true}}`
+  target = `{"city": "text", "zip": "text"}`
+  unguarded = "may be absent, so it needs a guard or a fallback"
+  expect problems(`{"note": "text"}`, `[{"copy": []}]`, source) == ["note: note {unguarded}"]
+  expect problems(target, `[{"copy": "shipping"}]`, source)
+    == ["city: shipping.city {unguarded}", "zip: shipping.zip {unguarded}"]
+  expect values_of_x(`{"record": {"city": "text?"}}`, `"fields": [{"copy": "shipping"}]`)
+    == [`{"city":"Leeds"}`, `{}`]
+
+  shape = `{"record": {"city": "text", "zip": "text"}, "optional": true}`
+  rule = `"if": {"present": "shipping.zip"}, "then": {"fields": [{"copy": "shipping"}]}`
+  expect values_of_x(shape, rule) == [`{"city":"Leeds","zip":"LS1"}`, "absent"]
+  expect problems_of_x(shape, rule.replace(".zip", "")) == ["x.zip: shipping.zip {unguarded}"]
+}
+
+test "a record or a list that's copied has to fit whole" {
+  expect problems(`{"buyer": {"record": {"name": "text"}}}`, `[{"copy": []}]`)
+    == ["buyer.phone: isn't in the target's schema"]
+  expect problems(`{"geo": {"list": "integer"}}`, `[{"copy": "address"}]`, parcel)
+    == ["geo[]: must be an integer, but address.geo[] is a number"]
+}
+
+test "a copy's fields are written once, and in every branch if they're required" {
+  target = `{"name": "text"}`
+  other = each(`{"copy": "buyer"}`, `{"to": "name", "constant": "x"}`)
+  expect problems(target, `[{"copy": "buyer"}, ` + other + "]") == ["name: may be written twice"]
+
+  branch = `[{"when": {"present": "note"}, "then": [{"copy": "buyer"}], "else": [$]}]`
+  expect problems(target, branch.replace("$", other)) == []
+  expect problems(target, branch.replace("$", ""))
+    == ["name: is required, but isn't always written"]
+}
+
+test "a name is matched exactly, and a name in except needn't be the target's" {
+  source = `{"a.b": "text", "a": {"record": {"b": "text"}}, "B": "text", "c ": "text", "": "text"}`
+  target = `{"a.b": "text?", "b": "text?", "c": "text?", "": "text"}`
+  document = `{"a.b": "1", "a": {"b": "2"}, "B": "3", "c ": "4", "": "5"}`
+  expect checked(target, `[{"copy": []}]`, source).convert_json(document) == `{"a.b":"1","":"5"}`
+  expect checked(target, `[{"copy": [], "except": ["a.b", "B", "B"]}]`, source)
+      .convert_json(document)
+    == `{"":"5"}`
+}
+
+test "a copy of the whole source takes the field that an item hides, and not its guards" {
+  source = `{"a": "text?", "b": {"list": "text?"}}`
+  target = `{"x": {"list": {"record": {"a": "text?"}}}}`
+  rules = `
+    [{"to": "x", "each": "b", "as": "a", "where": {"present": "a"},
+      "item": {"fields": [{"copy": []}]}}]
+    `
+  mapping = checked(target, rules, source)
+  expect mapping.convert_json(`{"a": "field", "b": ["item"]}`) == `{"x":[{"a":"field"}]}`
+  expect mapping.unused_fields() == []
+  expect problems(target.replace("?", ""), rules, source)
+    == ["x[].a: the source.a may be absent, so it needs a guard or a fallback"]
+}
+
+test "a copy finds its target's record inside other values" {
+  value = each(
+    `"first": [{"fields": [$]}]`,
+    `"first": {"flatten": [[{"fields": [$]}]]}`,
+    `"constant": null, "fallback": {"fields": [$]}`,
+    `"if": {"any": []}, "then": {"constant": null}, "else": {"fields": [$]}`,
+  )
+  shape = `{"record": {"name": "text"}, "optional": true}`
+  expect values_of_x(shape, value.replace("$", `{"copy": "buyer"}`))
+    == [`{"name":"Ada"}`, `{"name":"Bo"}`]
 }
 
 test "a copy can be built in code" {
