@@ -49,7 +49,8 @@ pub fn rules_json(rules: [Rule]) -> Tree {
       ("then", rules_json(then)),
       ("else", rules_json(otherwise)),
     ])
-    :copy_fields(_) => panic("the samples have no copies")
+    :copy_fields(copying) =>
+      object([("copy", path_json(copying.record)), ("except", texts_json(copying.except))])
   }))
 }
 
@@ -119,8 +120,8 @@ test "a mapping and a document that are written as JSON give the same result" {
   })
 }
 
-test "the samples that pass the check have many of each kind of value" {
-  keys: List<Str> = ["lookup", "join", "each", "number", "count", "first", "flatten", "sum"]
+test "the samples that pass the check have many copies, and many of each kind of value" {
+  keys: List<Str> = ["lookup", "join", "each", "number", "count", "first", "flatten", "sum", "copy"]
   var seen = List.filled(keys.size, 0)
   try_samples(each(1, 2, 3), (sample, _, _, edit _) => {
     text = rules_json(sample.rules).json()

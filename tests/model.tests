@@ -2,6 +2,7 @@
 import json { Tree }
 import mappings { Condition, Expression, Rule }
 import ../src/sums { plain_sum }
+import ./context { Context }
 import ./samples { try_samples }
 
 data World { document: Tree, items: Map<Text, Tree> = Map() }
@@ -16,22 +17,25 @@ fn dig(value: Tree, path: [Text]) -> Tree {
   dig(value.get(name) else return :null, path[1..])
 }
 
-fn World.writes(self, rules: [Rule]) -> List<(Text, Tree)> {
+fn World.writes(self, rules: [Rule], here: Context) -> List<(Text, Tree)> {
   rules.flat_map(rule => match rule {
-    :set(name, value) => [(copy name, @value(value))]
-    :when(test, then, otherwise) => @writes(if @passes(test) { then } else { otherwise })
-    :copy_fields(_) => panic("the samples have no copies")
+    :set(name, value) => [(copy name, @value(value, here.for_field(name)))]
+    :when(test, then, otherwise) => @writes(if @passes(test) { then } else { otherwise }, here)
+    :copy_fields(copying) =>
+      here.taken_by(copying).map(name => (copy name, dig(@at(copying.record), [name])))
   })
 }
 
-fn World.value(self, expression: Expression) -> Tree {
+fn World.value(self, expression: Expression, here: Context) -> Tree {
+  inner = here.inside(expression)
   match expression {
     :move(path) => @at(path)
     :constant(value) => value
-    :fallback(first, second) => @value(if @value(first) == :null { second } else { first })
-    :list(items) => :list(items.map(item => @value(item)))
+    :fallback(first, second) =>
+      @value(if @value(first, inner) == :null { second } else { first }, inner)
+    :list(items) => :list(items.map(item => @value(item, inner)))
     :record(rules) => {
-      writes = @writes(rules)
+      writes = @writes(rules, inner)
       expect Set.of(writes.map(write => write.0)).size == writes.size
 
       var record = json.from_members([])
@@ -41,14 +45,14 @@ fn World.value(self, expression: Expression) -> Tree {
 
       record
     }
-    :choice(test, then, otherwise) => @value(if @passes(test) { then } else { otherwise })
+    :choice(test, then, otherwise) => @value(if @passes(test) { then } else { otherwise }, inner)
     :lookup(path, table) => {
       key = @at(path)
       if key == :null { return :null }
       table.get(if key.as_int() is some(n) { "{n}" } else { plain_text(key) }) else :null
     }
     :join(parts, separator) => {
-      :list(items) = @value(parts) else return :null
+      :list(items) = @value(parts, inner) else return :null
       :text(items.map(item => plain_text(item)).join(separator))
     }
     :each(per_item) => {
@@ -57,13 +61,13 @@ fn World.value(self, expression: Expression) -> Tree {
       for item in items {
         var inside = copy self
         inside.items[per_item.name] = item
-        if inside.passes(per_item.condition) { mapped.push(inside.value(per_item.item)) }
+        if inside.passes(per_item.condition) { mapped.push(inside.value(per_item.item, inner)) }
       }
 
       :list(mapped)
     }
     :number(operand) => {
-      :text(text) = @value(operand) else return :null
+      :text(text) = @value(operand, inner) else return :null
       Tree.read_json(text) else panic("decimal text is JSON")
     }
     :count(count) => {
@@ -75,21 +79,21 @@ fn World.value(self, expression: Expression) -> Tree {
       }))
     }
     :first(list) => {
-      :list(items) = @value(list) else return :null
+      :list(items) = @value(list, inner) else return :null
       items.filter(item => item != :null).first() else :null
     }
     :flatten(lists) => {
-      :list(inner_lists) = @value(lists) else return :null
+      :list(inner_lists) = @value(lists, inner) else return :null
       var all = List<Tree>()
-      for inner in inner_lists.filter(inner => inner != :null) {
-        :list(items) = inner else panic("the check lets only lists be flattened")
+      for list in inner_lists.filter(list => list != :null) {
+        :list(items) = list else panic("the check lets only lists be flattened")
         for item in items { all.push(item) }
       }
 
       :list(all)
     }
     :sum(list) => {
-      :list(items) = @value(list) else return :null
+      :list(items) = @value(list, inner) else return :null
       Tree.read_json(plain_sum(items.map(item => item.json()))) else panic("a sum is JSON")
     }
   }
@@ -116,6 +120,7 @@ fn World.passes(self, condition: Condition) -> Bool {
 
 test "a conversion gives what the model does, and writes no field twice" {
   try_samples(each(1, 2, 3), (sample, mapping, document, edit _) => {
-    expect mapping.convert(document) == World { document }.value(:record(sample.rules))
+    top = context.of(sample.source, sample.target)
+    expect mapping.convert(document) == World { document }.value(:record(sample.rules), top)
   })
 }

@@ -2,7 +2,8 @@
 // pass the check, so these mostly have the right types, and take no care over what may be absent.
 import json { Tree }
 import mappings {
-  Condition, Count, Expression, FieldPath, Kind, Mapping, PerItem, Rule, Schema, Shape, Table,
+  Condition, Count, Expression, FieldCopy, FieldPath, Kind, Mapping, PerItem, Rule, Schema, Shape,
+  Table,
 }
 import random { Rng }
 
@@ -153,19 +154,38 @@ fn rules(edit rng: Rng, target: Schema, sources: [Source], depth: Int) -> List<R
     if rng.below(8) > 0 { return made }
   }
 
+  (copying, copied) = field_copy(edit rng, target, sources)
   for name, field in target {
-    if rng.below(12) > 0 {
+    if not copied.has(name) and rng.below(12) > 0 {
       made.push(:set(name, expression(edit rng, field, sources, depth)))
     }
+  }
+
+  if not copied.is_empty() and rng.below(12) > 0 {
+    made.insert(rng.below(made.size + 1), :copy_fields(copying))
   }
 
   made
 }
 
+// Draws a copy, and returns it with the fields that it's meant to take. There may be none.
+fn field_copy(edit rng: Rng, target: Schema, sources: [Source]) -> (FieldCopy, List<Text>) {
+  record = pick(edit rng, sources.filter(source => source.kind is :record(_)))
+  :record(fields) = record.kind else panic("it's a record")
+  var except = List<Text>(), copied = List<Text>()
+  for name, field in fields {
+    if target.get(name) is some(wanted) and is_alike(field.kind, wanted.kind) and rng.below(5) > 0 {
+      copied.push(name)
+    } else if target.has(name) or rng.below(2) == 0 {
+      except.push(name)
+    }
+  }
+
+  (FieldCopy(record.path, except), copied)
+}
+
 fn expression(edit rng: Rng, wanted: Shape, sources: [Source], depth: Int) -> Expression {
-  alike = sources.filter(
-    source => source.kind == wanted.kind or (wanted.kind is :scalar and is_scalar(source.kind))
-  )
+  alike = sources.filter(source => is_alike(source.kind, wanted.kind))
   keys = sources.filter(
     source => source.kind is :text | :decimal_text | :integer | :boolean | :one_of(_)
   )
@@ -210,6 +230,10 @@ fn expression(edit rng: Rng, wanted: Shape, sources: [Source], depth: Int) -> Ex
 fn list_of(edit rng: Rng, item: Shape) -> Shape {
   kind = Kind.list(Shape { ..item, is_optional: rng.below(2) == 0 })
   Shape { kind, is_optional: rng.below(2) == 0 }
+}
+
+fn is_alike(found: Kind, wanted: Kind) -> Bool {
+  found == wanted or (wanted is :scalar and is_scalar(found))
 }
 
 fn is_scalar(kind: Kind) -> Bool { kind is not :list(_) | :record(_) }

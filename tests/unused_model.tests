@@ -2,6 +2,7 @@
 import json { Tree }
 import mappings { Condition, Expression, Kind, Rule, Shape }
 import random { Rng }
+import ./context { Context }
 import ./helpers { place_of }
 import ./samples { try_samples }
 
@@ -29,32 +30,34 @@ fn condition_uses(condition: Condition, items: Items) -> List<Use> {
   }
 }
 
-fn rule_uses(rules: [Rule], items: Items) -> List<Use> {
+fn rule_uses(rules: [Rule], items: Items, here: Context) -> List<Use> {
   rules.flat_map(rule => match rule {
-    :set(_, value) => uses(value, items)
+    :set(name, value) => uses(value, items, here.for_field(name))
     :when(test, then, otherwise) =>
-      condition_uses(test, items) + rule_uses(then, items) + rule_uses(otherwise, items)
-    :copy_fields(_) => panic("the samples have no copies")
+      condition_uses(test, items) + rule_uses(then, items, here) + rule_uses(otherwise, items, here)
+    :copy_fields(copying) => path_uses(copying.record, items) + here.taken_by(copying)
+      .map(name => Use.whole(place_of(name, place_at(copying.record, items))))
   })
 }
 
-fn uses(expression: Expression, items: Items) -> List<Use> {
+fn uses(expression: Expression, items: Items, here: Context) -> List<Use> {
+  inner = here.inside(expression)
   match expression {
     :move(path) | :lookup(path, _) => path_uses(path, items) + [Use.whole(place_at(path, items))]
     :constant(_) => []
-    :fallback(first, second) => uses(first, items) + uses(second, items)
-    :list(parts) => parts.flat_map(part => uses(part, items))
-    :record(rules) => rule_uses(rules, items)
+    :fallback(first, second) => uses(first, items, inner) + uses(second, items, inner)
+    :list(parts) => parts.flat_map(part => uses(part, items, inner))
+    :record(rules) => rule_uses(rules, items, inner)
     :choice(test, then, otherwise) =>
-      condition_uses(test, items) + uses(then, items) + uses(otherwise, items)
+      condition_uses(test, items) + uses(then, items, inner) + uses(otherwise, items, inner)
     :join(operand, _) | :number(operand) | :first(operand) | :flatten(operand) | :sum(operand) =>
-      uses(operand, items)
+      uses(operand, items, inner)
     :each(per_item) => {
       var inside = copy items
       inside[per_item.name] = "{place_at(per_item.list, items)}[]"
       path_uses(per_item.list, items)
         + condition_uses(per_item.condition, inside)
-        + uses(per_item.item, inside)
+        + uses(per_item.item, inside, inner)
     }
     :count(count) => {
       var inside = copy items
@@ -79,8 +82,8 @@ fn left_over(kind: Kind, place: Text, used: [Use]) -> List<Text> {
 
 test "the unused fields are just those that the model leaves over" {
   try_samples(each(7, 8, 9), (sample, mapping, _, edit _) => {
-    expect mapping.unused_fields()
-      == left_over(:record(sample.source), "", rule_uses(sample.rules, Items()))
+    used = rule_uses(sample.rules, Items(), context.of(sample.source, sample.target))
+    expect mapping.unused_fields() == left_over(:record(sample.source), "", used)
   })
 }
 

@@ -1,5 +1,6 @@
-// Tests that a guard counts for a field whether it's moved by itself or with its whole record.
-import mappings { Condition, Expression, FieldPath, Kind, Schema, Shape }
+// Tests that a guard counts for a field whether it's moved by itself, moved with its whole
+// record or copied.
+import mappings { Condition, Expression, FieldCopy, FieldPath, Kind, Problem, Rule, Schema, Shape }
 import random { Rng }
 import ./helpers { problems }
 import ./samples { Source }
@@ -48,6 +49,34 @@ test "a record can be moved whole just if each of its fields could be moved by i
 
   // Otherwise the samples would show little.
   expect 50 < guarded < 500
+}
+
+fn problems_under(
+  test: Condition,
+  rules: List<Rule>,
+  source: Schema,
+  target: Schema,
+) -> List<Problem> {
+  _ = mappings.check(source, target, [:when(test, rules, rules)]) catch e { return e.problems }
+  []
+}
+
+test "a copy has just the problems that a move of each of its fields would" {
+  var rng = random.new(each(16, 17)), accepted = 0, refused = 0
+  for _ in 0..1000 {
+    (source, record, test) = samples.guarded_record(edit rng)
+    var required = List<Source>()
+    :record(target) = stricter(edit rng, record, edit required) else panic("it's a record")
+    if target.is_empty() { continue }
+
+    moves = target.keys().map(name => Rule.set(name, :move(record.path + [name])))
+    found = problems_under(test, [:copy_fields(FieldCopy(record.path))], source, target)
+    expect found == problems_under(test, moves, source, target)
+    if found.is_empty() { accepted += 1 } else { refused += 1 }
+  }
+
+  // Otherwise the samples would show little.
+  expect accepted > 100 and refused > 100
 }
 
 test "a guard on an item doesn't count for the source's field that the item hides" {
