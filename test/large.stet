@@ -43,6 +43,32 @@ fn wide_record(count: Size) {
   )
 }
 
+fn wide_copies(count: Size) {
+  schema = "\{{listed(count, i => "\"a{i}\":\"text\"")}}"
+  document = "\{{listed(count, i => "\"a{i}\":\"{i}\"")}}"
+  run("{count} copied fields", schema, schema, `[{"copy":[]}]`, document, document)
+
+  // Neither the names that a copy skips nor the fields that it leaves may be searched for each
+  // field or each item.
+  skipped = listed(count - 1, i => "\"a{i + 1}\"")
+  run(
+    "{count} items, each with one copied field of {count}",
+    source: "\{\"r\":\{\"record\":{schema}},\"l\":\{\"list\":\"integer\"}}",
+    target: "\{\"r\":\{\"record\":{schema}},\"l\":\{\"list\":\{\"record\":{schema.replace("text", "text?")}}}}",
+    rules: "[\{\"copy\":[],\"except\":[\"l\"]},\{\"to\":\"l\",\"each\":\"l\",\"as\":\"i\",\"where\":\{\"present\":\"i\"},\"item\":\{\"fields\":[\{\"copy\":\"r\",\"except\":[{skipped}]}]}}]",
+    document: "\{\"r\":{document},\"l\":[{listed(count, _ => "0")}]}",
+    expected: "\{\"r\":{document},\"l\":[{listed(count, _ => `{"a0":"0"}`)}]}",
+  )
+}
+
+fn deep_copy(depth: Size) {
+  schema = `{"a":` + `{"list":`.repeat(depth) + `{"record":{"b":"text"}}` + "}".repeat(depth + 1)
+  document = `{"a":` + "[".repeat(depth) + `{"b":"c"}` + "]".repeat(depth) + "}"
+  item =
+    `"each":"a","as":"a","item":{`.repeat(depth) + `"fields":[{"copy":"a"}]` + "}".repeat(depth)
+  run("a copy {depth} deep", schema, schema, "[\{\"to\":\"a\",{item}}]", document, document)
+}
+
 fn large_table(count: Size) {
   options = listed(count, i => "\"k{i}\"")
   run(
@@ -166,11 +192,13 @@ fn answer(mapping: mappings.Mapping, document: Str) -> Text {
 fn main() {
   long_list(1_000_000)
   wide_record(100_000)
+  wide_copies(100_000)
   large_table(100_000)
   long_sums()
   long_order(1_000_000)
   left_out(100_000)
   deep_lists(9_990)
+  deep_copy(9_990)
   long_chain(9_990)
   deep_picks(9_990)
   late_faults(1_000_000, 9_990)
