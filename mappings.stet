@@ -71,11 +71,11 @@ pub fn check(take source: Schema, take target: Schema, take rules: List<Rule>) -
   claim terminates
 
   source_shape = shapes.required(:record(source))
-  resolver.resolve_rules(edit rules, target, :source(source_shape))
-  found = checker.check_record(rules, target, :source(source_shape), "")
+  resolved = resolver.resolve(rules, target, :source(source_shape))
+  found = checker.check_record(resolved, target, :source(source_shape), "")
   if not found.is_empty() { fail Refused { problems: found } }
 
-  Mapping { source: source_shape, target, rules }
+  Mapping { source: source_shape, target, rules: resolved }
 }
 
 // Converts a document, or fails if it doesn't match the source's schema. It has no limit on its

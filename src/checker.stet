@@ -119,7 +119,7 @@ fn check_copy(copying: FieldCopy, schema: Schema, scope: Scope, at: Str) -> List
   var problems = List<Problem>()
   for name in copying.except {
     if not fields.has(name) {
-      problems += problem(at, :unknown_source(path_text(copying.record + [name])))
+      problems += problem(at, :unknown_source(path_text(copy copying.record + [name])))
     }
   }
 
@@ -202,9 +202,8 @@ fn check_expression(
 
   match expression {
     :move(path) => {
-      source = path_text(path)
-      found = scope.find(path) else return problem(at, :unknown_source(source))
-      check_presence(found.may_be_absent, wanted, source, at)
+      found = scope.find(path) else return problem(at, :unknown_source(path_text(path)))
+      check_presence(found.may_be_absent, wanted, path, at)
         + check_move(found.shape.kind, wanted.kind, :path(path), scope, at)
     }
     :constant(value) => {
@@ -272,7 +271,7 @@ fn check_each(each: PerItem, wanted: Wanted, scope: Scope, at: Str) -> List<Prob
     wanted.kind.item() else return problem(at, :built_misfit(:list, wanted.kind.outline()))
 
   item_scope = Scope.item(each.name, item_shape, scope)
-  check_presence(found.may_be_absent, wanted, source, at)
+  check_presence(found.may_be_absent, wanted, each.list, at)
     + check_condition(each.condition, item_scope, at)
     + check_expression(each.item, wanted_item, :branch(each.condition, true, item_scope), "{at}[]")
 }
@@ -290,7 +289,7 @@ fn check_count(count: Count, wanted: Wanted, scope: Scope, at: Str) -> List<Prob
   :list(item_shape) =
     found.shape.kind else return problem(place, :not_a_list(source, found.shape.kind.outline()))
 
-  check_presence(found.may_be_absent, wanted, source, place)
+  check_presence(found.may_be_absent, wanted, count.list, place)
     + check_condition(count.condition, :item(count.name, item_shape, scope), at)
 }
 
@@ -349,7 +348,7 @@ fn check_lookup(
     return problem(at, :not_a_key(source, kind.outline()))
   }
 
-  check_presence(found.may_be_absent, wanted, source, at)
+  check_presence(found.may_be_absent, wanted, path, at)
     + check_entries(table, kind, wanted, source, at)
     + if wanted.is_optional { [] } else { check_coverage(table, kind, source, at) }
 }
@@ -400,8 +399,12 @@ fn check_coverage(table: Table, kind: Kind, source: Str, at: Str) -> List<Proble
   if unlisted.is_empty() { [] } else { problem(at, :keys_unlisted(source, unlisted)) }
 }
 
-fn check_presence(may_be_absent: Bool, wanted: Wanted, source: Str, at: Str) -> List<Problem> {
-  if may_be_absent and not wanted.is_optional { problem(at, :unguarded(source)) } else { [] }
+fn check_presence(may_be_absent: Bool, wanted: Wanted, path: [Text], at: Str) -> List<Problem> {
+  if may_be_absent and not wanted.is_optional {
+    problem(at, :unguarded(path_text(path)))
+  } else {
+    []
+  }
 }
 
 // Checks that every value of the kind that was found is also of the kind that's wanted.

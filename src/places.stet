@@ -51,7 +51,7 @@ pub fn Places.find(self, holder: Place, step: Step) -> Place? {
 }
 
 // The same, but it numbers the place if it's new.
-pub fn Places.enter(edit self, holder: Place, step: Step) -> Place {
+pub inline fn Places.enter(edit self, holder: Place, step: Step) -> Place {
   proved require @has(holder)
   spec route = (old @routes)[holder] + [step]
 

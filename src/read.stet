@@ -117,14 +117,18 @@ table kind_named(name: Str) -> Kind? {
 fn rules_in(part: Part) -> List<Rule> fails Malformed { part.list(rule_in) }
 
 fn rule_in(part: Part) -> Rule fails Malformed {
-  condition = part.get("when") else {
-    if part.get("copy") is not none { return :copy_fields(copy_in(part)) }
-    return :set(target_in(part), expression_with(part, ["to"]))
-  }
-
+  condition = part.get("when") else return set_or_copy_in(part)
   part.deny_unknown_names(["when", "then", "else"])
   otherwise = if part.get("else") is some(rules) { rules_in(rules) } else { [] }
   :when(condition_in(condition), rules_in(part.at("then")), otherwise)
+}
+
+// Most rules set a field, and reading one refuses a member named copy. So that's tried first.
+fn set_or_copy_in(part: Part) -> Rule fails Malformed {
+  Rule.set(target_in(part), expression_with(part, ["to"])) catch e {
+    if part.get("copy") is none { fail e }
+    :copy_fields(copy_in(part))
+  }
 }
 
 fn copy_in(part: Part) -> FieldCopy fails Malformed {

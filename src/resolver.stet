@@ -5,7 +5,13 @@ import ./shapes { Kind, Schema }
 import ./syntax { Expression, Rule }
 
 // Resolves the rules that build a record of this schema.
-pub fn resolve_rules(edit rules: List<Rule>, schema: Schema, scope: Scope) {
+pub fn resolve(take rules: List<Rule>, schema: Schema, scope: Scope) -> List<Rule> {
+  // Looking for a copy costs far less than following the schemas does.
+  if has_copy(rules) { resolve_rules(edit rules, schema, scope) }
+  rules
+}
+
+fn resolve_rules(edit rules: List<Rule>, schema: Schema, scope: Scope) {
   for edit rule in rules { resolve_rule(edit rule, schema, scope) }
 }
 
@@ -51,5 +57,25 @@ fn record_in(field: Kind) -> read Schema? {
     :record(schema) => schema
     :list(item) => record_in(item.kind)
     else => none
+  }
+}
+
+fn has_copy(rules: [Rule]) -> Bool {
+  rules.any(rule => match rule {
+    :set(_, value) => holds_copy(value)
+    :when(_, then, otherwise) => has_copy(then) or has_copy(otherwise)
+    :copy_fields(_) => true
+  })
+}
+
+fn holds_copy(expression: Expression) -> Bool {
+  match expression {
+    :move(_) | :constant(_) | :lookup(_, _) | :count(_) => false
+    :fallback(first, second) | :choice(_, first, second) => holds_copy(first) or holds_copy(second)
+    :list(items) => items.any(item => holds_copy(item))
+    :record(rules) => has_copy(rules)
+    :join(operand, _) | :number(operand) | :first(operand) | :flatten(operand) | :sum(operand) =>
+      holds_copy(operand)
+    :each(each) => holds_copy(each.item)
   }
 }

@@ -181,7 +181,8 @@ fn Usage.list_inside(
       == ((old unused).has(other) or uses.is_unused_inside(other, route, kind, rules))
   }
 
-  if @taken.has(place) { return }
+  // Only a list or a record has places inside it.
+  if kind is not :list(_) | :record(_) or @taken.has(place) { return }
 
   if kind is :list(item) {
     @list_at(item.kind, place, :item, edit route, edit unused, rules)
