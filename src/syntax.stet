@@ -18,7 +18,7 @@ pub type FieldCopy {
   pub record: FieldPath,
   pub except: List<Text>,
   // The fields that it takes, in the source's order. There are none until it's resolved.
-  internal readonly fields: List<Text> = [],
+  internal readonly fields: Frozen<List<Text>> = Frozen.of([]),
 }
 
 pub FieldCopy is Equal
@@ -27,10 +27,19 @@ pub fn FieldCopy.new(take record: FieldPath, take except: List<Text> = []) -> Fi
   FieldCopy { record, except }
 }
 
+// The lists of fields that a mapping's copies take. Each is kept once, since a large record may be
+// copied in thousands of places.
+internal type FieldLists = Set<Frozen<List<Text>>>
+
 // Chooses the fields, given the schemas of the two records.
-internal fn FieldCopy.resolve(edit self, source: Schema, target: Schema) {
+internal fn FieldCopy.resolve(edit self, source: Schema, target: Schema, edit lists: FieldLists) {
   skipped = Set.of(@except)
-  @fields = source.keys().filter(name => target.has(name) and not skipped.has(name))
+  @fields = Frozen.of(source.keys().filter(name => target.has(name) and not skipped.has(name)))
+  if lists.position(@fields) is some(index) {
+    @fields = lists.key_at(index)
+  } else {
+    lists.add(@fields)
+  }
 }
 
 // Gives a value, or is absent.

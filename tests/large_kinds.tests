@@ -37,6 +37,7 @@ test "no kind of rule copies or prints a large shape each time that it's used" {
     `{"constant": 1}`,
     `{"list": []}`,
     `{"fields": []}`,
+    `{"fields": [{"copy": "large"}]}`,
     `{"join": []}`,
     `{"if": {"field": "large", "equals": 1}, "then": {"constant": null}}`,
     `{"lookup": "large", "table": {"?": null}}`,
