@@ -11,7 +11,9 @@ import ./src/parts
 import ./src/places
 import ./src/problems
 import ./src/read
+import ./src/resolution
 import ./src/resolver
+import ./src/scopes
 import ./src/shapes
 import ./src/syntax
 import ./src/typing
@@ -61,8 +63,10 @@ Refused is Shown {
 // Checks that the rules turn every valid source into a valid target.
 pub fn check(take source: Schema, take target: Schema, take rules: List<Rule>) -> Mapping
     fails Refused {
+  spec scope = scopes.Scope.source(Shape { kind: :record(old source) })
+
   claim succeeds
-    == typing.builds(old rules, old target, :source(Shape { kind: :record(old source) }))
+    == typing.builds(resolution.resolved(old rules, old target, scope), old target, scope)
   claim if succeeds {
     result.maps(old source, old target) and result.has_rules(old rules)
   }
@@ -92,7 +96,7 @@ pub fn Mapping.convert(self, document: Tree) -> Tree fails Mismatch {
     meaning.value_of(result) == :record(meaning.written(@rules, :source(document)))
   }
 
-  // A value that's simply moved is never lost or changed.
+  // A value that's simply moved or copied is never lost or changed.
   claim if succeeds {
     every rule in @rules { meaning.arrives_intact(rule, :source(document), result) }
   }
@@ -153,5 +157,8 @@ pub spec fn Mapping.maps(self, source: Schema, target: Schema) -> Bool {
   @source.kind is :record(schema) and identical(schema, source) and identical(@target, target)
 }
 
-// Whether these are the rules that this mapping converts by.
-pub spec fn Mapping.has_rules(self, rules: List<Rule>) -> Bool { identical(@rules, rules) }
+// Whether these are the rules that this mapping converts by, with each copy taking the fields that
+// the two schemas give it.
+pub spec fn Mapping.has_rules(self, rules: List<Rule>) -> Bool {
+  identical(@rules, resolution.resolved(rules, @target, :source(@source)))
+}

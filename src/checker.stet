@@ -111,6 +111,8 @@ fn check_rule(rule: Rule, schema: Schema, scope: Scope, at: Str) -> List<Problem
 }
 
 fn check_copy(copying: FieldCopy, schema: Schema, scope: Scope, at: Str) -> List<Problem> {
+  claim result.is_empty() == typing.can_copy(copying, schema, scope)
+
   source = path_text(copying.record)
   found = scope.find(copying.record) else return problem(at, :unknown_source(source))
   :record(fields) =
@@ -140,6 +142,10 @@ fn check_copied(
   scope: Scope,
   at: Str,
 ) -> List<Problem> {
+  proved require identical(scope.shape_at(path), some(record.shape))
+  proved require record.may_be_absent != scope.is_certain(path)
+  claim result.is_empty() == typing.can_copy_field(name, path, schema, scope)
+
   // Messages call a field of the whole source by its name alone, unless an item has that name.
   alone: FieldPath = [name]
   record_origin = Origin.path(path)

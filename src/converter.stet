@@ -117,13 +117,39 @@ fn apply_rule(
         proof_only(:branch(condition, false, scope)),
       )
     }
-    :copy_fields(copying) => copy_fields(edit record, copying, input)
+    :copy_fields(copying) => copy_fields(edit record, copying, input, schema, scope)
   }
 }
 
-fn copy_fields(edit record: Tree, copying: FieldCopy, input: Input) {
+fn copy_fields(
+  edit record: Tree,
+  copying: FieldCopy,
+  input: Input,
+  schema: ProofOnly<Schema>,
+  scope: ProofOnly<Scope>,
+) {
+  proved require agrees(input, scope), typing.can_copy(copying, schema, scope)
+  proved require is_part_of(record, schema), every name in copying.fields { not has(record, name) }
+  claim is_part_of(record, schema)
+  claim every name: Text {
+    if record.member_named(name) != (old record).member_named(name) {
+      has(record, name) and copying.fields.has(name)
+    }
+  }
+
+  claim every name, shape in schema {
+    if not shape.is_optional and copying.fields.has(name) { has(record, name) }
+  }
+
+  claim members(record) == members(old record) + meaning.written_by(:copy_fields(copying), input)
+  claim meaning.arrives_intact(:copy_fields(copying), input, record)
+
   source = input.get(copying.record)
-  for name in copying.fields {
+  for index, name in copying.fields {
+    invariant members(record)
+      == members(old record) + meaning.copied(copying.fields[..index], source)
+
+    proof soundness.copied_value_conforms(name, copying.record, schema, input, scope)
     value = shapes.field(source, name)
     if value is not :null { write(edit record, name, value) }
   }

@@ -165,9 +165,15 @@ pub spec fn passes(condition: Condition, input: Input) -> Bool {
   }
 }
 
-// Whether a rule's field holds the source's very value, if the rule is a plain move. This uses none
-// of the definitions above, so it doesn't share their mistakes.
+// Whether a rule's field holds the source's very value, if the rule is a plain move, and the same
+// for each field of a copy. This uses none of the definitions above, so it doesn't share their
+// mistakes.
 pub spec fn arrives_intact(rule: Rule, input: Input, record: Tree) -> Bool {
-  :set(name, :move(path)) = rule else return true
-  field_of(record, name) == input.value_at(path)
+  match rule {
+    :set(name, :move(path)) => field_of(record, name) == input.value_at(path)
+    :copy_fields(copying) => every name in copying.fields {
+      field_of(record, name) == field_of(input.value_at(copying.record), name)
+    }
+    else => true
+  }
 }

@@ -120,7 +120,34 @@ proof fn rule_agrees(rule: Rule, lists: [NamedList], a: Input, b: Input, route: 
       rules_agree(then, lists, a, b, route)
       rules_agree(otherwise, lists, a, b, route)
     }
-    :copy_fields(copying) => path_agrees(copying.record, lists, a, b, route)
+    :copy_fields(copying) => {
+      path_agrees(copying.record, lists, a, b, route)
+      at = route_of(copying.record, lists)
+      prove every name in copying.fields { not (at + [:field(name)]).is_prefix_of(route) } by {
+        // The field is taken whole, so the route can't lead to it or inside it.
+        prove uses.rule_makes(rule, lists, :reached(at + [:field(name)]))
+        prove uses.rule_makes(rule, lists, :taken(at + [:field(name)]))
+      }
+
+      copies_agree(
+        copying.fields,
+        a.value_at(copying.record),
+        b.value_at(copying.record),
+        at,
+        route,
+      )
+    }
+  }
+}
+
+proof fn copies_agree(names: [Text], a: Tree, b: Tree, at: [Step], route: [Step]) {
+  require at != route, are_alike(a, b, at, route)
+  require every name in names { not (at + [:field(name)]).is_prefix_of(route) }
+  claim meaning.copied(names, a) == meaning.copied(names, b)
+
+  if names.last() is some(name) {
+    copies_agree(names[..names.size - 1], a, b, at, route)
+    prove field_of(a, name) == field_of(b, name)
   }
 }
 

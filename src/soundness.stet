@@ -55,6 +55,30 @@ pub proof fn moved_value_conforms(path: [Text], wanted: Shape, input: Input, sco
   }
 }
 
+pub proof fn copied_value_conforms(
+  name: Str,
+  path: [Text],
+  schema: Schema,
+  input: Input,
+  scope: Scope,
+) {
+  require agrees(input, scope), typing.can_copy_field(name, path, schema, scope)
+  claim schema.get(name) is some(wanted) and conforms(field_of(input.value_at(path), name), wanted)
+
+  value = field_of(input.value_at(path), name)
+  value_has_its_shape(path, input, scope)
+  field_comes_from(input.value_at(path), name, :path(path), input, scope)
+  if scope.shape_at(path) is some(record)
+      and scopes.shape_inside(record, name) is some(found)
+      and value is not :null {
+    if path.is_empty() and not scope.is_hidden(name) {
+      fitting_value_conforms(value, found, schema[name], :path([name]), input, scope)
+    } else {
+      fitting_value_conforms(value, found, schema[name], :field(name, :path(path)), input, scope)
+    }
+  }
+}
+
 pub proof fn value_has_its_shape(path: [Text], input: Input, scope: Scope) {
   require agrees(input, scope), scope.shape_at(path) is not none
   claim scope.shape_at(path) is some(shape)

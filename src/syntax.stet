@@ -20,6 +20,9 @@ pub type FieldCopy {
   // The fields that it takes, in the source's order. There are none until it's resolved.
   internal readonly fields: Frozen<List<Text>> = Frozen.of([]),
 }
+  claim every j in 0..@fields.size {
+    every i in 0..j { @fields[i] != @fields[j] }
+  }
 
 pub FieldCopy is Equal
 
@@ -32,14 +35,29 @@ pub fn FieldCopy.new(take record: FieldPath, take except: List<Text> = []) -> Fi
 internal type FieldLists = Set<Frozen<List<Text>>>
 
 // Chooses the fields, given the schemas of the two records.
-internal fn FieldCopy.resolve(edit self, source: Schema, target: Schema, edit lists: FieldLists) {
+internal fn FieldCopy.resolve(
+  self,
+  source: Schema,
+  target: Schema,
+  edit lists: FieldLists,
+) -> FieldCopy {
+  claim identical(result, @between(source, target))
+
   skipped = Set.of(@except)
-  @fields = Frozen.of(source.keys().filter(name => target.has(name) and not skipped.has(name)))
-  if lists.position(@fields) is some(index) {
-    @fields = lists.key_at(index)
-  } else {
-    lists.add(@fields)
+  fields = Frozen.of(source.keys().filter(name => target.has(name) and not skipped.has(name)))
+  if lists.position(fields) is some(index) {
+    return FieldCopy { ..self, fields: lists.key_at(index) }
   }
+
+  lists.add(fields)
+  FieldCopy { ..self, fields }
+}
+
+// This copy, once it takes each field that both schemas list and `except` doesn't, in the source's
+// order.
+internal spec fn FieldCopy.between(self, source: Schema, target: Schema) -> FieldCopy {
+  names = source.keys().filter(name => target.has(name) and not @except.has(name))
+  FieldCopy { ..self, fields: Frozen.of(names) }
 }
 
 // Gives a value, or is absent.

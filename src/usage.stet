@@ -61,8 +61,36 @@ fn Usage.add_rules(edit self, rules: [Rule]) {
 }
 
 fn Usage.add_copy(edit self, copying: FieldCopy) {
+  claim @lists == old @lists
+  claim every use: Use {
+    @has(use) == ((old self).has(use) or uses.rule_makes(:copy_fields(copying), @lists, use))
+  }
+
   record = @reach(copying.record)
-  for name in copying.fields { _ = @taken.add(@reached.enter(record, :field(name))) }
+  spec route = uses.route_of(copying.record, @lists)
+  for index, name in copying.fields {
+    invariant @reached.has(record) and @reached.routes[record] == route
+    invariant every use: Use {
+      @has(use)
+        == ((old self).has(use)
+          or uses.path_makes(copying.record, @lists, use)
+          or any i in 0..index { uses.takes(route + [:field(copying.fields[i])], use) })
+    }
+
+    @take_field(record, name)
+  }
+}
+
+fn Usage.take_field(edit self, record: Place, name: Text) {
+  proved require @reached.has(record)
+  spec route = (old @reached.routes)[record]
+
+  claim @lists == old @lists and @reached.has(record) and @reached.routes[record] == route
+  claim every use: Use {
+    @has(use) == ((old self).has(use) or uses.takes(route + [:field(name)], use))
+  }
+
+  _ = @taken.add(@reached.enter(record, :field(name)))
 }
 
 fn Usage.add_expression(edit self, expression: Expression) {
