@@ -145,10 +145,7 @@ proof fn copies_agree(names: [Text], a: Tree, b: Tree, at: [Step], route: [Step]
   require every name in names { not (at + [:field(name)]).is_prefix_of(route) }
   claim meaning.copied(names, a) == meaning.copied(names, b)
 
-  if names.last() is some(name) {
-    copies_agree(names[..names.size - 1], a, b, at, route)
-    prove field_of(a, name) == field_of(b, name)
-  }
+  if names.last() is some(name) { copies_agree(names[..names.size - 1], a, b, at, route) }
 }
 
 proof fn expression_agrees(
