@@ -72,6 +72,7 @@ A mapping is a list of rules, which build one record.
 |-|-|
 | `{"to": NAME, …}` | Writes one field, or leaves it out if the value is absent. The other members are a value from the next table. |
 | `{"when": CONDITION, "then": RULES, "else": RULES}` | Applies one list of rules or the other. `else` is optional. |
+| `{"copy": PATH, "except": [NAME, …]}` | Copies the fields that have the same name on both sides, from the source's record at PATH. `except` is optional. |
 
 | Value | What it gives |
 |-|-|
@@ -98,6 +99,24 @@ A PATH is names joined by dots. If a name has a dot in it, write a list of names
 | `{"present": PATH}` | The value isn't absent |
 | `{"field": PATH, "equals": JSON}` | The value is this scalar |
 | `{"not": CONDITION}`, `{"all": [CONDITION, …]}`, `{"any": [CONDITION, …]}` | As they say |
+
+## Copying fields with the same name
+A `copy` takes each field that both the source's record at PATH and the record that's being built list under exactly the same name, other than those in `except`. It may stand wherever a rule may, and PATH may be an item's name, or `[]` for the whole source. Here is a source's schema, a target's, and the rules between them:
+
+```json
+{"id": "integer", "total": "decimal_text", "note": "text?", "secret": "text"}
+{"note": "text?", "total": "decimal", "id": "number"}
+[{"copy": [], "except": ["total"]}, {"to": "total", "number": "total"}]
+```
+
+They turn `{"note":"hi","total":"19.90","secret":"x","id":7}` into `{"id":7,"note":"hi","total":19.90}`, and `secret` is unused.
+
+- The fields come where the rule stands, in the order of the source's schema. An absent value is left out, and a record or a list is copied whole.
+- Each field is checked as a move of it would be, and a problem is reported at that field of the target. Its type has to fit, and if it may be absent, it needs a guard or an optional target. To give a field a rule of its own, list it in `except`, or it would be written twice.
+- The check also refuses a PATH that isn't a record, a name in `except` that the source's record doesn't list, and a copy with no field to take.
+- A copy uses the fields that it takes, and no others.
+
+In code, that copy is `:copy_fields(mappings.FieldCopy([], except: ["total"]))`.
 
 ## Totals, counts and picks
 Values may stand inside one another, so an `each` can make the list that's added up, picked from or flattened. This is demo/totals.stet:
@@ -216,13 +235,14 @@ These hold for all schemas, rules and documents, unless the stack or the memory 
 - **A mapping that passes the check turns every valid source into a target of the right shape.** `convert` ends, doesn't fail, and returns every required field, no unknown one and the right type in each, at every depth.
 - **No required target is left empty because an optional source was absent.** That follows from the above, since the converter has no defaults of its own.
 - **No target field is written twice.**
-- **Each field gets the value that its rule says.** `convert` applies the rules that `check` was given, and returns just the fields that they write, in their order, at every depth. src/meaning.stet defines each move, constant, lookup, join, condition, fallback, `each`, `number`, `first`, `count`, `flatten` and `sum`, down to the bytes of a text and the spelling of a number.
+- **Each field gets the value that its rule says.** `convert` applies the rules that `check` was given, and returns just the fields that they write, in their order, at every depth. src/meaning.stet defines each move, copy, constant, lookup, join, condition, fallback, `each`, `number`, `first`, `count`, `flatten` and `sum`, down to the bytes of a text and the spelling of a number.
+- **A copy takes just the fields that both schemas list and `except` doesn't, and each value arrives as it was.** src/resolution.stet defines which fields those are, wherever the copy stands. Rules with no copy are checked and run as they were given.
 - **A sum is never rounded, and is spelled the same whatever the order of its items.** It's worth exactly what its items are together, and has as many places as the one with most. src/decimals.stet defines what a decimal is worth and how a sum is spelled.
 - **A field that's listed as unused can't change a result.** Two valid sources that differ only in that field are converted alike.
-- `unused_fields` finds every outermost field that no rule reads or tests, and no other. src/uses.stet defines a use.
+- `unused_fields` finds every outermost field that no rule reads or tests, and no other. That includes what a copy leaves behind. src/uses.stet defines a use.
 - `without_unknown_fields` drops each field that the schema doesn't list, at every depth, and keeps every other field and value.
 - `convert` refuses every source that doesn't match its schema.
-- `check` accepts exactly the mappings that follow the typing rules in src/typing.stet.
+- `check` accepts exactly the mappings that follow the typing rules in src/typing.stet, once each copy has its fields.
 - `check`, `unused_fields` and `without_unknown_fields` also end without a panic.
 
 "Valid" and "the right shape" are `conforms` in src/shapes.stet.
@@ -236,6 +256,6 @@ The proofs stop at these points.
 - That no message has a raw control character from a name or a value, that no two places are spelled alike, and where a repeated name or half of a surrogate pair is reported.
 - That the bound above stops a costly `equals`, lookup or move, which test/bounded.stet tries.
 - That a sum's time grows in step with its items' length. test/large.stet adds a million items, and 100,000 short ones to one of 200,000 digits, each in well under a second.
-- Size. test/large.stet runs a list of a million items, records of 100,000 fields and a table of 100,000 keys, each in under a second, and mappings nested 9,990 deep in a few seconds. Other shapes cost more: one `all` that guards 30,000 fields takes two seconds to check, which grows with their square. So does the check's memory with the depth of a mapping, and `first`s and `flatten`s nested 9,990 deep take 1.2 GB.
+- Size. test/large.stet runs a list of a million items, records of 100,000 fields, whether moved or copied, and a table of 100,000 keys, each in under a second, and mappings nested 9,990 deep in a few seconds. Other shapes cost more: one `all` that guards 30,000 fields takes two seconds to check, which grows with their square. So does the check's memory with the depth of a mapping, and `first`s and `flatten`s nested 9,990 deep take 1.2 GB. A mapping keeps the names of the fields that its copies take, once for each different list of them.
 
-Besides examples, the tests compare thousands of random mappings with plain models of conversion and of `unused_fields`, and pass them through JSON text. Their names may be empty or have dots, brackets, spaces or escapes, and their texts and numbers are ones that trimming or rounding would change. Random sums are compared with big integers.
+Besides examples, the tests compare thousands of random mappings with plain models of conversion and of `unused_fields`, and pass them through JSON text. Random copies have to have the same problems as moves of their fields. Their names may be empty or have dots, brackets, spaces or escapes, and their texts and numbers are ones that trimming or rounding would change. Random sums are compared with big integers.

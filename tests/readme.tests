@@ -1,4 +1,5 @@
 // Tests that README.md's examples do what it says.
+import mappings
 import ./helpers { checked, problems }
 
 const readme: [u8] = embed "../README.md"
@@ -43,4 +44,14 @@ const totals_demo: [u8] = embed "../demo/totals.stet"
 
 test "the example of an order is the demo, which has tests of its own" {
   expect block_after("demo/totals.stet:").replace("acme/mappings", "mappings").bytes == totals_demo
+}
+
+test "the example of a copy gives what's shown" {
+  [source, target, rules] =
+    block_after("the rules between them:").lines() else panic("it has three")
+  mapping = checked(target, rules, source)
+  document = `{"note":"hi","total":"19.90","secret":"x","id":7}`
+  expect readme.contains("`{document}` into `{mapping.convert_json(document)}`")
+  expect mapping.unused_fields() == ["secret"]
+  expect mappings.read_rules(rules)[0] == :copy_fields(mappings.FieldCopy([], except: ["total"]))
 }
