@@ -115,6 +115,7 @@ They turn `{"note":"hi","total":"19.90","secret":"x","id":7}` into `{"id":7,"not
 - Each field is checked as a move of it would be, and a problem is reported at that field of the target. Its type has to fit, and if it may be absent, it needs a guard or an optional target. To give a field a rule of its own, list it in `except`, or it would be written twice.
 - The check also refuses a PATH that isn't a record, a name in `except` that the source's record doesn't list, and a copy with no field to take.
 - A copy uses the fields that it takes, and no others.
+- It has no `to`. To copy into a nested record, put it among that record's `fields`.
 
 In code, that copy is `:copy_fields(mappings.FieldCopy([], except: ["total"]))`.
 

@@ -123,12 +123,14 @@ fn rule_in(part: Part) -> Rule fails Malformed {
   :when(condition_in(condition), rules_in(part.at("then")), otherwise)
 }
 
-// Most rules set a field, and reading one refuses a member named copy. So that's tried first.
 fn set_or_copy_in(part: Part) -> Rule fails Malformed {
-  Rule.set(target_in(part), expression_with(part, ["to"])) catch e {
-    if part.get("copy") is none { fail e }
-    :copy_fields(copy_in(part))
+  // Most rules have a target, and needn't be searched for `copy`. Reading their value refuses it.
+  target = part.at("to")
+  if target.node.as_text() is none and part.get("copy") is not none {
+    return :copy_fields(copy_in(part))
   }
+
+  :set(target_in(part, target), expression_with(part, ["to"]))
 }
 
 fn copy_in(part: Part) -> FieldCopy fails Malformed {
@@ -138,8 +140,8 @@ fn copy_in(part: Part) -> FieldCopy fails Malformed {
   FieldCopy(record, except: names.list(name => name.text()))
 }
 
-fn target_in(rule: Part) -> Text fails Malformed {
-  rule.at("to").text() catch e {
+fn target_in(rule: Part, target: Part) -> Text fails Malformed {
+  target.text() catch e {
     fail if rule.node.value() is :object(_) | :null { e } else { rule.error("must be an object") }
   }
 }

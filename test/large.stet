@@ -69,6 +69,17 @@ fn deep_copy(depth: Size) {
   run("a copy {depth} deep", schema, schema, "[\{\"to\":\"a\",{item}}]", document, document)
 }
 
+fn nested_copies(depth: Size) {
+  run(
+    "a copy in each of {depth} nested records",
+    source: `{"b":"text"}`,
+    target: `{"b":"text","a":{"record":`.repeat(depth) + "\{}" + "}}".repeat(depth),
+    rules: `[{"copy":[]},{"to":"a","fields":`.repeat(depth) + "[]" + "}]".repeat(depth),
+    document: `{"b":"c"}`,
+    expected: `{"b":"c","a":`.repeat(depth) + "\{}" + "}".repeat(depth),
+  )
+}
+
 fn large_table(count: Size) {
   options = listed(count, i => "\"k{i}\"")
   run(
@@ -199,6 +210,7 @@ fn main() {
   left_out(100_000)
   deep_lists(9_990)
   deep_copy(9_990)
+  nested_copies(4_990)
   long_chain(9_990)
   deep_picks(9_990)
   late_faults(1_000_000, 9_990)

@@ -73,7 +73,9 @@ test "a copy has only a path and a list of names" {
     (`[{"copy":"address","except":"city"}]`, "[0].except"),
     (`[{"copy":"address","except":null}]`, "[0].except"),
     (`[{"copy":"address","except":[["city"]]}]`, "[0].except[0]"),
-    (`[{"to":"city","copy":"address"}]`, "[0].to"),
+    (`[{"to":"city","copy":"address"}]`, "[0]"),
+    (`[{"to":"city","from":"address.city","copy":"address"}]`, "[0].copy"),
+    (`[{"to":null,"copy":"address"}]`, "[0].to"),
     (`[{"copy":null}]`, "[0].copy"),
   )
   expect (("{mappings.read_rules(rules).size} rules") catch Malformed(e) { copy e.at }) == place
