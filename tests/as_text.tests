@@ -122,13 +122,15 @@ test "a mapping and a document that are written as JSON give the same result" {
 
 test "the samples that pass the check have many copies, and many of each kind of value" {
   keys: List<Str> = ["lookup", "join", "each", "number", "count", "first", "flatten", "sum", "copy"]
-  var seen = List.filled(keys.size, 0)
+  var seen = List.filled(keys.size, 0), item_copies = 0
   try_samples(each(1, 2, 3), (sample, _, _, edit _) => {
     text = rules_json(sample.rules).json()
     for index, key in keys {
       if text.contains("\"{key}\":") { seen[index] += 1 }
     }
+
+    if text.contains(`"item":{"fields":[{"copy":`) { item_copies += 1 }
   })
 
-  expect seen.all(count => count > 40)
+  expect seen.all(count => count > 40) and item_copies > 40
 }

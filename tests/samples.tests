@@ -63,11 +63,28 @@ pub fn try_samples<E>(seed: u64, try_one: fn(Sample, Mapping, Tree, edit Rng) fa
 
 fn sample(edit rng: Rng) -> Sample {
   names = pick(edit rng, name_sets)
+  if rng.below(10) == 0 { return sample_of_items(edit rng, names) }
+
   source = schema(edit rng, names, 2)
   sources = sources_in(:record(source), [])
   var target = schema(edit rng, names, 1)
   target[names[2]] = Shape { kind: pick(edit rng, sources).kind, is_optional: rng.below(2) == 0 }
   Sample { rules: rules(edit rng, target, sources, 3), source, target }
+}
+
+// Builds a record for each item of a list of records, which would otherwise seldom be drawn.
+fn sample_of_items(edit rng: Rng, names: [Text]) -> Sample {
+  var source = schema(edit rng, names, 1)
+  item = Shape { kind: :record(schema(edit rng, names, 1)), is_optional: rng.below(4) == 0 }
+  list = Source { path: [names[0]], kind: :list(item) }
+  source[names[0]] = Shape { kind: list.kind }
+
+  (name, inside) = name_items(edit rng, list, sources_in(:record(source), []))
+  wanted = pick(edit rng, inside.filter(found => found.kind is :record(_))).kind
+  :record(fields) = wanted else panic("it's a record")
+  value = PerItem { list: list.path, name, item: :record(rules(edit rng, fields, inside, 1)) }
+  target: Schema = Map.of_pairs([(copy names[1], Shape { kind: :list(Shape { kind: wanted }) })])
+  Sample { source, target, rules: [:set(names[1], :each(value))] }
 }
 
 // Draws a schema, one of its records, and a condition that tests several of its fields.
