@@ -125,12 +125,12 @@ fn rule_in(part: Part) -> Rule fails Malformed {
 
 fn set_or_copy_in(part: Part) -> Rule fails Malformed {
   // Most rules have a target, and needn't be searched for `copy`. Reading their value refuses it.
-  target = part.at("to")
-  if target.node.as_text() is none and part.get("copy") is not none {
-    return :copy_fields(copy_in(part))
+  target: Text = part.node.at("to").as_text() else {
+    if part.get("copy") is not none { return :copy_fields(copy_in(part)) }
+    target_in(part)
   }
 
-  :set(target_in(part, target), expression_with(part, ["to"]))
+  :set(target, expression_with(part, ["to"]))
 }
 
 fn copy_in(part: Part) -> FieldCopy fails Malformed {
@@ -140,8 +140,8 @@ fn copy_in(part: Part) -> FieldCopy fails Malformed {
   FieldCopy(record, except: names.list(name => name.text()))
 }
 
-fn target_in(rule: Part, target: Part) -> Text fails Malformed {
-  target.text() catch e {
+fn target_in(rule: Part) -> Text fails Malformed {
+  rule.at("to").text() catch e {
     fail if rule.node.value() is :object(_) | :null { e } else { rule.error("must be an object") }
   }
 }
