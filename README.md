@@ -257,6 +257,6 @@ The proofs stop at these points.
 - That no message has a raw control character from a name or a value, that no two places are spelled alike, and where a repeated name or half of a surrogate pair is reported.
 - That the bound above stops a costly `equals`, lookup or move, which test/bounded.stet tries.
 - That a sum's time grows in step with its items' length. test/large.stet adds a million items, and 100,000 short ones to one of 200,000 digits, each in well under a second.
-- Size. test/large.stet runs a list of a million items, records of 100,000 fields, whether moved or copied, and a table of 100,000 keys, each in under a second, and mappings nested 9,990 deep in a few seconds. Other shapes cost more: one `all` that guards 30,000 fields takes two seconds to check, which grows with their square. So does the check's memory with the depth of a mapping, and `first`s and `flatten`s nested 9,990 deep take 1.2 GB. A mapping keeps the names of the fields that its copies take, once for each different list of them.
+- Size. test/large.stet runs a list of a million items, records of 100,000 fields, whether moved or copied, and a table of 100,000 keys, each in under a second, and mappings nested 9,990 deep in a few seconds. Other shapes cost more: one `all` that guards 30,000 fields takes two seconds to check, which grows with their square. So does the check's memory with the depth of a mapping, and `first`s and `flatten`s nested 9,990 deep take 1.2 GB. A mapping keeps the names of the fields that its copies take, once for each different list of them. A chain of 300 `when`s that each copy 1,000 fields takes four seconds to check, which grows with the square of the chain.
 
 Besides examples, the tests compare thousands of random mappings with plain models of conversion and of `unused_fields`, and pass them through JSON text. Random copies have to have the same problems as moves of their fields. Their names may be empty or have dots, brackets, spaces or escapes, and their texts and numbers are ones that trimming or rounding would change. Random sums are compared with big integers.
