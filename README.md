@@ -232,27 +232,27 @@ Stopped
 A stop ends only that conversion, and the runtime logs it to standard error. A document that's refused fails as usual, and the other calls that convert can be bounded in the same way. Choose limits that leave room for your largest honest document. The one on memory is loose, so a conversion may briefly use two or three times as much, and a JavaScript build enforces neither.
 
 ## What's proved
-These hold for all schemas, rules and documents, unless the stack or the memory runs out.
-- **A mapping that passes the check turns every valid source into a target of the right shape.** `convert` ends, doesn't fail, and returns every required field, no unknown one and the right type in each, at every depth.
-- **No required target is left empty because an optional source was absent.** That follows from the above, since the converter has no defaults of its own.
+These hold for all schemas, rules and documents, unless the stack or the memory runs out. The proofs start once JSON text has been read, and they don't say how long a call takes.
+- **A mapping that passes the check turns every valid source into a target of the right shape.** The result has every required field, no unknown one and the right type in each, at every depth.
+- **A required target is never missing or null,** even if an optional source is absent. The converter makes up no default to fill it.
 - **No target field is written twice.**
-- **Each field gets the value that its rule says.** `convert` applies the rules that `check` was given, and returns just the fields that they write, in their order, at every depth. src/meaning.stet defines each move, copy, constant, lookup, join, condition, fallback, `each`, `number`, `first`, `count`, `flatten` and `sum`, down to the bytes of a text and the spelling of a number.
-- **A copy takes just the fields that both schemas list and `except` doesn't, and each value arrives as it was.** src/resolution.stet defines which fields those are, wherever the copy stands. Rules with no copy are checked and run as they were given.
-- **A sum is never rounded, and is spelled the same whatever the order of its items.** It's worth exactly what its items are together, and has as many places as the one with most. src/decimals.stet defines what a decimal is worth and how a sum is spelled.
-- **A field that's listed as unused can't change a result.** Two valid sources that differ only in that field are converted alike.
-- `unused_fields` finds every outermost field that no rule reads or tests, and no other. That includes what a copy leaves behind. src/uses.stet defines a use.
+- **Each field gets the value that its rule says,** down to the bytes of a text and the spelling of a number. The result has just the fields that your rules write, in their order, at every depth.
+- **A copy takes just the fields that both schemas list and `except` doesn't.** Each value arrives as it was, and an absent one is left out.
+- **A sum is never rounded, and is spelled the same whatever the order of its items.** It has as many digits after the point as the item that has most.
+- **A field that's listed as unused can't change a result.** Two valid sources that differ only in that field are converted alike. The field still has to match its schema, or the source is refused.
+- `unused_fields` finds every field that no rule reads or tests, including those that a copy leaves behind, and no other. If a whole record or list is unused, it's listed in place of what it holds.
 - `without_unknown_fields` drops each field that the schema doesn't list, at every depth, and keeps every other field and value.
 - `convert` refuses every source that doesn't match its schema.
-- `check` accepts exactly the mappings that follow the typing rules in src/typing.stet, once each copy has its fields.
-- `check`, `unused_fields` and `without_unknown_fields` also end without a panic.
+- `check` accepts every mapping that follows the typing rules, and no other. Those rules refuse some safe mappings, as "Guards" explains.
+- `check`, `convert`, `unused_fields` and `without_unknown_fields` always end, and never panic.
 
-"Valid" and "the right shape" are `conforms` in src/shapes.stet.
+The exact definitions are in src/: "valid" and "the right shape" in shapes.stet (`conforms`), the typing rules in typing.stet, what each rule gives in meaning.stet, a copy's fields in syntax.stet (`between`) and resolution.stet, a sum in decimals.stet, and a use in uses.stet.
 
 ## What's only tested
 The proofs stop at these points.
-- **JSON text.** The proofs are about schemas, rules and `json.Tree`s, so they don't cover `read_schema`, `read_rules`, `convert_json` or `convert_json_ignoring_unknown`. That includes that the last two answer alike if there's no unknown field.
+- **Reading and writing JSON text.** The proofs are about schemas, rules and `json.Tree`s, so they don't cover `read_schema` or `read_rules`. `convert_json` and `convert_json_ignoring_unknown` call the proved `convert`, but what they do before and after it is only tested, as is that they answer alike if there's no unknown field.
 - **How an unused field is spelled,** as in `lines[].price` or `prices["1.5"]`, and that the list is in the schema's order with no repeats.
-- **Four tests on numbers,** which the claims share with the code: whether one is written as an integer, whether it's written as a decimal, whether a text spells a decimal, and whether two numbers are equal.
+- **Recognizing and comparing numbers.** The proofs trust the code that says whether a value is an `integer`, a `decimal` or a `decimal_text`, and whether two numbers are the same for `equals`.
 - The order of the fields that `without_unknown_fields` keeps, and what each problem or mismatch says.
 - That no message has a raw control character from a name or a value, that no two places are spelled alike, and where a repeated name or half of a surrogate pair is reported.
 - That the bound above stops a costly `equals`, lookup or move, which test/bounded.stet tries.
