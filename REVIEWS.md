@@ -23,3 +23,30 @@ README.md names these, and they were seen again:
 3. **A field outside an item is paid for at every item.** The README's own `equals` took 46 s on 400 KB with no bound. A `{"copy":[]}` inside an `each` does as a move does, and turned 40 KB into 200 MB.
 4. **A long chain of `when`s with copies is slow to check.** With 1,000 fields in each copy, a chain of 300 took 7 s, and one of 1,000 (67 KB of rules) took 87 s. `first`s and `flatten`s nested 9,990 deep took 1.2 GB.
 5. **A caller's own parse can change a text.** Through `json.parse` and `convert`, a copied `"Ann \ud83d"` arrives as "Ann " and U+FFFD, with no warning. The calls that take text refuse it.
+
+## 2027-01-07, a second review, of e66f5a5
+**One small bug was found, in where a problem is reported.** No document was converted wrongly. This review looked where the one above didn't, and its five gaps still stand.
+
+### The bug
+**A `first`'s operand and a target's field named `first` are spelled as the same place.**
+- Input: the source `{"owner":{"record":{"first":"text"}}}`, the target `{"name":{"record":{"first":"text"}}}`, and the rules `[{"to":"name","first":"owner","fallback":{"fields":[{"to":"first","from":"owner"}]}}]`.
+- The right answer: two problems at two places that can be told apart. One is about the list that `name` is picked from, and the other about the field `first` of `name`. NOTES.md's rule 11 and README.md both say that no two places are spelled alike.
+- What it did: it gave both the place `name.first`, so they contradict each other.
+  ```
+  name.first: must be a list, but owner is a record
+  name.first: must be text, but owner is a record
+  ```
+  With `ownr` for `owner` in both rules, it gives the very same line twice. Without the fallback, the user is still told that `name.first` must be a list, though their schema says that it's text. The mapping is rightly refused each time. NOTES.md also gives `name.first` as the operand's place, so two of its rules disagree for such a target.
+
+### What was tried
+All of it ran through built callers of the installed package, which aren't committed.
+- What `check` refuses: 60,000 random mappings, of which 41,915 are wrong, against a separate model in Python. They had guards under `not`, `all` and `any`, hidden names, copies and whole records, but no lookups or constants. The verdicts always agreed.
+- 160,000 `equals` on numbers, against exact arithmetic, with padded exponents near 10^15, 2^63 and 10^30.
+- 6,000 records of up to 300 names, escaped at random, half with a repeat. 20,000 texts with backslashes and halves of surrogate pairs at varied offsets.
+- By hand: null, missing and escaped members of rules and schemas. Hostile documents of up to 18 MB, with look-alike names, a million repeats, or a repeat 9,990 deep, each in under a second.
+- Trees that were built in code and then had members removed, sorted and added. A JavaScript build, with wide records, long sums, odd names and deep input.
+
+### For the owner to decide
+6. **In a JavaScript build, a 20 KB document can stop the call.** With the source `{"a":"text?"}`, the document `{"a":"k","x":[[…]]}` nested 9,990 deep is within the parser's limit, but both calls that take text throw `Aborted`, for lack of stack. At 5,000 deep they answer, as a native build does at 9,990, and later calls still work. README.md excepts the stack from its proofs, but doesn't say that a sender can exhaust it through a field that would be dropped.
+7. **Writing "of N" on each item costs the square of the list.** `{"to":"o","each":"l","as":"x","item":{"count":"l"}}` took 0.2 s for 10,000 items, and over 20 s for 100,000 (200 KB), though the count has no `where`. It's a case of gap 3, but one that an honest sender reaches. README.md's bound does stop it.
+8. **Two safe mappings are refused, and "Guards" names neither.** An `each` over `order.lines` doesn't establish that an optional `order` is present, so a required item `order.id` needs `"where":{"present":"order"}`. And `"equals":1.0` on an integer is refused with "it's never 1.0", though NOTES.md says that 1 equals 1.0. So is `1e3` on a decimal.
