@@ -1,10 +1,9 @@
 // Tests that a mistake in a schema or in rules is reported where it is, as a mismatch spells that.
-import json { Tree }
+import json
 import mappings { Mismatch }
-import random { Rng }
 import ./as_text { rules_json, schema_json }
-import ./helpers { name_mover, place_of }
-import ./samples { any_name, try_samples }
+import ./helpers { name_mover }
+import ./samples { plant, try_samples }
 
 fn mistake_in_schema(text: Str) -> Text? {
   _ = mappings.read_schema(text) catch e { return e.at }
@@ -16,36 +15,15 @@ fn mistake_in_rules(text: Str) -> Text? {
   none
 }
 
-// Puts a 0 somewhere in the JSON, in place of a value or as a new member. Returns its place.
-fn damage(edit rng: Rng, edit tree: Tree, place: Text) -> Text {
-  if rng.below(8) > 0 {
-    if edit tree is :list(items) and not items.is_empty() {
-      index = rng.below(items.size)
-      return damage(edit rng, edit items[index], "{place}[{index}]")
-    }
-
-    if tree is :object(fields) {
-      name: Text = fields.names.get(rng.below(fields.names.size + 1)) else any_name(edit rng)
-      var member: Tree = tree.get(name) else :null
-      inner = damage(edit rng, edit member, place_of(name, place))
-      _ = tree.put(name, member)
-      return inner
-    }
-  }
-
-  tree = json.from_int(0)
-  place
-}
-
 test "a mistake is reported at its place, wherever that is" {
   var refused = 0
   try_samples(15, (sample, _, _, edit rng) => {
     var schema = schema_json(sample.source), rules = rules_json(sample.rules)
-    in_schema = damage(edit rng, edit schema, "")
+    in_schema = plant(edit rng, edit schema, json.from_int(0))
     expect mistake_in_schema(schema.json()) == in_schema
 
     // A 0 is no mistake in a constant or a table.
-    in_rules = damage(edit rng, edit rules, "")
+    in_rules = plant(edit rng, edit rules, json.from_int(0))
     if mistake_in_rules(rules.json()) is some(place) {
       expect place == in_rules
       refused += 1

@@ -6,6 +6,7 @@ import mappings {
   Table,
 }
 import random { Rng }
+import ./helpers { place_of }
 
 // A sample names its fields from one row. The names in a row are easily taken for each other, or
 // for paths that are made of the others.
@@ -151,6 +152,27 @@ pub fn value(edit rng: Rng, shape: Shape) -> Tree {
   }
 
   Tree.read_json(pick(edit rng, spellings)) else panic("each spelling is JSON")
+}
+
+// Puts a value somewhere in the JSON, in place of another or as a new member. Returns its place.
+pub fn plant(edit rng: Rng, edit tree: Tree, planted: Tree, place: Text = "") -> Text {
+  if rng.below(8) > 0 {
+    if edit tree is :list(items) and not items.is_empty() {
+      index = rng.below(items.size)
+      return plant(edit rng, edit items[index], planted, "{place}[{index}]")
+    }
+
+    if tree is :object(fields) {
+      name: Text = fields.names.get(rng.below(fields.names.size + 1)) else any_name(edit rng)
+      var member: Tree = tree.get(name) else :null
+      inner = plant(edit rng, edit member, planted, place_of(name, place))
+      _ = tree.put(name, member)
+      return inner
+    }
+  }
+
+  tree = planted
+  place
 }
 
 fn sources_in(kind: Kind, path: FieldPath) -> List<Source> {
