@@ -17,6 +17,7 @@ There are none.
 11. No message has a raw control character from a name or a value, and no two places are spelled alike.
 12. A sum is never rounded, and is spelled the same whatever the order of its items.
 13. A field that a copy leaves behind, and that no other rule uses, is listed as unused.
+14. How deeply a sender nests a document never stops a call that converts from text, natively or in JavaScript.
 
 ## Other rules
 - A field that the source's schema doesn't list is refused, even if it's null, unless the caller drops it.

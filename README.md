@@ -50,6 +50,8 @@ It reads the text exactly as `convert_json` does, with the same limits and refus
 
 **Your own parse may change a text.** `json.parse` silently replaces half of a surrogate pair, such as the `\ud83d` of an emoji that was cut in two, with U+FFFD. `convert` and `without_unknown_fields` can't tell that it did. The calls that take text refuse such a document, so use them whenever you have text.
 
+**A deep document can't stop a call that takes text.** `convert_json` and `convert_json_ignoring_unknown` answer alike in a native build and in JavaScript, however deeply a sender nests a document, and refuse one of over 10,000 levels. Only the depth of your own schemas and rules may still exhaust the stack, which is far smaller in JavaScript. So may your own call of `tree()` on a deep document, before `convert` is given it.
+
 ## Schemas
 A schema is an object with a shape for each field. An optional value may be *absent*, which is missing or null.
 
@@ -251,6 +253,7 @@ The exact definitions are in src/: "valid" and "the right shape" in shapes.stet 
 ## What's only tested
 The proofs stop at these points.
 - **Reading and writing JSON text.** The proofs are about schemas, rules and `json.Tree`s, so they don't cover `read_schema` or `read_rules`. `convert_json` and `convert_json_ignoring_unknown` call the proved `convert`, but what they do before and after it is only tested, as is that they answer alike if there's no unknown field.
+- **That a document's depth never stops those two calls.** tests/deep.tests nests values to the parser's limit, and test/in_node.sh runs it as JavaScript too.
 - **How an unused field is spelled,** as in `lines[].price` or `prices["1.5"]`, and that the list is in the schema's order with no repeats.
 - **Recognizing and comparing numbers.** The proofs trust the code that says whether a value is an `integer`, a `decimal` or a `decimal_text`, and whether two numbers are the same for `equals`.
 - The order of the fields that `without_unknown_fields` keeps, and what each problem or mismatch says.

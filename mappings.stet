@@ -116,7 +116,7 @@ pub fn Mapping.convert(self, document: Tree) -> Tree fails Mismatch {
 
 // Converts JSON text to JSON text. A repeated name is a Mismatch, which gives its place.
 pub fn Mapping.convert_json(self, document: [u8]) -> Text fails json.Error | Mismatch {
-  @convert(read.parse(document).tree()).json()
+  @convert(read.read_document(document)).json()
 }
 
 // The same, but it drops the fields that the source's schema doesn't list. It's for a sender that
@@ -124,7 +124,7 @@ pub fn Mapping.convert_json(self, document: [u8]) -> Text fails json.Error | Mis
 // is refused here too, even inside a field that's dropped.
 pub fn Mapping.convert_json_ignoring_unknown(self, document: [u8]) -> Text
     fails json.Error | Mismatch {
-  known = @without_unknown_fields(read.parse(document).tree())
+  known = @without_unknown_fields(read.read_document(document))
   @convert(known).json()
 }
 

@@ -78,28 +78,3 @@ pub fn Part.deny_unknown_names(self, names: [Str]) fails Malformed {
     panic("an object is only refused for a name that isn't listed")
   }
 }
-
-// Returns the place of the repeated name whose second use comes first in the text.
-// allow(may-not-terminate): each call reads a part of the last one's JSON, which has an end.
-pub fn Part.first_repeat(self) -> Text? {
-  match @node.value() {
-    :list(items) => {
-      var index = 0
-      for node in items {
-        if @item(index, node).first_repeat() is some(place) { return place }
-        index += 1
-      }
-    }
-    :object(members) => {
-      var names = Set<Str>()
-      for member in members {
-        part = @member(member.name, member.value)
-        if not names.add(member.name) { return part.place() }
-        if part.first_repeat() is some(place) { return place }
-      }
-    }
-    else => {}
-  }
-
-  none
-}

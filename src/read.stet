@@ -1,9 +1,10 @@
-// Reads schemas and rules from JSON. README.md describes the format.
-import json
+// Reads schemas, rules and documents from JSON. README.md describes the format.
+import json { Tree }
 import scan
 import ./parts { Malformed, Part }
 import ./syntax { Condition, Count, Expression, FieldCopy, FieldPath, PerItem, Rule }
 import ./shapes { Kind, Mismatch, Schema, Shape }
+import ./walks
 
 pub fn read_schema(source: [u8]) -> Schema fails Malformed {
   schema_in(parts.whole(parse_definition(source)))
@@ -13,8 +14,16 @@ pub fn read_rules(source: [u8]) -> List<Rule> fails Malformed {
   rules_in(parts.whole(parse_definition(source)))
 }
 
+pub fn read_document(source: [u8]) -> Tree fails json.Error | Mismatch {
+  document = parse(source, shallow) catch json.Error { cause: :too_deep, .. } {
+    return walks.tree(parse(source, deepest).root())
+  }
+
+  document.tree()
+}
+
 fn parse_definition(source: [u8]) -> json.Doc fails Malformed {
-  parse(source) catch e {
+  parse(source, deepest) catch e {
     fail match e {
       json.Error(error) => Malformed { at: "", reason: "{error.reason}" }
       Mismatch(repeat) => Malformed { at: repeat.at, reason: "is repeated" }
@@ -24,15 +33,19 @@ fn parse_definition(source: [u8]) -> json.Doc fails Malformed {
 
 // The parser stops at 100 levels by default, which a long chain of conditions would reach. This is
 // the most that it can read.
-const limits = json.Options { max_depth: 10_000 }
+const deepest = json.Options { max_depth: 10_000 }
+
+// `Doc.tree` takes half the time that `walks.tree` does, and any stack has room for this much of
+// its recursion.
+const shallow = json.Options { max_depth: 100 }
 
 // A repeated name is a Mismatch, since a json.Error's message can't hold a place as it's spelled:
 // it escapes the quotes, and cuts a long one short.
-pub fn parse(source: [u8]) -> json.Doc fails json.Error | Mismatch {
+fn parse(source: [u8], limits: json.Options) -> json.Doc fails json.Error | Mismatch {
   document = json.parse_with(source, limits) catch json.Error { cause: :duplicate_name, .. } {
     deny_half_pair(source)  // The names may differ only in that.
     lenient = json.parse_with(source, json.Options { ..limits, allow_duplicates: true })
-    place = parts.whole(lenient).first_repeat() else panic("the parser found a repeated name")
+    place = walks.first_repeat(lenient.root()) else panic("the parser found a repeated name")
     fail Mismatch { at: place, fault: :repeated }
   }
 
