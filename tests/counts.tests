@@ -1,4 +1,5 @@
 import mappings { Malformed }
+import tasks
 import ./helpers { checked, problems_of_x, values_of_x }
 
 test "a count takes every item, even a null, unless it has a condition" {
@@ -46,4 +47,18 @@ test "a count uses its list and what its condition tests, and nothing else in th
     at: "[0].as",
     reason: "is needed",
   }
+}
+
+test "each item of a long list can be told how many there are" {
+  mapping = checked(
+    `{"o":{"list":"integer"}}`,
+    `[{"to":"o","each":"l","as":"x","item":{"count":"l"}}]`,
+    `{"l":{"list":"integer?"}}`,
+  )
+  expect mapping.convert_json(`{"l":[5,null,7]}`) == `{"o":[3,3,3]}`
+
+  // Going through the list again for each item would take ten billion steps.
+  long = `{"l":[1` + ",1".repeat(99_999) + "]}"
+  answer = tasks.isolated(tasks.Limits { cpu: :total(3s) }, f: () => mapping.convert_json(long))
+  expect answer == `{"o":[100000` + ",100000".repeat(99_999) + "]}"
 }
