@@ -197,7 +197,7 @@ The check doesn't reason across conditions, so it refuses some safe mappings. It
 ```
 
 ## A small document can cost a lot
-A rule inside an `each`, or a `count`'s condition, that reads a field outside the item pays for that field's size again at every item. So a sender who makes both the field and the list long can make the time grow with the square of the document's size, and for a move the memory too. An `equals` has taken 23 s on a document of 400 KB, a lookup in 250 keys has taken 14 s on 800 KB, and a move has turned 40 KB into 200 MB.
+A rule inside an `each`, or a `count`'s condition, that reads a field outside the item pays for that field's size again at every item. So a sender who makes both the field and the list long can make the time grow with the square of the document's size, and for a move the memory too. An `equals` has taken 23 s on a document of 400 KB, a lookup in 250 keys has taken 14 s on 800 KB, and a move has turned 40 KB into 200 MB. A `count` with no `where` is the exception, as it takes no longer for a long list than for a short one.
 
 The package sets no limit on that, since it has to convert every valid source. If you don't trust a sender, bound each conversion with `tasks.isolated`:
 
@@ -234,7 +234,7 @@ Stopped
 A stop ends only that conversion, and the runtime logs it to standard error. A document that's refused fails as usual, and the other calls that convert can be bounded in the same way. Choose limits that leave room for your largest honest document. The one on memory is loose, so a conversion may briefly use two or three times as much, and a JavaScript build enforces neither.
 
 ## What's proved
-These hold for all schemas, rules and documents, unless the stack or the memory runs out. The proofs start once JSON text has been read, and they don't say how long a call takes.
+These hold for all schemas, rules and documents, unless the stack or the memory runs out. The proofs start once JSON text has been read, and they don't say how long a whole call takes.
 - **A mapping that passes the check turns every valid source into a target of the right shape.** The result has every required field, no unknown one and the right type in each, at every depth.
 - **A required target is never missing or null,** even if an optional source is absent. The converter makes up no default to fill it.
 - **No target field is written twice.**
@@ -242,6 +242,7 @@ These hold for all schemas, rules and documents, unless the stack or the memory 
 - **A copy takes just the fields that both schemas list and `except` doesn't.** Each value arrives as it was, and an absent one is left out.
 - **A sum is never rounded, and is spelled the same whatever the order of its items.** It has as many digits after the point as the item that has most.
 - **A field that's listed as unused can't change a result.** Two valid sources that differ only in that field are converted alike. The field still has to match its schema, or the source is refused.
+- A `count` with no `where` takes a fixed number of steps, once its list has been found.
 - `unused_fields` finds every field that no rule reads or tests, including those that a copy leaves behind, and no other. If a whole record or list is unused, it's listed in place of what it holds.
 - `without_unknown_fields` drops each field that the schema doesn't list, at every depth, and keeps every other field and value.
 - `convert` refuses every source that doesn't match its schema.
@@ -260,6 +261,6 @@ The proofs stop at these points.
 - That no message has a raw control character from a name or a value, that no two places are spelled alike, and where a repeated name or half of a surrogate pair is reported.
 - That the bound above stops a costly `equals`, lookup or move, which test/bounded.stet tries.
 - That a sum's time grows in step with its items' length. test/large.stet adds a million items, and 100,000 short ones to one of 200,000 digits, each in well under a second.
-- Size. test/large.stet runs a list of a million items, records of 100,000 fields, whether moved or copied, and a table of 100,000 keys, each in under a second, and mappings nested 9,990 deep in a few seconds. Other shapes cost more: one `all` that guards 30,000 fields takes two seconds to check, which grows with their square. So does the check's memory with the depth of a mapping, and `first`s and `flatten`s nested 9,990 deep take 1.2 GB. A mapping keeps the names of the fields that its copies take, once for each different list of them. A chain of 300 `when`s that each copy 1,000 fields takes four seconds to check, which grows with the square of the chain.
+- Size. test/large.stet runs a list of a million items, with or without a `count` of it in each, records of 100,000 fields, whether moved or copied, and a table of 100,000 keys, each in under a second, and mappings nested 9,990 deep in a few seconds. Other shapes cost more: one `all` that guards 30,000 fields takes two seconds to check, which grows with their square. So does the check's memory with the depth of a mapping, and `first`s and `flatten`s nested 9,990 deep take 1.2 GB. A mapping keeps the names of the fields that its copies take, once for each different list of them. A chain of 300 `when`s that each copy 1,000 fields takes four seconds to check, which grows with the square of the chain.
 
 Besides examples, the tests compare thousands of random mappings with plain models of conversion and of `unused_fields`, and pass them through JSON text. Random copies have to have the same problems as moves of their fields. Their names may be empty or have dots, brackets, spaces or escapes, and their texts and numbers are ones that trimming or rounding would change. Random sums are compared with big integers.

@@ -344,6 +344,7 @@ fn counted(count: Count, items: [Tree], input: Input) -> Int {
   // Without a condition, a long list takes no longer than a short one.
   claim if count.condition is :all_of([]) { cost.steps() <= 1 }
 
+  if count.condition is :all_of([]) { return items.size }
   items.count(item => holds(count.condition, :item(count.name, item, input)))
 }
 

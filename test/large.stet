@@ -5,14 +5,22 @@ import tasks
 
 data WrongResult { case: Text }
 
-fn run(case: Str, source: Str, target: Str, rules: Str, document: Str, expected: Str) {
+fn run(
+  case: Str,
+  source: Str,
+  target: Str,
+  rules: Str,
+  document: Str,
+  expected: Str,
+  unused: List<Text> = [],
+) {
   start = Clock.monotonic()
   mapping = mappings.check(
     mappings.read_schema(source),
     mappings.read_schema(target),
     mappings.read_rules(rules),
   )
-  is_right = mapping.unused_fields().is_empty() and mapping.convert_json(document) == expected
+  is_right = mapping.unused_fields() == unused and mapping.convert_json(document) == expected
   if not is_right { fail WrongResult { case } }
   Console.print("{case}: {(Clock.monotonic() - start).ms()} ms")
 }
@@ -29,6 +37,18 @@ fn long_list(count: Size) {
     rules: `[{"to": "x", "each": "a", "as": "i", "item": {"from": "i.c", "fallback": {"join": ["i.b"]}}}]`,
     document: "\{\"a\":[{listed(count, i => "\{\"b\":{i}}")}]}",
     expected: "\{\"x\":[{listed(count, i => "\"{i}\"")}]}",
+  )
+}
+
+fn counted_items(count: Size) {
+  run(
+    "{count} items, each told how many there are",
+    source: `{"l":{"list":"integer?"}}`,
+    target: `{"o":{"list":"integer"}}`,
+    rules: `[{"to":"o","each":"l","as":"x","item":{"count":"l"}}]`,
+    document: "\{\"l\":[{listed(count, i => "{i}")}]}",
+    expected: "\{\"o\":[{listed(count, _ => "{count}")}]}",
+    unused: ["l[]"],
   )
 }
 
@@ -202,6 +222,7 @@ fn answer(mapping: mappings.Mapping, document: Str) -> Text {
 
 fn main() {
   long_list(1_000_000)
+  counted_items(1_000_000)
   wide_record(100_000)
   wide_copies(100_000)
   large_table(100_000)
