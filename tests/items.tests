@@ -64,3 +64,26 @@ test "lists inside lists are mapped, and the innermost item of a name wins" {
 
   expect mapping.convert_json(`{"a": [[1, 2], [], [3]]}`) == `{"x":[["1","2"],[],["3"]]}`
 }
+
+const ids = `{"ids":{"list":"text"}}`
+
+test "an item is only built if its list is there, and so is what holds the list" {
+  source =
+    `{"order":{"record":{"id":"text","note":"text?","lines":{"list":"text"}},"optional":true}}`
+  rules = `[{"to":"ids","each":"order.lines","as":"l","item":"order.id","fallback":[]}]`
+  mapping = checked(ids, rules, source)
+  expect mapping.convert_json(`{"order":{"id":"A","lines":["x","y"]}}`) == `{"ids":["A","A"]}`
+  expect mapping.convert_json(`{}`) == `{"ids":[]}`
+
+  expect problems(ids, rules.replace("order.id", "order.note"), source)
+    == ["ids[]: order.note may be absent, so it needs a guard or a fallback"]
+  expect problems(ids, rules.replace("[]", `["order.id"]`), source)
+    == ["ids[0]: order.id may be absent, so it needs a guard or a fallback"]
+}
+
+test "an item's name hides what its own list establishes" {
+  source = `{"order":{"record":{"lines":{"list":"text?"}},"optional":true}}`
+  rules = `[{"to":"ids","each":"order.lines","as":"order","item":"order","fallback":[]}]`
+  expect problems(ids, rules, source)
+    == ["ids[]: order may be absent, so it needs a guard or a fallback"]
+}
