@@ -142,7 +142,8 @@ pub spec fn each_gives(each: PerItem, wanted: Shape, scope: Scope) -> Bool {
   :list(item_shape) = found.kind else return false
   :list(wanted_item) = wanted.kind else return false
 
-  item_scope = Scope.item(each.name, item_shape, scope)
+  // There are only items if the list is present.
+  item_scope = Scope.item(each.name, item_shape, :branch(:present(each.list), true, scope))
   (wanted.is_optional or scope.is_certain(each.list))
     and is_testable(each.condition, item_scope)
     and gives(each.item, wanted_item, :branch(each.condition, true, item_scope))

@@ -1,4 +1,7 @@
+import mappings { Problem, Rule, Schema, Shape }
+import random
 import ./helpers { checked, problems, problems_of_x, values_of_x }
+import ./samples
 
 const texts = `{"list": "text"}`
 
@@ -86,4 +89,24 @@ test "an item's name hides what its own list establishes" {
   rules = `[{"to":"ids","each":"order.lines","as":"order","item":"order","fallback":[]}]`
   expect problems(ids, rules, source)
     == ["ids[]: order may be absent, so it needs a guard or a fallback"]
+}
+
+fn problems_of(rule: Rule, source: Schema, target: Schema) -> List<Problem> {
+  _ = mappings.check(source, target, [rule]) catch e { return e.problems }
+  []
+}
+
+test "an item has just the problems that it would under a test that its list is present" {
+  var rng = random.new(20), accepted = 0
+  for _ in 0..2000 {
+    (source, drawn, item) = samples.each_in_record(edit rng)
+    target: Schema = Map.of_pairs([("x", Shape { kind: :list(item), is_optional: true })])
+    rule = Rule.set("x", :each(drawn))
+    found = problems_of(rule, source, target)
+    expect found == problems_of(:when(:present(drawn.list), [rule], []), source, target)
+    if found.is_empty() { accepted += 1 }
+  }
+
+  // Otherwise the samples would show little.
+  expect 500 < accepted < 1800
 }

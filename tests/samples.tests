@@ -97,6 +97,20 @@ pub fn guarded_record(edit rng: Rng) -> (Schema, Source, Condition) {
   (source, record, test)
 }
 
+// Draws a source, an `each` over a list inside one of its records, and a shape for the items.
+pub fn each_in_record(edit rng: Rng) -> (Schema, PerItem, Shape) {
+  names = pick(edit rng, name_sets)
+  var holder = schema(edit rng, names, 1), source = schema(edit rng, names, 1)
+  list = Source { path: [names[0], names[1]], kind: :list(shape(edit rng, names, 1)) }
+  holder[names[1]] = Shape { kind: list.kind, is_optional: rng.below(2) == 0 }
+  source[names[0]] = Shape { kind: :record(holder), is_optional: rng.below(4) > 0 }
+
+  sources = sources_in(:record(source), [])
+  wanted = Shape { kind: pick(edit rng, sources).kind }
+  :each(drawn) = per_item(edit rng, list, wanted, sources, rng.below(3)) else panic("it's an each")
+  (source, drawn, wanted)
+}
+
 fn pick<T: Copy + Owned>(edit rng: Rng, choices: [T]) -> T { choices[rng.below(choices.size)] }
 
 pub fn any_name(edit rng: Rng) -> Text { pick(edit rng, pick(edit rng, name_sets)) }
