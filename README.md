@@ -182,6 +182,8 @@ A `count` uses its list and what its condition tests, and nothing else in the it
 ## Guards
 A value that may be absent can only go to an optional target, unless it has a fallback or a *guard*. That's a condition around it which establishes that it's present. Where `present` or `equals` has passed for `shipping.zip`, the check knows that `shipping.zip` is there, and so are `shipping` and its required fields. It follows that through `not`, `all` and `any`, into `then`, `else` and an `each`'s `item`. A guard on a field also counts where its record is moved whole.
 
+An `each` builds no item unless its list is there, so its `item` is checked as if `{"present": PATH}` had passed around the `each`. Inside an `each` over `order.lines`, an optional `order` is known to be there, and so is a required `order.id`. That doesn't reach the `each`'s own `fallback`, and an item's name hides these guards as it does others.
+
 A lookup can fill a required target without a fallback if its key is present, and the table lists every option of a `one_of` or both booleans.
 
 The check doesn't reason across conditions, so it refuses some safe mappings. It doesn't see that two separate `when`s exclude each other, and says that a field which both write may be written twice. Nor does it see that `email` with the fallback `phone` has a value, where `any` has established that one of them is present. Write either with a nested `else`:

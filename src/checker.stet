@@ -276,7 +276,10 @@ fn check_each(each: PerItem, wanted: Wanted, scope: Scope, at: Str) -> List<Prob
   wanted_item =
     wanted.kind.item() else return problem(at, :built_misfit(:list, wanted.kind.outline()))
 
-  item_scope = Scope.item(each.name, item_shape, scope)
+  // There are only items if the list is present.
+  has_list = Condition.present(each.list)
+  list_scope = Scope.branch(has_list, true, scope)
+  item_scope = Scope.item(each.name, item_shape, list_scope)
   check_presence(found.may_be_absent, wanted, each.list, at)
     + check_condition(each.condition, item_scope, at)
     + check_expression(each.item, wanted_item, :branch(each.condition, true, item_scope), "{at}[]")
