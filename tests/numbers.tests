@@ -1,7 +1,7 @@
 // Tries two of the tests on numbers that the claims share with the code. Each number is spelled
 // from its parts, so what's expected doesn't depend on any reader of numbers.
 import mappings { Mismatch }
-import ./helpers { checked }
+import ./helpers { checked, problems }
 
 // The number `digits` times ten to the power of `exponent`. Only zero's digits end in 0.
 data Exact { sign: Str, digits: Str, exponent: i128 }
@@ -59,4 +59,39 @@ test "a number is an integer just if it has no fraction and no exponent" {
   } else {
     expect mapping.convert_json(document) fails Mismatch { at: "a", fault: :expected(:integer) }
   }
+}
+
+fn choice_on(value: Str) -> Text {
+  `[{"to":"a","if":{"field":"n","equals":$},"then":{"constant":true},"else":{"constant":false}}]`.replace(
+    "$",
+    value,
+  )
+}
+
+fn comparison_problems(kind: Str, value: Str) -> List<Text> {
+  problems(`{"a":"boolean"}`, choice_on(value), "\{\"n\":\"{kind}\"}")
+}
+
+// Whether a field of this kind that holds `held` equals the value.
+fn is_equal(kind: Str, held: Str, value: Str) -> Bool {
+  mapping = checked(`{"a":"boolean"}`, choice_on(value), "\{\"n\":\"{kind}\"}")
+  mapping.convert_json("\{\"n\":{held}}") == `{"a":true}`
+}
+
+test "an integer may be compared with any whole number, and a decimal with any number" {
+  expect is_equal("integer", "1", each("1.0", "10e-1"))
+  expect is_equal("integer", "1000", "1e3") and not is_equal("integer", "1", "1e3")
+  expect is_equal("integer", "0", "0e-7") and not is_equal("integer", "1", "1e99999999999999999999")
+  expect is_equal("decimal", "1.50", "15e-1")
+
+  refused = each("1.5", "15e-1", `"1"`)
+  expect comparison_problems("integer", refused) == ["a: n is an integer, so it's never {refused}"]
+}
+
+test "a lookup's key still has to be spelled as an integer, and decimal text is no number" {
+  key = each("1.0", "1e3")
+  rules = "[\{\"to\":\"a\",\"lookup\":\"n\",\"table\":\{\"{key}\":true}}]"
+  expect problems(`{"a":"boolean?"}`, rules, `{"n":"integer"}`)
+    == ["a: n is an integer, so it's never \"{key}\""]
+  expect comparison_problems("decimal_text", key) == ["a: n is decimal text, so it's never {key}"]
 }
