@@ -1,4 +1,4 @@
-// Tries two of the tests on numbers that the claims share with the code. Each number is spelled
+// Tries the tests on numbers that the claims share with the code. Each number is spelled
 // from its parts, so what's expected doesn't depend on any reader of numbers.
 import mappings { Mismatch }
 import ./helpers { checked, problems }
@@ -16,6 +16,23 @@ fn Exact.spellings(self) -> List<Text> {
     "{@sign}{@digits}.00E{if @exponent < 0 { "-" } else { "+" }}000{@exponent.abs()}",
     "{@sign}0.0{@digits}e{@exponent + i128(@digits.size) + 1}",
   ]
+}
+
+// Spellings with zeros after the digits, and one with no exponent if that's short enough.
+fn Exact.longer_spellings(self) -> List<Text> {
+  zeros = if @digits == "0" { "" } else { "00" }
+  padded = ["", ".0"].map(rest => "{@sign}{@digits}{zeros}{rest}e{@exponent - 2}")
+  if @exponent.abs() < 100 { padded + [@written_out()] } else { padded }
+}
+
+fn Exact.written_out(self) -> Text {
+  places = Int(-@exponent)
+  if places <= 0 {
+    return @sign + @digits + "0".repeat(if @digits == "0" { 0 } else { -places })
+  }
+
+  padded = @digits.pad_start(places + 1, '0')
+  "{@sign}{padded[..padded.size - places]}.{padded[padded.size - places..]}"
 }
 
 // Numbers that differ only a little, with exponents close to this one, or else 0 or its opposite.
@@ -94,4 +111,19 @@ test "a lookup's key still has to be spelled as an integer, and decimal text is 
   expect problems(`{"a":"boolean?"}`, rules, `{"n":"integer"}`)
     == ["a: n is an integer, so it's never \"{key}\""]
   expect comparison_problems("decimal_text", key) == ["a: n is decimal text, so it's never {key}"]
+}
+
+test "a number is refused just if no value of the field's type equals it, however it's spelled" {
+  sign = each("", "-")
+  digits = each("0", "7", "105", "100000000000000000001")
+  far = i128.parse("1" + "0".repeat(each(15, 19, 30)))
+  for exponent in [-far, -22, -3, -2, -1, 0, 1, 2, 22, far] {
+    number = Exact { sign, digits, exponent }
+    is_whole = digits == "0" or exponent >= 0
+    for spelling in number.spellings() + number.longer_spellings() {
+      expect comparison_problems("integer", spelling).is_empty() == is_whole
+      expect comparison_problems("decimal", spelling) == []
+      if 0 <= exponent <= 22 { expect is_equal("integer", number.written_out(), spelling) }
+    }
+  }
 }
