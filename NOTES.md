@@ -42,7 +42,7 @@ There are none.
 - A name in `except` may be repeated, and needn't be in the target's schema. It's one field's name, dots and all.
 - A copy of `[]` takes the source's own fields, even one whose name an item hides.
 - A problem with a copy's path or its `except`, or that it has no field to take, is reported at the record that's being built.
-- The check refuses a table's key or an `equals` value that the source's type can never have, since it's probably misspelled.
+- The check refuses a table's key that the source's type can never have, or an `equals` value that nothing of that type equals, since it's probably misspelled. So a decimal may be compared with any number, and an integer with any whole one, such as 1.0 or 1e3, but an integer's key is spelled as an integer.
 - An item's name hides a field of the source or an outer item with the same name, along with the guards on it.
 - If a whole record or list is unused, it's listed in place of what it holds. `lines[]` means that only the number of items is used.
 - In every place that the package spells, a name that's empty or has a dot, a square bracket or a control character is written as a JSON string in brackets, as in `prices["1.5"]`.

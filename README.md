@@ -99,7 +99,7 @@ A PATH is names joined by dots. If a name has a dot in it, write a list of names
 | Condition | Passes if |
 |-|-|
 | `{"present": PATH}` | The value isn't absent |
-| `{"field": PATH, "equals": JSON}` | The value is this scalar |
+| `{"field": PATH, "equals": JSON}` | The value is this scalar. Numbers are compared by value, so 1 equals 1.0. |
 | `{"not": CONDITION}`, `{"all": [CONDITION, …]}`, `{"any": [CONDITION, …]}` | As they say |
 
 ## Copying fields with the same name
@@ -258,7 +258,7 @@ The proofs stop at these points.
 - **Reading and writing JSON text.** The proofs are about schemas, rules and `json.Tree`s, so they don't cover `read_schema` or `read_rules`. `convert_json` and `convert_json_ignoring_unknown` call the proved `convert`, but what they do before and after it is only tested, as is that they answer alike if there's no unknown field.
 - **That a document's depth never stops those two calls.** tests/deep.tests nests values to the parser's limit, and test/in_node.sh runs it as JavaScript too.
 - **How an unused field is spelled,** as in `lines[].price` or `prices["1.5"]`, and that the list is in the schema's order with no repeats.
-- **Recognizing and comparing numbers.** The proofs trust the code that says whether a value is an `integer`, a `decimal` or a `decimal_text`, and whether two numbers are the same for `equals`.
+- **Recognizing and comparing numbers.** The proofs trust the code that says whether a value is an `integer`, a `decimal` or a `decimal_text`, whether two numbers are the same for `equals`, and whether a number that an integer is compared with is whole.
 - The order of the fields that `without_unknown_fields` keeps, and what each problem or mismatch says.
 - That no message has a raw control character from a name or a value, that no two places are spelled alike, and where a repeated name or half of a surrogate pair is reported.
 - That the bound above stops a costly `equals`, lookup or move, which test/bounded.stet tries.

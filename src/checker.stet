@@ -1,6 +1,7 @@
 // Finds the problems with a mapping. Each function is told the shape that the target wants, and
 // `at`, the place in the target that its problems are about.
-import json
+import json { Tree }
+import ./numbers
 import ./origins { Origin }
 import ./problems { Problem, Reason }
 import ./syntax {
@@ -8,7 +9,7 @@ import ./syntax {
 }
 import ./typing
 import ./scopes { Found, Scope }
-import ./shapes { Kind, Mismatch, Schema, Shape, field_place, find_mismatch, is_integer, required }
+import ./shapes { Kind, Mismatch, Schema, Shape, field_place, is_integer, required }
 import ./wants { Wanted, WantedKind }
 
 // Checks the rules that build one record.
@@ -183,7 +184,7 @@ fn check_condition(condition: Condition, scope: Scope, at: Str) -> List<Problem>
       }
 
       // A test that can never pass is nearly always a misspelling.
-      if value is :null or find_mismatch(value, found.shape) is not none {
+      if not can_equal(kind, value) {
         return problem(at, :never_equal(source, kind.outline(), value))
       }
 
@@ -195,6 +196,16 @@ fn check_condition(condition: Condition, scope: Scope, at: Str) -> List<Problem>
       for part in parts { problems += check_condition(part, scope, at) }
       problems
     }
+  }
+}
+
+fn can_equal(kind: Kind, value: Tree) -> Bool {
+  claim result == typing.may_equal(kind, value)
+
+  match (kind, value) {
+    (:integer, :number(number)) => numbers.is_whole(number)
+    (:decimal, :number(_)) => true
+    else => shapes.find_kind_mismatch(value, kind) is none
   }
 }
 

@@ -16,6 +16,19 @@ pub fn are_equal(a: Number, b: Number) -> Bool {
     and a_scaled.compare(b_scaled) == 0
 }
 
+// Whether a number equals an integer, however it's spelled.
+pub fn is_whole(number: Number) -> Bool {
+  claim never panics
+  claim terminates
+
+  (digits, exponent) = split(number)
+  last = digits.bytes.find_last_where(byte => byte is '1'..='9') else return true
+  point = digits.find_or_end('.')
+
+  // The exponent has to bring the last digit that isn't 0 to the left of the point.
+  difference(exponent, "") >= if last > point { last - point } else { last + 1 - point }
+}
+
 // Returns what's before a number's `e`, and what's after it.
 fn split(number: Number) -> (Str, Str) {
   (digits, exponent) = number.source.cut(if number.source.has('E') { 'E' } else { 'e' })

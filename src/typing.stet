@@ -1,6 +1,7 @@
 // The rules that a mapping has to follow, for proofs. The checker is proved to accept just the
 // mappings that follow them, and the converter to get those right.
-import json
+import json { Tree }
+import ./numbers
 import ./origins { Origin }
 import ./scopes { Scope }
 import ./shapes { Kind, Schema, Shape, conforms, is_decimal_text, is_integer }
@@ -82,10 +83,18 @@ pub spec fn is_testable(condition: Condition, scope: Scope) -> Bool {
     :present(path) => scope.shape_at(path) is not none
     :equals(path, value) => scope.shape_at(path) is some(shape)
       and shape.kind is not :list(_) | :record(_)
-      and value is not :null
-      and conforms(value, shape)
+      and may_equal(shape.kind, value)
     :negated(inner) => is_testable(inner, scope)
     :all_of(parts) | :any_of(parts) => every part in parts { is_testable(part, scope) }
+  }
+}
+
+// Whether some value of this kind equals this one. Numbers are equal whatever their spelling.
+pub spec fn may_equal(kind: Kind, value: Tree) -> Bool {
+  match kind {
+    :integer => value is :number(number) and numbers.is_whole(number)
+    :decimal => value is :number(_)
+    else => conforms(value, Shape { kind })
   }
 }
 

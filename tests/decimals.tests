@@ -73,8 +73,9 @@ test "constants, tables and equals values are held to the two shapes" {
     == [`x: a is decimal text, so it's never "01"`, `x: table["01"] must be a decimal`]
 
   choice = `"if": {"field": "a", "equals": $}, "then": "a"`
-  expect problems_between(`"decimal"`, `"scalar?"`, choice.replace("$", "1e2"))
-    == ["x: a is a decimal, so it's never 1e2"]
+  expect problems_between(`"decimal"`, `"scalar?"`, choice.replace("$", "1e2")) == []
+  expect problems_between(`"decimal"`, `"scalar?"`, choice.replace("$", `"1"`))
+    == [`x: a is a decimal, so it's never "1"`]
   expect problems_between(`"decimal_text"`, `"scalar?"`, choice.replace("$", `"free"`))
     == [`x: a is decimal text, so it's never "free"`]
 }
