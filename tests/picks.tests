@@ -1,5 +1,5 @@
 // Tests `first`, which picks one item of a list.
-import ./helpers { checked, problems_of_x, values_of_x }
+import ./helpers { checked, problems, problems_of_x, values_of_x }
 
 test "first gives the first item that isn't absent, however empty that is" {
   expect values_of_x(`"text?"`, `"first": "tags"`) == [`"new"`, "absent"]
@@ -42,4 +42,13 @@ test "first needs a list whose items fit the target, however the list is made" {
     (`{"count": "lines"}`, "x.first: must be a list, but is given a count"),
   )
   expect problems_of_x(`"integer?"`, `"first": ` + list) == [problem]
+}
+
+test "the list that's picked from isn't spelled as a field named first is" {
+  source = `{"owner":{"record":{"first":"text"}}}`
+  rules = `[{"to":"name","first":"owner","fallback":{"fields":[{"to":"first","from":"owner"}]}}]`
+  expect problems(`{"name":{"record":{"first":"text"}}}`, rules, source) == [
+    "name[first]: must be a list, but owner is a record",
+    "name.first: must be text, but owner is a record",
+  ]
 }

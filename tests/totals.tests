@@ -63,3 +63,13 @@ test "the values stand inside one another" {
     `
   expect values_of_x(`"decimal"`, value) == ["7.00", "8"]
 }
+
+test "a problem with what's added up is placed in brackets" {
+  expect problems(`{"total":"decimal"}`, `[{"to":"total","sum":"a"}]`, `{"a":"text"}`)
+    == ["total[sum]: must be a list, but a is text"]
+  expect problems(
+    `{"total":"decimal"}`,
+    `[{"to":"total","sum":{"each":"a","as":"i","item":{"number":"i"}}}]`,
+    `{"a":{"list":"text"}}`,
+  ) == ["total[sum][][number]: must be decimal text, but i is text"]
+}
