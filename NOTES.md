@@ -48,7 +48,7 @@ There are none.
 - In every place that the package spells, a name that's empty or has a dot, a square bracket or a control character is written as a JSON string in brackets, as in `prices["1.5"]`.
 - A message calls the whole "the text", "the value", "the target" or "the source". A top-level field whose name is those words is quoted there, as in `["the value"] is required`.
 - The control characters are U+0000 to U+001F, U+007F to U+009F, U+2028 and U+2029. Each is escaped in a place, and in a key, an option or a value that a message quotes. A converted document has only the escapes that JSON needs.
-- A problem with the list that's joined to make `name` is reported at `name.join`, and one with another operand at `name.number`, `name.first`, `name.count`, `name.flatten` or `name.sum`. A problem with a `count`'s condition is at `name`, as one with an `each`'s is.
+- A problem with the list that's joined to make `name` is reported at `name[join]`, and one with another operand at `name[number]`, `name[first]`, `name[count]`, `name[flatten]` or `name[sum]`. A problem with a `count`'s condition is at `name`, as one with an `each`'s is.
 - A problem or a mismatch names the first ten options of a `one_of`, and counts the rest.
 - A refused mapping may have more problems than are listed, since a value isn't looked into if its target is unknown or of another kind.
 - A refused source is reported by its first mismatch.

@@ -175,7 +175,7 @@ Unused: lines[].sku
 
 **A sum is exact, at any size.** It has as many digits after the point as the item that has most, with no exponent, no needless leading zero and no minus on zero. An empty list gives `0`. Its time grows in step with the total length of its items. The check refuses items of the type `number`, whose exponent could call for a billion digits.
 
-A `count` uses its list and what its condition tests, and nothing else in the items. The other four use what their operand uses. A problem with an operand is placed inside its target, as at `total.sum`.
+A `count` uses its list and what its condition tests, and nothing else in the items. The other four use what their operand uses. A problem with an operand is placed inside its target, in brackets, as at `total[sum]` or `total[sum][][number]`, so it can't be taken for a field.
 
 `flatten` also gives a join an optional part, as in `{"join": {"flatten": [["first"], {"if": {"present": "middle"}, "then": ["middle"]}, ["last"]]}, "with": " "}`.
 

@@ -255,7 +255,7 @@ fn check_expression(
         return problem(at, :built_misfit(:text, wanted.kind.outline()))
       }
 
-      check_expression(parts, wants.of(parts_shape(wanted)), scope, field_place(at, "join"))
+      check_expression(parts, wants.of(parts_shape(wanted)), scope, operand_place(at, "join"))
     }
     :each(each) => check_each(each, wanted, scope, at)
     :number(text) => check_number(text, wanted, scope, at)
@@ -274,7 +274,7 @@ fn check_number(text: Expression, wanted: Wanted, scope: Scope, at: Str) -> List
   }
 
   shape = Shape { kind: :decimal_text, is_optional: wanted.is_optional }
-  check_expression(text, wants.of(shape), scope, field_place(at, "number"))
+  check_expression(text, wants.of(shape), scope, operand_place(at, "number"))
 }
 
 fn check_each(each: PerItem, wanted: Wanted, scope: Scope, at: Str) -> List<Problem> {
@@ -304,7 +304,7 @@ fn check_count(count: Count, wanted: Wanted, scope: Scope, at: Str) -> List<Prob
   }
 
   source = path_text(count.list)
-  place = field_place(at, "count")
+  place = operand_place(at, "count")
   found = scope.find(count.list) else return problem(place, :unknown_source(source))
   :list(item_shape) =
     found.shape.kind else return problem(place, :not_a_list(source, found.shape.kind.outline()))
@@ -318,7 +318,7 @@ fn check_first(list: Expression, wanted: Wanted, scope: Scope, at: Str) -> List<
 
   presence = if wanted.is_optional { [] } else { problem(at, :open_first) }
   wanted_list = Wanted { kind: :list_of(wanted.kind), is_optional: true }
-  presence + check_expression(list, wanted_list, scope, field_place(at, "first"))
+  presence + check_expression(list, wanted_list, scope, operand_place(at, "first"))
 }
 
 fn check_flatten(lists: Expression, wanted: Wanted, scope: Scope, at: Str) -> List<Problem> {
@@ -329,7 +329,7 @@ fn check_flatten(lists: Expression, wanted: Wanted, scope: Scope, at: Str) -> Li
   }
 
   wanted_lists = Wanted { ..wanted, kind: :list_of(wanted.kind) }
-  check_expression(lists, wanted_lists, scope, field_place(at, "flatten"))
+  check_expression(lists, wanted_lists, scope, operand_place(at, "flatten"))
 }
 
 fn check_sum(list: Expression, wanted: Wanted, scope: Scope, at: Str) -> List<Problem> {
@@ -343,7 +343,7 @@ fn check_sum(list: Expression, wanted: Wanted, scope: Scope, at: Str) -> List<Pr
   }
 
   shape = Shape { kind: :list(required(item)), is_optional: wanted.is_optional }
-  check_expression(list, wants.of(shape), scope, field_place(at, "sum"))
+  check_expression(list, wants.of(shape), scope, operand_place(at, "sum"))
 }
 
 // What a join needs. If its whole list is absent then so is the text, but each part has to be
@@ -504,5 +504,8 @@ fn check_schema_fit(
 
   problems + check_filled(wanted, Set.of(found.keys()), at)
 }
+
+// No field is spelled like this, since a name in brackets is always quoted.
+fn operand_place(at: Str, key: Str) -> Text { "{at}[{key}]" }
 
 fn problem(at: Str, take reason: Reason) -> List<Problem> { [Problem { at, reason }] }

@@ -4,7 +4,7 @@ import ./quoting { quote, quote_value }
 import ./shapes { Mismatch, Outline, place_or_whole }
 
 // `at` is the place in the target, as in `items[].sku`. It's empty for the target as a whole.
-// The list that's joined to make `name` is at `name.join`, and other operands are placed alike.
+// The list that's joined to make `name` is at `name[join]`, and other operands are placed alike.
 pub data Problem { at: Text, reason: Reason }
 
 // A `source` is a path in the mapping, so it may start with an item's name.

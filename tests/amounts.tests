@@ -18,7 +18,7 @@ test "an amount in text becomes a decimal with the same spelling" {
 
 test "the check refuses plain text, an integer target, and values of other shapes" {
   expect problems(target, rules, `{"p":"text?"}`)
-    == ["n.number: must be decimal text, but p is text"]
+    == ["n[number]: must be decimal text, but p is text"]
   expect problems(`{"n":"integer"}`, rules, source)
     == ["n: must be an integer, but is given a decimal"]
   expect problems(target, rules.replace("0", "1e2"), source) == ["n: constant must be a decimal"]
@@ -29,7 +29,7 @@ test "the check refuses plain text, an integer target, and values of other shape
 test "a number is absent if its text is" {
   unguarded = `[{"to":"n","number":"p"}]`
   expect problems(target, unguarded, source)
-    == ["n.number: p may be absent, so it needs a guard or a fallback"]
+    == ["n[number]: p may be absent, so it needs a guard or a fallback"]
   expect checked(`{"n":"scalar?"}`, unguarded, source).convert_json(`{}`) == `{}`
 
   mapping =

@@ -25,11 +25,11 @@ test "a count fits what an integer does" {
 
 test "a count needs a list that's present, and a condition that can be tested" {
   expect problems_of_x(`"integer"`, `"count": "nope"`)
-    == ["x.count: nope isn't in the source's schema"]
+    == ["x[count]: nope isn't in the source's schema"]
   expect problems_of_x(`"integer"`, `"count": "buyer"`)
-    == ["x.count: buyer is a record, so it has no items"]
+    == ["x[count]: buyer is a record, so it has no items"]
   expect problems_of_x(`"integer"`, `"count": "tags", "as": "t", "where": {"present": "t.a"}`) == [
-    "x.count: tags may be absent, so it needs a guard or a fallback",
+    "x[count]: tags may be absent, so it needs a guard or a fallback",
     "x: t.a isn't in the source's schema",
   ]
 

@@ -10,7 +10,7 @@ test "an absent inner list adds nothing, and an absent item stays" {
     == `{"all":[null,"","b"],"one":"","n":4}`
   expect mapping.convert_json(`{"a":[[null]]}`) == `{"all":[null],"n":1}`
   expect problems(target.replace(`{"list":"text?"}`, `{"list":"text"}`), rules, source)
-    == ["all.flatten[][]: a[][] may be absent, so it needs a guard or a fallback"]
+    == ["all[flatten][][]: a[][] may be absent, so it needs a guard or a fallback"]
 }
 
 test "a join can have an optional part" {
@@ -36,11 +36,11 @@ test "a flatten is absent if its outer list is" {
     == [`["new","new",null,null,"big","big"]`, "absent"]
   expect values_of_x(`{"list": "text?"}`, rule + `, "fallback": []`)[1] == `[]`
   expect problems_of_x(`{"list": "text?"}`, rule)
-    == ["x.flatten: tags may be absent, so it needs a guard or a fallback"]
+    == ["x[flatten]: tags may be absent, so it needs a guard or a fallback"]
 }
 
 test "a flatten makes a list, of a list of lists" {
   expect problems_of_x(`"text"`, `"flatten": []`) == ["x: must be text, but is given a list"]
   expect problems_of_x(`{"list": "text"}`, `"flatten": "lines"`)
-    == ["x.flatten[]: must be a list, but lines[] is a record"]
+    == ["x[flatten][]: must be a list, but lines[] is a record"]
 }

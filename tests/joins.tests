@@ -8,8 +8,8 @@ test "a join spells text, numbers and booleans as they're written" {
 
 test "each part has to be a scalar that's present, even for an optional target" {
   expect problems_of_x(each(`"text"`, `"text?"`), `"join": ["buyer", "note"]`) == [
-    "x.join[0]: must be text, a number or a boolean, but buyer is a record",
-    "x.join[1]: note may be absent, so it needs a guard or a fallback",
+    "x[join][0]: must be text, a number or a boolean, but buyer is a record",
+    "x[join][1]: note may be absent, so it needs a guard or a fallback",
   ]
 }
 
@@ -34,5 +34,6 @@ test "a join keeps the spaces and escapes in its parts and its separator" {
 }
 
 test "a join of something that isn't a list doesn't blame the target" {
-  expect problems_of_x(`"text"`, `"join": "id"`) == ["x.join: must be a list, but id is an integer"]
+  expect problems_of_x(`"text"`, `"join": "id"`)
+    == ["x[join]: must be a list, but id is an integer"]
 }

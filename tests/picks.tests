@@ -24,22 +24,22 @@ test "first may always be absent, even if its list has an item for certain" {
 
 test "first needs a list whose items fit the target, however the list is made" {
   (list, problem) = each(
-    (`"id"`, "x.first: must be a list, but id is an integer"),
-    (`"tags"`, "x.first[]: must be an integer, but tags[] is text"),
-    (`["id", "note"]`, "x.first[1]: must be an integer, but note is text"),
-    (`{"constant": 1}`, "x.first: constant must be a list"),
+    (`"id"`, "x[first]: must be a list, but id is an integer"),
+    (`"tags"`, "x[first][]: must be an integer, but tags[] is text"),
+    (`["id", "note"]`, "x[first][1]: must be an integer, but note is text"),
+    (`{"constant": 1}`, "x[first]: constant must be a list"),
     (
       `{"first": {"constant": [null, [null, 1.5]]}}`,
-      "x.first.first: constant[1][1] must be an integer",
+      "x[first][first]: constant[1][1] must be an integer",
     ),
-    (`{"lookup": "id", "table": {"1": [""]}}`, `x.first: table["1"][0] must be an integer`),
+    (`{"lookup": "id", "table": {"1": [""]}}`, `x[first]: table["1"][0] must be an integer`),
     (
       `{"each": "lines", "as": "l", "item": "l.sku"}`,
-      "x.first[]: must be an integer, but l.sku is text",
+      "x[first][]: must be an integer, but l.sku is text",
     ),
-    (`{"fields": []}`, "x.first: must be a list, but is given a record"),
-    (`{"join": []}`, "x.first: must be a list, but is given joined text"),
-    (`{"count": "lines"}`, "x.first: must be a list, but is given a count"),
+    (`{"fields": []}`, "x[first]: must be a list, but is given a record"),
+    (`{"join": []}`, "x[first]: must be a list, but is given joined text"),
+    (`{"count": "lines"}`, "x[first]: must be a list, but is given a count"),
   )
   expect problems_of_x(`"integer?"`, `"first": ` + list) == [problem]
 }

@@ -28,10 +28,10 @@ test "an item with an exponent is refused at its place" {
 
 test "the check refuses items that are numbers or text, or that may be absent" {
   (item, problem) = each(
-    ("number", "s.sum[]: must be a decimal, but a[] is a number"),
-    ("scalar", "s.sum[]: must be a decimal, but a[] is text, a number or a boolean"),
-    ("decimal_text", "s.sum[]: must be a decimal, but a[] is decimal text"),
-    ("decimal?", "s.sum[]: a[] may be absent, so it needs a guard or a fallback"),
+    ("number", "s[sum][]: must be a decimal, but a[] is a number"),
+    ("scalar", "s[sum][]: must be a decimal, but a[] is text, a number or a boolean"),
+    ("decimal_text", "s[sum][]: must be a decimal, but a[] is decimal text"),
+    ("decimal?", "s[sum][]: a[] may be absent, so it needs a guard or a fallback"),
   )
   expect problems(each(target, `{"s":"scalar?"}`), rules, source.replace("decimal", item))
     == [problem]
@@ -39,7 +39,7 @@ test "the check refuses items that are numbers or text, or that may be absent" {
 
 test "a sum fits an integer only if its items do, and never fits text" {
   expect problems(`{"s":"integer"}`, rules, source)
-    == ["s.sum[]: must be an integer, but a[] is a decimal"]
+    == ["s[sum][]: must be an integer, but a[] is a decimal"]
   expect problems(`{"s":"decimal_text"}`, rules, source)
     == ["s: must be decimal text, but is given a sum"]
 
@@ -50,7 +50,7 @@ test "a sum fits an integer only if its items do, and never fits text" {
 test "a sum is absent if its list is" {
   optional = `{"a":{"list":"decimal","optional":true}}`
   expect problems(target, rules, optional)
-    == ["s.sum: a may be absent, so it needs a guard or a fallback"]
+    == ["s[sum]: a may be absent, so it needs a guard or a fallback"]
   expect checked(`{"s":"decimal?"}`, rules, optional).convert_json(`{}`) == `{}`
 }
 
