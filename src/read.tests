@@ -117,11 +117,13 @@ fn member(name: Str) -> Str {
   members.first_where(member => member.starts_with("\"{name}\"")) else panic("it's listed")
 }
 
-test "a member that would be ignored is refused" {
+// Each kind of object in rules: the text around it, the members that it needs, and those that it
+// may have besides.
+fn any_form() -> ((Str, Str), Str, Str) {
   rule = (`[`, `]`)
   value = (`[{"to": "a", "list": [`, `]}]`)
   condition = (`[{"then": [], "when": `, `}]`)
-  ((before, after), needed, allowed) = each(
+  each(
     (rule, "to from", "fallback"),
     (rule, "when then", "else"),
     (rule, "copy", "except"),
@@ -145,12 +147,42 @@ test "a member that would be ignored is refused" {
     (condition, "all", ""),
     (condition, "any", ""),
   )
+}
 
+test "a member that would be ignored is refused" {
+  ((before, after), needed, allowed) = any_form()
   form = needed.words().map(name => member(name)).join(", ")
   accepted = members.filter(
     extra => complaint_about_rules("{before}\{{form}, {extra}}{after}") == "accepted"
   )
   expect accepted == allowed.words().map(name => member(name))
+}
+
+test "a null member is the same as none if it may be left out, and is refused otherwise" {
+  ((before, after), needed, allowed) = any_form()
+  form = needed.words().map(name => member(name)).join(", ")
+  plain = read_rules("{before}\{{form}}{after}")
+  for extra in members {
+    name = extra.cut(':').0
+    rules = "{before}\{{form}, {name}: null}{after}"
+
+    // A count's `as` is only needed for a `where` that's there.
+    word = name.trim_chars("\"")
+    if allowed.words().has(word) or (needed == "count" and word == "where") {
+      expect read_rules(rules) == plain
+    } else {
+      expect read_rules(rules) fails Malformed { .. }
+    }
+  }
+}
+
+test "in a shape, only optional may be null" {
+  form = each(`"list": "text"`, `"record": {}`, `"one_of": ["x"]`)
+  expect read_schema("\{\"a\": \{{form}, \"optional\": null}}")
+    == read_schema("\{\"a\": \{{form}}}")
+
+  other = each("list", "record", "one_of", "with")
+  expect read_schema("\{\"a\": \{{form}, \"{other}\": null}}") fails Malformed { .. }
 }
 
 test "a member that may be left out is still refused if it has the wrong type" {
