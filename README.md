@@ -94,6 +94,8 @@ A mapping is a list of rules, which build one record.
 
 Any of these objects may add `"fallback": VALUE`, which is used if the value is absent. A lookup is absent if its key is absent or isn't in the table, a `number` is absent if its text is, and a `join`, `each`, `first`, `count`, `flatten` or `sum` is absent if its list is.
 
+In rules and schemas, null for a member that may be left out is the same as leaving it out. Those are `except`, either `else`, `where`, `fallback`, `with`, `optional`, and the `as` of a `count` with no `where`. A member that isn't allowed is malformed, even if it's null.
+
 A PATH is names joined by dots. If a name has a dot in it, write a list of names, as in `{"from": ["a.b", "c"]}`. The empty list is the whole source.
 
 | Condition | Passes if |

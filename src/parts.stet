@@ -37,7 +37,14 @@ fn Part.member(self, name: Str, node: Node) -> Part { Part { node, way: :member(
 
 fn Part.item(self, index: Int, node: Node) -> Part { Part { node, way: :item(index, @way) } }
 
+// Returns a member of an object if it's there, even if it's null.
 pub fn Part.get(self, name: Str) -> Part? { @member(name, try @node.get(name)) }
+
+// Returns a member that may be left out, for which null is the same as none.
+pub fn Part.optional(self, name: Str) -> Part? {
+  node = try @node.get(name)
+  if node.has_value() { @member(name, node) } else { none }
+}
 
 // Returns a member of an object, even if it's missing.
 pub fn Part.at(self, name: Str) -> Part { @member(name, @node.at(name)) }

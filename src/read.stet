@@ -132,7 +132,7 @@ fn rules_in(part: Part) -> List<Rule> fails Malformed { part.list(rule_in) }
 fn rule_in(part: Part) -> Rule fails Malformed {
   condition = part.get("when") else return set_or_copy_in(part)
   part.deny_unknown_names(["when", "then", "else"])
-  otherwise = if part.get("else") is some(rules) { rules_in(rules) } else { [] }
+  otherwise = if part.optional("else") is some(rules) { rules_in(rules) } else { [] }
   :when(condition_in(condition), rules_in(part.at("then")), otherwise)
 }
 
@@ -149,7 +149,7 @@ fn set_or_copy_in(part: Part) -> Rule fails Malformed {
 fn copy_in(part: Part) -> FieldCopy fails Malformed {
   part.deny_unknown_names(["copy", "except"])
   record = path_in(part.at("copy"))
-  names = part.get("except") else return FieldCopy(record)
+  names = part.optional("except") else return FieldCopy(record)
   FieldCopy(record, except: names.list(name => name.text()))
 }
 
@@ -200,7 +200,7 @@ fn expression_with(part: Part, outer_names: [Str]) -> Expression fails Malformed
     :list => :list(main.list(expression_in))
     :record => :record(rules_in(main))
     :choice => {
-      otherwise = if part.get("else") is some(value) {
+      otherwise = if part.optional("else") is some(value) {
         expression_in(value)
       } else {
         :constant(:null)
@@ -213,7 +213,11 @@ fn expression_with(part: Part, outer_names: [Str]) -> Expression fails Malformed
     :each => :each(PerItem {
       list: path_in(main),
       name: part.at("as").text(),
-      condition: if part.get("where") is some(test) { condition_in(test) } else { :all_of([]) },
+      condition: if part.optional("where") is some(test) {
+        condition_in(test)
+      } else {
+        :all_of([])
+      },
       item: expression_in(part.at("item")),
     })
     :number => :number(expression_in(main))
@@ -223,13 +227,13 @@ fn expression_with(part: Part, outer_names: [Str]) -> Expression fails Malformed
     :sum => :sum(expression_in(main))
   }
 
-  fallback = part.get("fallback") else return expression
+  fallback = part.optional("fallback") else return expression
   :fallback(expression, expression_in(fallback))
 }
 
 fn count_in(part: Part) -> Count fails Malformed {
   list = path_in(part.at("count"))
-  test = part.get("where")
+  test = part.optional("where")
     else return Count { list, name: part.at("as").read(node => node.opt_text()) else "" }
   Count { list, name: part.at("as").text(), condition: condition_in(test) }
 }

@@ -71,7 +71,7 @@ test "a copy needs a record of the source, and a field to take" {
 test "a copy has only a path and a list of names" {
   (rules, place) = each(
     (`[{"copy":"address","except":"city"}]`, "[0].except"),
-    (`[{"copy":"address","except":null}]`, "[0].except"),
+    (`[{"copy":"address","except":[null]}]`, "[0].except[0]"),
     (`[{"copy":"address","except":[["city"]]}]`, "[0].except[0]"),
     (`[{"to":"city","copy":"address"}]`, "[0]"),
     (`[{"to":"city","from":"address.city","copy":"address"}]`, "[0].copy"),
