@@ -287,10 +287,7 @@ fn check_each(each: PerItem, wanted: Wanted, scope: Scope, at: Str) -> List<Prob
   wanted_item =
     wanted.kind.item() else return problem(at, :built_misfit(:list, wanted.kind.outline()))
 
-  // There are only items if the list is present.
-  has_list = Condition.present(each.list)
-  list_scope = Scope.branch(has_list, true, scope)
-  item_scope = Scope.item(each.name, item_shape, list_scope)
+  item_scope = Scope.item(each.name, item_shape, each.list, scope)
   check_presence(found.may_be_absent, wanted, each.list, at)
     + check_condition(each.condition, item_scope, at)
     + check_expression(each.item, wanted_item, :branch(each.condition, true, item_scope), "{at}[]")
@@ -310,7 +307,7 @@ fn check_count(count: Count, wanted: Wanted, scope: Scope, at: Str) -> List<Prob
     found.shape.kind else return problem(place, :not_a_list(source, found.shape.kind.outline()))
 
   check_presence(found.may_be_absent, wanted, count.list, place)
-    + check_condition(count.condition, :item(count.name, item_shape, scope), at)
+    + check_condition(count.condition, :item(count.name, item_shape, count.list, scope), at)
 }
 
 fn check_first(list: Expression, wanted: Wanted, scope: Scope, at: Str) -> List<Problem> {

@@ -301,9 +301,8 @@ fn map_items(
   if list is :null { return :null }
   :list(items) = list else panic("the check lets only a list be mapped by item")
 
-  spec list_scope = Scope.branch(:present(each.list), true, scope)
   spec item_scope =
-    Scope.item(each.name, item_shape(scope.shape_at(each.list) else wanted), list_scope)
+    Scope.item(each.name, item_shape(scope.shape_at(each.list) else wanted), each.list, scope)
   var mapped = List<Tree>()
   for item in items {
     item_input = Input.item(each.name, item, input)

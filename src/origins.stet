@@ -6,7 +6,7 @@ import ./syntax { FieldPath, path_text }
 // The value at a path, or a part of it.
 pub type Origin = path([Text]) | field(name: Str, holder: read Origin) | item(holder: read Origin)
 
-// Whether a condition around this point has established that the part is present.
+// Whether a condition or an item around this point has established that the part is present.
 pub fn Origin.has_guard(self, scope: Scope) -> Bool {
   claim result == @is_guarded(scope)
 

@@ -45,7 +45,7 @@ pub spec fn resolved_value(value: Expression, field: Kind, scope: Scope) -> Expr
     :each(each) => {
       found = scope.shape_at(each.list) else return value
       :list(item_shape) = found.kind else return value
-      item = resolved_value(each.item, field, :item(each.name, item_shape, scope))
+      item = resolved_value(each.item, field, :item(each.name, item_shape, each.list, scope))
       :each(PerItem { ..each, item })
     }
     :number(text) => :number(resolved_value(text, field, scope))

@@ -77,7 +77,7 @@ fn resolve_value(
       :list(item) = found.shape.kind else return value
       :each(PerItem {
         ..each,
-        item: resolve_value(each.item, field, :item(each.name, item, scope), edit lists),
+        item: resolve_value(each.item, field, :item(each.name, item, each.list, scope), edit lists),
       })
     }
     :number(text) => :number(resolve_value(text, field, scope, edit lists))

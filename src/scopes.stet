@@ -6,7 +6,8 @@ import ./syntax { Condition }
 pub type Scope =
   | source(read Shape)
   | branch(condition: read Condition, outcome: Bool, outer: read Scope)
-  | item(name: Str, shape: read Shape, outer: read Scope)
+  // The `list` that an item comes from is present, as if a condition around it had tested that.
+  | item(name: Str, shape: read Shape, list: [Text], outer: read Scope)
 
 // What a path leads to. It may be absent if it's optional, or is inside something that is, and no
 // guard says otherwise.
@@ -37,7 +38,7 @@ fn Scope.whole(self) -> read Shape {
 
   match self {
     :source(shape) => shape
-    :branch(_, _, outer) | :item(_, _, outer) => outer.whole()
+    :branch(_, _, outer) | :item(_, _, _, outer) => outer.whole()
   }
 }
 
@@ -49,7 +50,7 @@ fn Scope.named(self, name: Str) -> read Shape? {
   match self {
     :source(shape) => field_shape(shape, name)
     :branch(_, _, outer) => outer.named(name)
-    :item(item_name, shape, outer) => if name == item_name { shape } else { outer.named(name) }
+    :item(item_name, shape, _, outer) => if name == item_name { shape } else { outer.named(name) }
   }
 }
 
@@ -60,7 +61,7 @@ pub fn Scope.hides(self, name: Str) -> Bool {
   match self {
     :source(_) => false
     :branch(_, _, outer) => outer.hides(name)
-    :item(item_name, _, outer) => name == item_name or outer.hides(name)
+    :item(item_name, _, _, outer) => name == item_name or outer.hides(name)
   }
 }
 
@@ -71,7 +72,7 @@ pub fn field_shape(shape: Shape, name: Str) -> read Shape? {
   schema.get(name)
 }
 
-// Whether a condition around this point has established that the path is present.
+// Whether a condition or an item around this point has established that the path is present.
 pub fn Scope.guards(self, path: [Text]) -> Bool {
   claim result == @is_guarded(path)
 
@@ -80,7 +81,8 @@ pub fn Scope.guards(self, path: [Text]) -> Bool {
     :branch(condition, outcome, outer) =>
       establishes(condition, outcome, path) or outer.guards(path)
     // A guard further out was about whatever this name stood for there.
-    :item(name, _, outer) => path.first() != name and outer.guards(path)
+    :item(name, _, list, outer) =>
+      path.first() != name and (list.first_items(path.size) == path or outer.guards(path))
   }
 }
 
@@ -125,7 +127,7 @@ pub spec fn Scope.shape_at(self, path: [Text]) -> Shape? {
 pub spec fn Scope.source_shape(self) -> Shape {
   match self {
     :source(shape) => shape
-    :branch(_, _, outer) | :item(_, _, outer) => outer.source_shape()
+    :branch(_, _, outer) | :item(_, _, _, outer) => outer.source_shape()
   }
 }
 
@@ -133,7 +135,7 @@ pub spec fn Scope.shape_named(self, name: Str) -> Shape? {
   match self {
     :source(shape) => shape_inside(shape, name)
     :branch(_, _, outer) => outer.shape_named(name)
-    :item(item_name, shape, outer) => if name == item_name {
+    :item(item_name, shape, _, outer) => if name == item_name {
       shape
     } else {
       outer.shape_named(name)
@@ -145,7 +147,7 @@ pub spec fn Scope.is_hidden(self, name: Str) -> Bool {
   match self {
     :source(_) => false
     :branch(_, _, outer) => outer.is_hidden(name)
-    :item(item_name, _, outer) => name == item_name or outer.is_hidden(name)
+    :item(item_name, _, _, outer) => name == item_name or outer.is_hidden(name)
   }
 }
 
@@ -167,7 +169,8 @@ pub spec fn Scope.is_guarded(self, path: [Text]) -> Bool {
     :source(_) => false
     :branch(condition, outcome, outer) =>
       implies_present(condition, outcome, path) or outer.is_guarded(path)
-    :item(name, _, outer) => path.first() != name and outer.is_guarded(path)
+    :item(name, _, list, outer) =>
+      path.first() != name and (path.is_prefix_of(list) or outer.is_guarded(path))
   }
 }
 

@@ -13,9 +13,10 @@ pub spec fn agrees(input: Input, scope: Scope) -> Bool {
     :source(shape) =>
       input is :source(document) and document is not :null and conforms(document, shape)
     :branch(condition, outcome, outer) => allows(input, condition, outcome) and agrees(input, outer)
-    :item(name, shape, outer) => input is :item(item_name, value, outer_input)
+    :item(name, shape, list, outer) => input is :item(item_name, value, outer_input)
       and item_name == name
       and conforms(value, shape)
+      and outer_input.value_at(list) is not :null
       and agrees(outer_input, outer)
   }
 }
@@ -105,7 +106,7 @@ proof fn source_has_its_shape(input: Input, scope: Scope) {
   claim input.source_value() is not :null and conforms(input.source_value(), scope.source_shape())
 
   if scope is :branch(_, _, outer) { source_has_its_shape(input, outer) }
-  if scope is :item(_, _, outer) and input is :item(_, _, outer_input) {
+  if scope is :item(_, _, _, outer) and input is :item(_, _, outer_input) {
     source_has_its_shape(outer_input, outer)
   }
 }
@@ -115,7 +116,7 @@ proof fn named_value_has_its_shape(name: Str, input: Input, scope: Scope) {
   claim if scope.shape_named(name) is some(shape) { conforms(input.value_named(name), shape) }
 
   if scope is :branch(_, _, outer) { named_value_has_its_shape(name, input, outer) }
-  if scope is :item(_, _, outer) and input is :item(_, _, outer_input) {
+  if scope is :item(_, _, _, outer) and input is :item(_, _, outer_input) {
     named_value_has_its_shape(name, outer_input, outer)
   }
 }
@@ -132,8 +133,13 @@ proof fn guarded_value_is_present(path: [Text], input: Input, scope: Scope) {
     }
   }
 
-  if scope is :item(_, _, outer) and input is :item(_, _, outer_input) {
-    guarded_value_is_present(path, outer_input, outer)
+  if scope is :item(_, _, list, outer) and input is :item(_, _, outer_input) {
+    if outer.is_guarded(path) {
+      guarded_value_is_present(path, outer_input, outer)
+    } else {
+      holder_is_present(path, list, outer_input)
+    }
+
     item_hides_only_its_name(path, input)
   }
 }
@@ -182,7 +188,7 @@ proof fn unhidden_name_is_the_sources(name: Str, input: Input, scope: Scope) {
   claim identical(input.value_named(name), field_of(input.source_value(), name))
 
   if scope is :branch(_, _, outer) { unhidden_name_is_the_sources(name, input, outer) }
-  if scope is :item(_, _, outer) and input is :item(_, _, outer_input) {
+  if scope is :item(_, _, _, outer) and input is :item(_, _, outer_input) {
     unhidden_name_is_the_sources(name, outer_input, outer)
   }
 }

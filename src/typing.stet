@@ -151,8 +151,7 @@ pub spec fn each_gives(each: PerItem, wanted: Shape, scope: Scope) -> Bool {
   :list(item_shape) = found.kind else return false
   :list(wanted_item) = wanted.kind else return false
 
-  // There are only items if the list is present.
-  item_scope = Scope.item(each.name, item_shape, :branch(:present(each.list), true, scope))
+  item_scope = Scope.item(each.name, item_shape, each.list, scope)
   (wanted.is_optional or scope.is_certain(each.list))
     and is_testable(each.condition, item_scope)
     and gives(each.item, wanted_item, :branch(each.condition, true, item_scope))
@@ -164,7 +163,7 @@ pub spec fn count_gives(count: Count, wanted: Shape, scope: Scope) -> Bool {
 
   wanted.kind is :integer | :decimal | :number | :scalar
     and (wanted.is_optional or scope.is_certain(count.list))
-    and is_testable(count.condition, :item(count.name, item_shape, scope))
+    and is_testable(count.condition, :item(count.name, item_shape, count.list, scope))
 }
 
 pub spec fn lookup_gives(path: [Text], table: Table, wanted: Shape, scope: Scope) -> Bool {
