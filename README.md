@@ -238,7 +238,7 @@ Stopped
 A stop ends only that conversion, and the runtime logs it to standard error. A document that's refused fails as usual, and the other calls that convert can be bounded in the same way. Choose limits that leave room for your largest honest document. The one on memory is loose, so a conversion may briefly use two or three times as much, and a JavaScript build enforces neither.
 
 ## What's proved
-These hold for all schemas, rules and documents, unless the stack or the memory runs out. The proofs start once JSON text has been read, and they don't say how long a whole call takes.
+These hold for all schemas, rules and documents, unless the stack or the memory runs out. The proofs start once JSON text has been read, and they don't say how long a call takes.
 - **A mapping that passes the check turns every valid source into a target of the right shape.** The result has every required field, no unknown one and the right type in each, at every depth.
 - **A required target is never missing or null,** even if an optional source is absent. The converter makes up no default to fill it.
 - **No target field is written twice.**
@@ -246,7 +246,6 @@ These hold for all schemas, rules and documents, unless the stack or the memory 
 - **A copy takes just the fields that both schemas list and `except` doesn't.** Each value arrives as it was, and an absent one is left out.
 - **A sum is never rounded, and is spelled the same whatever the order of its items.** It has as many digits after the point as the item that has most.
 - **A field that's listed as unused can't change a result.** Two valid sources that differ only in that field are converted alike. The field still has to match its schema, or the source is refused.
-- A `count` with no `where` takes a fixed number of steps, once its list has been found.
 - `unused_fields` finds every field that no rule reads or tests, including those that a copy leaves behind, and no other. If a whole record or list is unused, it's listed in place of what it holds.
 - `without_unknown_fields` drops each field that the schema doesn't list, at every depth, and keeps every other field and value.
 - `convert` refuses every source that doesn't match its schema.
@@ -264,6 +263,7 @@ The proofs stop at these points.
 - The order of the fields that `without_unknown_fields` keeps, and what each problem or mismatch says.
 - That no message has a raw control character from a name or a value, that no two places are spelled alike, and where a repeated name or half of a surrogate pair is reported.
 - That the bound above stops a costly `equals`, lookup or move, which test/bounded.stet tries.
+- That a `count` with no `where` takes no longer for a long list than for a short one.
 - That a sum's time grows in step with its items' length. test/large.stet adds a million items, and 100,000 short ones to one of 200,000 digits, each in well under a second.
 - Size. test/large.stet runs a list of a million items, with or without a `count` of it in each, records of 100,000 fields, whether moved or copied, and a table of 100,000 keys, each in under a second, and mappings nested 9,990 deep in a few seconds. Other shapes cost more: one `all` that guards 30,000 fields takes two seconds to check, which grows with their square. So does the check's memory with the depth of a mapping, and `first`s and `flatten`s nested 9,990 deep take 1.2 GB. A mapping keeps the names of the fields that its copies take, once for each different list of them. A chain of 300 `when`s that each copy 1,000 fields takes four seconds to check, which grows with the square of the chain.
 

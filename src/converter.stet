@@ -4,7 +4,6 @@
 // No result is tested here. The ProofOnly parameters say what the check knew at the same point in
 // the mapping, so that each result can be proved to have the shape that was wanted. Each is also
 // proved to be the value that meaning.stet defines.
-import cost
 import json { Tree }
 import ./inputs { Input }
 import ./meaning { value_of }
@@ -336,17 +335,9 @@ fn count_items(
   if list is :null { return :null }
   :list(items) = list else panic("the check lets only a list be counted")
 
-  json.from_int(counted(count, items, input))
-}
-
-fn counted(count: Count, items: [Tree], input: Input) -> Int {
-  claim result == meaning.counted(count, items, input)
-
-  // Without a condition, a long list takes no longer than a short one.
-  claim if count.condition is :all_of([]) { cost.steps() <= 1 }
-
-  if count.condition is :all_of([]) { return items.size }
-  items.count(item => holds(count.condition, :item(count.name, item, input)))
+  // An `each` may ask for this at every item, so the list isn't gone through without need.
+  if count.condition is :all_of([]) { return json.from_int(items.size) }
+  json.from_int(items.count(item => holds(count.condition, :item(count.name, item, input))))
 }
 
 fn look_up(

@@ -49,16 +49,32 @@ test "a count uses its list and what its condition tests, and nothing else in th
   }
 }
 
-test "each item of a long list can be told how many there are" {
+test "each item of a list can be told how many there are" {
   mapping = checked(
     `{"o":{"list":"integer"}}`,
     `[{"to":"o","each":"l","as":"x","item":{"count":"l"}}]`,
     `{"l":{"list":"integer?"}}`,
   )
   expect mapping.convert_json(`{"l":[5,null,7]}`) == `{"o":[3,3,3]}`
+}
+
+test "a count with no condition doesn't go through its list, wherever that is and however it's written" {
+  // The same long list is a field of the source, of a record and of an outer item.
+  (path, document) = each(("l", `{"l":$}`), ("r.l", `{"r":{"l":$}}`), ("i", `{"m":[$]}`))
+  list = `{"list":"integer?","optional":true}`
+  source = `{"l":$,"r":{"record":{"l":$},"optional":true},"m":{"list":$,"optional":true}}`.replace(
+    "$",
+    list,
+  )
+
+  rest = each("", `,"as":"y"`, `,"where":null`)
+  counts = `{"each":"$","as":"x","item":{"count":"$"`.replace("$", path) + rest + "}}"
+  lists = if path == "i" { `{"each":"m","as":"i","item":$}` } else { "[$]" }
+  rules = `[{"to":"o","flatten":` + lists.replace("$", counts) + "}]"
+  mapping = checked(`{"o":{"list":"integer","optional":true}}`, rules, source)
 
   // Going through the list again for each item would take ten billion steps.
-  long = `{"l":[1` + ",1".repeat(99_999) + "]}"
+  long = document.replace("$", "[null" + ",1".repeat(99_999) + "]")
   answer = tasks.isolated(tasks.Limits { cpu: :total(3s) }, f: () => mapping.convert_json(long))
   expect answer == `{"o":[100000` + ",100000".repeat(99_999) + "]}"
 }
