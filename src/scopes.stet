@@ -21,12 +21,17 @@ pub fn Scope.find(self, path: [Text]) -> Found? {
     identical(@shape_at(path), some(found.shape)) and found.may_be_absent != @is_certain(path)
   }
 
-  var shape: read Shape = @whole(), may_be_absent = false
-  for index, name in path {
+  // The whole source is at the far end of the scope, so it's only fetched if it's what is asked
+  // for.
+  first = path.first() else return Found { shape: @whole(), may_be_absent: false }
+  proof known_path_has_known_start(self, path)
+  var shape: read Shape = try @named(first)
+  var may_be_absent = shape.is_optional and not @guards(path[..1])
+  for index in 1..path.size {
     invariant identical(@shape_at(path[..index]), some(shape))
     invariant may_be_absent != @is_certain(path[..index])
 
-    shape = try (if index == 0 { @named(name) } else { field_shape(shape, name) })
+    shape = try field_shape(shape, path[index])
     may_be_absent = (may_be_absent or shape.is_optional) and not @guards(path[..=index])
   }
 
@@ -122,6 +127,13 @@ pub spec fn Scope.shape_at(self, path: [Text]) -> Shape? {
   name = path.last() else return @source_shape()
   if path.size == 1 { return @shape_named(name) }
   shape_inside(try @shape_at(path[..path.size - 1]), name)
+}
+
+proof fn known_path_has_known_start(scope: Scope, path: [Text]) {
+  require not path.is_empty()
+  claim if scope.shape_at(path) is not none { scope.shape_named(path[0]) is not none }
+
+  if path.size > 1 { known_path_has_known_start(scope, path[..path.size - 1]) }
 }
 
 pub spec fn Scope.source_shape(self) -> Shape {
