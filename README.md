@@ -50,7 +50,7 @@ It reads the text exactly as `convert_json` does, with the same limits and refus
 
 **Your own parse may change a text.** `json.parse` silently replaces half of a surrogate pair, such as the `\ud83d` of an emoji that was cut in two, with U+FFFD. `convert` and `without_unknown_fields` can't tell that it did. The calls that take text refuse such a document, so use them whenever you have text.
 
-**A deep document can't stop a call that takes text.** `convert_json` and `convert_json_ignoring_unknown` answer alike in a native build and in JavaScript, however deeply a sender nests a document, and refuse one of over 10,000 levels. One of over 100 levels takes up to twice as long to read. Only the depth of your own schemas and rules may still exhaust the stack, which is far smaller in JavaScript. So may your own call of `tree()` on a deep document, before `convert` is given it.
+**A deep document can't stop a call that takes text.** `convert_json` and `convert_json_ignoring_unknown` answer alike in a native build and in JavaScript, however deeply a sender nests a document, and refuse one of over 10,000 levels. One of over 100 levels may take about twice as long to read. Only the depth of your own schemas and rules may still exhaust the stack, which is far smaller in JavaScript. So may your own call of `tree()` on a deep document, before `convert` is given it.
 
 ## Schemas
 A schema is an object with a shape for each field. An optional value may be *absent*, which is missing or null.
