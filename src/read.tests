@@ -77,6 +77,29 @@ test "a malformed rule is refused, with the place" {
     == "[0].when must have present, equals, not, all or any"
 }
 
+test "a rule with a bad to is told what's wrong with it" {
+  (rules, complaint) = each(
+    (`[{"to":1,"from":"a"}]`, "[0].to must be a string"),
+    (`[{"to":null,"from":"a"}]`, "[0].to is needed"),
+    (`[null]`, "[0].to is needed"),
+    (`[{"to":1,"copy":[]}]`, "[0].to isn't allowed here"),
+    (`[[]]`, "[0] must be an object"),
+  )
+  expect complaint_about_rules(rules) == complaint
+}
+
+fn in_either_order(a: Str, b: Str) -> Text { each("{a},{b}", "{b},{a}") }
+
+test "of two forms in one object, the same member is blamed whichever is written first" {
+  expect complaint_about_rules(`[{"to":"a",` + in_either_order(`"constant":1`, `"from":"a"`) + "}]")
+    == "[0].constant isn't allowed here"
+  expect complaint_about_rules(
+    `[{"when":{` + in_either_order(`"any":[]`, `"present":"a"`) + `},"then":[]}]`
+  ) == "[0].when.any isn't allowed here"
+  expect complaint_about_schema(`{"a":{` + in_either_order(`"record":{}`, `"list":"text"`) + "}}")
+    == "a.record isn't allowed here"
+}
+
 // Each word of README.md's format, with a value that it may have, and one misspelled word.
 const members: List<Str> = [
   `"to": "z"`,

@@ -98,6 +98,23 @@ test "a copied field that may be absent needs a guard on it, or an optional targ
   expect problems_of_x(shape, rule.replace(".zip", "")) == ["x.zip: shipping.zip {unguarded}"]
 }
 
+test "an each guards a copy of the record that holds its list" {
+  source =
+    `{"order":{"record":{"id":"text","note":"text?","lines":{"list":"text"}},"optional":true}}`
+  target = `{"rows":{"list":{"record":{"sku":"text","id":"text"}}}}`
+  rules = `
+    [{"to":"rows","each":"order.lines","as":"l",
+      "item":{"fields":[{"copy":"order"},{"to":"sku","from":"l"}]},"fallback":[]}]
+    `
+  mapping = checked(target, rules, source)
+  expect mapping.convert_json(`{"order":{"id":"A","note":"n","lines":["x","y"]}}`)
+    == `{"rows":[{"id":"A","sku":"x"},{"id":"A","sku":"y"}]}`
+  expect mapping.convert_json(`{}`) == `{"rows":[]}`
+  expect mapping.unused_fields() == ["order.note"]
+  expect problems(target.replace(`"id"`, `"note"`), rules, source)
+    == ["rows[].note: order.note may be absent, so it needs a guard or a fallback"]
+}
+
 test "a record or a list that's copied has to fit whole" {
   expect problems(`{"buyer": {"record": {"name": "text"}}}`, `[{"copy": []}]`)
     == ["buyer.phone: isn't in the target's schema"]

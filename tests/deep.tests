@@ -25,6 +25,14 @@ test "a field that's nested 9,990 deep is dropped or refused as any other is" {
     == List.filled(2, "x{step.repeat(9_990)}.b is repeated")
 }
 
+test "a deep document may have a byte-order mark, and its values arrive as they were" {
+  schema = `{"n":"number","t":"text","r":{"record":{"u":"text?"}}}`
+  deep = "[".repeat(200) + "]".repeat(200)
+  document = "\u{feff}" + `{"x":` + deep + `,"r":{"u":null},"t":"\u00e9","n":1.50E+2}`
+  expect answers(checked(schema, `[{"copy":[]}]`, schema), document)
+    == ["x isn't in the schema", `{"n":1.50E+2,"t":"é","r":{"u":null}}`]
+}
+
 // What's written before and after a value to nest it, and the steps that then lead to it.
 data Nest { open: Text = "", close: Text = "", steps: Text = "" }
 

@@ -37,3 +37,13 @@ test "a join of something that isn't a list doesn't blame the target" {
   expect problems_of_x(`"text"`, `"join": "id"`)
     == ["x[join]: must be a list, but id is an integer"]
 }
+
+test "a count, a sum and a pick can be joined" {
+  mapping = checked(
+    `{"x":"text"}`,
+    `[{"to":"x","join":[{"count":"a"},{"sum":"a"},{"first":"a","fallback":{"constant":"none"}}],"with":"/"}]`,
+    `{"a":{"list":"decimal"}}`,
+  )
+  expect mapping.convert_json(`{"a":[-0.0,19.9,0.10]}`) == `{"x":"3/20.00/-0.0"}`
+  expect mapping.convert_json(`{"a":[]}`) == `{"x":"0/0/none"}`
+}

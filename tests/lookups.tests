@@ -61,3 +61,10 @@ test "a text has to match its key exactly" {
   expect mapping.convert_json(`{"a": ["b", " b", "", "b ", "B", " "]}`)
     == `{"x":[1,2,3,null,null,null]}`
 }
+
+test "a null entry falls back, and an empty one doesn't" {
+  rules = `[{"to":"x","lookup":"k","table":{"a":null,"b":""},"fallback":{"constant":"other"}}]`
+  mapping = checked(`{"x":"text"}`, rules, `{"k":"text"}`)
+  expect mapping.convert_json(each(`{"k":"a"}`, `{"k":"c"}`)) == `{"x":"other"}`
+  expect mapping.convert_json(`{"k":"b"}`) == `{"x":""}`
+}

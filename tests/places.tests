@@ -1,5 +1,6 @@
 // Tests that no two places in a target are spelled alike.
 import mappings { Count, Expression, Kind, PerItem, Refused, Shape }
+import ./helpers { problems }
 
 // The steps to a place, and a value of this kind that reads an unknown field there.
 data Way { steps: List<Text>, kind: Kind, value: Expression }
@@ -90,4 +91,13 @@ test "places with different steps are spelled differently, whatever the fields a
   for operand in ["join", "number", "first", "count", "flatten", "sum"] {
     expect steps_to.any((_, steps) => steps.has(operand))
   }
+}
+
+test "one place may have a quoted name, an operand, an item and a field" {
+  source = `{"a.b":{"list":{"record":{"first":"text?"}}}}`
+  target = `{"x.y":{"record":{"first":"integer"},"optional":true}}`
+  expect problems(target, `[{"to":"x.y","first":{"from":["a.b"]}}]`, source) == [
+    `["x.y"][first][].first: ["a.b"][].first may be absent, so it needs a guard or a fallback`,
+    `["x.y"][first][].first: must be an integer, but ["a.b"][].first is text`,
+  ]
 }
