@@ -1,8 +1,8 @@
-// Lemmas which show that a place that's listed as unused has no effect on any result.
+// Lemmas which show that a part that's listed as unused has no effect on any result.
 import json { Tree }
 import ./inputs { Input }
 import ./meaning { counted, given, given_for_items, passes, written, written_by }
-import ./places { Step }
+import ./routes { Step }
 import ./shapes { Kind, field_of }
 import ./syntax { Condition, Count, Expression, PerItem, Rule }
 import ./uses { NamedList, Use, route_of }
@@ -32,11 +32,11 @@ pub spec fn differ_only_at(a: Tree, b: Tree, route: [Step]) -> Bool {
   }
 }
 
-pub proof fn unused_place_has_no_effect(route: [Step], source: Kind, rules: [Rule]) {
+pub proof fn unused_part_has_no_effect(route: [Step], source: Kind, rules: [Rule]) {
   require uses.is_unused_inside(route, [], source, rules)
   claim has_no_effect(route, rules)
 
-  unused_place_is_unseen(route, [], source, rules)
+  unused_part_is_unseen(route, [], source, rules)
   prove every a: Tree {
     every b: Tree {
       if differ_only_at(a, b, route) { written(rules, :source(a)) == written(rules, :source(b)) }
@@ -49,17 +49,15 @@ pub proof fn unused_place_has_no_effect(route: [Step], source: Kind, rules: [Rul
 // Whether a use would show what's at the route.
 spec fn sees(use: Use, route: [Step]) -> Bool {
   match use {
-    :reached(place) => place == route
-    :taken(place) => place.is_prefix_of(route) and place != route
+    :reached(used) => used == route
+    :taken(used) => used.is_prefix_of(route) and used != route
   }
 }
 
-proof fn unused_place_is_unseen(route: [Step], at: [Step], kind: Kind, rules: [Rule]) {
+proof fn unused_part_is_unseen(route: [Step], at: [Step], kind: Kind, rules: [Rule]) {
   claim if uses.is_unused_inside(route, at, kind, rules) { is_unseen_inside(route, at, rules) }
 
-  if kind is :list(item) {
-    unused_place_is_unseen(route, at + [:item], item.kind, rules)
-  }
+  if kind is :list(item) { unused_part_is_unseen(route, at + [:item], item.kind, rules) }
 
   if kind is :record(schema) {
     prove every name, shape in schema {
@@ -67,7 +65,7 @@ proof fn unused_place_is_unseen(route: [Step], at: [Step], kind: Kind, rules: [R
         is_unseen_inside(route, at + [:field(name)], rules)
       }
     } by {
-      unused_place_is_unseen(route, at + [:field(name)], shape.kind, rules)
+      unused_part_is_unseen(route, at + [:field(name)], shape.kind, rules)
     }
   }
 }
@@ -79,7 +77,7 @@ spec fn is_unseen_inside(route: [Step], at: [Step], rules: [Rule]) -> Bool {
     and every size in at.size..route.size { not uses.rules_make(rules, [], :taken(route[..size])) }
 }
 
-// The same as `differ_only_at`, for the values that two documents have at the place `at`.
+// The same as `differ_only_at`, for the values that two documents have at the route `at`.
 spec fn are_alike(a: Tree, b: Tree, at: [Step], route: [Step]) -> Bool {
   a == b or (at.is_prefix_of(route) and differ_only_at(a, b, route[at.size..]))
 }

@@ -1,27 +1,27 @@
 // Finds the source's fields that a mapping doesn't use.
 import ./no_effect
-import ./places { Place, Places, Route, Step, whole_source }
+import ./routes { RouteId, RouteIds, Route, Step, whole_source }
 import ./shapes { Kind }
 import ./syntax { Condition, Expression, FieldCopy, Rule }
 import ./uses { NamedList, Use }
 
 type Usage {
-  // Each place that a path leads to or passes through.
-  reached: Places = Places(),
-  // The places whose values are read whole, with all that's inside them.
-  taken: Set<Place> = Set(),
+  // Each route that a path leads to or passes through.
+  reached: RouteIds = RouteIds(),
+  // The routes whose values are read whole, with all that's inside them.
+  taken: Set<RouteId> = Set(),
   // The lists whose items have names at this point in the mapping, with the innermost last.
-  named_lists: List<(Text, Place)> = [],
+  named_lists: List<(Text, RouteId)> = [],
   // The same lists, by their routes.
   lists: ProofOnly<List<NamedList>> = proof_only([]),
 }
-  claim every place in @taken { @reached.has(place) }
+  claim every id in @taken { @reached.has(id) }
   claim @lists.size == @named_lists.size and every index, list in @named_lists {
     @reached.has(list.1)
       and @lists[index] == NamedList { name: list.0, route: @reached.routes[list.1] }
   }
 
-// Returns the outermost unused places, in the schema's order.
+// Returns the routes to the outermost unused parts, in the schema's order.
 pub fn unused_routes(source: Kind, rules: [Rule]) -> List<Route> {
   // All that's unused is listed, and nothing else is.
   claim every route: Route {
@@ -30,7 +30,7 @@ pub fn unused_routes(source: Kind, rules: [Rule]) -> List<Route> {
 
   // Nothing that's listed can change a result.
   claim every route in result { no_effect.has_no_effect(route, rules) } by {
-    no_effect.unused_place_has_no_effect(route, source, rules)
+    no_effect.unused_part_has_no_effect(route, source, rules)
   }
 
   var usage = Usage {}
@@ -81,7 +81,7 @@ fn Usage.add_copy(edit self, copying: FieldCopy) {
   }
 }
 
-fn Usage.take_field(edit self, record: Place, name: Text) {
+fn Usage.take_field(edit self, record: RouteId, name: Text) {
   proved require @reached.has(record)
   spec route = (old @reached.routes)[record]
 
@@ -156,34 +156,34 @@ fn Usage.add_condition(edit self, condition: Condition) {
   }
 }
 
-// Notes each place along a path, and returns the last.
-fn Usage.reach(edit self, path: [Text]) -> Place {
+// Notes the route to each name in a path, and returns the last one's id.
+fn Usage.reach(edit self, path: [Text]) -> RouteId {
   claim @reached.has(result) and @reached.routes[result] == uses.route_of(path, @lists)
   claim @lists == old @lists
   claim every use: Use {
     @has(use) == ((old self).has(use) or uses.path_makes(path, @lists, use))
   }
 
-  var place = whole_source
+  var id = whole_source
   for index, name in path {
-    invariant @reached.has(place) and @reached.routes[place] == uses.route_of(path[..index], @lists)
+    invariant @reached.has(id) and @reached.routes[id] == uses.route_of(path[..index], @lists)
     invariant every use: Use {
       @has(use) == ((old self).has(use) or uses.path_makes(path[..index], @lists, use))
     }
 
     list = if index == 0 { @list_named(name) } else { none }
-    place = if list is some(holder) {
+    id = if list is some(holder) {
       @reached.enter(holder, :item)
     } else {
-      @reached.enter(place, :field(name))
+      @reached.enter(id, :field(name))
     }
   }
 
-  place
+  id
 }
 
 // Returns the innermost list whose items have this name.
-fn Usage.list_named(self, name: Text) -> Place? {
+fn Usage.list_named(self, name: Text) -> RouteId? {
   claim if result is some(list) {
     @reached.has(list) and uses.route_named(name, @lists) == @reached.routes[list] + [:item]
   } else {
@@ -193,41 +193,41 @@ fn Usage.list_named(self, name: Text) -> Place? {
   @named_lists.last_where(list => list.0 == name)?.1
 }
 
-// Adds the unused places inside `place`, which `route` leads to.
+// Adds the unused parts inside the one that `route` leads to. `id` is that route's.
 fn Usage.list_inside(
   self,
   kind: Kind,
-  place: Place,
+  id: RouteId,
   edit route: Route,
   edit unused: List<Route>,
   rules: ProofOnly<List<Rule>>,
 ) {
-  proved require @is_of(rules), @reached.has(place), @reached.routes[place] == route
+  proved require @is_of(rules), @reached.has(id), @reached.routes[id] == route
   claim route == old route
   claim every other: Route {
     unused.has(other)
       == ((old unused).has(other) or uses.is_unused_inside(other, route, kind, rules))
   }
 
-  // Only a list or a record has places inside it.
-  if kind is not :list(_) | :record(_) or @taken.has(place) { return }
+  // Only a list or a record has parts inside it.
+  if kind is not :list(_) | :record(_) or @taken.has(id) { return }
 
   if kind is :list(item) {
-    @list_at(item.kind, place, :item, edit route, edit unused, rules)
+    @list_at(item.kind, id, :item, edit route, edit unused, rules)
   }
 
   if kind is :record(schema) {
     for name, shape in schema {
-      @list_at(shape.kind, place, :field(name), edit route, edit unused, rules)
+      @list_at(shape.kind, id, :field(name), edit route, edit unused, rules)
     }
   }
 }
 
-// The same, for the place that's one step inside `holder`, and all that it holds.
+// The same, for the part that's one step inside `holder`, and all that it holds.
 fn Usage.list_at(
   self,
   kind: Kind,
-  holder: Place,
+  holder: RouteId,
   step: Step,
   edit route: Route,
   edit unused: List<Route>,
@@ -241,8 +241,8 @@ fn Usage.list_at(
   }
 
   route.push(step)
-  if @reached.find(holder, step) is some(place) {
-    @list_inside(kind, place, edit route, edit unused, rules)
+  if @reached.find(holder, step) is some(id) {
+    @list_inside(kind, id, edit route, edit unused, rules)
   } else {
     unused.push(route)
   }
@@ -253,7 +253,7 @@ fn Usage.list_at(
 spec fn Usage.has(self, use: Use) -> Bool {
   match use {
     :reached(route) => not route.is_empty() and @reached.routes.has(route)
-    :taken(route) => any place in @taken { @reached.routes[place] == route }
+    :taken(route) => any id in @taken { @reached.routes[id] == route }
   }
 }
 

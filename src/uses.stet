@@ -1,16 +1,16 @@
-// What it means for a mapping to use a place in the source, for proofs.
-import ./places { Step }
+// What it means for a mapping to use a part of the source, for proofs.
+import ./routes { Step }
 import ./shapes { Kind }
 import ./syntax { Condition, Expression, Rule }
 
 pub spec type Use =
-  | reached(List<Step>)  // A path leads to this place, or passes through it.
+  | reached(List<Step>)  // A path leads to this part, or passes through it.
   | taken(List<Step>)    // Its value is read whole, with all that's inside it.
 
 // A list whose items have a name at some point in a mapping. Of several, the innermost is last.
 pub spec data NamedList { name: Text, route: List<Step> }
 
-// Whether `route` is one of the outermost unused places inside the place `at`, which has this kind.
+// Whether `route` is one of the outermost unused parts inside the part `at`, which has this kind.
 pub spec fn is_unused_inside(route: [Step], at: [Step], kind: Kind, rules: [Rule]) -> Bool {
   not rules_make(rules, [], :taken(at)) and match kind {
     :list(item) => is_unused_at(route, at + [:item], item.kind, rules)
@@ -46,7 +46,7 @@ pub spec fn rule_makes(rule: Rule, lists: [NamedList], use: Use) -> Bool {
   }
 }
 
-// Whether this is a use that reading the whole of a place makes.
+// Whether this is a use that reading the whole of a part makes.
 pub spec fn takes(route: [Step], use: Use) -> Bool {
   use == :reached(route) or use == :taken(route)
 }
