@@ -8,7 +8,7 @@ import ./src/checker
 import ./src/converter
 import ./src/meaning
 import ./src/parts
-import ./src/routes
+import ./src/places
 import ./src/problems
 import ./src/read
 import ./src/resolution
@@ -144,12 +144,12 @@ pub fn Mapping.without_unknown_fields(self, document: Tree) -> Tree {
 // or list is unused, it's listed in place of what it holds.
 pub fn Mapping.unused_fields(self) -> List<Text> {
   // The claims on `unused_routes` say which places these are, and that none can change a result.
-  claim result == usage.unused_routes(@source.kind, @rules).map(route => routes.route_text(route))
+  claim result == usage.unused_routes(@source.kind, @rules).map(route => places.route_text(route))
 
   claim never panics except ["deep recursion"]
   claim terminates
 
-  usage.unused_routes(@source.kind, @rules).map(route => routes.route_text(route))
+  usage.unused_routes(@source.kind, @rules).map(route => places.route_text(route))
 }
 
 // Whether this mapping was checked against these schemas.

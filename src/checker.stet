@@ -3,13 +3,12 @@
 import json { Tree }
 import ./numbers
 import ./origins { Origin }
+import ./places { any_item_place, field_place, item_place, operand_place, path_text }
 import ./problems { Problem, Reason }
-import ./syntax {
-  Condition, Count, Expression, FieldCopy, FieldPath, PerItem, Rule, Table, path_text,
-}
+import ./syntax { Condition, Count, Expression, FieldCopy, FieldPath, PerItem, Rule, Table }
 import ./typing
 import ./scopes { Found, Scope }
-import ./shapes { Kind, Mismatch, Schema, Shape, field_place, is_integer, required }
+import ./shapes { Kind, Mismatch, Schema, Shape, is_integer, required }
 import ./wants { Wanted, WantedKind }
 
 // Checks the rules that build one record.
@@ -236,7 +235,7 @@ fn check_expression(
         wanted.kind.item() else return problem(at, :built_misfit(:list, wanted.kind.outline()))
       var problems = List<Problem>()
       for index, item in items {
-        problems += check_expression(item, wanted_item, scope, "{at}[{index}]")
+        problems += check_expression(item, wanted_item, scope, item_place(at, index))
       }
 
       problems
@@ -255,7 +254,7 @@ fn check_expression(
         return problem(at, :built_misfit(:text, wanted.kind.outline()))
       }
 
-      check_expression(parts, wants.of(parts_shape(wanted)), scope, operand_place(at, "join"))
+      check_expression(parts, wants.of(parts_shape(wanted)), scope, operand_place(at, :join))
     }
     :each(each) => check_each(each, wanted, scope, at)
     :number(text) => check_number(text, wanted, scope, at)
@@ -274,7 +273,7 @@ fn check_number(text: Expression, wanted: Wanted, scope: Scope, at: Str) -> List
   }
 
   shape = Shape { kind: :decimal_text, is_optional: wanted.is_optional }
-  check_expression(text, wants.of(shape), scope, operand_place(at, "number"))
+  check_expression(text, wants.of(shape), scope, operand_place(at, :number))
 }
 
 fn check_each(each: PerItem, wanted: Wanted, scope: Scope, at: Str) -> List<Problem> {
@@ -290,7 +289,12 @@ fn check_each(each: PerItem, wanted: Wanted, scope: Scope, at: Str) -> List<Prob
   item_scope = Scope.item(each.name, item_shape, each.list, scope)
   check_presence(found.may_be_absent, wanted, each.list, at)
     + check_condition(each.condition, item_scope, at)
-    + check_expression(each.item, wanted_item, :branch(each.condition, true, item_scope), "{at}[]")
+    + check_expression(
+      each.item,
+      wanted_item,
+      :branch(each.condition, true, item_scope),
+      any_item_place(at),
+    )
 }
 
 fn check_count(count: Count, wanted: Wanted, scope: Scope, at: Str) -> List<Problem> {
@@ -301,7 +305,7 @@ fn check_count(count: Count, wanted: Wanted, scope: Scope, at: Str) -> List<Prob
   }
 
   source = path_text(count.list)
-  place = operand_place(at, "count")
+  place = operand_place(at, :count)
   found = scope.find(count.list) else return problem(place, :unknown_source(source))
   :list(item_shape) =
     found.shape.kind else return problem(place, :not_a_list(source, found.shape.kind.outline()))
@@ -315,7 +319,7 @@ fn check_first(list: Expression, wanted: Wanted, scope: Scope, at: Str) -> List<
 
   presence = if wanted.is_optional { [] } else { problem(at, :open_first) }
   wanted_list = Wanted { kind: :list_of(wanted.kind), is_optional: true }
-  presence + check_expression(list, wanted_list, scope, operand_place(at, "first"))
+  presence + check_expression(list, wanted_list, scope, operand_place(at, :first))
 }
 
 fn check_flatten(lists: Expression, wanted: Wanted, scope: Scope, at: Str) -> List<Problem> {
@@ -326,7 +330,7 @@ fn check_flatten(lists: Expression, wanted: Wanted, scope: Scope, at: Str) -> Li
   }
 
   wanted_lists = Wanted { ..wanted, kind: :list_of(wanted.kind) }
-  check_expression(lists, wanted_lists, scope, operand_place(at, "flatten"))
+  check_expression(lists, wanted_lists, scope, operand_place(at, :flatten))
 }
 
 fn check_sum(list: Expression, wanted: Wanted, scope: Scope, at: Str) -> List<Problem> {
@@ -340,7 +344,7 @@ fn check_sum(list: Expression, wanted: Wanted, scope: Scope, at: Str) -> List<Pr
   }
 
   shape = Shape { kind: :list(required(item)), is_optional: wanted.is_optional }
-  check_expression(list, wants.of(shape), scope, operand_place(at, "sum"))
+  check_expression(list, wants.of(shape), scope, operand_place(at, :sum))
 }
 
 // What a join needs. If its whole list is absent then so is the text, but each part has to be
@@ -436,7 +440,8 @@ fn check_move(
 
   match (found, wanted) {
     (_, :plain(kind)) => check_fit(found, kind, origin, scope, at)
-    (:list(item), :list_of(kind)) => check_move(item.kind, kind, :item(origin), scope, "{at}[]")
+    (:list(item), :list_of(kind)) =>
+      check_move(item.kind, kind, :item(origin), scope, any_item_place(at))
     else => problem(at, :source_misfit(origin.text(), found.outline(), :list))
   }
 }
@@ -452,7 +457,7 @@ fn check_fit(found: Kind, wanted: Kind, origin: Origin, scope: Scope, at: Str) -
     (:boolean, :boolean) | (:boolean | :scalar, :scalar) => []
     (:one_of(options), :one_of(allowed)) if allowed.has_all(options) => []
     (:list(item), :list(wanted_item)) =>
-      check_shape_fit(item, wanted_item, :item(origin), scope, "{at}[]")
+      check_shape_fit(item, wanted_item, :item(origin), scope, any_item_place(at))
     (:record(schema), :record(wanted_schema)) =>
       check_schema_fit(schema, wanted_schema, origin, scope, at)
     else => problem(at, :source_misfit(origin.text(), found.outline(), wanted.outline()))
@@ -501,8 +506,5 @@ fn check_schema_fit(
 
   problems + check_filled(wanted, Set.of(found.keys()), at)
 }
-
-// No field is spelled like this, since a name in brackets is always quoted.
-fn operand_place(at: Str, key: Str) -> Text { "{at}[{key}]" }
 
 fn problem(at: Str, take reason: Reason) -> List<Problem> { [Problem { at, reason }] }

@@ -1,7 +1,7 @@
 // Where each part of a moved value comes from, so that the guards on that part can be found.
+import ./places { add_any_item, add_field, path_text }
 import ./scopes { Scope }
-import ./shapes { add_field }
-import ./syntax { FieldPath, path_text }
+import ./syntax { FieldPath }
 
 // The value at a path, or a part of it.
 pub type Origin = path([Text]) | field(name: Str, holder: read Origin) | item(holder: read Origin)
@@ -40,7 +40,11 @@ pub fn Origin.text(self) -> Text {
       add_field(edit text, name)
       text
     }
-    :item(holder) => holder.text() + "[]"
+    :item(holder) => {
+      var text = holder.text()
+      add_any_item(edit text)
+      text
+    }
   }
 }
 

@@ -1,13 +1,13 @@
 // Reads the values in parsed JSON as a json.Node does, but spells their places as a mismatch does.
 // A json.Error's own path won't do, since it cuts names short and quotes none of them.
 import json { Node, Tree }
-import ./shapes { add_field, place_or_whole }
+import ./places { add_field, add_item, place_or_whole }
 
 // JSON that isn't a schema or a list of rules.
 pub data Malformed { at: Text, reason: Text }
 
 Malformed is Shown {
-  fn text(self) -> Text { "{place_or_whole(@at, "the text")} {@reason}" }
+  fn text(self) -> Text { "{place_or_whole(@at, :text)} {@reason}" }
 }
 
 // A value, which may be missing, and the way to it.
@@ -27,7 +27,11 @@ fn Way.text(self) -> Text {
       add_field(edit text, name)
       text
     }
-    :item(index, holder) => holder.text() + "[{index}]"
+    :item(index, holder) => {
+      var text = holder.text()
+      add_item(edit text, index)
+      text
+    }
   }
 }
 

@@ -1,7 +1,8 @@
 // What the check can find wrong with a mapping.
 import json { Tree }
+import ./places { entry_place, place_or_whole }
 import ./quoting { quote, quote_value }
-import ./shapes { Mismatch, Outline, place_or_whole }
+import ./shapes { Mismatch, Outline }
 
 // `at` is the place in the target, as in `items[].sku`. It's empty for the target as a whole.
 // The list that's joined to make `name` is at `name[join]`, and other operands are placed alike.
@@ -39,7 +40,7 @@ pub table Built | noun: Str {
 }
 
 Problem is Shown {
-  fn text(self) -> Text { "{place_or_whole(@at, "the target")}: {@reason}" }
+  fn text(self) -> Text { "{place_or_whole(@at, :target)}: {@reason}" }
 }
 
 Reason is Shown {
@@ -58,7 +59,7 @@ Reason is Shown {
       :never_equal(source, found, value) =>
         "{source} is {found}, so it's never {quote_value(value)}"
       :not_a_key(source, found) => "{source} is {found}, so it can't be looked up"
-      :entry_misfit(key, mismatch) => "{mismatch.inside("table[{quote(key)}]")}"
+      :entry_misfit(key, mismatch) => "{mismatch.inside(entry_place("table", key))}"
       :keys_unlisted(source, keys) => "the table needs a fallback, or an entry for {source} being {keys.map(key => quote(key)).join(", ")}"
       :open_lookup(source) => "the table can't list every value of {source}, so it needs a fallback"
       :not_a_list(source, found) => "{source} is {found}, so it has no items"

@@ -1,5 +1,4 @@
 // Routes into the source's schema, such as the one that's spelled `lines[].sku`.
-import ./shapes { add_field }
 
 pub type Step = field(Text) | item
 
@@ -67,13 +66,3 @@ pub inline fn RouteIds.enter(edit self, holder: RouteId, step: Step) -> RouteId 
 }
 
 pub spec fn RouteIds.has(self, id: RouteId) -> Bool { 0 <= id < @routes.size }
-
-// Spells a route, as in `lines[].sku`.
-pub fn route_text(route: [Step]) -> Text {
-  var text = ""
-  for step in route {
-    if step is :field(name) { add_field(edit text, name) } else { text.add("[]") }
-  }
-
-  text
-}

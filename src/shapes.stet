@@ -1,6 +1,7 @@
 // Schemas, and what it means for a JSON value to match one.
 import json { Tree }
-import ./quoting { is_control, quote }
+import ./places { field_place, item_place, join_places, place_or_whole }
+import ./quoting { quote }
 
 // The fields of a record, by name.
 pub type Schema = Map<Text, Shape>
@@ -96,7 +97,7 @@ pub type Fault = absent | unknown_field | expected(Outline) | repeated
 
 Mismatch is Shown {
   fn text(self) -> Text {
-    subject = place_or_whole(@at, "the value")
+    subject = place_or_whole(@at, :value)
     match @fault {
       :absent => "{subject} is required"
       :unknown_field => "{subject} isn't in the schema"
@@ -191,7 +192,9 @@ fn find_item_mismatch(items: [Tree], shape: Shape) -> Mismatch? {
   claim (result is none) == every item in items { conforms(item, shape) }
 
   for index, item in items {
-    if find_mismatch(item, shape) is some(mismatch) { return mismatch.inside("[{index}]") }
+    if find_mismatch(item, shape) is some(mismatch) {
+      return mismatch.inside(item_place("", index))
+    }
   }
 
   none
@@ -268,37 +271,4 @@ pub spec fn is_known_part(kept: Tree, value: Tree, kind: Kind) -> Bool {
 // Returns the same mismatch, as seen from the value that holds this one at `outer`.
 pub fn Mismatch.inside(take self, outer: Str) -> Mismatch {
   Mismatch { at: join_places(outer, @at), fault: @fault }
-}
-
-// Returns the place of a field of the record at `outer`.
-pub fn field_place(outer: Str, name: Str) -> Text {
-  var place = copy outer
-  add_field(edit place, name)
-  place
-}
-
-// Extends a record's place to one of its fields. A name that could be taken for some other place,
-// or that has a control character, is quoted, as in `prices["1.5"]`.
-pub fn add_field(edit place: Text, name: Str) {
-  if name.is_empty() or name.chars.any(char => char is '.' | '[' | ']' or is_control(char)) {
-    place.add("[{quote(name)}]")
-  } else {
-    if not place.is_empty() { place.push('.') }
-    place.add(name)
-  }
-}
-
-// Returns a place as a message shows it. The words `whole` stand for the empty place, so a field
-// that has them for its name is quoted.
-pub fn place_or_whole(take place: Text, whole: Str) -> Text {
-  if place.is_empty() { whole } else if place == whole { "[{quote(whole)}]" } else { place }
-}
-
-// Joins two parts of a place, as in `customer.name` or `lines[2]`. Either may be empty.
-fn join_places(outer: Str, inner: Str) -> Text {
-  if outer.is_empty() or inner.is_empty() or inner.starts_with("[") {
-    outer + inner
-  } else {
-    "{outer}.{inner}"
-  }
 }

@@ -72,8 +72,3 @@ test "a mismatch says what each kind has to be" {
   )
   expect mismatch_in(`{}`, required(kind)) == "the value must be {wanted}"
 }
-
-test "a name is quoted if it has a dot or either bracket" {
-  name = each("a.", "a[", "a]")
-  expect field_place("b", name) == "b[\"{name}\"]"
-}

@@ -1,6 +1,6 @@
 // A mapping, as data. Nothing here has been checked.
 import json { Tree }
-import ./shapes { Schema, add_field, place_or_whole }
+import ./shapes { Schema }
 
 // The names that lead to a value in the source, or in an item that a PerItem has named. An empty
 // path is the whole source.
@@ -102,12 +102,3 @@ pub type Condition =
 
 // Splits a path such as "buyer.name" at its dots.
 pub fn path(dotted: Str) -> FieldPath { dotted.split('.').map(name => copy name) }
-
-// Returns a path as messages show it.
-pub fn path_text(path: [Text]) -> Text {
-  var text = ""
-  if path.first() is some(name) { add_field(edit text, name) }
-  text = place_or_whole(text, "the source")
-  for index in 1..path.size { add_field(edit text, path[index]) }
-  text
-}

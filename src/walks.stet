@@ -1,7 +1,7 @@
 // Goes through parsed JSON of any depth. A sender chooses that depth, and a JavaScript stack has
 // room for only a few thousand calls, so nothing here may recurse.
 import json { Node, Tree }
-import ./shapes { add_field }
+import ./places { add_field, add_item }
 
 // How far a walk has come in one list or object. `index` and `name` are those of the latest value.
 type Cursor = list(rest: json.Items, index: Int) | object(rest: json.Members, name: Str)
@@ -85,7 +85,7 @@ fn place(open: [Searching]) -> Text {
   var text = ""
   for level in open {
     match level.cursor {
-      :list(_, index) => text.add("[{index}]")
+      :list(_, index) => add_item(edit text, index)
       :object(_, name) => add_field(edit text, name)
     }
   }

@@ -1,6 +1,7 @@
 // The shape that a value has to have. It's made from a target's shape without a copy, since a
 // mapping may ask for a large one thousands of times.
 import json { Tree }
+import ./places { item_place }
 import ./shapes { Kind, Mismatch, Outline, Shape, conforms }
 
 pub data Wanted { kind: WantedKind, is_optional: Bool }
@@ -50,7 +51,7 @@ pub fn Wanted.mismatch(self, value: Tree) -> Mismatch? {
     (:list(items), :list_of(kind)) => {
       for index, item in items {
         mismatch = Wanted { kind, is_optional: true }.mismatch(item) else continue
-        return mismatch.inside("[{index}]")
+        return mismatch.inside(item_place("", index))
       }
 
       none
