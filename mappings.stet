@@ -6,18 +6,18 @@ pub module
 import json { Tree }
 import ./src/checker
 import ./src/converter
-import ./src/meaning
 import ./src/parts
 import ./src/places
 import ./src/problems
 import ./src/read
-import ./src/resolution
 import ./src/resolver
 import ./src/scopes
 import ./src/shapes
+import ./src/specs/copy_choice
+import ./src/specs/meaning
+import ./src/specs/typing
 import ./src/syntax
-import ./src/typing
-import ./src/usage
+import ./src/unused_fields
 
 // What a schema is made of.
 pub type Schema = shapes.Schema
@@ -66,7 +66,7 @@ pub fn check(take source: Schema, take target: Schema, take rules: List<Rule>) -
   spec scope = scopes.Scope.source(Shape { kind: :record(old source) })
 
   claim succeeds
-    == typing.builds(resolution.resolved(old rules, old target, scope), old target, scope)
+    == typing.builds(copy_choice.resolved(old rules, old target, scope), old target, scope)
   claim if succeeds {
     result.maps(old source, old target) and result.has_rules(old rules)
   }
@@ -144,12 +144,13 @@ pub fn Mapping.without_unknown_fields(self, document: Tree) -> Tree {
 // or list is unused, it's listed in place of what it holds.
 pub fn Mapping.unused_fields(self) -> List<Text> {
   // The claims on `unused_routes` say which places these are, and that none can change a result.
-  claim result == usage.unused_routes(@source.kind, @rules).map(route => places.route_text(route))
+  claim result
+    == unused_fields.unused_routes(@source.kind, @rules).map(route => places.route_text(route))
 
   claim never panics except ["deep recursion"]
   claim terminates
 
-  usage.unused_routes(@source.kind, @rules).map(route => places.route_text(route))
+  unused_fields.unused_routes(@source.kind, @rules).map(route => places.route_text(route))
 }
 
 // Whether this mapping was checked against these schemas.
@@ -160,5 +161,5 @@ pub spec fn Mapping.maps(self, source: Schema, target: Schema) -> Bool {
 // Whether these are the rules that this mapping converts by, with each copy taking the fields that
 // the two schemas give it.
 pub spec fn Mapping.has_rules(self, rules: List<Rule>) -> Bool {
-  identical(@rules, resolution.resolved(rules, @target, :source(@source)))
+  identical(@rules, copy_choice.resolved(rules, @target, :source(@source)))
 }

@@ -5,10 +5,10 @@ import ./numbers
 import ./origins { Origin }
 import ./places { any_item_place, field_place, item_place, operand_place, path_text }
 import ./problems { Problem, Reason }
-import ./syntax { Condition, Count, Expression, FieldCopy, FieldPath, PerItem, Rule, Table }
-import ./typing
 import ./scopes { Found, Scope }
 import ./shapes { Kind, Mismatch, Schema, Shape, is_integer, required }
+import ./specs/typing
+import ./syntax { Condition, Count, Expression, FieldCopy, FieldPath, PerItem, Rule, Table }
 import ./wants { Wanted, WantedKind }
 
 // Checks the rules that build one record.

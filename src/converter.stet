@@ -3,17 +3,17 @@
 //
 // No result is tested here. The ProofOnly parameters say what the check knew at the same point in
 // the mapping, so that each result can be proved to have the shape that was wanted. Each is also
-// proved to be the value that meaning.stet defines.
+// proved to be the value that specs/meaning.stet defines.
 import json { Tree }
 import ./inputs { Input }
-import ./meaning { value_of }
+import ./lemmas/soundness { agrees, item_shape, record_schema }
 import ./numbers
 import ./scopes { Scope }
 import ./shapes { Schema, Shape, conforms, has, is_record_of }
-import ./soundness { agrees, item_shape, record_schema }
+import ./specs/meaning { value_of }
+import ./specs/typing
 import ./sums
 import ./syntax { Condition, Count, Expression, FieldCopy, PerItem, Rule, Table }
-import ./typing
 
 pub fn build_record(
   rules: [Rule],

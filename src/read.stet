@@ -2,8 +2,8 @@
 import json { Tree }
 import scan
 import ./parts { Malformed, Part }
-import ./syntax { Condition, Count, Expression, FieldCopy, FieldPath, PerItem, Rule }
 import ./shapes { Kind, Mismatch, Schema, Shape }
+import ./syntax { Condition, Count, Expression, FieldCopy, FieldPath, PerItem, Rule }
 import ./walks
 
 pub fn read_schema(source: [u8]) -> Schema fails Malformed {

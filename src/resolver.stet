@@ -1,8 +1,8 @@
 // Works out which fields each copy takes. That's done once, before the check, so that converting a
 // document needs no schema. What can't be worked out is left as it is, for the check to refuse.
-import ./resolution { resolved, resolved_rule, resolved_value }
 import ./scopes { Scope }
 import ./shapes { Kind, Schema }
+import ./specs/copy_choice { resolved, resolved_rule, resolved_value }
 import ./syntax { Expression, FieldLists, PerItem, Rule }
 
 // Resolves the rules that build a record of this schema.

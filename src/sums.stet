@@ -3,12 +3,13 @@
 // Each digit is added to its column, and nothing is carried until the end. Carrying as each item is
 // added would let a short one run through all of a long total, as 1 and -1 do with 999….
 import json { Number }
-import ./carrying { worth }
-import ./decimals { are_digits, most_places, places_of, units }
+import ./lemmas/carrying { worth }
+import ./lemmas/totals
 import ./shapes
+import ./specs/exact_total { are_digits, most_places, places_of, units }
 
 pub fn sum(items: [[u8]]) -> Number {
-  claim result.source == decimals.total(items)
+  claim result.source == exact_total.total(items)
   claim shapes.is_decimal(result)
   claim if every item in items { not item.has('.') } { shapes.is_integer(result) }
   claim never panics
@@ -62,7 +63,8 @@ fn add(edit columns: List<Int>, decimal: [u8], places: Int, bound: ProofOnly<Int
     invariant every i in at..columns.size { -bound <= columns[i] <= bound }
 
     // The digits that remain are worth just what the columns still lack.
-    invariant worth(columns) + decimals.signed(is_negative, decimals.shifted(decimal[..index], at))
+    invariant worth(columns)
+        + exact_total.signed(is_negative, exact_total.shifted(decimal[..index], at))
       == worth(old columns) + units(decimal, places)
 
     proof carrying.last_digit_is_shifted(decimal[..=index], at)
@@ -117,9 +119,9 @@ fn carried(columns: [Int], sign: Int) -> List<u8>? {
 fn spell(is_negative: Bool, digits: [u8], places: Size) -> Number {
   proved require are_digits(digits), places < digits.size
   proved require not is_negative or value_of_digits(digits, 10) > 0
-  spec count = decimals.signed(is_negative, value_of_digits(digits, 10))
+  spec count = exact_total.signed(is_negative, value_of_digits(digits, 10))
 
-  claim result.source == decimals.spelling(count, places)
+  claim result.source == exact_total.spelling(count, places)
   claim shapes.is_decimal(result) and (places > 0 or shapes.is_integer(result))
 
   point = digits.size - places
@@ -127,11 +129,11 @@ fn spell(is_negative: Bool, digits: [u8], places: Size) -> Number {
   while start < point - 1 and digits[start] == '0' {
     invariant value_of_digits(digits[start..], 10) == value_of_digits(digits, 10)
 
-    proof decimals.first_digit_is_shifted(digits[start..])
+    proof totals.first_digit_is_shifted(digits[start..])
     start += 1
   }
 
-  proof decimals.digits_are_padded(digits[start..], places + 1)
+  proof totals.digits_are_padded(digits[start..], places + 1)
   var bytes = List<u8>()
   if is_negative { bytes.push('-') }
   bytes.extend(digits[start..point])
@@ -140,7 +142,7 @@ fn spell(is_negative: Bool, digits: [u8], places: Size) -> Number {
     bytes.extend(digits[point..])
   }
 
-  proof decimals.spelling_is_a_decimal(count, places)
+  proof totals.spelling_is_a_decimal(count, places)
   text = bytes.utf8() else panic("digits are text")
   Number.of(text) else panic("digits spell a number")
 }

@@ -1,5 +1,6 @@
 // Lemmas which show that adding digits to columns, and then carrying, loses nothing.
-import ./decimals { are_digits, first_digit_is_shifted, shifted }
+import ../specs/exact_total { are_digits, shifted }
+import ./totals
 
 // The total of some columns, each of which is worth ten times the one before it.
 pub spec fn worth(columns: [Int]) -> Int {
@@ -39,7 +40,7 @@ pub proof fn carrying_keeps_worth(digits: [u8], due: Int) {
 
   claim with_carry(more, due.floor_div(10)) == with_carry(digits, due)
 
-  first_digit_is_shifted(more.reversed())
+  totals.first_digit_is_shifted(more.reversed())
   prove more.reversed()[1..] == digits.reversed()
 }
 

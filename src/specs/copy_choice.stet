@@ -1,8 +1,8 @@
 // Which fields each copy takes, for proofs. The resolver is proved to fill in just these, and to
 // change nothing else. The other definitions are about rules that have been resolved.
-import ./scopes { Scope }
-import ./shapes { Kind, Schema }
-import ./syntax { Expression, PerItem, Rule }
+import ../scopes { Scope }
+import ../shapes { Kind, Schema }
+import ../syntax { Expression, PerItem, Rule }
 
 // These rules, which build a record of this schema, with the fields of each copy filled in.
 pub spec fn resolved(rules: [Rule], schema: Schema, scope: Scope) -> [Rule] {

@@ -1,10 +1,10 @@
 // What a mapping means, for proofs. The converter is proved to give just these values.
 import json { Tree }
-import ./decimals
-import ./inputs { Input }
-import ./numbers
-import ./shapes { field_of }
-import ./syntax { Condition, Count, Expression, PerItem, Rule, Table }
+import ../inputs { Input }
+import ../numbers
+import ../shapes { field_of }
+import ../syntax { Condition, Count, Expression, PerItem, Rule, Table }
+import ./exact_total
 
 // All that a Tree holds, in a form that a spec can build.
 pub spec type Value =
@@ -126,7 +126,7 @@ pub spec fn flattening_of(lists: Value) -> Value {
 
 pub spec fn sum_of(list: Value) -> Value {
   :list(items) = list else return :null
-  :number(decimals.total(items.map(item => spelled(item))))
+  :number(exact_total.total(items.map(item => spelled(item))))
 }
 
 pub spec fn items_in(list: Value) -> [Value] {

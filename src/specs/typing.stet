@@ -1,11 +1,11 @@
 // The rules that a mapping has to follow, for proofs. The checker is proved to accept just the
 // mappings that follow them, and the converter to get those right.
 import json { Tree }
-import ./numbers
-import ./origins { Origin }
-import ./scopes { Scope }
-import ./shapes { Kind, Schema, Shape, conforms, is_decimal_text, is_integer }
-import ./syntax { Condition, Count, Expression, FieldCopy, PerItem, Rule, Table }
+import ../numbers
+import ../origins { Origin }
+import ../scopes { Scope }
+import ../shapes { Kind, Schema, Shape, conforms, is_decimal_text, is_integer }
+import ../syntax { Condition, Count, Expression, FieldCopy, PerItem, Rule, Table }
 
 // Whether these rules build a record of this schema.
 pub spec fn builds(rules: [Rule], schema: Schema, scope: Scope) -> Bool {

@@ -1,11 +1,11 @@
 // Lemmas which show that a part that's listed as unused has no effect on any result.
 import json { Tree }
-import ./inputs { Input }
-import ./meaning { counted, given, given_for_items, passes, written, written_by }
-import ./routes { Step }
-import ./shapes { Kind, field_of }
-import ./syntax { Condition, Count, Expression, PerItem, Rule }
-import ./uses { NamedList, Use, route_of }
+import ../inputs { Input }
+import ../routes { Step }
+import ../shapes { Kind, field_of }
+import ../specs/meaning { counted, given, given_for_items, passes, written, written_by }
+import ../specs/uses { NamedList, Use, route_of }
+import ../syntax { Condition, Count, Expression, PerItem, Rule }
 
 // Whether these rules write the same fields, whatever a document has at this route.
 pub spec fn has_no_effect(route: [Step], rules: [Rule]) -> Bool {

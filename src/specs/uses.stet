@@ -1,7 +1,7 @@
 // What it means for a mapping to use a part of the source, for proofs.
-import ./routes { Step }
-import ./shapes { Kind }
-import ./syntax { Condition, Expression, Rule }
+import ../routes { Step }
+import ../shapes { Kind }
+import ../syntax { Condition, Expression, Rule }
 
 pub spec type Use =
   | reached(List<Step>)  // A path leads to this part, or passes through it.

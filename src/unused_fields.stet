@@ -1,9 +1,9 @@
 // Finds the source's fields that a mapping doesn't use.
-import ./no_effect
+import ./lemmas/no_effect
 import ./routes { RouteId, RouteIds, Route, Step, whole_source }
 import ./shapes { Kind }
+import ./specs/uses { NamedList, Use }
 import ./syntax { Condition, Expression, FieldCopy, Rule }
-import ./uses { NamedList, Use }
 
 type Usage {
   // Each route that a path leads to or passes through.

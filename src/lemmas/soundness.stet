@@ -1,11 +1,11 @@
 // Lemmas which show that what the checker knows about a path is true of every valid source.
 import json { Tree }
-import ./inputs { Input }
-import ./origins { Origin }
-import ./scopes { Scope, implies_present }
-import ./shapes { Kind, Schema, Shape, conforms, field_of }
-import ./syntax { Condition }
-import ./typing
+import ../inputs { Input }
+import ../origins { Origin }
+import ../scopes { Scope, implies_present }
+import ../shapes { Kind, Schema, Shape, conforms, field_of }
+import ../specs/typing
+import ../syntax { Condition }
 
 // Whether all that a scope says is true of an input.
 pub spec fn agrees(input: Input, scope: Scope) -> Bool {
