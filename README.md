@@ -252,7 +252,7 @@ These hold for all schemas, rules and documents, unless the stack or the memory 
 - `check` accepts every mapping that follows the typing rules, and no other. Those rules refuse some safe mappings, as "Guards" explains.
 - `check`, `convert`, `unused_fields` and `without_unknown_fields` always end, and never panic.
 
-The exact definitions are in src/: "valid" and "the right shape" in shapes.stet (`conforms`), the typing rules in specs/typing.stet, what each rule gives in specs/meaning.stet, a copy's fields in syntax.stet (`between`) and specs/copy_choice.stet, a sum in specs/exact_total.stet, and a use in specs/uses.stet.
+The exact definitions are in src/: "valid" and "the right shape" in specs/validity.stet (`conforms`), the typing rules in specs/typing.stet, what each rule gives in specs/meaning.stet, a copy's fields in syntax.stet (`between`) and specs/copy_choice.stet, a sum in specs/exact_total.stet, and a use in specs/uses.stet.
 
 ## What's only tested
 The proofs stop at these points.

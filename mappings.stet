@@ -6,6 +6,7 @@ pub module
 import json { Tree }
 import ./src/checker
 import ./src/converter
+import ./src/mismatches
 import ./src/parts
 import ./src/places
 import ./src/problems
@@ -16,7 +17,9 @@ import ./src/shapes
 import ./src/specs/copy_choice
 import ./src/specs/meaning
 import ./src/specs/typing
+import ./src/specs/validity
 import ./src/syntax
+import ./src/unknown_fields
 import ./src/unused_fields
 
 // What a schema is made of.
@@ -40,8 +43,8 @@ pub type Problem = problems.Problem
 pub type Reason = problems.Reason
 pub type Built = problems.Built
 pub type Outline = shapes.Outline
-pub type Mismatch = shapes.Mismatch
-pub type Fault = shapes.Fault
+pub type Mismatch = mismatches.Mismatch
+pub type Fault = mismatches.Fault
 
 // Reads a schema from JSON, such as {"id": "integer", "note": "text?"}.
 pub fn read_schema(source: [u8]) -> Schema fails Malformed { read.read_schema(source) }
@@ -86,10 +89,10 @@ pub fn check(take source: Schema, take target: Schema, take rules: List<Rule>) -
 // work, so README.md shows how to bound it for a sender that you don't trust.
 pub fn Mapping.convert(self, document: Tree) -> Tree fails Mismatch {
   // Every valid source is converted, and no other is.
-  claim succeeds == shapes.conforms(document, @source)
+  claim succeeds == validity.conforms(document, @source)
 
   // The result has every required field, no unknown one, and the right type in each, at any depth.
-  claim if succeeds { shapes.is_record_of(result, @target) }
+  claim if succeeds { validity.is_record_of(result, @target) }
 
   // It has just the fields that the rules write, in their order, with the values that they give.
   claim if succeeds {
@@ -104,7 +107,7 @@ pub fn Mapping.convert(self, document: Tree) -> Tree fails Mismatch {
   claim never panics except ["deep recursion"]
   claim terminates
 
-  if shapes.find_mismatch(document, @source) is some(mismatch) { fail mismatch }
+  if mismatches.find_mismatch(document, @source) is some(mismatch) { fail mismatch }
 
   converter.build_record(
     @rules,
@@ -132,12 +135,12 @@ pub fn Mapping.convert_json_ignoring_unknown(self, document: [u8]) -> Text
 // JSON text, call `convert_json_ignoring_unknown`, since `json.parse` may change a text.
 pub fn Mapping.without_unknown_fields(self, document: Tree) -> Tree {
   // Every unknown field goes, and nothing else is dropped, added or changed.
-  claim shapes.is_known_part(result, document, @source.kind)
+  claim validity.is_known_part(result, document, @source.kind)
 
   claim never panics except ["deep recursion"]
   claim terminates
 
-  shapes.known_part(document, @source.kind)
+  unknown_fields.known_part(document, @source.kind)
 }
 
 // Lists the source's fields that no rule reads or tests, as in `lines[].color`. If a whole record

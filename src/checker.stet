@@ -1,13 +1,15 @@
 // Finds the problems with a mapping. Each function is told the shape that the target wants, and
 // `at`, the place in the target that its problems are about.
 import json { Tree }
+import ./mismatches
 import ./numbers
 import ./origins { Origin }
 import ./places { any_item_place, field_place, item_place, operand_place, path_text }
 import ./problems { Problem, Reason }
 import ./scopes { Found, Scope }
-import ./shapes { Kind, Mismatch, Schema, Shape, is_integer, required }
+import ./shapes { Kind, Schema, Shape, is_integer, required }
 import ./specs/typing
+import ./specs/validity { conforms }
 import ./syntax { Condition, Count, Expression, FieldCopy, FieldPath, PerItem, Rule, Table }
 import ./wants { Wanted, WantedKind }
 
@@ -204,7 +206,7 @@ fn can_equal(kind: Kind, value: Tree) -> Bool {
   match (kind, value) {
     (:integer, :number(number)) => numbers.is_whole(number)
     (:decimal, :number(_)) => true
-    else => shapes.find_kind_mismatch(value, kind) is none
+    else => mismatches.find_kind_mismatch(value, kind) is none
   }
 }
 
@@ -376,7 +378,7 @@ fn check_lookup(
 
 fn check_entries(table: Table, kind: Kind, wanted: Wanted, source: Str, at: Str) -> List<Problem> {
   claim result.is_empty() == every key, value in table {
-    typing.is_key_of(key, kind) and shapes.conforms(value, wanted.as_shape())
+    typing.is_key_of(key, kind) and conforms(value, wanted.as_shape())
   }
 
   var problems = List<Problem>()

@@ -9,9 +9,10 @@ import ./inputs { Input }
 import ./lemmas/soundness { agrees, item_shape, record_schema }
 import ./numbers
 import ./scopes { Scope }
-import ./shapes { Schema, Shape, conforms, has, is_record_of }
+import ./shapes { Schema, Shape }
 import ./specs/meaning { value_of }
 import ./specs/typing
+import ./specs/validity { conforms, has, is_record_of }
 import ./sums
 import ./syntax { Condition, Count, Expression, FieldCopy, PerItem, Rule, Table }
 

@@ -1,6 +1,7 @@
 // The values that paths lead to at one point in a conversion.
 import json { Tree }
-import ./shapes { field, field_of }
+import ./shapes { field }
+import ./specs/validity { field_of }
 
 pub type Input = source(read Tree) | item(name: Str, value: read Tree, outer: read Input)
 

@@ -1,8 +1,9 @@
 // What the check can find wrong with a mapping.
 import json { Tree }
+import ./mismatches { Mismatch }
 import ./places { entry_place, place_or_whole }
 import ./quoting { quote, quote_value }
-import ./shapes { Mismatch, Outline }
+import ./shapes { Outline }
 
 // `at` is the place in the target, as in `items[].sku`. It's empty for the target as a whole.
 // The list that's joined to make `name` is at `name[join]`, and other operands are placed alike.

@@ -1,8 +1,9 @@
 // Reads schemas, rules and documents from JSON. README.md describes the format.
 import json { Tree }
 import scan
+import ./mismatches { Mismatch }
 import ./parts { Malformed, Part }
-import ./shapes { Kind, Mismatch, Schema, Shape }
+import ./shapes { Kind, Schema, Shape }
 import ./syntax { Condition, Count, Expression, FieldCopy, FieldPath, PerItem, Rule }
 import ./walks
 

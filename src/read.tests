@@ -1,4 +1,5 @@
-import ./shapes { optional, required }
+import ./mismatches { optional }
+import ./shapes { required }
 
 fn complaint_about_schema(source: Str) -> Text {
   _ = read_schema(source) catch e { return "{e}" }

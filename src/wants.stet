@@ -1,8 +1,10 @@
 // The shape that a value has to have. It's made from a target's shape without a copy, since a
 // mapping may ask for a large one thousands of times.
 import json { Tree }
+import ./mismatches { Mismatch }
 import ./places { item_place }
-import ./shapes { Kind, Mismatch, Outline, Shape, conforms }
+import ./shapes { Kind, Outline, Shape }
+import ./specs/validity { conforms }
 
 pub data Wanted { kind: WantedKind, is_optional: Bool }
 
@@ -47,7 +49,7 @@ pub fn Wanted.mismatch(self, value: Tree) -> Mismatch? {
   }
 
   match (value, @kind) {
-    (_, :plain(kind)) => shapes.find_kind_mismatch(value, kind)
+    (_, :plain(kind)) => mismatches.find_kind_mismatch(value, kind)
     (:list(items), :list_of(kind)) => {
       for index, item in items {
         mismatch = Wanted { kind, is_optional: true }.mismatch(item) else continue

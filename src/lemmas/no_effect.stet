@@ -2,9 +2,10 @@
 import json { Tree }
 import ../inputs { Input }
 import ../routes { Step }
-import ../shapes { Kind, field_of }
+import ../shapes { Kind }
 import ../specs/meaning { counted, given, given_for_items, passes, written, written_by }
 import ../specs/uses { NamedList, Use, route_of }
+import ../specs/validity { field_of }
 import ../syntax { Condition, Count, Expression, PerItem, Rule }
 
 // Whether these rules write the same fields, whatever a document has at this route.

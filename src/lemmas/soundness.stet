@@ -3,8 +3,9 @@ import json { Tree }
 import ../inputs { Input }
 import ../origins { Origin }
 import ../scopes { Scope, implies_present }
-import ../shapes { Kind, Schema, Shape, conforms, field_of }
+import ../shapes { Kind, Schema, Shape }
 import ../specs/typing
+import ../specs/validity { conforms, field_of }
 import ../syntax { Condition }
 
 // Whether all that a scope says is true of an input.

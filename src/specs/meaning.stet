@@ -2,9 +2,9 @@
 import json { Tree }
 import ../inputs { Input }
 import ../numbers
-import ../shapes { field_of }
 import ../syntax { Condition, Count, Expression, PerItem, Rule, Table }
 import ./exact_total
+import ./validity { field_of }
 
 // All that a Tree holds, in a form that a spec can build.
 pub spec type Value =

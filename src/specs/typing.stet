@@ -4,8 +4,9 @@ import json { Tree }
 import ../numbers
 import ../origins { Origin }
 import ../scopes { Scope }
-import ../shapes { Kind, Schema, Shape, conforms, is_decimal_text, is_integer }
+import ../shapes { Kind, Schema, Shape, is_decimal_text, is_integer }
 import ../syntax { Condition, Count, Expression, FieldCopy, PerItem, Rule, Table }
+import ./validity { conforms }
 
 // Whether these rules build a record of this schema.
 pub spec fn builds(rules: [Rule], schema: Schema, scope: Scope) -> Bool {
