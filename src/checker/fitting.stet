@@ -1,16 +1,13 @@
 // Checks that what's found in the source fits its place in the target.
 part of checker
 
-fn check_presence(may_be_absent: Bool, wanted: Wanted, path: [Text], at: Str) -> List<Problem> {
-  if may_be_absent and not wanted.is_optional {
-    problem(at, :unguarded(path_text(path)))
-  } else {
-    []
-  }
+// Checks that a value isn't absent where it's required. `may_be_absent` allows for its guards.
+fn check_presence(may_be_absent: Bool, wanted: Wanted, origin: Origin, at: Str) -> List<Problem> {
+  if may_be_absent and not wanted.is_optional { problem(at, :unguarded(origin.text())) } else { [] }
 }
 
-// Checks that every value of the kind that was found is also of the kind that's wanted.
-fn check_move(
+// Goes inside the lists that a `first` or a `flatten` asks for, until it comes to a plain Kind.
+fn check_wanted_kind_fit(
   found: Kind,
   wanted: WantedKind,
   origin: Origin,
@@ -20,15 +17,21 @@ fn check_move(
   claim result.is_empty() == typing.fits(found, wanted.as_kind(), origin, scope)
 
   match (found, wanted) {
-    (_, :plain(kind)) => check_fit(found, kind, origin, scope, at)
+    (_, :plain(kind)) => check_kind_fit(found, kind, origin, scope, at)
     (:list(item), :list_of(kind)) =>
-      check_move(item.kind, kind, :item(origin), scope, any_item_place(at))
+      check_wanted_kind_fit(item.kind, kind, :item(origin), scope, any_item_place(at))
     else => problem(at, :source_misfit(origin.text(), found.outline(), :list))
   }
 }
 
-// The same, for a kind that's written out.
-fn check_fit(found: Kind, wanted: Kind, origin: Origin, scope: Scope, at: Str) -> List<Problem> {
+// Checks that every value of the kind that was found is also of the kind that's wanted.
+fn check_kind_fit(
+  found: Kind,
+  wanted: Kind,
+  origin: Origin,
+  scope: Scope,
+  at: Str,
+) -> List<Problem> {
   claim result.is_empty() == typing.fits(found, wanted, origin, scope)
 
   match (found, wanted) {
@@ -37,26 +40,37 @@ fn check_fit(found: Kind, wanted: Kind, origin: Origin, scope: Scope, at: Str) -
     (:integer, :integer) | (:integer | :decimal, :decimal) | (:decimal_text, :decimal_text) => []
     (:boolean, :boolean) | (:boolean | :scalar, :scalar) => []
     (:one_of(options), :one_of(allowed)) if allowed.has_all(options) => []
-    (:list(item), :list(wanted_item)) =>
-      check_shape_fit(item, wanted_item, :item(origin), scope, any_item_place(at))
+    (:list(item), :list(wanted_item)) => check_part_fit(
+      item.kind,
+      item.is_optional,
+      wanted_item,
+      :item(origin),
+      scope,
+      any_item_place(at),
+    )
     (:record(schema), :record(wanted_schema)) =>
       check_schema_fit(schema, wanted_schema, origin, scope, at)
     else => problem(at, :source_misfit(origin.text(), found.outline(), wanted.outline()))
   }
 }
 
-fn check_shape_fit(
-  found: Shape,
+// Checks a field or an item that's taken along with what holds it. Its own guards haven't been
+// looked for yet, so `is_optional` doesn't allow for them.
+fn check_part_fit(
+  found: Kind,
+  is_optional: Bool,
   wanted: Shape,
   origin: Origin,
   scope: Scope,
   at: Str,
 ) -> List<Problem> {
-  claim result.is_empty() == typing.shape_fits(found, wanted, origin, scope)
+  claim result.is_empty()
+    == typing.shape_fits(Shape { kind: found, is_optional }, wanted, origin, scope)
 
-  is_unguarded = found.is_optional and not wanted.is_optional and not origin.has_guard(scope)
-  presence = if is_unguarded { problem(at, :unguarded(origin.text())) } else { [] }
-  presence + check_fit(found.kind, wanted.kind, origin, scope, at)
+  // Looking for a guard takes time, so it's only done if one is needed.
+  lacks_guard = is_optional and not wanted.is_optional and not origin.has_guard(scope)
+  check_presence(lacks_guard, wants.of(wanted), origin, at)
+    + check_kind_fit(found, wanted.kind, origin, scope, at)
 }
 
 // A record is moved whole, so the target needs a place for each of its fields.
@@ -79,7 +93,14 @@ fn check_schema_fit(
 
     place = field_place(at, name)
     problems += if wanted.get(name) is some(wanted_shape) {
-      check_shape_fit(shape, wanted_shape, :field(name, origin), scope, place)
+      check_part_fit(
+        shape.kind,
+        shape.is_optional,
+        wanted_shape,
+        :field(name, origin),
+        scope,
+        place,
+      )
     } else {
       problem(place, :unknown_target)
     }

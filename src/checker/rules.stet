@@ -143,7 +143,5 @@ fn check_copied(
   wanted = schema.get(name) else return problem(at, :unknown_target)
 
   may_be_absent = record.may_be_absent or shape.is_optional
-  is_unguarded = may_be_absent and not wanted.is_optional and not origin.has_guard(scope)
-  presence = if is_unguarded { problem(at, :unguarded(origin.text())) } else { [] }
-  presence + check_fit(shape.kind, wanted.kind, origin, scope, at)
+  check_part_fit(shape.kind, may_be_absent, wanted, origin, scope, at)
 }

@@ -17,7 +17,7 @@ fn check_lookup(
     return problem(at, :not_a_key(source, kind.outline()))
   }
 
-  check_presence(found.may_be_absent, wanted, path, at)
+  check_presence(found.may_be_absent, wanted, :path(path), at)
     + check_entries(table, kind, wanted, source, at)
     + if wanted.is_optional { [] } else { check_coverage(table, kind, source, at) }
 }

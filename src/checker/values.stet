@@ -12,8 +12,8 @@ fn check_expression(
   match expression {
     :move(path) => {
       found = scope.find(path) else return problem(at, :unknown_source(path_text(path)))
-      check_presence(found.may_be_absent, wanted, path, at)
-        + check_move(found.shape.kind, wanted.kind, :path(path), scope, at)
+      check_presence(found.may_be_absent, wanted, :path(path), at)
+        + check_wanted_kind_fit(found.shape.kind, wanted.kind, :path(path), scope, at)
     }
     :constant(value) => {
       mismatch = wanted.mismatch(value) else return []
@@ -80,7 +80,7 @@ fn check_each(each: PerItem, wanted: Wanted, scope: Scope, at: Str) -> List<Prob
     wanted.kind.item() else return problem(at, :built_misfit(:list, wanted.kind.outline()))
 
   item_scope = Scope.item(each.name, item_shape, each.list, scope)
-  check_presence(found.may_be_absent, wanted, each.list, at)
+  check_presence(found.may_be_absent, wanted, :path(each.list), at)
     + check_condition(each.condition, item_scope, at)
     + check_expression(
       each.item,
@@ -103,7 +103,7 @@ fn check_count(count: Count, wanted: Wanted, scope: Scope, at: Str) -> List<Prob
   :list(item_shape) =
     found.shape.kind else return problem(place, :not_a_list(source, found.shape.kind.outline()))
 
-  check_presence(found.may_be_absent, wanted, count.list, place)
+  check_presence(found.may_be_absent, wanted, :path(count.list), place)
     + check_condition(count.condition, :item(count.name, item_shape, count.list, scope), at)
 }
 
