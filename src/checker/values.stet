@@ -42,13 +42,7 @@ fn check_expression(
       + check_expression(then, wanted, :branch(condition, true, scope), at)
       + check_expression(otherwise, wanted, :branch(condition, false, scope), at)
     :lookup(path, table) => check_lookup(path, table, wanted, scope, at)
-    :join(parts, _) => {
-      if wanted.kind is not :plain(:text | :scalar) {
-        return problem(at, :built_misfit(:text, wanted.kind.outline()))
-      }
-
-      check_expression(parts, wants.of(parts_shape(wanted)), scope, operand_place(at, :join))
-    }
+    :join(parts, _) => check_join(parts, wanted, scope, at)
     :each(each) => check_each(each, wanted, scope, at)
     :number(text) => check_number(text, wanted, scope, at)
     :count(count) => check_count(count, wanted, scope, at)
@@ -56,6 +50,19 @@ fn check_expression(
     :flatten(lists) => check_flatten(lists, wanted, scope, at)
     :sum(list) => check_sum(list, wanted, scope, at)
   }
+}
+
+fn check_join(parts: Expression, wanted: Wanted, scope: Scope, at: Str) -> List<Problem> {
+  // The separator makes no difference to the check.
+  claim result.is_empty() == typing.gives(:join(parts, ""), wanted.as_shape(), scope)
+
+  if wanted.kind is not :plain(:text | :scalar) {
+    return problem(at, :built_misfit(:text, wanted.kind.outline()))
+  }
+
+  // If the whole list is absent then so is the text, but each part has to be there.
+  shape = Shape { kind: :list(required(:scalar)), is_optional: wanted.is_optional }
+  check_expression(parts, wants.of(shape), scope, operand_place(at, :join))
 }
 
 fn check_number(text: Expression, wanted: Wanted, scope: Scope, at: Str) -> List<Problem> {
@@ -72,15 +79,12 @@ fn check_number(text: Expression, wanted: Wanted, scope: Scope, at: Str) -> List
 fn check_each(each: PerItem, wanted: Wanted, scope: Scope, at: Str) -> List<Problem> {
   claim result.is_empty() == typing.each_gives(each, wanted.as_shape(), scope)
 
-  source = path_text(each.list)
-  found = scope.find(each.list) else return problem(at, :unknown_source(source))
-  :list(item_shape) =
-    found.shape.kind else return problem(at, :not_a_list(source, found.shape.kind.outline()))
+  list = find_list(each.list, scope) catch reason { return problem(at, reason) }
   wanted_item =
     wanted.kind.item() else return problem(at, :built_misfit(:list, wanted.kind.outline()))
 
-  item_scope = Scope.item(each.name, item_shape, each.list, scope)
-  check_presence(found.may_be_absent, wanted, :path(each.list), at)
+  item_scope = Scope.item(each.name, list.item, each.list, scope)
+  check_presence(list.may_be_absent, wanted, :path(each.list), at)
     + check_condition(each.condition, item_scope, at)
     + check_expression(
       each.item,
@@ -97,14 +101,26 @@ fn check_count(count: Count, wanted: Wanted, scope: Scope, at: Str) -> List<Prob
     return problem(at, :built_misfit(:count, wanted.kind.outline()))
   }
 
-  source = path_text(count.list)
   place = operand_place(at, :count)
-  found = scope.find(count.list) else return problem(place, :unknown_source(source))
-  :list(item_shape) =
-    found.shape.kind else return problem(place, :not_a_list(source, found.shape.kind.outline()))
+  list = find_list(count.list, scope) catch reason { return problem(place, reason) }
+  check_presence(list.may_be_absent, wanted, :path(count.list), place)
+    + check_condition(count.condition, :item(count.name, list.item, count.list, scope), at)
+}
 
-  check_presence(found.may_be_absent, wanted, :path(count.list), place)
-    + check_condition(count.condition, :item(count.name, item_shape, count.list, scope), at)
+data FoundList { item: read Shape, may_be_absent: Bool }
+
+// Finds the source's list that an `each` or a `count` goes through.
+fn find_list(path: [Text], scope: Scope) -> FoundList fails Reason {
+  from scope
+  claim if scope.shape_at(path) is some(shape) and shape.kind is :list(item) {
+    succeeds and identical(result.item, item) and result.may_be_absent != scope.is_certain(path)
+  } else {
+    fails
+  }
+
+  found = scope.find(path) else fail :unknown_source(path_text(path))
+  :list(item) = found.shape.kind else fail :not_a_list(path_text(path), found.shape.kind.outline())
+  FoundList { item, may_be_absent: found.may_be_absent }
 }
 
 fn check_first(list: Expression, wanted: Wanted, scope: Scope, at: Str) -> List<Problem> {
@@ -138,10 +154,4 @@ fn check_sum(list: Expression, wanted: Wanted, scope: Scope, at: Str) -> List<Pr
 
   shape = Shape { kind: :list(required(item)), is_optional: wanted.is_optional }
   check_expression(list, wants.of(shape), scope, operand_place(at, :sum))
-}
-
-// What a join needs. If its whole list is absent then so is the text, but each part has to be
-// there.
-fn parts_shape(wanted: Wanted) -> Shape {
-  Shape { kind: :list(required(:scalar)), is_optional: wanted.is_optional }
 }
