@@ -7,10 +7,11 @@ import json { Tree }
 import ./src/checker
 import ./src/converter
 import ./src/mismatches
-import ./src/parts
 import ./src/places
 import ./src/problems
-import ./src/read
+import ./src/reading/format
+import ./src/reading/parser
+import ./src/reading/parts
 import ./src/resolver
 import ./src/scopes
 import ./src/shapes
@@ -47,10 +48,10 @@ pub type Mismatch = mismatches.Mismatch
 pub type Fault = mismatches.Fault
 
 // Reads a schema from JSON, such as {"id": "integer", "note": "text?"}.
-pub fn read_schema(source: [u8]) -> Schema fails Malformed { read.read_schema(source) }
+pub fn read_schema(source: [u8]) -> Schema fails Malformed { format.read_schema(source) }
 
 // Reads rules from JSON, such as [{"to": "name", "from": "buyer.name"}].
-pub fn read_rules(source: [u8]) -> List<Rule> fails Malformed { read.read_rules(source) }
+pub fn read_rules(source: [u8]) -> List<Rule> fails Malformed { format.read_rules(source) }
 
 // Rules that have passed the check, with their schemas. Only `check` makes one.
 pub type Mapping { source: Shape, target: Schema, rules: List<Rule> }
@@ -119,7 +120,7 @@ pub fn Mapping.convert(self, document: Tree) -> Tree fails Mismatch {
 
 // Converts JSON text to JSON text. A repeated name is a Mismatch, which gives its place.
 pub fn Mapping.convert_json(self, document: [u8]) -> Text fails json.Error | Mismatch {
-  @convert(read.read_document(document)).json()
+  @convert(parser.parse_document(document)).json()
 }
 
 // The same, but it drops the fields that the source's schema doesn't list. It's for a sender that
@@ -127,7 +128,7 @@ pub fn Mapping.convert_json(self, document: [u8]) -> Text fails json.Error | Mis
 // is refused here too, even inside a field that's dropped.
 pub fn Mapping.convert_json_ignoring_unknown(self, document: [u8]) -> Text
     fails json.Error | Mismatch {
-  known = @without_unknown_fields(read.read_document(document))
+  known = @without_unknown_fields(parser.parse_document(document))
   @convert(known).json()
 }
 

@@ -1,7 +1,7 @@
 // Goes through parsed JSON of any depth. A sender chooses that depth, and a JavaScript stack has
 // room for only a few thousand calls, so nothing here may recurse.
 import json { Node, Tree }
-import ./places { add_field, add_item }
+import ../places { add_field, add_item }
 
 // How far a walk has come in one list or object. `index` and `name` are those of the latest value.
 type Cursor = list(rest: json.Items, index: Int) | object(rest: json.Members, name: Str)

@@ -1,5 +1,5 @@
-import ./mismatches { optional }
-import ./shapes { required }
+import ../mismatches { optional }
+import ../shapes { required }
 
 fn complaint_about_schema(source: Str) -> Text {
   _ = read_schema(source) catch e { return "{e}" }

@@ -1,7 +1,7 @@
 // Reads the values in parsed JSON as a json.Node does, but spells their places as a mismatch does.
 // A json.Error's own path won't do, since it cuts names short and quotes none of them.
 import json { Node, Tree }
-import ./places { add_field, add_item, place_or_whole }
+import ../places { add_field, add_item, place_or_whole }
 
 // JSON that isn't a schema or a list of rules.
 pub data Malformed { at: Text, reason: Text }
