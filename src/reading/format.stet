@@ -12,6 +12,39 @@ pub fn read_rules(source: [u8]) -> List<Rule> fails Malformed {
   rules_in(parts.whole(parse_definition(source)))
 }
 
+// A shape, a value and a condition each have a table of the forms that they may take as an object.
+// A form is known by one member, its `key`, and may have only its `members`. If an object has
+// several keys, the first row wins, and the others are refused.
+table ShapeForm | key: Str | members: List<Str> {
+  one_of        | "one_of" | ["one_of", "optional"]
+  list          | "list"   | ["list", "optional"]
+  record        | "record" | ["record", "optional"]
+}
+
+table ValueForm | key: Str   | members: List<Str> {
+  move          | "from"     | ["from", "fallback"]
+  constant      | "constant" | ["constant", "fallback"]
+  list          | "list"     | ["list", "fallback"]
+  record        | "fields"   | ["fields", "fallback"]
+  choice        | "if"       | ["if", "fallback", "then", "else"]
+  lookup        | "lookup"   | ["lookup", "fallback", "table"]
+  join          | "join"     | ["join", "fallback", "with"]
+  each          | "each"     | ["each", "fallback", "as", "where", "item"]
+  number        | "number"   | ["number", "fallback"]
+  count         | "count"    | ["count", "fallback", "as", "where"]
+  first         | "first"    | ["first", "fallback"]
+  flatten       | "flatten"  | ["flatten", "fallback"]
+  sum           | "sum"      | ["sum", "fallback"]
+}
+
+table ConditionForm | key: Str  | members: List<Str> {
+  present           | "present" | ["present"]
+  equals            | "equals"  | ["field", "equals"]
+  negated           | "not"     | ["not"]
+  all_of            | "all"     | ["all"]
+  any_of            | "any"     | ["any"]
+}
+
 // allow(may-not-terminate): each call reads a part of the last one's JSON, which has an end.
 fn schema_in(part: Part) -> Schema fails Malformed { part.members(shape_in) }
 
@@ -23,16 +56,18 @@ fn shape_in(part: Part) -> Shape fails Malformed {
     return Shape { kind, is_optional: word.ends_with("?") }
   }
 
-  form = form_of(part, ["one_of", "list", "record"])
+  form = ShapeForm.all.first_where(form => part.has(form.key))
     else fail part.error("must be a type's name, or have one_of, list or record")
-  part.deny_unknown_names([form, "optional"])
+  part.deny_unknown_names(form.members)
+
+  main = part.at(form.key)
   kind: Kind = match form {
-    "one_of" => :one_of(options_in(part.at(form)))
-    "list" => :list(shape_in(part.at(form)))
-    else => :record(schema_in(part.at(form)))
+    :one_of => :one_of(options_in(main))
+    :list => :list(shape_in(main))
+    :record => :record(schema_in(main))
   }
 
-  Shape { kind, is_optional: part.at("optional").read(node => node.opt_bool()) else false }
+  Shape { kind, is_optional: part.optional("optional")?.bool() else false }
 }
 
 fn options_in(part: Part) -> Set<Text> fails Malformed {
@@ -63,13 +98,13 @@ fn rule_in(part: Part) -> Rule fails Malformed {
 }
 
 fn set_or_copy_in(part: Part) -> Rule fails Malformed {
-  // Most rules have a target, and needn't be searched for `copy`. Reading their value refuses it.
-  target: Text = part.node.at("to").as_text() else {
-    if part.get("copy") is not none { return :copy_fields(copy_in(part)) }
-    target_in(part)
-  }
+  // Null is taken for a rule with no members, so it's told that it needs `to`.
+  if part.node.value() is not :object(_) | :null { fail part.error("must be an object") }
 
-  :set(target, expression_with(part, ["to"]))
+  // Most rules have a target, and needn't be searched for `copy`. Reading their value refuses it.
+  target = part.at("to")
+  if target.node.as_text() is none and part.has("copy") { return :copy_fields(copy_in(part)) }
+  :set(target.text(), expression_with(part, ["to"]))
 }
 
 fn copy_in(part: Part) -> FieldCopy fails Malformed {
@@ -77,12 +112,6 @@ fn copy_in(part: Part) -> FieldCopy fails Malformed {
   record = path_in(part.at("copy"))
   names = part.optional("except") else return FieldCopy(record)
   FieldCopy(record, except: names.list(name => name.text()))
-}
-
-fn target_in(rule: Part) -> Text fails Malformed {
-  rule.at("to").text() catch e {
-    fail if rule.node.value() is :object(_) | :null { e } else { rule.error("must be an object") }
-  }
 }
 
 fn expression_in(part: Part) -> Expression fails Malformed {
@@ -94,30 +123,12 @@ fn expression_in(part: Part) -> Expression fails Malformed {
   }
 }
 
-// The ways to write an expression as an object. Each is known by one member, its key, and may
-// have these others.
-table Form | key: Str   | others: List<Str> {
-  move     | "from"     | []
-  constant | "constant" | []
-  list     | "list"     | []
-  record   | "fields"   | []
-  choice   | "if"       | ["then", "else"]
-  lookup   | "lookup"   | ["table"]
-  join     | "join"     | ["with"]
-  each     | "each"     | ["as", "where", "item"]
-  number   | "number"   | []
-  count    | "count"    | ["as", "where"]
-  first    | "first"    | []
-  flatten  | "flatten"  | []
-  sum      | "sum"      | []
-}
-
 // Reads an object as an expression. The caller reads the members named in `outer_names`.
 fn expression_with(part: Part, outer_names: [Str]) -> Expression fails Malformed {
-  form = Form.all.first_where(form => part.node.get(form.key) is not none) else fail part.error(
+  form = ValueForm.all.first_where(form => part.has(form.key)) else fail part.error(
     "must have from, constant, list, fields, if, lookup, join, each, number, count, first, flatten or sum"
   )
-  part.deny_unknown_names([form.key, "fallback"] + form.others + outer_names)
+  part.deny_unknown_names(form.members + outer_names)
 
   main = part.at(form.key)
   expression: Expression = match form {
@@ -135,7 +146,7 @@ fn expression_with(part: Part, outer_names: [Str]) -> Expression fails Malformed
       :choice(condition_in(main), expression_in(part.at("then")), otherwise)
     }
     :lookup => :lookup(path_in(main), part.at("table").members(entry => entry.tree()))
-    :join => :join(expression_in(main), part.at("with").read(node => node.opt_text()) else "")
+    :join => :join(expression_in(main), part.optional("with")?.text() else "")
     :each => :each(PerItem {
       list: path_in(main),
       name: part.at("as").text(),
@@ -160,23 +171,23 @@ fn expression_with(part: Part, outer_names: [Str]) -> Expression fails Malformed
 fn count_in(part: Part) -> Count fails Malformed {
   list = path_in(part.at("count"))
   test = part.optional("where")
-    else return Count { list, name: part.at("as").read(node => node.opt_text()) else "" }
+    else return Count { list, name: part.optional("as")?.text() else "" }
   Count { list, name: part.at("as").text(), condition: condition_in(test) }
 }
 
 // allow(may-not-terminate): each call reads a part of the last one's JSON, which has an end.
 fn condition_in(part: Part) -> Condition fails Malformed {
-  form = form_of(part, ["present", "equals", "not", "all", "any"])
+  form = ConditionForm.all.first_where(form => part.has(form.key))
     else fail part.error("must have present, equals, not, all or any")
-  part.deny_unknown_names(if form == "equals" { ["field", "equals"] } else { [form] })
+  part.deny_unknown_names(form.members)
 
-  main = part.at(form)
+  main = part.at(form.key)
   match form {
-    "present" => :present(path_in(main))
-    "equals" => :equals(path_in(part.at("field")), main.tree())
-    "not" => :negated(condition_in(main))
-    "all" => :all_of(main.list(condition_in))
-    else => :any_of(main.list(condition_in))
+    :present => :present(path_in(main))
+    :equals => :equals(path_in(part.at("field")), main.tree())
+    :negated => :negated(condition_in(main))
+    :all_of => :all_of(main.list(condition_in))
+    :any_of => :any_of(main.list(condition_in))
   }
 }
 
@@ -187,11 +198,4 @@ fn path_in(part: Part) -> FieldPath fails Malformed {
   } else {
     syntax.path(part.text())
   }
-}
-
-// Returns the first of these names that the object has.
-fn form_of(part: Part, names: [Str]) -> Str? {
-  from names
-
-  names.first_where(name => part.node.get(name) is not none)
 }

@@ -41,6 +41,9 @@ fn Part.member(self, name: Str, node: Node) -> Part { Part { node, way: :member(
 
 fn Part.item(self, index: Int, node: Node) -> Part { Part { node, way: :item(index, @way) } }
 
+// Whether this is an object that has the member, even if it's null.
+pub fn Part.has(self, name: Str) -> Bool { @node.get(name) is not none }
+
 // Returns a member of an object if it's there, even if it's null.
 pub fn Part.get(self, name: Str) -> Part? { @member(name, try @node.get(name)) }
 
@@ -54,11 +57,13 @@ pub fn Part.optional(self, name: Str) -> Part? {
 pub fn Part.at(self, name: Str) -> Part { @member(name, @node.at(name)) }
 
 // Reads this value with one of Node's methods. `f` mustn't fail for a value inside it.
-pub fn Part.read<T>(self, f: fn(Node) -> T fails json.Error) -> T fails Malformed {
+fn Part.read<T>(self, f: fn(Node) -> T fails json.Error) -> T fails Malformed {
   f(@node) catch e { fail @error("{e.reason}") }
 }
 
 pub fn Part.text(self) -> Text fails Malformed { @read(node => node.text()) }
+
+pub fn Part.bool(self) -> Bool fails Malformed { @read(node => node.bool()) }
 
 pub fn Part.tree(self) -> Tree fails Malformed { @read(node => node.tree()) }
 
