@@ -10,7 +10,7 @@ pub fn resolve(take rules: List<Rule>, schema: Schema, scope: Scope) -> List<Rul
   claim identical(result, resolved(old rules, schema, scope))
 
   // Looking for a copy costs far less than following the schemas does.
-  if not has_copy(rules) { return rules }
+  if not rules_have_copy(rules) { return rules }
 
   var lists = FieldLists()
   resolve_rules(rules, schema, scope, edit lists)
@@ -103,19 +103,19 @@ fn resolve_record(
   }
 }
 
-fn has_copy(rules: [Rule]) -> Bool {
+fn rules_have_copy(rules: [Rule]) -> Bool {
   claim result or every schema: Schema {
     every scope: Scope { identical(resolved(rules, schema, scope), rules) }
   }
 
   rules.any(rule => match rule {
-    :set(_, value) => holds_copy(value)
-    :when(_, then, otherwise) => has_copy(then) or has_copy(otherwise)
+    :set(_, value) => value_has_copy(value)
+    :when(_, then, otherwise) => rules_have_copy(then) or rules_have_copy(otherwise)
     :copy_fields(_) => true
   })
 }
 
-fn holds_copy(expression: Expression) -> Bool {
+fn value_has_copy(expression: Expression) -> Bool {
   claim result or every field: Kind {
     every scope: Scope {
       identical(resolved_value(expression, field, scope), expression)
@@ -124,11 +124,12 @@ fn holds_copy(expression: Expression) -> Bool {
 
   match expression {
     :move(_) | :constant(_) | :lookup(_, _) | :count(_) => false
-    :fallback(first, second) | :choice(_, first, second) => holds_copy(first) or holds_copy(second)
-    :list(items) => items.any(item => holds_copy(item))
-    :record(rules) => has_copy(rules)
+    :fallback(first, second) | :choice(_, first, second) =>
+      value_has_copy(first) or value_has_copy(second)
+    :list(items) => items.any(item => value_has_copy(item))
+    :record(rules) => rules_have_copy(rules)
     :join(operand, _) | :number(operand) | :first(operand) | :flatten(operand) | :sum(operand) =>
-      holds_copy(operand)
-    :each(each) => holds_copy(each.item)
+      value_has_copy(operand)
+    :each(each) => value_has_copy(each.item)
   }
 }
