@@ -337,7 +337,7 @@ fn count_items(
   :list(items) = list else panic("the check lets only a list be counted")
 
   // An `each` may ask for this at every item, so the list isn't gone through without need.
-  if count.condition is :all_of([]) { return json.from_int(items.size) }
+  if syntax.is_no_where(count.condition) { return json.from_int(items.size) }
   json.from_int(items.count(item => holds(count.condition, :item(count.name, item, input))))
 }
 

@@ -77,18 +77,19 @@ pub type Expression =
   | flatten(lists: Expression)  // The items of each inner list that isn't absent.
   | sum(list: Expression)  // Adds integers or decimals exactly.
 
+// The condition of an `each` or a `count` that has no `where`. Every item meets it.
+pub const no_where: Condition = :all_of([])
+
+// `==` would say the same, but it isn't proved never to run out of stack.
+pub fn is_no_where(condition: Condition) -> Bool { condition is :all_of([]) }
+
 // Makes a list with one `item` for each item of the source's `list` that meets `condition`. In both
 // of those, a path that starts with `name` leads into the source's item.
-pub data PerItem {
-  list: FieldPath,
-  name: Text,
-  condition: Condition = :all_of([]),
-  item: Expression,
-}
+pub data PerItem { list: FieldPath, name: Text, condition: Condition = no_where, item: Expression }
 
 // Counts the items of the source's `list` that meet `condition`, in which a path that starts with
 // `name` leads into the item. Without a condition, it needs no name.
-pub data Count { list: FieldPath, name: Text = "", condition: Condition = :all_of([]) }
+pub data Count { list: FieldPath, name: Text = "", condition: Condition = no_where }
 
 // A key that's an integer or a boolean is spelled as it is in JSON.
 pub type Table = Map<Text, Tree>

@@ -1,6 +1,6 @@
 // Reads schemas and rules, in the format that README.md describes.
 import ../shapes { Kind, Schema, Shape }
-import ../syntax { Condition, Count, Expression, FieldCopy, FieldPath, PerItem, Rule }
+import ../syntax { Condition, Count, Expression, FieldCopy, FieldPath, PerItem, Rule, no_where }
 import ./parser { parse_definition }
 import ./parts { Malformed, Part }
 
@@ -150,11 +150,7 @@ fn expression_with(part: Part, outer_names: [Str]) -> Expression fails Malformed
     :each => :each(PerItem {
       list: path_in(main),
       name: part.at("as").text(),
-      condition: if part.optional("where") is some(test) {
-        condition_in(test)
-      } else {
-        :all_of([])
-      },
+      condition: if part.optional("where") is some(test) { condition_in(test) } else { no_where },
       item: expression_in(part.at("item")),
     })
     :number => :number(expression_in(main))
