@@ -18,7 +18,6 @@ pub fn sum(items: [[u8]]) -> Number {
   var places = 0, before_point = 0
   for index, item in items {
     invariant places == most_places(items[..index])
-    invariant 0 <= places <= 1 << 56 and 0 <= before_point <= 1 << 56
 
     places = max(places, count_places(item))
     before_point = max(before_point, item.size - count_places(item))

@@ -77,10 +77,8 @@ proof fn spelling_reads_back(count: Int, places: Int) {
 
   size = max(count, -count)
   digits = zero_padded(size, places + 1)
-  point = digits.size - places
   padding_is_worthless(size, places + 1)
   prove are_digits(digits) and digits.size > places
-  prove digits_in(digits[..point]) == digits[..point]
   prove digits_in(with_point(digits, places)) == digits
   prove digits_in(spelling(count, places)) == digits
   prove spelling(count, places).starts_with("-") == (count < 0)
