@@ -1,4 +1,4 @@
-import ./helpers { bare_order, checked, full_order, problems, problems_of_x, values_of_x }
+import ./support/helpers { bare_order, checked, full_order, problems, problems_of_x, values_of_x }
 
 // Returns whether the path counts as present in the `then` branch, and in the `else` branch.
 fn is_guarded(condition: Str, path: Str) -> (Bool, Bool) {

@@ -1,6 +1,6 @@
 import json
 import mappings { Mapping, Mismatch }
-import ./helpers { bare_order, checked, full_order, values_of_x }
+import ./support/helpers { bare_order, checked, full_order, values_of_x }
 
 test "fields are written in the order of the rules, and absent ones are left out" {
   mapping = checked(

@@ -1,5 +1,5 @@
 import mappings { FieldCopy, Malformed, Refused, Rule }
-import ./helpers { checked, problems, problems_of_x, values_of_x }
+import ./support/helpers { checked, problems, problems_of_x, values_of_x }
 
 test "a copy of the whole source stands among the rules, and keeps the source's order" {
   mapping = checked(

@@ -1,7 +1,7 @@
 // Tests the shapes `decimal` and `decimal_text`.
 import json
 import mappings { Mismatch }
-import ./helpers { checked, problems }
+import ./support/helpers { checked, problems }
 
 // Returns the problems with a rule that writes x, where the source has only a.
 fn problems_between(source: Str, target: Str, value: Str) -> List<Text> {

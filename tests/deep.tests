@@ -2,8 +2,8 @@
 // this file as JavaScript too.
 import mappings { Mapping }
 import random { Rng }
-import ./helpers { checked }
-import ./samples { plant, try_samples }
+import ./support/helpers { checked }
+import ./support/samples { plant, try_samples }
 
 // Returns what `convert_json` says, and then what `convert_json_ignoring_unknown` does.
 fn answers(mapping: Mapping, text: Str) -> List<Text> {

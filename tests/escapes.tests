@@ -1,6 +1,6 @@
 import json
 import mappings { Malformed, Mapping, Mismatch }
-import ./helpers { checked, complaints, name_mover }
+import ./support/helpers { checked, complaints, name_mover }
 
 fn copier() -> Mapping {
   checked(`{"a": "text"}`, `[{"to": "a", "from": "a"}]`, `{"a": "text"}`)

@@ -1,8 +1,8 @@
 // Tests converting JSON text whose unknown fields are to be dropped.
 import json
 import mappings { Mapping, Mismatch }
-import ./helpers { checked, name_mover }
-import ./samples { try_samples }
+import ./support/helpers { checked, name_mover }
+import ./support/samples { try_samples }
 import ./unknown { padded }
 
 test "unknown fields are dropped, and the rest is converted or refused as usual" {

@@ -1,7 +1,7 @@
 import mappings { Problem, Rule, Schema, Shape }
 import random
-import ./helpers { checked, problems, problems_of_x, values_of_x }
-import ./samples
+import ./support/helpers { checked, problems, problems_of_x, values_of_x }
+import ./support/samples
 
 const texts = `{"list": "text"}`
 

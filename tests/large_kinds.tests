@@ -1,7 +1,7 @@
 // Tests that a check's memory and messages grow with its input, and not with the number of rules
 // times the size of a schema.
 import tasks
-import ./helpers { problems }
+import ./support/helpers { problems }
 
 const count = 1000
 

@@ -1,9 +1,9 @@
 // Tests that a mistake in a schema or in rules is reported where it is, as a mismatch spells that.
 import json
 import mappings { Mismatch }
-import ./as_text { rules_json, schema_json }
-import ./helpers { name_mover }
-import ./samples { plant, try_samples }
+import ./support/helpers { name_mover }
+import ./support/samples { plant, try_samples }
+import ./support/writing { rules_json, schema_json }
 
 fn mistake_in_schema(text: Str) -> Text? {
   _ = mappings.read_schema(text) catch e { return e.at }

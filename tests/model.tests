@@ -2,8 +2,8 @@
 import json { Tree }
 import mappings { Condition, Expression, Rule }
 import ../src/sums { plain_sum }
-import ./context { Context }
-import ./samples { try_samples }
+import ./support/context { Context }
+import ./support/samples { try_samples }
 
 data World { document: Tree, items: Map<Text, Tree> = Map() }
 

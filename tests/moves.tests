@@ -1,4 +1,4 @@
-import ./helpers { problems, problems_of_x }
+import ./support/helpers { problems, problems_of_x }
 
 test "every required target has to be filled, and an optional one needn't be" {
   expect problems(`{"a": "text", "b": "text?"}`, `[]`)

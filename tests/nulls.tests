@@ -1,6 +1,6 @@
 // Tests that in rules and schemas, null for a member that may be left out is the same as none.
 import mappings
-import ./helpers { checked }
+import ./support/helpers { checked }
 
 const schema = `{"a":"text","l":{"list":"text"}}`
 const document = `{"a":"k","l":["x"]}`

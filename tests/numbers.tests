@@ -1,7 +1,7 @@
 // Tries the tests on numbers that the claims share with the code. Each number is spelled
 // from its parts, so what's expected doesn't depend on any reader of numbers.
 import mappings { Mismatch }
-import ./helpers { checked, problems }
+import ./support/helpers { checked, problems }
 
 // The number `digits` times ten to the power of `exponent`. Only zero's digits end in 0.
 data Exact { sign: Str, digits: Str, exponent: i128 }

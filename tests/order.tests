@@ -1,6 +1,6 @@
 // Tests an order that needs each of `first`, `count`, `sum`, `number` and `flatten`.
 import mappings { Count, Expression, Mismatch, PerItem, Rule, Schema, Shape }
-import ./helpers { checked, problems }
+import ./support/helpers { checked, problems }
 
 const source = `
   {

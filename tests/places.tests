@@ -1,6 +1,6 @@
 // Tests that no two places in a target are spelled alike.
 import mappings { Count, Expression, Kind, PerItem, Refused, Shape }
-import ./helpers { problems }
+import ./support/helpers { problems }
 
 // The steps to a place, and a value of this kind that reads an unknown field there.
 data Way { steps: List<Text>, kind: Kind, value: Expression }

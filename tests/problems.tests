@@ -1,6 +1,6 @@
 // Tests that a problem tells the truth about the target, which no claim covers.
 import mappings { Outline, Problem, Refused }
-import ./helpers { checked }
+import ./support/helpers { checked }
 
 // What a problem says that its place has to hold, if it says.
 fn demand(problem: Problem) -> Outline? {

@@ -1,6 +1,6 @@
 // Tests that README.md's examples do what it says.
 import mappings
-import ./helpers { checked, problems }
+import ./support/helpers { checked, problems }
 
 const readme: [u8] = embed "../README.md"
 

@@ -2,8 +2,8 @@
 import json
 import mappings { Malformed }
 import random { Rng }
-import ./helpers { checked, complaints, place_of }
-import ./samples { any_name }
+import ./support/helpers { checked, complaints, place_of }
+import ./support/samples { any_name }
 
 test "a table's repeated key is reported at its place" {
   rules = `[{"to":"n","lookup":"name","table":{"DE":"Germany","FR":"France","DE":"Denmark"}}]`

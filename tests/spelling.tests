@@ -1,7 +1,7 @@
 // Tests how messages spell the names and values that come from outside.
 import json
 import mappings { Malformed, Mismatch }
-import ./helpers { checked, is_control, name_mover, problems }
+import ./support/helpers { checked, is_control, name_mover, problems }
 
 fn refusal(document: Str) -> Text {
   name_mover().convert_json(document) catch Mismatch(mismatch) { "{mismatch}" }

@@ -1,8 +1,8 @@
 import json { Tree }
 import mappings { Kind }
 import random { Rng }
-import ./helpers { checked }
-import ./samples { try_samples }
+import ./support/helpers { checked }
+import ./support/samples { try_samples }
 
 test "a listed field is kept in its place, even if it's optional, null or of the wrong type" {
   source =

@@ -1,4 +1,4 @@
-import ./helpers { checked }
+import ./support/helpers { checked }
 
 const source = `
   {

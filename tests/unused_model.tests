@@ -2,9 +2,9 @@
 import json { Tree }
 import mappings { Condition, Expression, Kind, Rule, Shape }
 import random { Rng }
-import ./context { Context }
-import ./helpers { place_of }
-import ./samples { try_samples }
+import ./support/context { Context }
+import ./support/helpers { place_of }
+import ./support/samples { try_samples }
 
 // A rule either reads all of a place, or only tests it or passes through it.
 type Use = whole(Text) | touched(Text)

@@ -2,8 +2,8 @@
 // record or copied.
 import mappings { Condition, Expression, FieldCopy, FieldPath, Kind, Problem, Rule, Schema, Shape }
 import random { Rng }
-import ./helpers { problems }
-import ./samples { Source }
+import ./support/helpers { problems }
+import ./support/samples { Source }
 
 // Returns a record's kind with some optional fields made required, and adds those to `required`.
 fn stricter(edit rng: Rng, record: Source, edit required: List<Source>) -> Kind {

@@ -1,3 +1,4 @@
+// What most tests need: a source to map from, and short ways to call the package.
 import json
 import mappings { Mapping }
 
