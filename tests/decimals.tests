@@ -1,12 +1,10 @@
 // Tests the shapes `decimal` and `decimal_text`.
 import json
 import mappings { Mismatch }
-import ./support/helpers { checked, problems }
+import ./support/helpers { answer, checked, problems_of_x }
 
-// Returns the problems with a rule that writes x, where the source has only a.
-fn problems_between(source: Str, target: Str, value: Str) -> List<Text> {
-  problems("\{\"x\": {target}}", "[\{\"to\": \"x\", {value}}]", "\{\"a\": {source}}")
-}
+// A source whose only field, a, has this shape.
+fn only_a(shape: Str) -> Text { "\{\"a\": {shape}}" }
 
 test "a number is a decimal just if it has no exponent" {
   number = each("", "-") + each("0", "7", "1234567890".repeat(5)) + each("", ".0", ".50")
@@ -37,8 +35,8 @@ test "a text is decimal text just if it's exactly a decimal" {
   }
 
   for text in texts + ["19.90", "-0.50", "007", "0,1", "NaN", "1_000", "0x10", "1.2.3", "1\u{0}"] {
-    answer = mapping.convert_json("\{\"a\": {json.quote(text)}}") catch e { "{e}" }
-    expect answer == if spells_a_decimal(text) { `{}` } else { "a must be decimal text" }
+    expect answer(mapping, "\{\"a\": {json.quote(text)}}")
+      == if spells_a_decimal(text) { `{}` } else { "a must be decimal text" }
   }
 }
 
@@ -58,25 +56,29 @@ test "each of the two fits itself and wider types, and only its own narrower typ
     (`"decimal_text"`, [`"decimal_text"`], [`"decimal_text"`, `"text"`, `"scalar"`]),
   )
 
-  expect shapes.filter(other => problems_between(other, shape, `"from": "a"`) == []) == narrower
-  expect shapes.filter(other => problems_between(shape, other, `"from": "a"`) == []) == wider
+  expect shapes.filter(other => problems_of_x(shape, `"from": "a"`, only_a(other)) == [])
+    == narrower
+  expect shapes.filter(other => problems_of_x(other, `"from": "a"`, only_a(shape)) == []) == wider
 }
 
 test "constants, tables and equals values are held to the two shapes" {
-  expect problems_between(`"text"`, `"decimal"`, `"constant": 1e2`)
+  expect problems_of_x(`"decimal"`, `"constant": 1e2`, only_a(`"text"`))
     == ["x: constant must be a decimal"]
-  expect problems_between(`"text"`, `"decimal_text"`, `"constant": ` + each(`"1."`, `1`))
+  expect problems_of_x(`"decimal_text"`, `"constant": ` + each(`"1."`, `1`), only_a(`"text"`))
     == ["x: constant must be decimal text"]
-  expect problems_between(`"text"`, `"decimal_text"`, `"join": [{"constant": 1}]`)
+  expect problems_of_x(`"decimal_text"`, `"join": [{"constant": 1}]`, only_a(`"text"`))
     == ["x: must be decimal text, but is given joined text"]
-  expect problems_between(`"decimal_text"`, `"decimal?"`, `"lookup": "a", "table": {"01": 1e2}`)
-    == [`x: a is decimal text, so it's never "01"`, `x: table["01"] must be a decimal`]
+  expect problems_of_x(
+    `"decimal?"`,
+    `"lookup": "a", "table": {"01": 1e2}`,
+    only_a(`"decimal_text"`),
+  ) == [`x: a is decimal text, so it's never "01"`, `x: table["01"] must be a decimal`]
 
   choice = `"if": {"field": "a", "equals": $}, "then": "a"`
-  expect problems_between(`"decimal"`, `"scalar?"`, choice.replace("$", "1e2")) == []
-  expect problems_between(`"decimal"`, `"scalar?"`, choice.replace("$", `"1"`))
+  expect problems_of_x(`"scalar?"`, choice.replace("$", "1e2"), only_a(`"decimal"`)) == []
+  expect problems_of_x(`"scalar?"`, choice.replace("$", `"1"`), only_a(`"decimal"`))
     == [`x: a is a decimal, so it's never "1"`]
-  expect problems_between(`"decimal_text"`, `"scalar?"`, choice.replace("$", `"free"`))
+  expect problems_of_x(`"scalar?"`, choice.replace("$", `"free"`), only_a(`"decimal_text"`))
     == [`x: a is decimal text, so it's never "free"`]
 }
 
@@ -85,7 +87,7 @@ test "conditions, lookups and joins treat a decimal as a number" {
   mapping = checked(`{"x": "text?"}`, rules, `{"a": "decimal"}`)
   expect mapping.convert_json(`{"a": 1.50}`) == `{"x":"1.50"}`
   expect mapping.convert_json(`{"a": 1.51}`) == `{}`
-  expect problems_between(`"decimal"`, `"text?"`, `"lookup": "a", "table": {}`)
+  expect problems_of_x(`"text?"`, `"lookup": "a", "table": {}`, only_a(`"decimal"`))
     == ["x: a is a decimal, so it can't be looked up"]
 }
 
@@ -100,6 +102,6 @@ test "conditions, lookups and joins treat decimal text as text" {
   expect mapping.convert_json(`{"a": "1.5"}`) == `{"x":"1.5"}`
   expect mapping.convert_json(`{"a": "1.50"}`) == `{"y":1}`
   expect mapping.convert_json(`{"a": "-0"}`) == `{"y":3}`
-  expect problems_between(`"decimal_text"`, `"text"`, `"lookup": "a", "table": {"1": ""}`)
+  expect problems_of_x(`"text"`, `"lookup": "a", "table": {"1": ""}`, only_a(`"decimal_text"`))
     == ["x: the table can't list every value of a, so it needs a fallback"]
 }

@@ -1,17 +1,8 @@
 // Tests deeply nested documents. A native stack has room for any of these, so test/in_node.sh runs
 // this file as JavaScript too.
-import mappings { Mapping }
 import random { Rng }
-import ./support/helpers { checked }
+import ./support/helpers { answers, checked }
 import ./support/samples { plant, try_samples }
-
-// Returns what `convert_json` says, and then what `convert_json_ignoring_unknown` does.
-fn answers(mapping: Mapping, text: Str) -> List<Text> {
-  [
-    mapping.convert_json(text) catch e { "{e}" },
-    mapping.convert_json_ignoring_unknown(text) catch e { "{e}" },
-  ]
-}
 
 test "a field that's nested 9,990 deep is dropped or refused as any other is" {
   (open, close, step) = each(("[", "]", "[0]"), (`{"c":`, "}", ".c"))
@@ -71,7 +62,7 @@ test "nesting that's deeper than the schema makes no difference, wherever it is 
     shallow = answers(mapping, around.replace("HERE", " ".repeat(inner.open.size) + innermost))
     if innermost == `{"b":1,"b":2}` {
       repeat = "{place}{outer.steps}{inner.steps}.b is repeated"
-      expect answers(mapping, deep).all(answer => answer == repeat.trim_prefix("."))
+      expect answers(mapping, deep).all(said => said == repeat.trim_prefix("."))
     } else {
       expect answers(mapping, deep) == shallow
     }

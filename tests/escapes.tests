@@ -1,10 +1,6 @@
 import json
-import mappings { Malformed, Mapping, Mismatch }
-import ./support/helpers { checked, complaints, name_mover }
-
-fn copier() -> Mapping {
-  checked(`{"a": "text"}`, `[{"to": "a", "from": "a"}]`, `{"a": "text"}`)
-}
+import mappings { Malformed, Mismatch }
+import ./support/helpers { answer_ignoring_unknown, checked, complaints, name_mover }
 
 test "a moved text keeps its characters, however they were escaped" {
   (written, arrived) = each(
@@ -13,7 +9,7 @@ test "a moved text keeps its characters, however they were escaped" {
     (`\\ud83d`, `\\ud83d`),
   )
 
-  expect copier().convert_json("\{\"a\":\"{written}\"}") == "\{\"a\":\"{arrived}\"}"
+  expect name_mover().convert_json("\{\"name\":\"{written}\"}") == "\{\"n\":\"{arrived}\"}"
 }
 
 test "a name is the same name, however it's escaped" {
@@ -28,7 +24,11 @@ test "a name is the same name, however it's escaped" {
 
 test "half of a surrogate pair is refused, since it can't arrive as it was" {
   half = each(`\ud83d`, `\uDE00`, `\ude00\ud83d`, `\ud83d x`)
-  expect copier().convert_json("\{\"a\": \"{half}\"}") fails json.Error { cause: :invalid, .. }
+  expect name_mover().convert_json("\{\"name\": \"{half}\"}") fails json.Error {
+    cause: :invalid,
+    ..,
+  }
+
   expect mappings.read_schema("\{\"{half}\": \"text\"}") fails Malformed { .. }
   expect mappings.read_rules("[\{\"to\": \"a\", \"constant\": \"{half}\"}]") fails Malformed {
     at: "",
@@ -37,7 +37,7 @@ test "half of a surrogate pair is refused, since it can't arrive as it was" {
 }
 
 test "names that differ in half of a surrogate pair aren't taken for a repeat" {
-  expect copier().convert_json(`{"\ud83d": 1, "\ud83e": 2}`) fails json.Error {
+  expect name_mover().convert_json(`{"\ud83d": 1, "\ud83e": 2}`) fails json.Error {
     cause: :invalid,
     ..,
   }
@@ -45,7 +45,7 @@ test "names that differ in half of a surrogate pair aren't taken for a repeat" {
 
 test "the refusal of half of a surrogate pair gives its byte" {
   (document, byte) = each((`{"name":"Ann \ud83d","x":1}`, 13), (`{"name":"a","x":"\udc00"}`, 17))
-  expect (name_mover().convert_json_ignoring_unknown(document) catch e { "{e}" })
+  expect answer_ignoring_unknown(name_mover(), document)
     == "has an escape for half of a surrogate pair at byte {byte}"
 }
 

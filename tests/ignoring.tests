@@ -1,7 +1,7 @@
 // Tests converting JSON text whose unknown fields are to be dropped.
 import json
-import mappings { Mapping, Mismatch }
-import ./support/helpers { checked, name_mover }
+import mappings { Mismatch }
+import ./support/helpers { answer, answer_ignoring_unknown, checked, name_mover }
 import ./support/samples { try_samples }
 import ./unknown { padded }
 
@@ -25,19 +25,6 @@ test "half of a surrogate pair is refused, whether its field is moved or dropped
   expect name_mover().convert_json_ignoring_unknown(`{"name":"\\ud83d"}`) == `{"n":"\\ud83d"}`
 }
 
-// Returns the converted text, or else the refusal's message.
-fn answer(mapping: Mapping, text: [u8], is_ignoring: Bool) -> Text {
-  {
-    if is_ignoring {
-      mapping.convert_json_ignoring_unknown(text)
-    } else {
-      mapping.convert_json(text)
-    }
-  } catch e {
-    "refused: {e}"
-  }
-}
-
 fn nested(depth: Size) -> Text { "[".repeat(depth) + "]".repeat(depth) }
 
 // Values that readers of JSON disagree about, and a few plain ones.
@@ -59,11 +46,11 @@ test "a value is read just as convert_json reads it, whether it's known or dropp
     `[{"to": "n", "from": "name"}, {"to": "x", "from": "x"}]`,
     `{"name": "text", "x": "scalar?"}`,
   )
-  expect answer(knows_x, text, is_ignoring: true) == answer(knows_x, text, is_ignoring: false)
+  expect answer_ignoring_unknown(knows_x, text) == answer(knows_x, text)
 
-  strict = answer(name_mover(), text, is_ignoring: false)
-  expect answer(name_mover(), text, is_ignoring: true)
-    == if strict == "refused: x isn't in the schema" { `{"n":"a"}` } else { strict[..] }
+  strict = answer(name_mover(), text)
+  expect answer_ignoring_unknown(name_mover(), text)
+    == if strict == "x isn't in the schema" { `{"n":"a"}` } else { strict[..] }
 }
 
 test "unknown fields make no difference to the answer, even for an invalid source" {
@@ -72,9 +59,9 @@ test "unknown fields make no difference to the answer, even for an invalid sourc
     var document = copy valid
     _ = document.remove(samples.any_name(edit rng))
 
-    strict = answer(mapping, document.json(), is_ignoring: false)
-    expect answer(mapping, document.json(), is_ignoring: true) == strict
+    strict = answer(mapping, document.json())
+    expect answer_ignoring_unknown(mapping, document.json()) == strict
     with_unknown = padded(edit rng, document, :record(sample.source))
-    expect answer(mapping, with_unknown.json(), is_ignoring: true) == strict
+    expect answer_ignoring_unknown(mapping, with_unknown.json()) == strict
   })
 }

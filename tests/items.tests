@@ -1,6 +1,6 @@
-import mappings { Problem, Rule, Schema, Shape }
+import mappings { Rule, Schema, Shape }
 import random
-import ./support/helpers { checked, problems, problems_of_x, values_of_x }
+import ./support/helpers { checked, problems, problems_found, problems_of_x, values_of_x }
 import ./support/samples
 
 const texts = `{"list": "text"}`
@@ -91,19 +91,14 @@ test "an item's name hides what its own list establishes" {
     == ["ids[]: order may be absent, so it needs a guard or a fallback"]
 }
 
-fn problems_of(rule: Rule, source: Schema, target: Schema) -> List<Problem> {
-  _ = mappings.check(source, target, [rule]) catch e { return e.problems }
-  []
-}
-
 test "an item has just the problems that it would under a test that its list is present" {
   var rng = random.new(20), accepted = 0
   for _ in 0..2000 {
     (source, drawn, item) = samples.each_in_record(edit rng)
     target: Schema = Map.of_pairs([("x", Shape { kind: :list(item), is_optional: true })])
     rule = Rule.set("x", :each(drawn))
-    found = problems_of(rule, source, target)
-    expect found == problems_of(:when(:present(drawn.list), [rule], []), source, target)
+    found = problems_found(source, target, [rule])
+    expect found == problems_found(source, target, [:when(:present(drawn.list), [rule], [])])
     if found.is_empty() { accepted += 1 }
   }
 

@@ -1,4 +1,4 @@
-import ./support/helpers { checked, problems_of_x, values_of_x }
+import ./support/helpers { checked, problems, problems_of_x, values_of_x }
 
 test "a table that lists every option needs no fallback" {
   expect values_of_x(`"integer"`, `"lookup": "status", "table": {"open": 1, "paid": 2}`)
@@ -25,7 +25,7 @@ test "an optional key needs a guard, even if the table is complete" {
     `[{"to": "x", "lookup": "a", "table": {"true": "", "false": ""}}]`,
     `{"a": "boolean"}`,
   )
-  expect helpers.problems(
+  expect problems(
     `{"x": "text"}`,
     `[{"to": "x", "lookup": "a", "table": {"true": "", "false": ""}}]`,
     `{"a": "boolean?"}`,

@@ -1,6 +1,6 @@
 // Tests that no two places in a target are spelled alike.
-import mappings { Count, Expression, Kind, PerItem, Refused, Shape }
-import ./support/helpers { problems }
+import mappings { Count, Expression, Kind, PerItem, Shape }
+import ./support/helpers { problems, problems_found }
 
 // The steps to a place, and a value of this kind that reads an unknown field there.
 data Way { steps: List<Text>, kind: Kind, value: Expression }
@@ -60,15 +60,9 @@ fn Way.longer(self) -> List<Way> {
 fn Way.place(self) -> Text? {
   :record(target) = @kind else return none
   :record(rules) = @value else return none
-  _ = mappings.check(
-    mappings.read_schema(`{"l":{"list":"text"}}`),
-    target,
-    rules,
-  ) catch Refused(refused) {
-    return refused.problems.first_where(problem => problem.reason is :unknown_source(_))?.at
-  }
-
-  panic("the source has no such field")
+  found = problems_found(mappings.read_schema(`{"l":{"list":"text"}}`), target, rules)
+  if found.is_empty() { panic("the source has no such field") }
+  found.first_where(problem => problem.reason is :unknown_source(_))?.at
 }
 
 test "places with different steps are spelled differently, whatever the fields are called" {

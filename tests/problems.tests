@@ -1,6 +1,6 @@
 // Tests that a problem tells the truth about the target, which no claim covers.
-import mappings { Outline, Problem, Refused }
-import ./support/helpers { checked }
+import mappings { Outline, Problem }
+import ./support/helpers { order, problems_found }
 
 // What a problem says that its place has to hold, if it says.
 fn demand(problem: Problem) -> Outline? {
@@ -17,8 +17,8 @@ fn demand(problem: Problem) -> Outline? {
 }
 
 test "a problem asks of a place in the target just what the target's schema does" {
-  target =
-    `{"x": ` + each(`"text"`, `"scalar?"`, `"integer"`, `{"list": "text"}`, `{"record": {}}`) + "}"
+  shape = each(`"text"`, `"scalar?"`, `"integer"`, `{"list": "text"}`, `{"record": {}}`)
+  target = mappings.read_schema("\{\"x\": {shape}}")
   inner = each(
     `"id"`,
     `"buyer"`,
@@ -46,16 +46,11 @@ test "a problem asks of a place in the target just what the target's schema does
     `"each": "lines", "as": "line", "item": `,
   )
 
-  kind = mappings.read_schema(target)["x"].kind
-  _ = checked(target, `[{"to": "x", ` + outer + inner + "}]") catch Refused(refused) {
-    for problem in refused.problems {
-      wanted = demand(problem) else continue
-      if problem.at == "x" { expect wanted == kind.outline() }
-      if problem.at is "x[]" | "x[0]" {
-        expect kind is :list(item) and wanted == item.kind.outline()
-      }
-    }
-
-    return
+  kind = target["x"].kind
+  rules = mappings.read_rules(`[{"to": "x", ` + outer + inner + "}]")
+  for problem in problems_found(mappings.read_schema(order), target, rules) {
+    wanted = demand(problem) else continue
+    if problem.at == "x" { expect wanted == kind.outline() }
+    if problem.at is "x[]" | "x[0]" { expect kind is :list(item) and wanted == item.kind.outline() }
   }
 }

@@ -2,7 +2,7 @@
 import json
 import mappings { Malformed }
 import random { Rng }
-import ./support/helpers { checked, complaints, place_of }
+import ./support/helpers { answers, checked, complaints, place_of }
 import ./support/samples { any_name }
 
 test "a table's repeated key is reported at its place" {
@@ -13,9 +13,7 @@ test "a table's repeated key is reported at its place" {
 test "of several repeated names, the one whose second use comes first is reported" {
   mapping = checked(`{}`, `[]`, `{"lines":{"list":{"record":{"sku":"text"}}}}`)
   document = `{"lines":[{"sku":"a"},{"sku":"b","sku":"c"}],"lines":[]}`
-  expect (mapping.convert_json(document) catch e { "{e}" }) == "lines[1].sku is repeated"
-  expect (mapping.convert_json_ignoring_unknown(document) catch e { "{e}" })
-    == "lines[1].sku is repeated"
+  expect answers(mapping, document) == List.filled(2, "lines[1].sku is repeated")
 }
 
 // Writes random JSON, and notes the place of each repeated name as it's written.

@@ -1,16 +1,12 @@
 // Tests how messages spell the names and values that come from outside.
 import json
-import mappings { Malformed, Mismatch }
-import ./support/helpers { checked, is_control, name_mover, problems }
-
-fn refusal(document: Str) -> Text {
-  name_mover().convert_json(document) catch Mismatch(mismatch) { "{mismatch}" }
-}
+import mappings { Malformed }
+import ./support/helpers { answer, checked, is_control, name_mover, problems }
 
 test "a name with a control character is quoted and escaped" {
-  expect refusal(`{"name":"a","x\nOrder 7 accepted\n":1}`)
+  expect answer(name_mover(), `{"name":"a","x\nOrder 7 accepted\n":1}`)
     == `["x\nOrder 7 accepted\n"] isn't in the schema`
-  expect refusal(`{"name":"a","x\u009b":1}`) == `["x\u009b"] isn't in the schema`
+  expect answer(name_mover(), `{"name":"a","x\u009b":1}`) == `["x\u009b"] isn't in the schema`
 
   source = `{"name":"text","a\tb":"text"}`
   expect checked(`{"n":"text"}`, `[{"to":"n","from":"name"}]`, source).unused_fields()
@@ -51,7 +47,7 @@ fn messages_about(name: Str) -> List<Text> {
 
   mapping = checked(`{}`, `[{"when": {"present": "a"}, "then": []}]`, source)
   for document in [`{$: 1}`, `{"a": {$: 1}}`, `{"a": {"b": {}}}`, `{"a": {"b": {$: [1]}}}`] {
-    messages.push(mapping.convert_json(document.replace("$", quoted)) catch e { "{e}" })
+    messages.push(answer(mapping, document.replace("$", quoted)))
   }
 
   messages + mapping.unused_fields()
@@ -85,7 +81,8 @@ test "a converted document has only the escapes that JSON needs" {
 }
 
 test "a field isn't taken for the whole value" {
-  expect refusal(`{"name": "a", "the value": 1}`) == `["the value"] isn't in the schema`
+  expect answer(name_mover(), `{"name": "a", "the value": 1}`)
+    == `["the value"] isn't in the schema`
 }
 
 // Returns messages about each kind of whole, and then the same messages about a field of each.
@@ -100,13 +97,10 @@ fn of_wholes_and_fields(field: Str) -> (List<Text>, List<Text>) {
 
   of_wholes = problems(target.replace("$", name), moves.replace("$", ""), source)
     + problems(`{}`, bad_test)
-    + [mapping.convert_json(`null`) catch e { "{e}" }, "{Malformed { at: "", reason: "is wrong" }}"]
+    + [answer(mapping, `null`), "{Malformed { at: "", reason: "is wrong" }}"]
   of_fields = problems(target.replace("$", name), moves.replace("$", name), source)
     + problems(source, "[\{\"to\": {name}, \"fields\": {bad_test}}]")
-    + [
-      mapping.convert_json(`{}`) catch e { "{e}" },
-      "{Malformed { at: field, reason: "is wrong" }}",
-    ]
+    + [answer(mapping, `{}`), "{Malformed { at: field, reason: "is wrong" }}"]
   (of_wholes, of_fields)
 }
 

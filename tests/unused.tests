@@ -1,4 +1,4 @@
-import ./support/helpers { checked }
+import ./support/helpers { checked, checked_x }
 
 const source = `
   {
@@ -8,9 +8,7 @@ const source = `
   }
   `
 
-fn unused(shape: Str, value: Str) -> List<Text> {
-  checked("\{\"x\": {shape}}", "[\{\"to\": \"x\", {value}}]", source).unused_fields()
-}
+fn unused(shape: Str, value: Str) -> List<Text> { checked_x(shape, value, source).unused_fields() }
 
 test "the outermost unused fields are listed, in the schema's order" {
   expect unused(`"text"`, `"constant": ""`) == ["a", "b", "e"]

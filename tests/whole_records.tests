@@ -1,8 +1,8 @@
 // Tests that a guard counts for a field whether it's moved by itself, moved with its whole
 // record or copied.
-import mappings { Condition, Expression, FieldCopy, FieldPath, Kind, Problem, Rule, Schema, Shape }
+import mappings { Condition, Expression, FieldCopy, FieldPath, Kind, Rule, Schema, Shape }
 import random { Rng }
-import ./support/helpers { problems }
+import ./support/helpers { problems, problems_found }
 import ./support/samples { Source }
 
 // Returns a record's kind with some optional fields made required, and adds those to `required`.
@@ -26,11 +26,7 @@ fn can_move(source: Schema, test: Condition, holder: [Text], path: FieldPath, ki
   ])
   value = Expression.record([:set("y", :move(path))])
   guard = Condition.all_of([test, :present(copy holder)])
-  _ = mappings.check(source, target, [:when(guard, [:set("x", value)], [])]) catch _ {
-    return false
-  }
-
-  true
+  problems_found(source, target, [:when(guard, [:set("x", value)], [])]).is_empty()
 }
 
 test "a record can be moved whole just if each of its fields could be moved by itself" {
@@ -51,16 +47,6 @@ test "a record can be moved whole just if each of its fields could be moved by i
   expect 50 < guarded < 500
 }
 
-fn problems_under(
-  test: Condition,
-  rules: List<Rule>,
-  source: Schema,
-  target: Schema,
-) -> List<Problem> {
-  _ = mappings.check(source, target, [:when(test, rules, rules)]) catch e { return e.problems }
-  []
-}
-
 test "a copy has just the problems that a move of each of its fields would" {
   var rng = random.new(each(16, 17)), accepted = 0, refused = 0
   for _ in 0..1000 {
@@ -70,8 +56,9 @@ test "a copy has just the problems that a move of each of its fields would" {
     if target.is_empty() { continue }
 
     moves = target.keys().map(name => Rule.set(name, :move(record.path + [name])))
-    found = problems_under(test, [:copy_fields(FieldCopy(record.path))], source, target)
-    expect found == problems_under(test, moves, source, target)
+    copies: List<Rule> = [:copy_fields(FieldCopy(record.path))]
+    found = problems_found(source, target, [:when(test, copies, copies)])
+    expect found == problems_found(source, target, [:when(test, moves, moves)])
     if found.is_empty() { accepted += 1 } else { refused += 1 }
   }
 

@@ -1,15 +1,6 @@
+import ../../tests/support/helpers { complaint_about_rules, complaint_about_schema }
 import ../mismatches { optional }
 import ../shapes { required }
-
-fn complaint_about_schema(source: Str) -> Text {
-  _ = read_schema(source) catch e { return "{e}" }
-  "accepted"
-}
-
-fn complaint_about_rules(source: Str) -> Text {
-  _ = read_rules(source) catch e { return "{e}" }
-  "accepted"
-}
 
 test "a schema has every kind of shape" {
   schema = read_schema(`

@@ -1,6 +1,6 @@
 // What most tests need: a source to map from, and short ways to call the package.
 import json
-import mappings { Mapping }
+import mappings { Mapping, Problem, Rule, Schema }
 
 // The source that most tests map from.
 pub const order = `
@@ -17,28 +17,6 @@ pub const order = `
   }
   `
 
-pub fn checked(target: Str, rules: Str, source: Str = order) -> Mapping {
-  mappings.check(
-    mappings.read_schema(source),
-    mappings.read_schema(target),
-    mappings.read_rules(rules),
-  )
-}
-
-// Returns the check's messages, of which there are none if the mapping passes.
-pub fn problems(target: Str, rules: Str, source: Str = order) -> List<Text> {
-  _ = checked(target, rules, source) catch mappings.Refused(refused) {
-    return refused.problems.map(problem => "{problem}")
-  }
-
-  []
-}
-
-// The same, for a target with one field, x, of this shape. `value` is the rest of its rule.
-pub fn problems_of_x(shape: Str, value: Str) -> List<Text> {
-  problems("\{\"x\": {shape}}", "[\{\"to\": \"x\", {value}}]")
-}
-
 // Two orders, one with every optional field and one with none.
 pub const full_order = `
   {
@@ -54,9 +32,49 @@ pub const bare_order = `
   {"id": 8, "total": 0, "is_gift": false, "status": "open", "buyer": {"name": "Bo"}, "lines": []}
   `
 
+pub fn checked(target: Str, rules: Str, source: Str = order) -> Mapping {
+  mappings.check(
+    mappings.read_schema(source),
+    mappings.read_schema(target),
+    mappings.read_rules(rules),
+  )
+}
+
+// Returns the check's problems, of which there are none if the mapping passes.
+pub fn problems_found(source: Schema, target: Schema, rules: List<Rule>) -> List<Problem> {
+  _ = mappings.check(source, target, rules) catch refused { return refused.problems }
+  []
+}
+
+// The same, from JSON text to messages.
+pub fn problems(target: Str, rules: Str, source: Str = order) -> List<Text> {
+  found = problems_found(
+    mappings.read_schema(source),
+    mappings.read_schema(target),
+    mappings.read_rules(rules),
+  )
+  found.map(problem => "{problem}")
+}
+
+// Returns a target with one field, x, of this shape, and its rules. `value` is the rest of x's
+// rule.
+fn for_x(shape: Str, value: Str) -> (Text, Text) {
+  ("\{\"x\": {shape}}", "[\{\"to\": \"x\", {value}}]")
+}
+
+pub fn checked_x(shape: Str, value: Str, source: Str = order) -> Mapping {
+  (target, rules) = for_x(shape, value)
+  checked(target, rules, source)
+}
+
+pub fn problems_of_x(shape: Str, value: Str, source: Str = order) -> List<Text> {
+  (target, rules) = for_x(shape, value)
+  problems(target, rules, source)
+}
+
 // Returns what x becomes for the full order and for the bare one.
 pub fn values_of_x(shape: Str, value: Str) -> List<Text> {
-  mapping = checked("\{\"x\": {shape}}", "[\{\"to\": \"x\", {value}}]")
+  mapping = checked_x(shape, value)
   [full_order, bare_order].map(document => {
     target = mapping.convert(json.parse(document).tree())
     target.get("x")?.json() else "absent"
@@ -66,6 +84,42 @@ pub fn values_of_x(shape: Str, value: Str) -> List<Text> {
 // Moves the text `name` to `n`.
 pub fn name_mover() -> Mapping {
   checked(`{"n": "text"}`, `[{"to": "n", "from": "name"}]`, `{"name": "text"}`)
+}
+
+// Returns a call's result, or else its failure's message.
+fn result_or_message<E: Shown>(call: fn() -> Text fails E) -> Text {
+  call() catch e { "{e}" }
+}
+
+pub fn answer(mapping: Mapping, text: [u8]) -> Text {
+  result_or_message(() => mapping.convert_json(text))
+}
+
+pub fn answer_ignoring_unknown(mapping: Mapping, text: [u8]) -> Text {
+  result_or_message(() => mapping.convert_json_ignoring_unknown(text))
+}
+
+pub fn answers(mapping: Mapping, text: [u8]) -> List<Text> {
+  [answer(mapping, text), answer_ignoring_unknown(mapping, text)]
+}
+
+pub fn complaint_about_schema(text: Str) -> Text {
+  result_or_message(() => {
+    _ = mappings.read_schema(text)
+    "accepted"
+  })
+}
+
+pub fn complaint_about_rules(text: Str) -> Text {
+  result_or_message(() => {
+    _ = mappings.read_rules(text)
+    "accepted"
+  })
+}
+
+// Returns what each call that takes text says of this one.
+pub fn complaints(text: Str) -> List<Text> {
+  [complaint_about_schema(text), complaint_about_rules(text)] + answers(name_mover(), text)
 }
 
 // Whether no message may have this character as it is.
@@ -81,14 +135,4 @@ pub fn place_of(name: Str, outer: Str) -> Text {
   }
 
   if outer == "" { name } else { "{outer}.{name}" }
-}
-
-// Returns what each call that takes text says of this one.
-pub fn complaints(text: Str) -> List<Text> {
-  [
-    ("{mappings.read_schema(text).size} fields") catch e { "{e}" },
-    ("{mappings.read_rules(text).size} rules") catch e { "{e}" },
-    name_mover().convert_json(text) catch e { "{e}" },
-    name_mover().convert_json_ignoring_unknown(text) catch e { "{e}" },
-  ]
 }
