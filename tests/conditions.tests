@@ -114,25 +114,3 @@ test "one condition can choose several rules" {
   expect mapping.convert_json(full_order) == `{"how":"post","city":"Leeds"}`
   expect mapping.convert_json(bare_order) == `{"how":"pickup"}`
 }
-
-// Returns the items of a list that equal a value.
-fn equal_items(list: Str, value: Str) -> Text {
-  schema = `{"a": {"list": "scalar"}}`
-  test = "\{\"field\": \"i\", \"equals\": {value}}"
-  rules = `[{"to": "a", "each": "a", "as": "i", "item": "i", "where": ` + test + "}]"
-  checked(schema, rules, schema).convert_json("\{\"a\": {list}}")
-}
-
-test "equals compares texts exactly, numbers by their exact values, and nothing across types" {
-  expect equal_items(`["b", " b", " b ", " B"]`, `" b"`) == `{"a":[" b"]}`
-  expect equal_items(`[1.0, 10e-1, 1.00000000000000000001, "1", true]`, `1`) == `{"a":[1.0,10e-1]}`
-  expect equal_items(`[1e1000000000000000, 1E1000000000000000]`, `1e1000000000000000`)
-    == `{"a":[1e1000000000000000,1E1000000000000000]}`
-}
-
-test "equals compares numbers by value, however long their exponents are" {
-  expect equal_items(`[0e1000000000000000, 1e-1000000000000000]`, `0`)
-    == `{"a":[0e1000000000000000]}`
-  expect equal_items(`[10e999999999999999, 1e1000000000000001]`, `1e1000000000000000`)
-    == `{"a":[10e999999999999999]}`
-}

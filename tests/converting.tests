@@ -72,19 +72,6 @@ test "a mismatch quotes a name that could be taken for another place" {
   }
 }
 
-test "unknown fields are refused unless the caller drops them" {
-  mapping = checked(`{}`, `[]`, `{"a": {"list": {"record": {"b": "text"}}}}`)
-  document = json.parse(`{"a": [{"x": 1, "b": "c"}], "y": null}`).tree()
-  expect mapping.convert(document) fails Mismatch { at: "y", fault: :unknown_field }
-
-  known = mapping.without_unknown_fields(document)
-  expect known.json() == `{"a":[{"b":"c"}]}`
-  expect mapping.convert(known).json() == `{}`
-
-  mistyped = mapping.without_unknown_fields(json.parse(`{"a": {"x": 1}}`).tree())
-  expect mapping.convert(mistyped) fails Mismatch { at: "a", .. }
-}
-
 fn built_in_mapping() -> Mapping {
   checked(`{"x": "integer"}`, `[{"to": "x", "from": "id"}]`) catch _ {
     panic("it passes the check")

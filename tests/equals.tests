@@ -1,9 +1,30 @@
-// Tries the tests on numbers that the claims share with the code. Each number is spelled
-// from its parts, so what's expected doesn't depend on any reader of numbers.
-import mappings { Mismatch }
+// Tests `equals`, whose code for comparing numbers the claims share.
 import ./support/helpers { checked, problems }
 
-// The number `digits` times ten to the power of `exponent`. Only zero's digits end in 0.
+// Returns the items of a list that equal a value.
+fn equal_items(list: Str, value: Str) -> Text {
+  schema = `{"a": {"list": "scalar"}}`
+  test = "\{\"field\": \"i\", \"equals\": {value}}"
+  rules = `[{"to": "a", "each": "a", "as": "i", "item": "i", "where": ` + test + "}]"
+  checked(schema, rules, schema).convert_json("\{\"a\": {list}}")
+}
+
+test "equals compares texts exactly, numbers by their exact values, and nothing across types" {
+  expect equal_items(`["b", " b", " b ", " B"]`, `" b"`) == `{"a":[" b"]}`
+  expect equal_items(`[1.0, 10e-1, 1.00000000000000000001, "1", true]`, `1`) == `{"a":[1.0,10e-1]}`
+  expect equal_items(`[1e1000000000000000, 1E1000000000000000]`, `1e1000000000000000`)
+    == `{"a":[1e1000000000000000,1E1000000000000000]}`
+}
+
+test "equals compares numbers by value, however long their exponents are" {
+  expect equal_items(`[0e1000000000000000, 1e-1000000000000000]`, `0`)
+    == `{"a":[0e1000000000000000]}`
+  expect equal_items(`[10e999999999999999, 1e1000000000000001]`, `1e1000000000000000`)
+    == `{"a":[10e999999999999999]}`
+}
+
+// The number `digits` times ten to the power of `exponent`. Only zero's digits end in 0. It's
+// spelled from those parts, so what's expected doesn't depend on any reader of numbers.
 data Exact { sign: Str, digits: Str, exponent: i128 }
 
 fn Exact.equals(self, other: Exact) -> Bool {
@@ -63,18 +84,6 @@ test "equals passes for each spelling of its number and for no other, at any siz
         + "{spelling}}}]"
       expect checked(schema, rules, schema).convert_json(document) == "\{\"a\":[{equal.join(",")}]}"
     }
-  }
-}
-
-test "a number is an integer just if it has no fraction and no exponent" {
-  whole = each("", "-") + each("0", "7", "1234567890".repeat(5))
-  rest = each("", ".0", ".5") + each("", "e0", "E2", "e+2", "e-2")
-  mapping = checked(`{}`, `[]`, `{"a": "integer"}`)
-  document = "\{\"a\": {whole}{rest}}"
-  if rest.is_empty() {
-    expect mapping.convert_json(document) == `{}`
-  } else {
-    expect mapping.convert_json(document) fails Mismatch { at: "a", fault: :expected(:integer) }
   }
 }
 

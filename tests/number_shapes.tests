@@ -1,10 +1,22 @@
-// Tests the shapes `decimal` and `decimal_text`.
+// Tests the shapes `integer`, `decimal` and `decimal_text`.
 import json
 import mappings { Mismatch }
 import ./support/helpers { answer, checked, problems_of_x }
 
 // A source whose only field, a, has this shape.
 fn only_a(shape: Str) -> Text { "\{\"a\": {shape}}" }
+
+test "a number is an integer just if it has no fraction and no exponent" {
+  whole = each("", "-") + each("0", "7", "1234567890".repeat(5))
+  rest = each("", ".0", ".5") + each("", "e0", "E2", "e+2", "e-2")
+  mapping = checked(`{}`, `[]`, `{"a": "integer"}`)
+  document = "\{\"a\": {whole}{rest}}"
+  if rest.is_empty() {
+    expect mapping.convert_json(document) == `{}`
+  } else {
+    expect mapping.convert_json(document) fails Mismatch { at: "a", fault: :expected(:integer) }
+  }
+}
 
 test "a number is a decimal just if it has no exponent" {
   number = each("", "-") + each("0", "7", "1234567890".repeat(5)) + each("", ".0", ".50")
@@ -40,7 +52,7 @@ test "a text is decimal text just if it's exactly a decimal" {
   }
 }
 
-test "each of the two fits itself and wider types, and only its own narrower types fit it" {
+test "a decimal or decimal text fits itself and wider types, and only narrower types fit it" {
   shapes: List<Str> = [
     `"integer"`,
     `"decimal"`,
@@ -61,7 +73,7 @@ test "each of the two fits itself and wider types, and only its own narrower typ
   expect shapes.filter(other => problems_of_x(other, `"from": "a"`, only_a(shape)) == []) == wider
 }
 
-test "constants, tables and equals values are held to the two shapes" {
+test "constants, tables and equals values are held to a decimal and to decimal text" {
   expect problems_of_x(`"decimal"`, `"constant": 1e2`, only_a(`"text"`))
     == ["x: constant must be a decimal"]
   expect problems_of_x(`"decimal_text"`, `"constant": ` + each(`"1."`, `1`), only_a(`"text"`))
