@@ -1,6 +1,6 @@
 import ./shapes { required }
 
-pub fn optional(take kind: Kind) -> Shape { Shape { kind, is_optional: true } }
+fn optional(take kind: Kind) -> Shape { Shape { kind, is_optional: true } }
 
 fn mismatch_in(document: Str, shape: Shape) -> Text {
   mismatch = find_mismatch(json.parse(document).tree(), shape) else return "valid"

@@ -1,5 +1,5 @@
-import mappings { FieldCopy, Malformed, Refused, Rule }
-import ./support/helpers { checked, problems, problems_of_x, values_of_x }
+import mappings { FieldCopy, Refused, Rule }
+import ./support/helpers { checked, mistake_in_rules, problems, problems_of_x, values_of_x }
 
 test "a copy of the whole source stands among the rules, and keeps the source's order" {
   mapping = checked(
@@ -78,7 +78,7 @@ test "a copy has only a path and a list of names" {
     (`[{"to":null,"copy":"address"}]`, "[0].to"),
     (`[{"copy":null}]`, "[0].copy"),
   )
-  expect (("{mappings.read_rules(rules).size} rules") catch Malformed(e) { copy e.at }) == place
+  expect mistake_in_rules(rules) == place
 }
 
 test "a copied field that may be absent needs a guard on it, or an optional target" {

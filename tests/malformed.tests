@@ -1,19 +1,9 @@
 // Tests that a mistake in a schema or in rules is reported where it is, as a mismatch spells that.
 import json
 import mappings { Mismatch }
-import ./support/helpers { name_mover }
+import ./support/helpers { mistake_in_rules, mistake_in_schema, name_mover }
 import ./support/samples { plant, try_samples }
 import ./support/writing { rules_json, schema_json }
-
-fn mistake_in_schema(text: Str) -> Text? {
-  _ = mappings.read_schema(text) catch e { return e.at }
-  none
-}
-
-fn mistake_in_rules(text: Str) -> Text? {
-  _ = mappings.read_rules(text) catch e { return e.at }
-  none
-}
 
 test "a mistake is reported at its place, wherever that is" {
   var refused = 0

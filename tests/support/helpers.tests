@@ -117,6 +117,17 @@ pub fn complaint_about_rules(text: Str) -> Text {
   })
 }
 
+// These two return the place of the mistake, or none if the text is accepted.
+pub fn mistake_in_schema(text: Str) -> Text? {
+  _ = mappings.read_schema(text) catch e { return e.at }
+  none
+}
+
+pub fn mistake_in_rules(text: Str) -> Text? {
+  _ = mappings.read_rules(text) catch e { return e.at }
+  none
+}
+
 // Returns what each call that takes text says of this one.
 pub fn complaints(text: Str) -> List<Text> {
   [complaint_about_schema(text), complaint_about_rules(text)] + answers(name_mover(), text)

@@ -1,6 +1,8 @@
-import ../../tests/support/helpers { complaint_about_rules, complaint_about_schema }
-import ../mismatches { optional }
-import ../shapes { required }
+// Tests reading schemas and rules. malformed.tests has more on where a mistake is reported.
+import mappings { Malformed, Shape, read_rules, read_schema }
+import ./support/helpers {
+  checked, complaint_about_rules, complaint_about_schema, mistake_in_rules,
+}
 
 test "a schema has every kind of shape" {
   schema = read_schema(`
@@ -14,16 +16,16 @@ test "a schema has every kind of shape" {
     `)
 
   expect schema == Map.of_pairs([
-    ("a", required(:text)),
-    ("b", optional(:integer)),
-    ("c", required(:number)),
-    ("d", required(:boolean)),
-    ("e", optional(:scalar)),
-    ("f", required(:one_of(Set.of(["x", "y"])))),
-    ("g", optional(:list(optional(:text)))),
-    ("h", required(:record(Map.of_pairs([("i", required(:text))])))),
-    ("j", required(:decimal)),
-    ("k", optional(:decimal_text)),
+    ("a", Shape { kind: :text }),
+    ("b", Shape { kind: :integer, is_optional: true }),
+    ("c", Shape { kind: :number }),
+    ("d", Shape { kind: :boolean }),
+    ("e", Shape { kind: :scalar, is_optional: true }),
+    ("f", Shape { kind: :one_of(Set.of(["x", "y"])) }),
+    ("g", Shape { kind: :list(Shape { kind: :text, is_optional: true }), is_optional: true }),
+    ("h", Shape { kind: :record(Map.of_pairs([("i", Shape { kind: :text })])) }),
+    ("j", Shape { kind: :decimal }),
+    ("k", Shape { kind: :decimal_text, is_optional: true }),
   ])
 }
 
@@ -189,6 +191,29 @@ test "a null member is the same as none if it may be left out, and is refused ot
       expect read_rules(rules) fails Malformed { .. }
     }
   }
+}
+
+test "rules may have null for what's unset" {
+  schema = `{"a":"text","l":{"list":"text"}}`
+  document = `{"a":"k","l":["x"]}`
+  rules = each(
+    `[{"copy":[],"except":null}]`,
+    `[{"to":"a","from":"a","fallback":null},{"to":"l","each":"l","as":"x","where":null,"item":"x"}]`,
+    `[{"copy":[]},{"when":{"present":"a"},"then":[],"else":null}]`,
+  )
+  expect checked(schema, rules, schema).convert_json(document) == document
+
+  count = `[{"to":"n","count":"l","as":null,"where":null}]`
+  expect checked(`{"n":"integer"}`, count, schema).convert_json(document) == `{"n":1}`
+}
+
+test "null doesn't excuse a member that isn't allowed, or stand for one that's needed" {
+  (rules, place) = each(
+    (`[{"copy":[],"with":null}]`, "[0].with"),
+    (`[{"when":{"present":"a"},"then":null}]`, "[0].then"),
+    (`[{"to":"n","count":"l","as":null,"where":{"present":"a"}}]`, "[0].as"),
+  )
+  expect mistake_in_rules(rules) == place
 }
 
 test "in a shape, only optional may be null" {
