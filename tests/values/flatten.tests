@@ -1,4 +1,4 @@
-import ./support/helpers { checked, problems, problems_of_x, values_of_x }
+import ../support/helpers { checked, problems, problems_of_x, values_of_x }
 
 test "an absent inner list adds nothing, and an absent item stays" {
   source = `{"a":{"list":{"list":"text?","optional":true}}}`

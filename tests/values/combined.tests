@@ -1,6 +1,6 @@
-// Tests an order that needs each of `first`, `count`, `sum`, `number` and `flatten`.
+// Tests `first`, `count`, `sum`, `number` and `flatten` together, on a shop's order.
 import mappings { Count, Expression, Mismatch, PerItem, Rule, Schema, Shape }
-import ./support/helpers { checked, problems }
+import ../support/helpers { checked, problems }
 
 const source = `
   {

@@ -1,6 +1,6 @@
 import mappings { Malformed }
 import tasks
-import ./support/helpers { checked, problems_of_x, values_of_x }
+import ../support/helpers { checked, problems_of_x, values_of_x }
 
 test "a count takes every item, even a null, unless it has a condition" {
   expect values_of_x(`"integer"`, `"count": "lines"`) == ["2", "0"]

@@ -1,6 +1,6 @@
 // Tests `sum` in a mapping. src/sums.tests has more on its arithmetic.
 import mappings { Mismatch }
-import ./support/helpers { checked, problems, values_of_x }
+import ../support/helpers { checked, problems, values_of_x }
 
 const source = `{"a":{"list":"decimal"}}`
 const target = `{"s":"number"}`

@@ -1,5 +1,5 @@
 // Tests `first`, which picks one item of a list.
-import ./support/helpers { checked, problems, problems_of_x, values_of_x }
+import ../support/helpers { checked, problems, problems_of_x, values_of_x }
 
 test "first gives the first item that isn't absent, however empty that is" {
   expect values_of_x(`"text?"`, `"first": "tags"`) == [`"new"`, "absent"]

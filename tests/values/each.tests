@@ -1,7 +1,7 @@
 import mappings { Rule, Schema, Shape }
 import random
-import ./support/helpers { checked, problems, problems_found, problems_of_x, values_of_x }
-import ./support/samples
+import ../support/helpers { checked, problems, problems_found, problems_of_x, values_of_x }
+import ../support/samples
 
 const texts = `{"list": "text"}`
 

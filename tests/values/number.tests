@@ -1,6 +1,6 @@
 // Tests `number`, which makes a decimal of an amount in text.
 import mappings { Mismatch }
-import ./support/helpers { checked, problems }
+import ../support/helpers { checked, problems }
 
 const source = `{"p":"decimal_text?"}`
 const target = `{"n":"decimal"}`

@@ -1,4 +1,4 @@
-import ./support/helpers { checked, problems, problems_of_x, values_of_x }
+import ../support/helpers { checked, problems, problems_of_x, values_of_x }
 
 test "a table that lists every option needs no fallback" {
   expect values_of_x(`"integer"`, `"lookup": "status", "table": {"open": 1, "paid": 2}`)

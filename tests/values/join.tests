@@ -1,4 +1,4 @@
-import ./support/helpers { checked, problems_of_x, values_of_x }
+import ../support/helpers { checked, problems_of_x, values_of_x }
 
 test "a join spells text, numbers and booleans as they're written" {
   expect values_of_x(`"text"`, `"join": ["buyer.name", "total", "is_gift"], "with": ", "`)
