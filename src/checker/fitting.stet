@@ -2,7 +2,12 @@
 part of checker
 
 // Checks that a value isn't absent where it's required. `may_be_absent` allows for its guards.
-fn check_presence(may_be_absent: Bool, wanted: Wanted, origin: Origin, at: Str) -> List<Problem> {
+inline fn check_presence(
+  may_be_absent: Bool,
+  wanted: Wanted,
+  origin: Origin,
+  at: Str,
+) -> List<Problem> {
   if may_be_absent and not wanted.is_optional { problem(at, :unguarded(origin.text())) } else { [] }
 }
 

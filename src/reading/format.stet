@@ -13,36 +13,37 @@ pub fn read_rules(source: [u8]) -> List<Rule> fails Malformed {
 }
 
 // A shape, a value and a condition each have a table of the forms that they may take as an object.
-// A form is known by one member, its `key`, and may have only its `members`. If an object has
-// several keys, the first row wins, and the others are refused.
-table ShapeForm | key: Str | members: List<Str> {
-  one_of        | "one_of" | ["one_of", "optional"]
-  list          | "list"   | ["list", "optional"]
-  record        | "record" | ["record", "optional"]
+// A form is known by one member, its `key`, and may have the `others` too. If an object has several
+// keys, the first row wins, and the rest are refused.
+table ShapeForm | key: Str | others: List<Str> {
+  one_of        | "one_of" | ["optional"]
+  list          | "list"   | ["optional"]
+  record        | "record" | ["optional"]
 }
 
-table ValueForm | key: Str   | members: List<Str> {
-  move          | "from"     | ["from", "fallback"]
-  constant      | "constant" | ["constant", "fallback"]
-  list          | "list"     | ["list", "fallback"]
-  record        | "fields"   | ["fields", "fallback"]
-  choice        | "if"       | ["if", "fallback", "then", "else"]
-  lookup        | "lookup"   | ["lookup", "fallback", "table"]
-  join          | "join"     | ["join", "fallback", "with"]
-  each          | "each"     | ["each", "fallback", "as", "where", "item"]
-  number        | "number"   | ["number", "fallback"]
-  count         | "count"    | ["count", "fallback", "as", "where"]
-  first         | "first"    | ["first", "fallback"]
-  flatten       | "flatten"  | ["flatten", "fallback"]
-  sum           | "sum"      | ["sum", "fallback"]
+// Any value may also have a `fallback`.
+table ValueForm | key: Str   | others: List<Str> {
+  move          | "from"     | []
+  constant      | "constant" | []
+  list          | "list"     | []
+  record        | "fields"   | []
+  choice        | "if"       | ["then", "else"]
+  lookup        | "lookup"   | ["table"]
+  join          | "join"     | ["with"]
+  each          | "each"     | ["as", "where", "item"]
+  number        | "number"   | []
+  count         | "count"    | ["as", "where"]
+  first         | "first"    | []
+  flatten       | "flatten"  | []
+  sum           | "sum"      | []
 }
 
-table ConditionForm | key: Str  | members: List<Str> {
-  present           | "present" | ["present"]
-  equals            | "equals"  | ["field", "equals"]
-  negated           | "not"     | ["not"]
-  all_of            | "all"     | ["all"]
-  any_of            | "any"     | ["any"]
+table ConditionForm | key: Str  | others: List<Str> {
+  present           | "present" | []
+  equals            | "equals"  | ["field"]
+  negated           | "not"     | []
+  all_of            | "all"     | []
+  any_of            | "any"     | []
 }
 
 // allow(may-not-terminate): each call reads a part of the last one's JSON, which has an end.
@@ -58,7 +59,7 @@ fn shape_in(part: Part) -> Shape fails Malformed {
 
   form = ShapeForm.all.first_where(form => part.has(form.key))
     else fail part.error("must be a type's name, or have one_of, list or record")
-  part.deny_unknown_names(form.members)
+  part.deny_unknown_names([form.key] + form.others)
 
   main = part.at(form.key)
   kind: Kind = match form {
@@ -98,13 +99,17 @@ fn rule_in(part: Part) -> Rule fails Malformed {
 }
 
 fn set_or_copy_in(part: Part) -> Rule fails Malformed {
-  // Null is taken for a rule with no members, so it's told that it needs `to`.
-  if part.node.value() is not :object(_) | :null { fail part.error("must be an object") }
-
   // Most rules have a target, and needn't be searched for `copy`. Reading their value refuses it.
-  target = part.at("to")
-  if target.node.as_text() is none and part.has("copy") { return :copy_fields(copy_in(part)) }
-  :set(target.text(), expression_with(part, ["to"]))
+  if part.node.at("to").as_text() is some(name) { return :set(name, expression_with(part, ["to"])) }
+  if part.has("copy") { return :copy_fields(copy_in(part)) }
+  fail why_no_target(part)
+}
+
+// Chooses the error for a rule whose `to` isn't text. Null is taken for a rule with no members.
+fn why_no_target(rule: Part) -> Malformed {
+  if rule.node.value() is not :object(_) | :null { return rule.error("must be an object") }
+  target = rule.at("to")
+  target.error(if target.node.has_value() { "must be a string" } else { "is needed" })
 }
 
 fn copy_in(part: Part) -> FieldCopy fails Malformed {
@@ -128,7 +133,7 @@ fn expression_with(part: Part, outer_names: [Str]) -> Expression fails Malformed
   form = ValueForm.all.first_where(form => part.has(form.key)) else fail part.error(
     "must have from, constant, list, fields, if, lookup, join, each, number, count, first, flatten or sum"
   )
-  part.deny_unknown_names(form.members + outer_names)
+  part.deny_unknown_names([form.key, "fallback"] + form.others + outer_names)
 
   main = part.at(form.key)
   expression: Expression = match form {
@@ -175,7 +180,7 @@ fn count_in(part: Part) -> Count fails Malformed {
 fn condition_in(part: Part) -> Condition fails Malformed {
   form = ConditionForm.all.first_where(form => part.has(form.key))
     else fail part.error("must have present, equals, not, all or any")
-  part.deny_unknown_names(form.members)
+  part.deny_unknown_names([form.key] + form.others)
 
   main = part.at(form.key)
   match form {

@@ -42,7 +42,7 @@ fn Part.member(self, name: Str, node: Node) -> Part { Part { node, way: :member(
 fn Part.item(self, index: Int, node: Node) -> Part { Part { node, way: :item(index, @way) } }
 
 // Whether this is an object that has the member, even if it's null.
-pub fn Part.has(self, name: Str) -> Bool { @node.get(name) is not none }
+pub inline fn Part.has(self, name: Str) -> Bool { @node.get(name) is not none }
 
 // Returns a member of an object if it's there, even if it's null.
 pub fn Part.get(self, name: Str) -> Part? { @member(name, try @node.get(name)) }
