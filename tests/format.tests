@@ -82,6 +82,11 @@ test "a rule with a bad to is told what's wrong with it" {
   expect complaint_about_rules(rules) == complaint
 }
 
+test "a name that's as near to field as to equals is taken for field" {
+  expect complaint_about_rules(`[{"when":{"field":"a","equals":1,"equalsfield":1},"then":[]}]`)
+    == "[0].when.equalsfield isn't allowed here. Did you mean field?"
+}
+
 fn in_either_order(a: Str, b: Str) -> Text { each("{a},{b}", "{b},{a}") }
 
 test "of two forms in one object, the same member is blamed whichever is written first" {

@@ -180,7 +180,9 @@ fn count_in(part: Part) -> Count fails Malformed {
 fn condition_in(part: Part) -> Condition fails Malformed {
   form = ConditionForm.all.first_where(form => part.has(form.key))
     else fail part.error("must have present, equals, not, all or any")
-  part.deny_unknown_names([form.key] + form.others)
+
+  // Of two names that are equally near a misspelled one, the first is suggested.
+  part.deny_unknown_names(form.others + [form.key])
 
   main = part.at(form.key)
   match form {
