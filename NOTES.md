@@ -19,7 +19,6 @@ There are none.
 These are the ones that neither SPEC.md nor README.md gives.
 
 ### Checking
-- An integer may have any size, but no fraction or exponent, so 1.0 is a decimal, and 1e0 is only a number.
 - Fitting goes by type alone. A `number` never fits an integer, even if its text has no point. A `one_of` doesn't fit a `decimal_text`, even if each option spells a decimal, and nor does joined text.
 - A record that's moved whole needs a place in the target for each of its fields. Guards don't count inside its lists, whose items only an `each` can guard.
 - Two rules may write the same field only in opposite branches of one `when`.
@@ -49,6 +48,6 @@ These are the ones that neither SPEC.md nor README.md gives.
 - A refused mapping may have more problems than are listed, since a value isn't looked into if its target is unknown or of another kind. A refused source is reported by its first mismatch.
 
 ### JSON text
-- JSON text is refused if an object repeats a name, if it has half of a surrogate pair anywhere, or if it's over the parser's limits of 10,000 levels and 1 GiB.
+- A schema or a list of rules is refused for a repeated name, or for half of a surrogate pair anywhere in it, as a document is.
 - A repeated name is reported at its place. If there are several, it's the one whose second use comes first in the text. In a document, the `Mismatch` has the fault `repeated`.
 - Half of a surrogate pair is reported by the byte of the first such escape's backslash. As for a syntax error, that's counted from 0, after any byte-order mark. A syntax error is reported before it, and a repeated name after it.

@@ -11,6 +11,20 @@ fn block_after(words: Str) -> Str {
   block.cut('\n').1 else panic("a block's first line names its language")
 }
 
+const person_demo: [u8] = embed "../demo/person.stet"
+
+test "the first example is the demo, which has tests of its own" {
+  expect block_after("# mappings").replace("acme/mappings", "mappings").bytes == person_demo
+}
+
+test "the first example is refused as shown, if it has no fallback" {
+  [_, source, _, target, _, rules, ..] = block_after("# mappings").split('`').list()
+    else panic("it starts with its schemas and its rules")
+  [problem] = problems(target, rules.replace(`, "fallback": {"constant": "unknown"}`, ""), source)
+    else panic("it has one problem")
+  expect readme.contains("```\n{problem}\n```")
+}
+
 test "a nested else is accepted where the check would have to reason across conditions" {
   source = `{"email": "text?", "phone": "text?"}`
   target = `{"contact": "text"}`
